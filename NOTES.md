@@ -1,0 +1,34 @@
+# Notes
+
+## Open questions
+The brief is silent on these. Each says what the app does today.
+
+1. **What if a withdrawn stamp turns out to exist?** It gets its old number back, and the withdrawal stays in its history. A fresh number would give identical features two entries, and the old one still means the same stamp, so we don't count this as reuse. The credit stays with the first report.
+2. **Does an earlier report get the credit if it was declined or taken back?** No. The credit goes to the earliest report that's still waiting when the entry is made.
+3. **May a cataloger accept their own report?** Yes, since a bureau may have only one, and someone has to enter the first stamps. They can't pass over a collector's earlier report without declining it, with a reason.
+
+## Rules that always hold
+Numbers
+- A published number is never changed, removed or given to another stamp.
+- A new design or face value gets the next main number. Any other difference gets the next letter under the main number that has its design and value.
+- A withdrawn number still leads to an explanation, and what has been said about a number is never edited or erased.
+
+Reports
+- Identical features have one entry, even if two reports are accepted at once.
+- The credit goes to the earlier report, whichever of them is accepted.
+- An accepted report leads to an entry with its features.
+- Nobody reports in someone else's name, and a report's features and its place in line never change.
+- A report is decided once.
+
+Who may see and do what
+- **Visitors** browse the catalog, and compare a stamp with it. They see the names of those who found each entry.
+- **Collectors** also send reports, and follow or take back their own. Anyone may join as one. Nobody else can take a report back, and only its collector and the catalogers can read it.
+- **Catalogers** also accept and decline reports, and withdraw and restore entries. Nobody below them can.
+- **Admins** are catalogers who also give out roles.
+- Only catalogers and admins see email addresses.
+
+## Other rules
+- Two design names are the same design if they differ only in capitals, accents, spaces or punctuation.
+- A face value is a whole number of cents, from 1c to $999.99.
+- Perforation is the number of holes in 2 cm, from 7 to 18 in halves, along the top and then down the side. Either may have no holes.
+- The letters after z are aa, ab and so on.
