@@ -1,5 +1,5 @@
 // Scenes get their users from `joined`, `signed_in` and `join_by_form`, and from people.tests.
-import test_tabs { BrowserTab, open_tab }
+import test_tabs { BrowserTab, css, open_tab }
 import server/scenarios {
   Checkpoint, Reply, TestClient, anonymous, as_user, becomes_true, checkpoint, last_as_reply,
 }
@@ -78,5 +78,18 @@ test "nobody joins without the code that was mailed to their address" with scena
     refusal = if anyone_may_join { "That code is wrong" } else { "You need an invitation" }
     expect post_join("bo", code).contains(refusal)
     expect anonymous().send(Server.account.sign_in("bo@example.com", "a-password")) fails _
+  })
+}
+
+test "a visitor signs in from the header, and changes their name" with scenarios, test_tabs {
+  play(() => {
+    (_, tab) = (joined("ann"), open_tab("/"))
+    tab.click("Sign in or join")
+    sign_in_by_form(tab, "ann", "a-password")
+    expect tab.address() == "/" and not tab.is_visible("People")
+    tab.click("Your account")
+    tab.type("Your name", "Ann Yon")
+    tab.click("Save name")
+    expect tab.has_text(css(".shell > header"), "Ann Yon")
   })
 }

@@ -1,18 +1,47 @@
 // A user's own account.
+import editing { Draft }
+import widgets/toasts
 import ../../src/account
 import ./layout { Field, Layout }
 
 view AccountScreen() at "/account" in Layout {
-  live is_staff = await Server.account.is_staff()
-  var is_changed = false
+  live profile = await Server.account.profile()
 
   <title>"Your account"</title>
-  <nav class="row">
-    <a href="/">"Back"</a>
-    if @is_staff { <a href="/people">"People"</a> }
+  <header>
+    <h1>"Your account"</h1>
     <button on.click={Server.sign_out("/")}>"Sign out"</button>
-  </nav>
-  <h1>"Your account"</h1>
+  </header>
+  <div class="columns">
+    <NameForm name={@profile.name}/>
+    <PasswordForm/>
+  </div>
+}
+
+view NameForm(name: account.UserName) {
+  var draft = Draft.of(name)
+
+  <form
+    class="card"
+    edits={edit @draft}
+    key={1}
+    on.submit={
+      await Server.account.rename(form)
+      toasts.show("Your name has been saved.", kind: :success)
+    }
+  >
+    <label>
+      "Your name"
+      <input aria-label="Your name" value={edit @draft} required autocomplete="name"/>
+      <small>"Everyone can see it beside the stamps that you're credited with."</small>
+    </label>
+    <button>"Save name"</button>
+  </form>
+}
+
+view PasswordForm() {
+  var is_changed = false
+
   <form
     class="card"
     on.submit={
@@ -36,7 +65,7 @@ view AccountScreen() at "/account" in Layout {
       required
       autocomplete="new-password"
     />
-    <button class="primary">"Change password"</button>
+    <button>"Change password"</button>
     <p role="status">
       if @is_changed { "Your password has been changed." }
     </p>

@@ -1,18 +1,62 @@
 // What the screens share.
-import ./sign_in { SignInAgain }
+import avatar { Avatar }
+import icons { Icon }
+import router
+import widgets/dialog
+import widgets/toasts
+import ../../src/account { Profile }
+import ./sign_in { SignInAgain, SignInButton }
 
 // Goes around every screen.
 pub view Layout(children: view()) {
+  live profile = await Server.account.profile_if_signed_in()
+
+  // Shows what other people have done meanwhile.
+  task live { await Server.follow_changes() }
+
   <title>"Saint Orrin Stamp Bureau"</title>
   if Server.session_ended { <SignInAgain/> }
 
-  // Put any header in here too. An invisible screen keeps its typing and its scroll position.
-  <div class.signed-out={Server.session_ended}>
-    <main class="flow narrow">children()</main>
+  // An invisible screen keeps its typing and its scroll position.
+  <div class="shell" class.signed-out={Server.session_ended}>
+    <Header profile={@profile}/>
+    <main class="flow">children()</main>
   </div>
+  <dialog.ConfirmDialog/>
+  <toasts.ToastList/>
 
   // The last title wins, and the screen's may be private.
   if Server.session_ended { <title>"Sign in again"</title> }
+}
+
+view Header(profile: Profile?) {
+  <header>
+    <a class="brand" href="/"><Icon name={icons.stamp}/>"Saint Orrin Stamp Bureau"</a>
+    <nav>
+      <NavLink section="" icon={icons.book_open}>"Catalog"</NavLink>
+      if profile?.is_cataloger == true {
+        <NavLink section="people" icon={icons.users}>"People"</NavLink>
+      }
+    </nav>
+    <div class="row">
+      if profile is some(person) {
+        <a class="button ghost" href="/account" aria-label="Your account">
+          <Avatar name={person.name}/>
+          <span class="wide-only">{person.name}</span>
+        </a>
+      } else {
+        <SignInButton class="small">"Sign in or join"</SignInButton>
+      }
+    </div>
+  </header>
+}
+
+view NavLink(section: Str, icon: icons.Drawing, children: view()) {
+  live is_current = (router.segments().first() else "") == section
+
+  <a href="/{section}" aria-current={if @is_current { "page" }}>
+    <Icon name={icon}/>children()
+  </a>
 }
 
 // An input and its label. If what's typed is refused, Stet puts the reason after the label, inside
