@@ -1,10 +1,16 @@
 // The published list, which anyone may read.
 import ../share/features { Features }
 import ../share/numbers { Number }
-import ./state { State }
+import ./state { Entry, State }
 
 pub data Stamp { number: Number, features: Features }
 
+pub fn stamp(db: State, entry: Entry) -> Stamp {
+  design = db.designs.get(entry.fingerprint.design_key)
+    else panic("a design is saved with its first entry")
+  Stamp { number: entry.number, features: entry.fingerprint.named(design) }
+}
+
 export query list(db: State) -> List<Stamp> by anyone {
-  db.entries.all().values().map(entry => Stamp { number: entry.number, features: entry.features })
+  db.entries.all().values().map(entry => stamp(db, entry))
 }
