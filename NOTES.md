@@ -32,3 +32,6 @@ Who may see and do what
 - A face value is a whole number of cents, from 1c to $999.99.
 - Perforation is the number of holes in 2 cm, from 7 to 18 in halves, along the top and then down the side. Either may have no holes.
 - The letters after z are aa, ab and so on.
+- A design's name needs a letter or a digit in it.
+- A stamp that's listed can't be reported, and nor can one that the same collector has waiting.
+- A collector may have 50 reports waiting.

@@ -1,7 +1,43 @@
 // Who may see and do what. Queries and mutations get their rows from these functions, and don't
 // test the user themselves. An export that takes `Staff` is for catalogers and admins alone.
+import calls
 import server/backend { User }
+import server/private_rows
 import ./roles { Role }
+import ./state { Remarks, Report, State }
 
 pub fn is_cataloger(user: User) -> Bool { user.role >= Role.cataloger.rank() }
 pub fn is_admin(user: User) -> Bool { user.role >= Role.admin.rank() }
+
+const no_such_report = "There's no such report."
+
+fn may_read(user: User, collector_id: Str) -> Bool { collector_id == user.id or is_cataloger(user) }
+
+pub fn report(db: State, user: User, id: Int) -> Report {
+  if db.reports.get(id) is some(saved) and may_read(user, saved.collector_id) { return saved }
+  fail calls.not_found(no_such_report)
+}
+
+pub fn remarks(db: State, user: User, id: Int) -> Remarks {
+  claim if succeeds {
+    db.remarks.row(id)?.owner == user.id or user.role >= Role.cataloger.rank()
+  }
+
+  stored = db.remarks.get(id) else fail calls.not_found(no_such_report)
+  if not may_read(user, stored.owner) { fail calls.not_found(no_such_report) }
+  stored.read(private_rows.read_as(stored.owner)) else panic("a row's owner can read it")
+}
+
+pub fn own_report(db: State, user: User, id: Int) -> Report {
+  saved = report(db, user, id)
+  if saved.collector_id != user.id { fail calls.forbidden("That isn't your report.") }
+  saved
+}
+
+pub fn own_report_ids(db: State, user: User) -> List<Int> {
+  db.reports.all_with_key(it => it.collector, user.id).keys()
+}
+
+pub fn own_waiting_reports(db: State, user: User) -> List<Report> {
+  db.reports.all_with_key(it => it.collector, user.id).values().filter(it => it.status is :waiting)
+}

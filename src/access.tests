@@ -4,6 +4,8 @@ import server/two_worlds
 import ./account { joined, signed_in }
 import ./main { play }
 import ./people { invited }
+import ./reports
+import ./specimens { specimen }
 
 // This fails if a user can see or change what's another's, or use what's only for staff. It finds
 // each export by itself, so keep it when you replace the example. If the app is meant to share
@@ -30,6 +32,20 @@ test "only staff can tell what a member's email address is" with scenarios {
       () => admin.post_call(Server.people.invite("Ann", "ann@example.com", :collector)),
       () => admin.post_call(Server.people.invite("Ann", "amy@example.com", :collector)),
     )
+  })
+}
+
+test "other collectors can't tell what a waiting report says" with scenarios {
+  set_time_limit(5m)
+  two_worlds.run(play, worlds => {
+    (ann, bo) = (joined("ann"), joined("bo"))
+    _ = worlds.secretly_either(
+      owner: ann,
+      outsiders: [bo, anonymous()],
+      () => ann.post_call(Server.reports.send(specimen(), "In my safe")),
+      () => ann.post_call(Server.reports.send(specimen(design: "Schooner"), "At the bank")),
+    )
+    _ = bo.send(Server.reports.send(specimen(), ""))
   })
 }
 

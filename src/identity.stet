@@ -1,4 +1,5 @@
 // When two descriptions are of the same design, the same issue or the very same stamp.
+import calls
 import text_search
 import unicode
 import ../share/face_value { Cents }
@@ -33,6 +34,13 @@ pub data Fingerprint {
 pub fn Fingerprint.new(features: Features) -> Fingerprint {
   Features { design, value, paper, watermark, perforation } = features
   Fingerprint { design_key: design_key(design), value, paper, watermark, perforation }
+}
+
+// For a description that a caller has sent. A name such as "?" would have nothing left in its key.
+pub fn checked_fingerprint(features: Features) -> Fingerprint {
+  fingerprint = Fingerprint(features)
+  if fingerprint.design_key.is_empty() { fail calls.invalid("Name the design in words.") }
+  fingerprint
 }
 
 pub fn Fingerprint.named(self, design: DesignName) -> Features {

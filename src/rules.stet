@@ -1,6 +1,6 @@
 // What each rule in state.stet means. Each function is given the data as it was before a change and
 // as it is after, and says whether that change keeps the rule.
-import ./state { State }
+import ./state { Report, State }
 
 pub fn only_own_name_changes(before: State, after: State, user_id: Str) -> Bool {
   after.names.all_changes(before.names, (id, _, _) => id == user_id)
@@ -39,5 +39,44 @@ pub fn numbers_have_no_gaps(before: State, after: State) -> Bool {
   after.entries.all_changes(before.entries, ((main, variety), _, _) => {
     if variety > 0 { return after.entries.has((main, variety - 1)) }
     main == 1 or after.entries.has((main - 1, 0))
+  })
+}
+
+// ## Reports
+
+pub fn reports_join_the_line(before: State, after: State, user_id: Str) -> Bool {
+  after.reports.all_changes(before.reports, (id, old_report, new_report) => {
+    (none, some(added)) = (old_report, new_report) else return true
+    added.collector_id == user_id and added.status is :waiting and id == before.reports.size() + 1
+  })
+}
+
+pub fn reports_are_decided_once(before: State, after: State) -> Bool {
+  after.reports.all_changes(before.reports, (_, old_report, new_report) => {
+    previous = old_report else return true
+    current = new_report else return false
+    previous == Report { ..current, status: :waiting }
+  })
+}
+
+pub fn reports_are_decided_by(
+  before: State,
+  after: State,
+  user_id: Str,
+  is_cataloger: Bool,
+) -> Bool {
+  after.reports.all_changes(before.reports, (_, _, new_report) => {
+    report = new_report else return true
+    match report.status {
+      :waiting => true
+      :accepted(_) | :declined => is_cataloger
+      :taken_back => report.collector_id == user_id
+    }
+  })
+}
+
+pub fn remarks_follow_reports(before: State, after: State) -> Bool {
+  after.remarks.all_changes(before.remarks, (id, _, remarks) => {
+    remarks?.owner == after.reports.get(id)?.collector_id
   })
 }

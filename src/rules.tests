@@ -1,21 +1,40 @@
 // These tests break each rule on purpose. The mutations never do, so nothing else would notice if a
 // rule were weakened or removed.
+import server/private_rows { Private }
 import server/saved_state
 import ../share/features { Features }
 import ./identity { Fingerprint }
 import ./roles { Role }
 import ./specimens { numbered, specimen }
-import ./state { Entry }
+import ./state { Entry, Remarks, Status }
 
 fn put_entry(edit db: State, label: Str, features: Features) {
   number = numbered(label)
   db.entries.put(number.position(), Entry { number, fingerprint: Fingerprint(features) })
 }
 
-// No. 1 is published.
+fn put_report(
+  edit db: State,
+  id: Int,
+  collector_id: Str,
+  features: Features,
+  status: Status = :waiting,
+) {
+  (design, fingerprint) = (features.design, Fingerprint(features))
+  db.reports.put(id, Report { collector_id, design, fingerprint, sent: Moment.epoch(), status })
+}
+
+fn set_status(edit db: State, id: Int, status: Status) {
+  _ = db.reports.update(id, report => { report.status = status })
+}
+
+// No. 1 is published, from report 1. Ann and then Bo have reported it on laid paper.
 fn starting_state() -> State {
   var db = State {}
   put_entry(edit db, "1", specimen())
+  put_report(edit db, 1, "cat", specimen(), :accepted(numbered("1")))
+  put_report(edit db, 2, "ann", specimen(paper: :laid))
+  put_report(edit db, 3, "bo", specimen(paper: :laid))
   db
 }
 
@@ -56,4 +75,35 @@ test "a stamp can't be given any number but the right one" {
     ("3", specimen(value: 10), "skipped"),
   )
   expect outcome("cat", db => put_entry(edit db, label, features)).contains(rule)
+}
+
+test "a new report can't use another's name, jump the line or arrive decided" {
+  find = specimen(value: 10)
+  expect outcome("ann", db => put_report(edit db, 4, "ann", find)) == "allowed"
+  expect outcome("cat", db => put_report(edit db, 4, "ann", find)).contains("sender's name")
+  expect outcome("ann", db => put_report(edit db, 0, "ann", find)).contains("last in line")
+  expect outcome("cat", db => put_report(edit db, 4, "cat", find, :declined))
+    .contains("a new report")
+}
+
+test "a report can't be edited, removed or decided again" {
+  expect outcome("ann", db => put_report(edit db, 2, "ann", specimen(value: 10)))
+    .contains("decided once")
+  expect outcome("cat", db => db.reports.remove(2)).contains("decided once")
+  expect outcome("cat", db => set_status(edit db, 1, each(:declined, :waiting)))
+    .contains("decided once")
+}
+
+test "only a cataloger declines a report, and only its collector takes it back" {
+  expect outcome("cat", db => set_status(edit db, 2, :declined)) == "allowed"
+  expect outcome("ann", db => set_status(edit db, 2, :taken_back)) == "allowed"
+  expect outcome("bo", db => set_status(edit db, 2, :declined)).contains("only a cataloger")
+  expect outcome(each("bo", "cat"), db => set_status(edit db, 2, :taken_back))
+    .contains("only its collector")
+}
+
+test "a report's remarks can't be handed to someone else" {
+  remarks = Remarks { note: "In my safe" }
+  expect outcome("ann", db => db.remarks.put(2, Private("ann", remarks))) == "allowed"
+  expect outcome("bo", db => db.remarks.put(2, Private("bo", remarks))).contains("remarks belong")
 }

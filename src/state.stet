@@ -1,5 +1,6 @@
 // What the server saves. rules.stet says how it may change, and access.stet who may see it.
 import server/members
+import server/private_rows { Private }
 import server/saved_state
 import server/store
 import ../share/features { DesignName }
@@ -11,6 +12,11 @@ import ./rules
 // A form shows the message that follows each `where`.
 pub type UserName = Text
   where not it.is_blank() and it.char_count() <= 100, "Enter a name of up to 100 characters."
+
+pub type Note = Text where it.char_count() <= 1_000, "Keep the note to 1,000 characters."
+
+pub type Reason = Text
+  where not it.is_blank() and it.char_count() <= 1_000, "Say why, in up to 1,000 characters."
 
 // A stamp in the catalog.
 pub data Entry { number: Number, fingerprint: Fingerprint }
@@ -24,6 +30,30 @@ pub EntryIndexes is store.Indexes<(Int, Int), Entry> {
   }
 }
 
+pub type Status = waiting | accepted(Number) | declined | taken_back
+
+// `design` is the name as the collector spelled it.
+pub data Report {
+  collector_id: Text,
+  design: DesignName,
+  fingerprint: Fingerprint,
+  sent: Moment,
+  status: Status = :waiting,
+}
+
+pub data ReportIndexes { collector: store.Index<Text>, waiting: store.Index<IndexKey> }
+
+pub ReportIndexes is store.Indexes<Int, Report> {
+  fn add_keys(edit self, _id: Int, report: Report) {
+    @collector.add(report.collector_id)
+    if report.status is :waiting { @waiting.add(report.fingerprint.index_key()) }
+  }
+}
+
+// What a collector and the cataloger have written to each other about a report. A note may say
+// where a valuable stamp is kept, so these are private.
+pub data Remarks { note: Note, reply: Reason? = none }
+
 pub type State {
   // By user id. Show these to others, and not email addresses.
   pub names: store.Table<Text, UserName> = store.Table(),
@@ -33,6 +63,10 @@ pub type State {
 
   // By their number's position.
   pub entries: store.Table<(Int, Int), Entry, store.InMemory, EntryIndexes> = store.Table(),
+
+  // Ids count up from 1, so they say which report came first even if the clock can't.
+  pub reports: store.Table<Int, Report, store.InMemory, ReportIndexes> = store.Table(),
+  pub remarks: store.Table<Int, Private<Remarks>> = store.Table(),  // by report id
 }
 
 pub State is store.Tables
@@ -59,7 +93,7 @@ pub State is saved_state.Stored {
   // saved. A rule that's followed by `proved require` is also proved for every mutation.
   fn rules(before: State, after: State, edit tx: saved_state.Tx) {
     // A new table won't compile until it's listed here, as a reminder to give it a rule.
-    State { names: _, designs: _, entries: _ } = after
+    State { names: _, designs: _, entries: _, reports: _, remarks: _ } = after
     is_cataloger = tx.role >= Role.cataloger.rank()
 
     own_name = is_cataloger or rules.only_own_name_changes(before, after, tx.user_id)
@@ -76,6 +110,24 @@ pub State is saved_state.Stored {
       is_cataloger or rules.catalog_is_unchanged(before, after),
     )
     proved require by_cataloger
+
+    in_line = tx.keeps_rule(
+      "a new report is in its sender's name, and last in line",
+      rules.reports_join_the_line(before, after, tx.user_id),
+    )
+    proved require in_line
+
+    decided_once = tx.keeps_rule(
+      "a report is decided once, and never edited or removed",
+      rules.reports_are_decided_once(before, after),
+    )
+    proved require decided_once
+
+    by_right_person = tx.keeps_rule(
+      "only a cataloger decides a report, and only its collector takes it back",
+      rules.reports_are_decided_by(before, after, tx.user_id, is_cataloger),
+    )
+    proved require by_right_person
   }
 
   fn invariants(before: State, after: State, edit checks: saved_state.Checks) {
@@ -92,5 +144,9 @@ pub State is saved_state.Stored {
     proved require grouped
 
     checks.guard_rule("no number or letter is skipped", rules.numbers_have_no_gaps(before, after))
+    checks.guard_rule(
+      "remarks belong to their report's collector",
+      rules.remarks_follow_reports(before, after),
+    )
   }
 }

@@ -1,0 +1,100 @@
+// A collector's own reports.
+import calls
+import fields
+import server/backend { Tx, User }
+import server/private_rows { Private }
+import ../share/features { Features }
+import ./access
+import ./identity
+import ./identity { Fingerprint }
+import ./numbering
+import ./state { Note, Remarks, Report, State, Status }
+
+// Anyone can join, so this keeps one account from burying the cataloger's desk.
+const max_waiting = 50
+
+pub data ShownReport {
+  key id: Int,
+  features: Features,
+  sent: Moment,
+  status: Status,
+  note: Text,
+  reply: Text,
+}
+
+pub ShownReport is fields.Fields
+
+pub fn shown(db: State, user: User, id: Int) -> ShownReport {
+  (report, remarks) = (access.report(db, user, id), access.remarks(db, user, id))
+  ShownReport {
+    id,
+    features: report.fingerprint.named(report.design),
+    sent: report.sent,
+    status: report.status,
+    note: remarks.note,
+    reply: remarks.reply else "",
+  }
+}
+
+// The newest comes first.
+export query mine(user: User, db: State) -> List<ShownReport> {
+  access.own_report_ids(db, user).reversed().map(id => shown(db, user, id))
+}
+
+// Returns the report's id, which is its place in line for the credit.
+export mutation send(
+  user: User,
+  edit db: State,
+  edit tx: Tx,
+  features: Features,
+  note: Note,
+) -> Int {
+  fingerprint = identity.checked_fingerprint(features)
+  check_is_news(db, user, fingerprint)
+
+  id = db.reports.size() + 1
+  db.reports.insert(id, Report {
+    collector_id: user.id,
+    design: features.design,
+    fingerprint,
+    sent: tx.now,
+  })
+
+  db.remarks.insert(id, Private(user.id, Remarks { note }))
+  id
+}
+
+fn check_is_news(db: State, user: User, find: Fingerprint) {
+  verdict = numbering.judge(db, find)
+  if verdict.standing is :listed {
+    fail calls.invalid("That stamp is already listed, as No. {verdict.number.label()}.")
+  }
+
+  waiting = access.own_waiting_reports(db, user)
+  if waiting.any(report => report.fingerprint == find) {
+    fail calls.invalid("You've already reported that stamp, and it's waiting for the cataloger.")
+  }
+
+  if waiting.size >= max_waiting {
+    fail calls.invalid(
+      "You have {max_waiting} reports waiting. You can send more once some are decided."
+    )
+  }
+}
+
+export mutation take_back(user: User, edit db: State, id: Int) {
+  report = access.own_report(db, user, id)
+  check_is_waiting(report)
+  db.reports.put(id, Report { ..report, status: :taken_back })
+}
+
+// A report's features never change, so this is all that a screen could be out of date about.
+pub fn check_is_waiting(report: Report) {
+  match report.status {
+    :waiting => {}
+    :accepted(number) =>
+      fail calls.invalid("That report has already been accepted, as No. {number.label()}.")
+    :declined => fail calls.invalid("That report has already been declined.")
+    :taken_back => fail calls.invalid("That report has been taken back by its collector.")
+  }
+}
