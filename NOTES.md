@@ -35,3 +35,5 @@ Who may see and do what
 - A design's name needs a letter or a digit in it.
 - A stamp that's listed can't be reported, and nor can one that the same collector has waiting.
 - A collector may have 50 reports waiting.
+- Accepting a report accepts every identical one that's waiting. Declining one affects only that one, and needs a reason.
+- Accept is refused if the number or the credit isn't what the cataloger's screen showed.

@@ -3,8 +3,9 @@
 import calls
 import server/backend { User }
 import server/private_rows
+import ./account
 import ./roles { Role }
-import ./state { Remarks, Report, State }
+import ./state { Entry, Remarks, Report, State }
 
 pub fn is_cataloger(user: User) -> Bool { user.role >= Role.cataloger.rank() }
 pub fn is_admin(user: User) -> Bool { user.role >= Role.admin.rank() }
@@ -40,4 +41,10 @@ pub fn own_report_ids(db: State, user: User) -> List<Int> {
 
 pub fn own_waiting_reports(db: State, user: User) -> List<Report> {
   db.reports.all_with_key(it => it.collector, user.id).values().filter(it => it.status is :waiting)
+}
+
+// Who sent the report that an entry credits is public.
+pub fn finder_name(db: State, entry: Entry) -> Text {
+  credited = db.reports.get(entry.report_id) else panic("reports are never removed")
+  account.name_of(db, credited.collector_id)
 }

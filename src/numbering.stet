@@ -19,8 +19,8 @@ pub fn judge(db: State, find: Fingerprint) -> Verdict {
   claim (result.standing is :listed) == is_listed
   claim (result.standing is :new_variety) == (has_main_number and not is_listed)
 
-  if db.entries.find(it => it.fingerprint, find.index_key()) is some((_, same)) {
-    return Verdict { standing: :listed, number: same.number }
+  if db.entries.find(it => it.fingerprint, find.index_key()) is some(((main, variety), _)) {
+    return Verdict { standing: :listed, number: Number { main, variety } }
   }
 
   if db.entries.find(it => it.issue, find.issue()) is some(((main, _), _)) {

@@ -9,7 +9,7 @@ fn verdicts(finds: [Features]) -> List<Text> {
     fingerprint = Fingerprint(features)
     Verdict { standing, number } = judge(db, fingerprint)
     if standing is not :listed {
-      db.entries.insert(number.position(), Entry { number, fingerprint })
+      db.entries.insert(number.position(), Entry { number, fingerprint, report_id: 1 })
     }
 
     said.push("{standing.name} {number.label()}")

@@ -1,5 +1,6 @@
 // What each rule in state.stet means. Each function is given the data as it was before a change and
 // as it is after, and says whether that change keeps the rule.
+import ./identity { design_key }
 import ./state { Report, State }
 
 pub fn only_own_name_changes(before: State, after: State, user_id: Str) -> Bool {
@@ -42,7 +43,36 @@ pub fn numbers_have_no_gaps(before: State, after: State) -> Bool {
   })
 }
 
+// Entries never change, but a design that could be renamed would change what their numbers mean.
+pub fn designs_are_named(before: State, after: State) -> Bool {
+  after.designs.all_changes(before.designs, (key, _, name) => name.map(it => design_key(it)) == key)
+    and after.entries.all_new_values(
+      before.entries,
+      entry => entry.fingerprint.design_key,
+      key => after.designs.has(key),
+    )
+}
+
 // ## Reports
+
+pub fn credit_goes_to_earliest(before: State, after: State) -> Bool {
+  after.entries.all_changes(before.entries, (_, _, new_entry) => {
+    entry = new_entry else return true
+    credited = before.reports.get(entry.report_id) else return false
+    rivals = before.reports.all_with_key(it => it.waiting, entry.fingerprint.index_key()).keys()
+    credited.status is :waiting
+      and credited.fingerprint == entry.fingerprint
+      and rivals.all(id => entry.report_id <= id)
+  })
+}
+
+pub fn accepted_reports_have_entries(before: State, after: State) -> Bool {
+  after.reports.all_changes(before.reports, (_, _, new_report) => {
+    report = new_report else return true
+    :accepted(number) = report.status else return true
+    after.entries.get(number.position())?.fingerprint == report.fingerprint
+  })
+}
 
 pub fn reports_join_the_line(before: State, after: State, user_id: Str) -> Bool {
   after.reports.all_changes(before.reports, (id, old_report, new_report) => {

@@ -8,9 +8,16 @@ import ./roles { Role }
 import ./specimens { numbered, specimen }
 import ./state { Entry, Remarks, Status }
 
-fn put_entry(edit db: State, label: Str, features: Features) {
-  number = numbered(label)
-  db.entries.put(number.position(), Entry { number, fingerprint: Fingerprint(features) })
+// Credits the first report that has these features, unless it's given another.
+fn put_entry(edit db: State, label: Str, features: Features, credit: Int? = none) {
+  (number, fingerprint) = (numbered(label), Fingerprint(features))
+  first = db.reports.all().to_list().first_where(row => row.1.fingerprint == fingerprint)?.0
+  db.designs.put(fingerprint.design_key, features.design)
+  db.entries.put(number.position(), Entry {
+    number,
+    fingerprint,
+    report_id: credit else first else 0,
+  })
 }
 
 fn put_report(
@@ -28,13 +35,16 @@ fn set_status(edit db: State, id: Int, status: Status) {
   _ = db.reports.update(id, report => { report.status = status })
 }
 
-// No. 1 is published, from report 1. Ann and then Bo have reported it on laid paper.
+// No. 1 is published, from report 1. Ann and then Bo have reported it on laid paper. Cy has
+// reported the 10c, and No. 1 again.
 fn starting_state() -> State {
   var db = State {}
   put_entry(edit db, "1", specimen())
   put_report(edit db, 1, "cat", specimen(), :accepted(numbered("1")))
   put_report(edit db, 2, "ann", specimen(paper: :laid))
   put_report(edit db, 3, "bo", specimen(paper: :laid))
+  put_report(edit db, 4, "cy", specimen(value: 10))
+  put_report(edit db, 5, "cy", specimen())
   db
 }
 
@@ -67,7 +77,6 @@ test "only a cataloger can publish a number" {
 
 test "a stamp can't be given any number but the right one" {
   (label, features, rule) = each(
-    ("1a", specimen(design: "frigate bird"), "one entry"),
     ("1a", specimen(value: 10), "main number of its own"),
     ("2", specimen(paper: :laid), "main number of its own"),
     ("2a", specimen(value: 10), "main number of its own"),
@@ -77,12 +86,35 @@ test "a stamp can't be given any number but the right one" {
   expect outcome("cat", db => put_entry(edit db, label, features)).contains(rule)
 }
 
+test "identical features can't have a second entry" {
+  expect outcome("cat", db => put_entry(edit db, "1a", specimen(), credit: 5)).contains("one entry")
+}
+
+test "the credit can't go to a later report, or to one of another stamp" {
+  id = each(1, 3, 4, 99)
+  expect outcome("cat", db => put_entry(edit db, "1a", specimen(paper: :laid), credit: id))
+    .contains("the earliest report")
+}
+
+test "a report can't be accepted as a number that isn't its stamp's" {
+  status = Status.accepted(numbered(each("1", "1a")))
+  expect outcome("cat", db => set_status(edit db, 2, status)).contains("leads to an entry")
+}
+
+test "a design can be respelled, but not renamed or removed" {
+  expect outcome("cat", db => db.designs.put("frigatebird", "Frigate Bird")) == "allowed"
+  expect outcome("ann", db => db.designs.put("frigatebird", "Frigate Bird"))
+    .contains("only a cataloger")
+  expect outcome("cat", db => db.designs.put("frigatebird", "Schooner")).contains("only a spelling")
+  expect outcome("cat", db => db.designs.remove("frigatebird")).contains("only a spelling")
+}
+
 test "a new report can't use another's name, jump the line or arrive decided" {
   find = specimen(value: 10)
-  expect outcome("ann", db => put_report(edit db, 4, "ann", find)) == "allowed"
-  expect outcome("cat", db => put_report(edit db, 4, "ann", find)).contains("sender's name")
+  expect outcome("ann", db => put_report(edit db, 6, "ann", find)) == "allowed"
+  expect outcome("cat", db => put_report(edit db, 6, "ann", find)).contains("sender's name")
   expect outcome("ann", db => put_report(edit db, 0, "ann", find)).contains("last in line")
-  expect outcome("cat", db => put_report(edit db, 4, "cat", find, :declined))
+  expect outcome("cat", db => put_report(edit db, 6, "cat", find, :declined))
     .contains("a new report")
 }
 

@@ -18,8 +18,8 @@ pub type Note = Text where it.char_count() <= 1_000, "Keep the note to 1,000 cha
 pub type Reason = Text
   where not it.is_blank() and it.char_count() <= 1_000, "Say why, in up to 1,000 characters."
 
-// A stamp in the catalog.
-pub data Entry { number: Number, fingerprint: Fingerprint }
+// A stamp in the catalog, and the report that has the credit for it.
+pub data Entry { number: Number, fingerprint: Fingerprint, report_id: Int }
 
 pub data EntryIndexes { fingerprint: store.Index<IndexKey>, issue: store.Index<Issue> }
 
@@ -111,6 +111,12 @@ pub State is saved_state.Stored {
     )
     proved require by_cataloger
 
+    credited = tx.keeps_rule(
+      "the credit goes to the earliest report",
+      rules.credit_goes_to_earliest(before, after),
+    )
+    proved require credited
+
     in_line = tx.keeps_rule(
       "a new report is in its sender's name, and last in line",
       rules.reports_join_the_line(before, after, tx.user_id),
@@ -143,6 +149,16 @@ pub State is saved_state.Stored {
     )
     proved require grouped
 
+    leads_to_entry = checks.keeps_rule(
+      "an accepted report leads to an entry with its features",
+      rules.accepted_reports_have_entries(before, after),
+    )
+    proved require leads_to_entry
+
+    checks.guard_rule(
+      "a design's name is only a spelling of it",
+      rules.designs_are_named(before, after),
+    )
     checks.guard_rule("no number or letter is skipped", rules.numbers_have_no_gaps(before, after))
     checks.guard_rule(
       "remarks belong to their report's collector",

@@ -1,0 +1,88 @@
+// The cataloger's desk, where reports are accepted or declined.
+import calls { Seen }
+import server/backend { Staff, User }
+import server/private_rows { Private }
+import ../share/numbers { Number }
+import ./access
+import ./identity { Fingerprint }
+import ./numbering
+import ./numbering { Verdict }
+import ./reports
+import ./state { Entry, Reason, Remarks, Report, State }
+
+// What accepting a report would do. A number is forever, so the page sends back what it showed, and
+// nothing is published if the number or the credit has changed since.
+pub data Proposal { report_id: Int, verdict: Verdict, credited_report_id: Int }
+
+pub fn propose(db: State, report_id: Int, report: Report) -> Proposal {
+  verdict = numbering.judge(db, report.fingerprint)
+  credited_report_id =
+    db.entries.get(verdict.number.position())?.report_id else first_in_line(db, report.fingerprint)
+  Proposal { report_id, verdict, credited_report_id }
+}
+
+fn waiting_ids(db: State, find: Fingerprint) -> List<Int> {
+  db.reports.all_with_key(it => it.waiting, find.index_key()).keys()
+}
+
+fn first_in_line(db: State, find: Fingerprint) -> Int {
+  claim db.reports.row(result) is some(first)
+    and first.status is :waiting
+    and first.fingerprint == find
+
+  // Nobody who is waiting with the same stamp was there sooner.
+  claim every id, other in db.reports.contents() {
+    if other.status is :waiting and other.fingerprint == find { result <= id }
+  }
+
+  waiting_ids(db, find).min() else panic("only a waiting report is proposed")
+}
+
+export query proposal(staff: Staff, db: State, id: Int) -> Proposal {
+  report = access.report(db, User.of_staff(staff), id)
+  reports.check_is_waiting(report)
+  propose(db, id, report)
+}
+
+// Accepts this report and every identical one that's waiting, and returns their entry's number. If
+// another cataloger has just done so, it only returns the number.
+export mutation accept(staff: Staff, edit db: State, seen: Seen<Proposal>) -> Number {
+  id = seen.value.report_id
+  report = access.report(db, User.of_staff(staff), id)
+  if report.status is :accepted(given) { return given }
+  reports.check_is_waiting(report)
+  current = propose(db, id, report)
+  seen.check_unchanged(
+    current,
+    message: "The number or the credit has changed since you saw it. Look again, and then accept.",
+  )
+
+  Verdict { standing, number } = current.verdict
+  if standing is not :listed { publish(edit db, number, current.credited_report_id) }
+  settle(edit db, report.fingerprint, number)
+  number
+}
+
+fn publish(edit db: State, number: Number, report_id: Int) {
+  Report { design, fingerprint, .. } = db.reports.get(report_id) else panic("it's first in line")
+  if not db.designs.has(fingerprint.design_key) {
+    db.designs.insert(fingerprint.design_key, design)
+  }
+
+  db.entries.insert(number.position(), Entry { number, fingerprint, report_id })
+}
+
+fn settle(edit db: State, find: Fingerprint, number: Number) {
+  for (id, report) in db.reports.all_with_key(it => it.waiting, find.index_key()).to_list() {
+    db.reports.put(id, Report { ..report, status: :accepted(number) })
+  }
+}
+
+// Declines just this report. The next identical one, if there is one, is then first in line.
+export mutation decline(staff: Staff, edit db: State, id: Int, reason: Reason) {
+  user = User.of_staff(staff)
+  (report, remarks) = (access.report(db, user, id), access.remarks(db, user, id))
+  reports.check_is_waiting(report)
+  db.reports.put(id, Report { ..report, status: :declined })
+  db.remarks.put(id, Private(report.collector_id, Remarks { ..remarks, reply: reason }))
+}
