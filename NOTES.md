@@ -37,3 +37,6 @@ Who may see and do what
 - A collector may have 50 reports waiting.
 - Accepting a report accepts every identical one that's waiting. Declining one affects only that one, and needs a reason.
 - Accept is refused if the number or the credit isn't what the cataloger's screen showed.
+- A withdrawal may point readers to another entry, which has to stand at the time.
+- Withdrawing a main number leaves its letters listed, and later varieties still go under it.
+- A withdrawn stamp can be reported. Accepting that report restores it, and restoring it accepts any that are waiting.

@@ -1,21 +1,52 @@
-// The published list, which anyone may read.
+// The published entries, which anyone may read.
+import calls
 import ../share/features { Features }
 import ../share/numbers { Number }
 import ./access
-import ./state { Entry, State }
+import ./history
+import ./state { Entry, Event, State, Withdrawal }
 
-pub data Stamp { number: Number, features: Features, finder: Text }
+pub data Stamp { number: Number, features: Features, finder: Text, withdrawal: Withdrawal? }
 
-pub fn stamp(db: State, entry: Entry) -> Stamp {
-  design = db.designs.get(entry.fingerprint.design_key)
+pub fn Stamp.new(db: State, saved: Entry) -> Stamp {
+  design = db.designs.get(saved.fingerprint.design_key)
     else panic("a design is saved with its first entry")
   Stamp {
-    number: entry.number,
-    features: entry.fingerprint.named(design),
-    finder: access.finder_name(db, entry),
+    number: saved.number,
+    features: saved.fingerprint.named(design),
+    finder: access.finder_name(db, saved),
+    withdrawal: history.withdrawal(db, saved.number),
   }
 }
 
+pub fn entry(db: State, number: Number) -> Entry {
+  db.entries.get(number.position())
+    else fail calls.not_found("No. {number.label()} has never been published.")
+}
+
 export query list(db: State) -> List<Stamp> by anyone {
-  db.entries.all().values().map(entry => stamp(db, entry))
+  db.entries.all().values().map(saved => Stamp(db, saved))
+}
+
+// How much of a number's history someone has seen. An entry may be withdrawn and restored while
+// their screen is open, so its standing alone wouldn't show that they're behind.
+pub data Revision { number: Number, notice_count: Int }
+
+pub fn Revision.new(db: State, number: Number) -> Revision {
+  Revision { number, notice_count: history.of(db, number).size }
+}
+
+pub data PastEvent { event: Event, at: Moment }
+
+// `family` is every entry under the same main number, including this one.
+pub data Details { stamp: Stamp, history: List<PastEvent>, family: List<Stamp>, revision: Revision }
+
+export query details(db: State, label: Text) -> Details by anyone {
+  number = Number.parse(label) else fail calls.not_found("That isn't a catalog number.")
+  Details {
+    stamp: Stamp(db, entry(db, number)),
+    history: history.of(db, number).map(notice => PastEvent { event: notice.event, at: notice.at }),
+    family: db.entries.all().under(number.main).values().map(saved => Stamp(db, saved)),
+    revision: Revision(db, number),
+  }
 }

@@ -1,9 +1,10 @@
 // The cataloger's desk, where reports are accepted or declined.
 import calls { Seen }
-import server/backend { Staff, User }
+import server/backend { Staff, Tx, User }
 import server/private_rows { Private }
 import ../share/numbers { Number }
 import ./access
+import ./history
 import ./identity { Fingerprint }
 import ./numbering
 import ./numbering { Verdict }
@@ -46,7 +47,7 @@ export query proposal(staff: Staff, db: State, id: Int) -> Proposal {
 
 // Accepts this report and every identical one that's waiting, and returns their entry's number. If
 // another cataloger has just done so, it only returns the number.
-export mutation accept(staff: Staff, edit db: State, seen: Seen<Proposal>) -> Number {
+export mutation accept(staff: Staff, edit db: State, edit tx: Tx, seen: Seen<Proposal>) -> Number {
   id = seen.value.report_id
   report = access.report(db, User.of_staff(staff), id)
   if report.status is :accepted(given) { return given }
@@ -58,21 +59,28 @@ export mutation accept(staff: Staff, edit db: State, seen: Seen<Proposal>) -> Nu
   )
 
   Verdict { standing, number } = current.verdict
-  if standing is not :listed { publish(edit db, number, current.credited_report_id) }
+  match standing {
+    :new_stamp | :new_variety => publish(edit db, tx, number, current.credited_report_id)
+    :withdrawn => history.announce(edit db, tx, number, :restored("A new report has confirmed it."))
+    :listed => {}
+  }
+
   settle(edit db, report.fingerprint, number)
   number
 }
 
-fn publish(edit db: State, number: Number, report_id: Int) {
+fn publish(edit db: State, tx: Tx, number: Number, report_id: Int) {
   Report { design, fingerprint, .. } = db.reports.get(report_id) else panic("it's first in line")
   if not db.designs.has(fingerprint.design_key) {
     db.designs.insert(fingerprint.design_key, design)
   }
 
   db.entries.insert(number.position(), Entry { number, fingerprint, report_id })
+  history.announce(edit db, tx, number, :listed)
 }
 
-fn settle(edit db: State, find: Fingerprint, number: Number) {
+// Accepts every report of this stamp that's waiting.
+pub fn settle(edit db: State, find: Fingerprint, number: Number) {
   for (id, report) in db.reports.all_with_key(it => it.waiting, find.index_key()).to_list() {
     db.reports.put(id, Report { ..report, status: :accepted(number) })
   }

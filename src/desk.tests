@@ -22,6 +22,12 @@ pub fn accept_report(cataloger: TestClient, id: Int) -> Text {
   cataloger.send(acceptance(cataloger, id)).label()
 }
 
+// Has the admin report and accept each of these, and returns their numbers.
+pub fn list_stamps(finds: [Features]) -> List<Text> {
+  admin = signed_in("admin")
+  finds.map(find => accept_report(admin, send_report(admin, find)))
+}
+
 fn credits() -> List<Text> {
   anonymous().send(Server.catalog.list()).map(stamp => "{stamp.number.label()} {stamp.finder}")
 }

@@ -13,8 +13,13 @@ pub fn numbers_are_permanent(before: State, after: State) -> Bool {
   after.entries.all_old_rows(before.entries, _ => false)
 }
 
+pub fn notices_are_permanent(before: State, after: State) -> Bool {
+  after.notices.all_old_rows(before.notices, _ => false)
+}
+
 pub fn catalog_is_unchanged(before: State, after: State) -> Bool {
   after.entries.all_changes(before.entries, (_, _, _) => false)
+    and after.notices.all_changes(before.notices, (_, _, _) => false)
     and after.designs.all_changes(before.designs, (_, _, _) => false)
 }
 

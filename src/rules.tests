@@ -3,10 +3,11 @@
 import server/private_rows { Private }
 import server/saved_state
 import ../share/features { Features }
+import ../share/numbers { Number }
 import ./identity { Fingerprint }
 import ./roles { Role }
 import ./specimens { numbered, specimen }
-import ./state { Entry, Remarks, Status }
+import ./state { Entry, Notice, Remarks, Status, Withdrawal }
 
 // Credits the first report that has these features, unless it's given another.
 fn put_entry(edit db: State, label: Str, features: Features, credit: Int? = none) {
@@ -35,11 +36,24 @@ fn set_status(edit db: State, id: Int, status: Status) {
   _ = db.reports.update(id, report => { report.status = status })
 }
 
+const listing = Notice {
+  number: Number { main: 1 },
+  event: :listed,
+  cataloger_id: "cat",
+  at: Moment.epoch(),
+}
+
+const withdrawal = Notice {
+  ..listing,
+  event: :withdrawn(Withdrawal { reason: "A fake.", see: none }),
+}
+
 // No. 1 is published, from report 1. Ann and then Bo have reported it on laid paper. Cy has
 // reported the 10c, and No. 1 again.
 fn starting_state() -> State {
   var db = State {}
   put_entry(edit db, "1", specimen())
+  db.notices.put(1, listing)
   put_report(edit db, 1, "cat", specimen(), :accepted(numbered("1")))
   put_report(edit db, 2, "ann", specimen(paper: :laid))
   put_report(edit db, 3, "bo", specimen(paper: :laid))
@@ -67,6 +81,13 @@ test "not even a cataloger can change or remove a published number" {
   expect outcome("cat", db => db.entries.remove((1, 0))).contains("never changed")
   expect outcome("cat", db => put_entry(edit db, "1", specimen(value: 10)))
     .contains("never changed")
+}
+
+test "only a cataloger can add a notice, and nobody can edit or erase one" {
+  expect outcome("cat", db => db.notices.put(2, withdrawal)) == "allowed"
+  expect outcome("ann", db => db.notices.put(2, withdrawal)).contains("only a cataloger")
+  expect outcome("cat", db => db.notices.put(1, withdrawal)).contains("never edited")
+  expect outcome("cat", db => db.notices.remove(1)).contains("never edited")
 }
 
 test "only a cataloger can publish a number" {

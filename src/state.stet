@@ -30,6 +30,19 @@ pub EntryIndexes is store.Indexes<(Int, Int), Entry> {
   }
 }
 
+// `see` is an entry that readers should look at instead.
+pub data Withdrawal { reason: Reason, see: Number? }
+pub type Event = listed | withdrawn(Withdrawal) | restored(Reason)
+
+// Something that the bureau has announced about a number.
+pub data Notice { number: Number, event: Event, cataloger_id: Text, at: Moment }
+
+pub data NoticeIndexes { number: store.Index<(Int, Int)> }
+
+pub NoticeIndexes is store.Indexes<Int, Notice> {
+  fn add_keys(edit self, _id: Int, notice: Notice) { @number.add(notice.number.position()) }
+}
+
 pub type Status = waiting | accepted(Number) | declined | taken_back
 
 // `design` is the name as the collector spelled it.
@@ -64,7 +77,8 @@ pub type State {
   // By their number's position.
   pub entries: store.Table<(Int, Int), Entry, store.InMemory, EntryIndexes> = store.Table(),
 
-  // Ids count up from 1, so they say which report came first even if the clock can't.
+  // These ids count up from 1, so they say which row came first even if the clock can't.
+  pub notices: store.Table<Int, Notice, store.InMemory, NoticeIndexes> = store.Table(),
   pub reports: store.Table<Int, Report, store.InMemory, ReportIndexes> = store.Table(),
   pub remarks: store.Table<Int, Private<Remarks>> = store.Table(),  // by report id
 }
@@ -93,7 +107,7 @@ pub State is saved_state.Stored {
   // saved. A rule that's followed by `proved require` is also proved for every mutation.
   fn rules(before: State, after: State, edit tx: saved_state.Tx) {
     // A new table won't compile until it's listed here, as a reminder to give it a rule.
-    State { names: _, designs: _, entries: _, reports: _, remarks: _ } = after
+    State { names: _, designs: _, entries: _, notices: _, reports: _, remarks: _ } = after
     is_cataloger = tx.role >= Role.cataloger.rank()
 
     own_name = is_cataloger or rules.only_own_name_changes(before, after, tx.user_id)
@@ -104,6 +118,12 @@ pub State is saved_state.Stored {
       rules.numbers_are_permanent(before, after),
     )
     proved require permanent
+
+    on_record = tx.keeps_rule(
+      "a notice is never edited or erased",
+      rules.notices_are_permanent(before, after),
+    )
+    proved require on_record
 
     by_cataloger = tx.keeps_rule(
       "only a cataloger can change the catalog",

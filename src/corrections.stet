@@ -1,0 +1,62 @@
+// How a cataloger corrects the catalog without changing a number.
+import calls { Seen }
+import server/backend { Staff, Tx }
+import ../share/numbers { Number }
+import ./catalog
+import ./catalog { Revision }
+import ./desk
+import ./history
+import ./state { Reason, State, Withdrawal }
+
+// `see` is the number that readers should look at instead, as it was typed.
+export mutation withdraw(
+  _: Staff,
+  edit db: State,
+  edit tx: Tx,
+  seen: Seen<Revision>,
+  reason: Reason,
+  see: Text?,
+) {
+  number = catalog.entry(db, seen.value.number).number
+  if history.withdrawal(db, number) is not none {
+    fail calls.invalid("No. {number.label()} has already been withdrawn.")
+  }
+
+  seen.check_unchanged(Revision(db, number))
+  instead: Number? = if see is some(typed) { replacement(db, number, typed) } else { none }
+  history.announce(edit db, tx, number, :withdrawn(Withdrawal { reason, see: instead }))
+}
+
+fn replacement(db: State, withdrawn: Number, typed: Str) -> Number {
+  number =
+    Number.parse(typed) else fail calls.invalid("Enter a number such as 12 or 12a.", field: "see")
+  if not db.entries.has(number.position()) {
+    fail calls.invalid("There's no No. {number.label()} in the catalog.", field: "see")
+  }
+
+  if number == withdrawn or history.withdrawal(db, number) is not none {
+    fail calls.invalid("Choose another entry, which isn't withdrawn.", field: "see")
+  }
+
+  number
+}
+
+export mutation restore(
+  _: Staff,
+  edit db: State,
+  edit tx: Tx,
+  seen: Seen<Revision>,
+  reason: Reason,
+) {
+  entry = catalog.entry(db, seen.value.number)
+  number = seen.value.number
+  if history.withdrawal(db, number) is none {
+    fail calls.invalid("No. {number.label()} is already listed.")
+  }
+
+  seen.check_unchanged(Revision(db, number))
+  history.announce(edit db, tx, number, :restored(reason))
+
+  // Anyone who has reported it since it was withdrawn now has their answer.
+  desk.settle(edit db, entry.fingerprint, number)
+}

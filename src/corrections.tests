@@ -1,0 +1,96 @@
+import server/scenarios { TestClient, anonymous }
+import ./account { joined, signed_in }
+import ./catalog { Details }
+import ./desk { accept_report, list_stamps, send_report }
+import ./main { play }
+import ./reports
+import ./specimens { numbered, specimen }
+
+with scenarios
+
+pub fn look_up(label: Str) -> Details { anonymous().send(Server.catalog.details(label)) }
+
+pub fn withdraw_entry(cataloger: TestClient, label: Str, see: Text? = none) {
+  cataloger.send(Server.corrections.withdraw(Seen.of(look_up(label).revision), "A fake.", see))
+}
+
+pub fn restore_entry(cataloger: TestClient, label: Str) {
+  cataloger.send(Server.corrections.restore(Seen.of(look_up(label).revision), "It's genuine."))
+}
+
+test "a withdrawn number leads to its explanation" {
+  play(() => {
+    _ = list_stamps([specimen(), specimen(paper: :laid)])
+    withdraw_entry(signed_in("admin"), "1a", see: "1")
+    expect look_up("1A").stamp.withdrawal == Withdrawal { reason: "A fake.", see: numbered("1") }
+    expect look_up("1").stamp.withdrawal is none
+    expect look_up("1b") fails e and e.message == "No. 1b has never been published."
+  })
+}
+
+test "the latest number and letter aren't given out again once they're withdrawn" {
+  play(() => {
+    cat = signed_in("admin")
+    for label in list_stamps([specimen(), specimen(paper: :laid), specimen(value: 10)]) {
+      withdraw_entry(cat, label)
+    }
+
+    expect list_stamps([specimen(paper: :chalky), specimen(value: 20)]) == ["1b", "3"]
+  })
+}
+
+test "a withdrawn stamp that's found again has its old number, credit and history" {
+  play(() => {
+    (cat, ann, bo) = (signed_in("admin"), joined("ann"), joined("bo"))
+    withdraw_entry(cat, accept_report(cat, send_report(ann, specimen())))
+    again = send_report(bo, specimen())
+    if each(true, false) { _ = accept_report(cat, again) } else { restore_entry(cat, "1") }
+
+    found = look_up("1")
+    expect found.stamp.withdrawal is none and found.stamp.finder == "ann" and found.family.size == 1
+    expect found.history.map(it => it.event) is [:listed, :withdrawn(_), :restored(_)]
+    expect bo.send(Server.reports.mine())[0].status == :accepted(numbered("1"))
+  })
+}
+
+test "readers can only be sent to another entry that stands" {
+  play(() => {
+    cat = signed_in("admin")
+    _ = list_stamps([specimen(), specimen(value: 10)])
+    withdraw_entry(cat, "2")
+    for (see, refusal) in [
+      ("1", "another"), ("2", "another"), ("3", "no No. 3"), ("x", "such as"),
+    ] {
+      expect withdraw_entry(cat, "1", see: see) fails e and e.message.contains(refusal)
+    }
+
+    expect look_up("1").stamp.withdrawal is none
+  })
+}
+
+test "a screen that's behind can't repeat a correction, or undo a newer one" {
+  play(() => {
+    cat = signed_in("admin")
+    _ = list_stamps([specimen()])
+    late_withdrawal = Server.corrections.withdraw(Seen.of(look_up("1").revision), "Late.", none)
+    withdraw_entry(cat, "1")
+    expect cat.send(late_withdrawal) fails e and e.message == "No. 1 has already been withdrawn."
+
+    late_restoration = Server.corrections.restore(Seen.of(look_up("1").revision), "Late.")
+    restore_entry(cat, "1")
+    expect cat.send(late_restoration) fails e and e.message == "No. 1 is already listed."
+    expect cat.send(late_withdrawal) fails e and e.code == "changed_elsewhere"
+    withdraw_entry(cat, "1")
+    expect cat.send(late_restoration) fails e and e.code == "changed_elsewhere"
+  })
+}
+
+test "a collector can't withdraw or restore an entry, even their own" {
+  play(() => {
+    (cat, ann) = (signed_in("admin"), joined("ann"))
+    _ = accept_report(cat, send_report(ann, specimen()))
+    expect withdraw_entry(ann, "1") fails e and e.kind is :forbidden
+    withdraw_entry(cat, "1")
+    expect restore_entry(ann, "1") fails e and e.kind is :forbidden
+  })
+}
