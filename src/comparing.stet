@@ -1,0 +1,54 @@
+// Compares a description with the catalog. Anyone may, and nothing is saved.
+import ../share/features { Feature, Features }
+import ./catalog { Stamp }
+import ./identity
+import ./identity { Fingerprint }
+import ./likeness
+import ./numbering
+import ./numbering { Verdict }
+import ./state { State }
+
+const max_neighbors = 4
+
+pub data Neighbor { stamp: Stamp, differences: List<Feature> }
+
+// If the design is new, `similar_designs` has the listed ones that may have been meant.
+pub data Comparison {
+  find: Features,
+  verdict: Verdict,
+  closest: List<Neighbor>,
+  similar_designs: List<Text>,
+}
+
+export query compare(db: State, features: Features) -> Comparison by anyone {
+  find = identity.checked_fingerprint(features)
+  var similar = Map<Text, Text>()
+  for row in db.designs.all() {
+    if likeness.are_similar(find.design_key, row.key()) { similar[row.key()] = row.value() }
+  }
+
+  Comparison {
+    find: find.named(db.designs.get(find.design_key) else features.design),
+    verdict: numbering.judge(db, find),
+    closest: closest(db, find, similar),
+    similar_designs: if db.designs.has(find.design_key) { [] } else { similar.values() },
+  }
+}
+
+// An entry that has neither a similar design nor the same value isn't close at all.
+fn closest(db: State, find: Fingerprint, similar: Map<Text, Text>) -> List<Neighbor> {
+  var nearby = db.entries.all().values()
+  nearby.retain(it => similar.has(it.fingerprint.design_key) or it.fingerprint.value == find.value)
+  nearby.sort_by(
+    it => likeness.distance(find, it.fingerprint, similar.has(it.fingerprint.design_key))
+  )
+  nearby.truncate(max_neighbors)
+  nearby.map(entry => Neighbor {
+    stamp: Stamp(db, entry),
+    differences: likeness.differences(find, entry.fingerprint),
+  })
+}
+
+export query design_names(db: State) -> List<Text> by anyone {
+  db.designs.all().map(row => Text(row.value()))
+}
