@@ -37,6 +37,13 @@ pub data Features {
 // What collectors call the stamp, as in "5c Frigatebird".
 pub fn Features.title(self) -> Text { "{face_value.label(@value)} {@design}" }
 
+// What tells it from its varieties, as in "Laid paper, crown, perf 14".
+pub fn Features.particulars(self) -> Text {
+  mark: Text = if @watermark is :unmarked { "no watermark" } else { @watermark.label.lower_ascii() }
+  prefix = if @perforation.across is none { "" } else { "perf " }
+  "{@paper.label} paper, {mark}, {prefix}{@perforation.label().lower_ascii()}"
+}
+
 pub table Feature | label: Str {
   design          | "Design"
   value           | "Face value"

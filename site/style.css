@@ -23,3 +23,26 @@ h1, h2, h3, p, dd { overflow-wrap: anywhere }
 .sign-in-again > .row { order: -1 }
 .sign-in-again::backdrop { background: var(--background) }
 fieldset[name=code] { display: contents }
+
+/* The black card that stamps are shown on. It's the same in light and dark. */
+.mount {
+  --mount: #262626;
+  display: flex; flex: none; justify-content: center; border-radius: var(--radius);
+  background: var(--mount); print-color-adjust: exact;
+}
+
+.catalog-number { color: var(--primary-text); font-weight: 700; margin-inline-end: 0.15em }
+.written { white-space: pre-line; overflow-wrap: anywhere }
+
+/* A stamp's sketch, with what's known of it alongside. */
+.specimen { display: grid; grid-template-columns: minmax(0, 1fr); gap: 2rem; align-items: start }
+@media (min-width: 56rem) { .specimen { grid-template-columns: 23rem minmax(0, 1fr) } }
+
+.callout {
+  --accent-ink: var(--primary-text);
+  display: grid; gap: 0.35rem; padding: 1rem 1.25rem; border-radius: var(--radius);
+  border: 1px solid color-mix(in oklab, var(--accent-ink) 35%, transparent);
+  background: color-mix(in oklab, var(--accent-ink) 8%, var(--card));
+}
+.callout h2 { color: var(--accent-ink) }
+.callout.is-withdrawn { --accent-ink: light-dark(#a32318, #f59d92) }

@@ -1,0 +1,76 @@
+// One number's permanent page.
+import locale
+import ../../src/catalog { PastEvent }
+import ../../src/state { Event, Withdrawal }
+import ./layout { Layout }
+import ./sketch
+import ./stamp_parts { Album, FeatureList, NumberLink }
+
+view EntryScreen(label: Text) at "/no/{label}" in Layout {
+  live details = await Server.catalog.details(label)
+  live stamp = @details.stamp
+  live number = @stamp.number
+
+  <title>"No. {@number.label()}, {@stamp.features.title()}"</title>
+  <header>
+    <hgroup>
+      <h1><b class="catalog-number">"No. {@number.label()}"</b>" {@stamp.features.title()}"</h1>
+      <p>"First reported by {@stamp.finder}"</p>
+    </hgroup>
+  </header>
+  if @stamp.withdrawal is some(withdrawal) { <Explanation withdrawal={withdrawal}/> }
+  <div class="specimen">
+    <figure>
+      <sketch.BothSides features={@stamp.features}/>
+      <figcaption>"The front and the back, sketched from the listed features"</figcaption>
+    </figure>
+    <div class="columns">
+      <div><h2>"Features"</h2><FeatureList features={@stamp.features}/></div>
+      <div><h2>"History"</h2><History events={@details.history}/></div>
+    </div>
+  </div>
+  if @details.family.size > 1 {
+    <section>
+      <h2>"No. {@number.main} and its varieties"</h2>
+      <Album stamps={@details.family} current={@number}/>
+    </section>
+  }
+}
+
+view Explanation(withdrawal: Withdrawal) {
+  <div class="callout is-withdrawn">
+    <h2>"This entry has been withdrawn"</h2>
+    <p class="written">{withdrawal.reason}</p>
+    if withdrawal.see is some(other) { <p>"See " <NumberLink number={other}/> " instead."</p> }
+    <p class="muted">"Its number will never be given to another stamp."</p>
+  </div>
+}
+
+view History(events: List<PastEvent>) {
+  <ol class="list history">
+    for i, past in events key i {
+      <li>
+        <div>
+          "{past_tense(past.event)} on {locale.moment_date(past.at)}"
+          if reason_for(past.event) is some(reason) { <small class="written">{reason}</small> }
+        </div>
+      </li>
+    }
+  </ol>
+}
+
+pub fn past_tense(event: Event) -> Text {
+  match event {
+    :listed => "Listed"
+    :withdrawn(_) => "Withdrawn"
+    :restored(_) => "Restored"
+  }
+}
+
+pub fn reason_for(event: Event) -> Text? {
+  match event {
+    :listed => none
+    :withdrawn(withdrawal) => withdrawal.reason
+    :restored(reason) => reason
+  }
+}
