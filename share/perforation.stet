@@ -6,6 +6,9 @@ pub type Gauge = Int where 14 <= it <= 36
 // An edge that has no holes is none.
 pub data Perforation { across: Gauge?, down: Gauge? }
 
+// For sorting and comparing, an edge with no holes counts as 0.
+pub fn Perforation.gauges(self) -> (Int, Int) { (@across else 0, @down else 0) }
+
 pub fn gauge_label(gauge: Gauge?) -> Text {
   halves = gauge else return "imperf"
   if halves % 2 == 0 { "{halves / 2}" } else { "{halves / 2}½" }

@@ -9,6 +9,8 @@
   --background: light-dark(#faf7f0, #171614);
 }
 
+h1, h2, h3 { font-family: var(--font-heading); letter-spacing: -0.01em }
+figcaption { margin-top: 0.4rem; color: var(--muted-foreground); font-size: 0.8rem }
 h1 { font-size: 2.1rem }
 h2 { font-size: 1.35rem }
 h1, h2, h3, p, dd { overflow-wrap: anywhere }
@@ -44,5 +46,6 @@ fieldset[name=code] { display: contents }
   border: 1px solid color-mix(in oklab, var(--accent-ink) 35%, transparent);
   background: color-mix(in oklab, var(--accent-ink) 8%, var(--card));
 }
+.callout > * { margin: 0 }
 .callout h2 { color: var(--accent-ink) }
 .callout.is-withdrawn { --accent-ink: light-dark(#a32318, #f59d92) }

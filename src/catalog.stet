@@ -1,5 +1,6 @@
 // The published entries, which anyone may read.
 import calls
+import fields
 import ../share/features { Features }
 import ../share/numbers { Number }
 import ./access
@@ -7,6 +8,8 @@ import ./history
 import ./state { Entry, Event, State, Withdrawal }
 
 pub data Stamp { number: Number, features: Features, finder: Text, withdrawal: Withdrawal? }
+
+pub Stamp is fields.Fields
 
 pub fn Stamp.new(db: State, saved: Entry) -> Stamp {
   design = db.designs.get(saved.fingerprint.design_key)
@@ -19,12 +22,16 @@ pub fn Stamp.new(db: State, saved: Entry) -> Stamp {
   }
 }
 
+pub fn Stamp.status(self) -> Text {
+  if @withdrawal is none { "Listed" } else { "Withdrawn" }
+}
+
 pub fn entry(db: State, number: Number) -> Entry {
   db.entries.get(number.position())
     else fail calls.not_found("No. {number.label()} has never been published.")
 }
 
-export query list(db: State) -> List<Stamp> by anyone {
+pub fn all_stamps(db: State) -> List<Stamp> {
   db.entries.all().values().map(saved => Stamp(db, saved))
 }
 

@@ -8,10 +8,6 @@ import ./specimens { specimen }
 
 with scenarios
 
-test "a visitor is told that a new catalog is empty" with test_tabs {
-  play(() => { expect open_tab("/").is_visible("No stamps are listed yet.") })
-}
-
 test "a number's page has its features, its finder and its varieties" with test_tabs {
   play(() => {
     _ = list_stamps([specimen(), specimen(value: 10)])

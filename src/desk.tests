@@ -1,8 +1,9 @@
 import tasks
+import extra/data_table { Query }
 import server/scenarios { TestClient, anonymous, kill, start }
 import ../share/features { Features }
 import ./account { joined, signed_in }
-import ./catalog
+import ./browsing
 import ./main { play }
 import ./people { invited }
 import ./specimens { numbered, specimen }
@@ -29,7 +30,8 @@ pub fn list_stamps(finds: [Features]) -> List<Text> {
 }
 
 fn credits() -> List<Text> {
-  anonymous().send(Server.catalog.list()).map(stamp => "{stamp.number.label()} {stamp.finder}")
+  listing = anonymous().send(Server.browsing.list(Query {}))
+  listing.page.rows.map(stamp => "{stamp.number.label()} {stamp.finder}")
 }
 
 test "the earlier of two identical reports is credited, whichever is accepted" {

@@ -62,7 +62,7 @@ pub fn Fingerprint.issue(self) -> Issue { (@design_key, @value) }
 pub type IndexKey = (Text, Int, Int, Int, Int, Int)
 
 pub fn Fingerprint.index_key(self) -> IndexKey {
-  (across, down) = (@perforation.across else 0, @perforation.down else 0)
+  (across, down) = @perforation.gauges()
   (@design_key, @value, Int(@paper), Int(@watermark), across, down)
 }
 

@@ -55,9 +55,8 @@ pub fn distance(
     2
   }
 
-  (ours, theirs) = (find.perforation, other.perforation)
-  hole_gap =
-    gap(ours.across else 0, theirs.across else 0) + gap(ours.down else 0, theirs.down else 0)
+  (ours, theirs) = (find.perforation.gauges(), other.perforation.gauges())
+  hole_gap = gap(ours.0, theirs.0) + gap(ours.1, theirs.1)
   value_gap = gap(find.value, other.value)
   (design_gap, value_gap > 0, differences(find, other).size, hole_gap, value_gap)
 }

@@ -6,8 +6,10 @@
 .album a { position: relative; display: grid; gap: 0.2rem; color: inherit; text-decoration: none }
 .album .mount { margin-bottom: 0.35rem; padding: 1.2rem 0; font-size: 10.5px }
 .album a:hover .mount, .album a[aria-current] .mount { outline: 3px solid var(--primary); outline-offset: 2px }
-.album h3 { font-size: 1.05rem; font-weight: 400 }
-.album small { color: var(--muted-foreground); line-height: 1.35 }
+.album h3 { margin: 0; font-size: 1.05rem; font-weight: 400; line-height: 1.25 }
+.album .catalog-number { display: block }
+.album .catalog-number::before { content: "No. " }
+.album small { margin: 0; color: var(--muted-foreground); line-height: 1.35 }
 
 .is-withdrawn :global(.stamp) { filter: grayscale(1); opacity: 0.45 }
 .overprint {
@@ -17,6 +19,6 @@
 }
 
 .features { display: block }
-.features div { display: grid; grid-template-columns: 7.5rem 1fr; padding: 0.55rem 0; border-bottom: 1px solid var(--border) }
+.features div { display: grid; grid-template-columns: 7.5rem 1fr; align-items: baseline; padding: 0.55rem 0; border-bottom: 1px solid var(--border) }
 .features dt { color: var(--muted-foreground); font-weight: 400 }
 .features dd { margin: 0 }

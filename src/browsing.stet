@@ -1,0 +1,60 @@
+// Searching and sorting the published list, which anyone may do.
+import text_search
+import extra/data_table { Query, ServerPage }
+import extra/text_order
+import ../share/face_value
+import ./catalog
+import ./catalog { Stamp }
+import ./state { State }
+
+// `stamps` and `varieties` count only the entries that stand.
+pub data Totals { stamps: Int, varieties: Int, withdrawn: Int }
+pub data Listing { page: ServerPage<Stamp>, totals: Totals }
+
+export query list(db: State, query: Query) -> Listing by anyone {
+  var stamps = catalog.all_stamps(db)
+  totals = Totals {
+    stamps: stamps.count(it => it.withdrawal is none and it.number.variety == 0),
+    varieties: stamps.count(it => it.withdrawal is none and it.number.variety > 0),
+    withdrawn: stamps.count(it => it.withdrawal is not none),
+  }
+
+  filter_by(edit stamps, query.filter_values("paper"), it => it.features.paper.name)
+  filter_by(edit stamps, query.filter_values("watermark"), it => it.features.watermark.name)
+  filter_by(edit stamps, query.filter_values("status"), it => it.status())
+  for word in Set.of(query.search_words()) {
+    if word != "no." { stamps.retain(stamp => mentions(stamp, word)) }
+  }
+
+  sort(edit stamps, query.order("number"))
+  Listing { page: query.page_of(stamps), totals }
+}
+
+fn filter_by(edit stamps: List<Stamp>, wanted: [Text], value_of: fn(Stamp) -> Text) {
+  if not wanted.is_empty() { stamps.retain(stamp => wanted.has(value_of(stamp))) }
+}
+
+// A number or a value has to match whole, so that 1 finds 1a and not 12, and 5c doesn't find 25c.
+fn mentions(stamp: Stamp, word: Str) -> Bool {
+  Stamp { number, features, finder, .. } = stamp
+  prose = "{features.design} {features.paper.label} {features.watermark.label} {finder}"
+  word == number.label()
+    or word == "{number.main}"
+    or word == face_value.label(features.value)
+    or text_search.contains(prose, word)
+}
+
+// The stamps come in the order of their numbers, which breaks any tie.
+fn sort(edit stamps: List<Stamp>, order: data_table.Sort) {
+  match order.field {
+    "design" => text_order.sort_by(edit stamps, it => it.features.design)
+    "value" => stamps.sort_by(it => it.features.value)
+    "paper" => text_order.sort_by(edit stamps, it => it.features.paper.label)
+    "watermark" => text_order.sort_by(edit stamps, it => it.features.watermark.label)
+    "perforation" => stamps.sort_by(it => it.features.perforation.gauges())
+    "finder" => text_order.sort_by(edit stamps, it => it.finder)
+    else => {}
+  }
+
+  if order.is_descending { stamps.reverse() }
+}

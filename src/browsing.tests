@@ -1,0 +1,80 @@
+import test_tabs { BrowserTab, css, open_tab }
+import server/scenarios { anonymous }
+import ./account { signed_in }
+import ./corrections { withdraw_entry }
+import ./desk { list_stamps }
+import ./main { play }
+import ./specimens { specimen }
+
+with scenarios
+
+// These become 1, 2, 1a, 3, 2a and 4, and 2a is withdrawn.
+fn list_six() {
+  _ = list_stamps([
+    specimen(),
+    specimen(design: "Schooner", value: 25),
+    specimen(paper: :laid, across: 25),
+    specimen(design: "Green Turtle", value: 100),
+    specimen(design: "Schooner", value: 25, watermark: :star),
+    specimen(value: 2),
+  ])
+  withdraw_entry(signed_in("admin"), "2a")
+}
+
+fn numbers_on(tab: BrowserTab) -> Text { tab.texts(css(".catalog-number")).join(" ") }
+
+test "a visitor is told that a new catalog is empty" with test_tabs {
+  play(() => { expect open_tab("/").is_visible("No stamps are listed yet.") })
+}
+
+test "the album is in catalog order, and counts a withdrawn entry apart" with test_tabs {
+  play(() => {
+    list_six()
+    tab = open_tab("/")
+    expect numbers_on(tab) == "1 1a 2 2a 3 4"
+    expect tab.has_text(css("hgroup"), "4 stamps and 1 variety listed, 1 withdrawn.")
+    expect tab.texts(css(".is-withdrawn h3")) == ["2a 25c Schooner"]
+  })
+}
+
+test "a search matches words anywhere, but numbers and values only whole" with test_tabs {
+  play(() => {
+    list_six()
+    tab = open_tab("/")
+    searches = [
+      ("2", "2 2a"), ("No. 1A", "1a"), ("5c", "1 1a"), ("$1", "3"), ("frig laid", "1a"),
+      ("kiwi", ""),
+    ]
+    for (words, found) in searches {
+      tab.type("Search by number, design or value", words)
+      test_tabs.wait(1s)
+      expect numbers_on(tab) == found
+    }
+
+    expect tab.is_visible("No entry matches that.")
+  })
+}
+
+test "the table has every feature, and can be sorted and filtered" with test_tabs {
+  play(() => {
+    list_six()
+    tab = open_tab("/")
+    tab.click("Table")
+    tab.click(css("th button", text: "Face value"))
+    expect numbers_on(tab) == "4 1 1a 2 2a 3"
+    (filter, choice) = each(("Watermark", "Star"), ("Status", "Withdrawn"))
+    tab.click(css(".catalog-tools button", text: filter))
+    tab.click(choice)
+    expect tab.texts(css("td"))
+      == ["2a", "Schooner", "25c", "Wove", "Star", "14", "The Bureau", "Withdrawn"]
+  })
+}
+
+test "No. 10 comes after No. 9, and a page starts where the last one ends" {
+  play(() => {
+    _ = list_stamps(List.filled_by(12, i => specimen(value: i + 1)))
+    second = anonymous().send(Server.browsing.list(Query { page: 2, page_size: 8 })).page
+    expect second.rows.map(it => it.number.label()) == ["9", "10", "11", "12"]
+      and second.total == 12
+  })
+}

@@ -1,0 +1,43 @@
+// A lifelike catalog, for looking at the screens with `stet eval`.
+import calls
+import ./account { joined }
+import ./corrections
+import ./desk { accept_report, send_report }
+import ./people { invited }
+import ./reports
+import ./specimens { specimen }
+
+// Afterward, `signed_in("Edith")` is the cataloger and `signed_in("Tomas")` is a collector.
+pub fn fill_catalog() {
+  (edith, _) = invited("Edith", :cataloger)
+  collectors = [joined("Tomas"), joined("Marisol"), joined("Kwame")]
+  finds = [
+    specimen(design: "Queen Adelaide", value: 1, across: none, down: none),
+    specimen(design: "Queen Adelaide", value: 2),
+    specimen(),
+    specimen(paper: :laid),
+    specimen(watermark: :crown_inverted, across: 25),
+    specimen(paper: :toned),
+    specimen(design: "Mail Schooner", value: 10, watermark: :anchor, across: 22, down: 22),
+    specimen(design: "Mail Schooner", value: 10, paper: :granite, watermark: :anchor),
+    specimen(design: "Green Turtle", value: 15, paper: :chalky, watermark: :shell),
+    specimen(design: "Coconut Palms", value: 25, watermark: :star),
+    specimen(design: "Cape Mercy Light", value: 50, watermark: :unmarked),
+    specimen(design: "Fort Orrin", value: 100, paper: :pelure),
+    specimen(design: "Hibiscus", value: 250, paper: :chalky),
+  ]
+  for i, find in finds {
+    _ = accept_report(edith, send_report(collectors[i % 3], find))
+  }
+
+  stained = "The only known copy proved to be ordinary wove paper, stained by its album page."
+  seen = calls.Seen.of(corrections.look_up("3c").revision)
+  edith.send(Server.corrections.withdraw(seen, stained, "3"))
+
+  turtle = specimen(design: "Green turtle", value: 15, paper: :laid, watermark: :shell, down: 25)
+  _ = collectors[0].send(Server.reports.send(turtle, "On a 1954 cover from Port Amity."))
+  _ = collectors[1].send(Server.reports.send(turtle, "A mint pair, from my grandfather's album."))
+  _ = send_report(collectors[2], specimen(design: "Queen Conch", value: 30))
+  slip = send_report(collectors[0], specimen(design: "Frigatebrid"))
+  edith.send(Server.desk.decline(slip, "This is No. 3, with a slip in the design's name."))
+}
