@@ -7,4 +7,12 @@ pub fn label(cents: Cents) -> Text {
   if cents % 100 == 0 { "${cents / 100}" } else { "${cents / 100}.{(cents % 100).zero_pad(2)}" }
 }
 
-expect label(99) == "99c" and label(100) == "$1" and label(205) == "$2.05"
+// Reads a value such as 5c or $2.50. It needs its unit, since a bare 5 could be either.
+pub fn parse(typed: Str) -> Cents? {
+  text = typed.replace(" ", "").replace("¢", "c").lower_ascii()
+  if text.strip_suffix("c") is some(digits) { return Cents.of(try digits.parse_digits(10)) }
+  (whole, fraction) = (try text.strip_prefix("$")).cut('.')
+  hundredths = fraction else "00"
+  if hundredths.size != 2 { return none }
+  Cents.of(try "{whole}{hundredths}".parse_digits(10))
+}

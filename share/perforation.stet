@@ -1,7 +1,9 @@
 // The spacing of the holes along a stamp's edges.
 
 // Collectors count the holes in 2 cm, to the nearest half. This counts those halves, so 29 is 14½.
-pub type Gauge = Int where 14 <= it <= 36
+pub type Gauge = Int where min_gauge <= it <= max_gauge
+pub const min_gauge = 14
+pub const max_gauge = 36
 
 // An edge that has no holes is none.
 pub data Perforation { across: Gauge?, down: Gauge? }

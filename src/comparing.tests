@@ -1,3 +1,4 @@
+import test_tabs { css, open_tab }
 import server/scenarios { anonymous }
 import ./account { signed_in }
 import ./corrections { withdraw_entry }
@@ -51,5 +52,56 @@ test "a withdrawn entry is still recognized" {
     withdraw_entry(signed_in("admin"), "1")
     expect compared(specimen()).verdict == Verdict { standing: :withdrawn, number: numbered("1") }
     expect neighbors(specimen()) == ["1: "]
+  })
+}
+
+// ## Through the page
+
+test "the verdict and the differences follow what a visitor describes" with test_tabs {
+  play(() => {
+    _ = list_stamps([specimen(), specimen(paper: :laid)])
+    tab = open_tab("/identify")
+    tab.type("Design", "frigate bird")
+    tab.type("Face value", "5")
+    expect tab.is_visible("Write it as 5c or $2.50.") and tab.count(css(".callout")) == 0
+    tab.type("Face value", "5c")
+    tab.click("Crown")
+    expect tab.is_visible("All five features match No. 1.")
+
+    tab.click("Laid")
+    tab.type("Down the side", "12½")
+    expect tab.is_visible("It has the design and value of No. 1. Accepted now, it would be No. 1b.")
+    expect tab.texts(css(".neighbors a")) == ["No. 1a", "No. 1"]
+    expect tab.texts(css(".neighbors p")) == [
+      "Perforation: 14, where the find has 14 × 12½",
+      "Paper: Wove, where the find has Laid",
+      "Perforation: 14, where the find has 14 × 12½",
+    ]
+
+    tab.type("Face value", "$5")
+    expect tab.is_visible("A new stamp") and tab.has_text(css(".callout"), "it would be No. 2.")
+  })
+}
+
+test "a misspelled design can be put right with one press" with test_tabs {
+  play(() => {
+    _ = list_stamps([specimen()])
+    tab = open_tab("/identify?design=Frigatebrid&face=5c&watermark=crown")
+    expect tab.is_visible("A new stamp")
+    tab.click("Frigatebird")
+    expect tab.is_visible("Already listed")
+    tab.type("Design", "???")
+    expect tab.is_visible("Name the design in words.")
+  })
+}
+
+test "an entry's page starts a description with all of its features" with test_tabs {
+  play(() => {
+    _ = list_stamps([
+      specimen(design: "Sea & Sky", value: 250, paper: :toned, across: none, down: 23),
+    ])
+    tab = open_tab("/no/1")
+    tab.click("Compare yours")
+    expect tab.is_visible("All five features match No. 1.") and tab.is_checked("Toned")
   })
 }

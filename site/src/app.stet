@@ -6,6 +6,7 @@ import ./layout { Layout }
 import ./account_screen
 import ./catalog_screen
 import ./entry_screen
+import ./identify_screen
 import ./people_screen
 import ./reset_screens
 import ./sign_in { SignInForm }

@@ -2,6 +2,7 @@
 import locale
 import ../../src/catalog { PastEvent }
 import ../../src/state { Event, Withdrawal }
+import ./identify_screen { identify_link }
 import ./layout { Layout }
 import ./sketch
 import ./stamp_parts { Album, FeatureList, NumberLink }
@@ -17,6 +18,7 @@ view EntryScreen(label: Text) at "/no/{label}" in Layout {
       <h1><b class="catalog-number">"No. {@number.label()}"</b>" {@stamp.features.title()}"</h1>
       <p>"First reported by {@stamp.finder}"</p>
     </hgroup>
+    <a class="button" href={identify_link(@stamp.features)}>"Compare yours"</a>
   </header>
   if @stamp.withdrawal is some(withdrawal) { <Explanation withdrawal={withdrawal}/> }
   <div class="specimen">

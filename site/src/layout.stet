@@ -34,6 +34,7 @@ view Header(profile: Profile?) {
     <a class="brand" href="/"><Icon name={icons.stamp}/>"Saint Orrin Stamp Bureau"</a>
     <nav>
       <NavLink section="" icon={icons.book_open}>"Catalog"</NavLink>
+      <NavLink section="identify" icon={icons.scan_search}>"Identify"</NavLink>
       if profile?.is_cataloger == true {
         <NavLink section="people" icon={icons.users}>"People"</NavLink>
       }

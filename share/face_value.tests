@@ -1,0 +1,15 @@
+expect label(99) == "99c" and label(100) == "$1" and label(205) == "$2.05"
+
+test "a value's label reads back as that value" (cents: Cents) {
+  expect parse(label(cents)) == cents
+}
+
+test "a value is the same however it's written" {
+  expect parse(each("50c", " 50 C", "50¢", "$0.50", "$.50")) == 50
+  expect parse(each("100c", "$1", "$1.00")) == 100
+}
+
+test "a value that's unclear or out of range is refused" {
+  expect parse(each("", "5", "c", "$", "0c", "-5c", "$1.5", "$1.505", "$5c", "1.5c", "$1000"))
+    is none
+}

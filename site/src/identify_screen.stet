@@ -1,0 +1,89 @@
+// Where anyone describes a stamp and sees how it compares with the catalog.
+import calls
+import icons { Icon }
+import ../../share/face_value
+import ../../share/features { DesignName, Features, Paper, Watermark }
+import ../../share/perforation { Gauge, Perforation }
+import ../../src/comparing
+import ./comparison { ClosestEntries, VerdictCallout }
+import ./feature_fields { DesignField, PaperField, PerforationField, ValueField, WatermarkField }
+import ./layout { Layout }
+import ./sketch
+
+// The description is kept in the address, so it can be shared, and lasts through signing in.
+view IdentifyScreen(
+  edit design: Text = "",
+  edit face: Text = "",
+  edit paper: Paper = :wove,
+  edit watermark: Watermark = :unmarked,
+  edit across: Int = 28,
+  edit down: Int = 28,
+) at "/identify" in Layout {
+  live designs = await Server.comparing.design_names()
+  live perforation = Perforation { across: Gauge.of(@across), down: Gauge.of(@down) }
+
+  <title>"Identify a stamp"</title>
+  <header>
+    <hgroup>
+      <h1>"Identify a stamp"</h1>
+      <p>"Describe your find, and see whether it's listed, a new variety or a new stamp."</p>
+    </hgroup>
+  </header>
+  <div class="specimen">
+    <div class="card stack">
+      <DesignField design={edit @design} listed={@designs}/>
+      <ValueField typed={edit @face}/>
+      <PaperField paper={edit @paper}/>
+      <WatermarkField watermark={edit @watermark}/>
+      <PerforationField across={edit @across} down={edit @down}/>
+    </div>
+    if DesignName.of(@design.trim()) is some(name) and face_value.parse(@face) is some(cents) {
+      find = Features {
+        design: name,
+        value: cents,
+        paper: @paper,
+        watermark: @watermark,
+        perforation: @perforation,
+      }
+      <Results find={find} on.pick_design={@design = value}/>
+    } else {
+      <div class="empty">
+        <Icon name={icons.scan_search}/>
+        <p>"Give the design and the face value, and the closest entries will appear here."</p>
+        <p>"A new design or value earns a new number. Any other difference earns a letter."</p>
+      </div>
+    }
+  </div>
+}
+
+// The address of this screen with a description filled in.
+pub fn identify_link(features: Features) -> Href {
+  Features { design, value, paper, watermark, perforation } = features
+  (face, (across, down)) = (face_value.label(value), perforation.gauges())
+  "/identify?design={design}&face={face}&paper={paper.name}&watermark={watermark.name}&across={across}&down={down}"
+}
+
+view Results(find: Features, on.pick_design: Text) {
+  live latest = Server.comparing.compare(find)
+  live kept = calls.keep_previous(@latest)
+
+  if @latest.failure is some(failure) {
+    <p class="alert danger">{failure.message}</p>
+  } else if @kept.value is some(comparison) {
+    <div class="stack results" aria-busy={@kept.is_stale}>
+      <div class="verdict">
+        <sketch.BothSides features={comparison.find}/>
+        <VerdictCallout verdict={comparison.verdict}/>
+      </div>
+      if not comparison.similar_designs.is_empty() {
+        <div class="row">
+          "That design isn't in the catalog. Did you mean:"
+          for name in comparison.similar_designs {
+            <button class="small" on.click={on.pick_design(name)}>{name}</button>
+          }
+        </div>
+      }
+      <ClosestEntries comparison={comparison}/>
+    </div>
+  }
+}
