@@ -15,6 +15,7 @@ h1 { font-size: 2.1rem }
 h2 { font-size: 1.35rem }
 h1, h2, h3, p, dd { overflow-wrap: anywhere }
 .brand { font-family: var(--font-heading); font-size: 1.15rem }
+.stack.roomy { gap: 1.5rem }
 .columns { align-items: start }
 
 .sign-in { width: 100%; max-width: 24rem; margin-inline: auto }
@@ -48,4 +49,6 @@ fieldset[name=code] { display: contents }
 }
 .callout > * { margin: 0 }
 .callout h2 { color: var(--accent-ink) }
-.callout.is-withdrawn { --accent-ink: light-dark(#a32318, #f59d92) }
+.callout:is(.is-new_stamp, .is-accepted) { --accent-ink: light-dark(#1d6b3f, #86d6a5) }
+.callout.is-new_variety { --accent-ink: light-dark(#6b3a94, #cfaaf0) }
+.callout:is(.is-withdrawn, .is-declined) { --accent-ink: light-dark(#a32318, #f59d92) }

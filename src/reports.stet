@@ -5,6 +5,7 @@ import server/backend { Tx, User }
 import server/private_rows { Private }
 import ../share/features { Features }
 import ./access
+import ./history
 import ./identity
 import ./identity { Fingerprint }
 import ./numbering
@@ -13,6 +14,9 @@ import ./state { Note, Remarks, Report, State, Status }
 // Anyone can join, so this keeps one account from burying the cataloger's desk.
 const max_waiting = 50
 
+// Who is credited by the entry that a report was accepted as.
+pub data Credit { finder: Text, is_for_this_report: Bool, is_withdrawn: Bool }
+
 pub data ShownReport {
   key id: Int,
   features: Features,
@@ -20,6 +24,7 @@ pub data ShownReport {
   status: Status,
   note: Text,
   reply: Text,
+  credit: Credit?,
 }
 
 pub ShownReport is fields.Fields
@@ -33,7 +38,23 @@ pub fn shown(db: State, user: User, id: Int) -> ShownReport {
     status: report.status,
     note: remarks.note,
     reply: remarks.reply else "",
+    credit: credit(db, id, report.status),
   }
+}
+
+fn credit(db: State, report_id: Int, status: Status) -> Credit? {
+  :accepted(number) = status else return none
+  entry = db.entries.get(number.position()) else panic("an accepted report has an entry")
+  Credit {
+    finder: access.finder_name(db, entry),
+    is_for_this_report: entry.report_id == report_id,
+    is_withdrawn: history.withdrawal(db, number) is not none,
+  }
+}
+
+export query one(user: User, db: State, id: Int) -> ShownReport {
+  _ = access.own_report(db, user, id)
+  shown(db, user, id)
 }
 
 // The newest comes first.

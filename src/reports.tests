@@ -1,5 +1,8 @@
-import server/scenarios { anonymous, kill, start }
-import ./account { joined, signed_in }
+import test_tabs { css, open_tab }
+import server/scenarios { anonymous, becomes_true, kill, start, wait }
+import ./account { join_by_form, joined, signed_in }
+import ./corrections { withdraw_entry }
+import ./desk { accept_report, list_stamps, send_report }
 import ./main { play }
 import ./specimens { specimen }
 
@@ -69,5 +72,79 @@ test "only its collector can take a report back" {
     expect signed_in("admin").send(take_back) fails e and e.kind is :forbidden
     ann.send(take_back)
     expect ann.send(Server.reports.mine())[0].status is :taken_back
+  })
+}
+
+// ## Through the page
+
+const described = "/identify?design=Frigatebird&face=5c&watermark=crown"
+const note_field = "A note for the cataloger (optional)"
+
+test "a visitor joins to report a find, and doesn't have to describe it again" with test_tabs {
+  play(() => {
+    tab = open_tab(described)
+    tab.click("Laid")
+    tab.click("Sign in to report it")
+    join_by_form(tab, "ann")
+    tab.type(note_field, "On a postcard")
+    tab.type("Along the top", "11½")
+    tab.click("Send report")
+    expect tab.address() == "/reports/1" and tab.is_visible("Waiting for the cataloger")
+    expect tab.texts(css(".features dd")) == ["Frigatebird", "5c", "Laid", "Crown", "11½ × 14"]
+    expect tab.is_visible("On a postcard") and tab.is_visible("A new stamp")
+    expect joined("bo").open_tab("/reports/1").is_visible("There's no such report.")
+
+    tab.click("Take it back")
+    tab.click("Take back")
+    expect tab.is_visible("Taken back")
+  })
+}
+
+test "a report is sent once, whatever the network does" with test_tabs {
+  play(() => {
+    ann = joined("ann")
+    tab = ann.open_tab(described)
+    tab.set_network(each(:lost_request(1), :lost_reply(1), :repeat(5s)))
+    tab.click("Send report")
+    wait(45s)
+    expect ann.send(Server.reports.mine()).size == 1 and tab.address() == "/reports/1"
+  })
+}
+
+test "a collector is told if the stamp was listed while their report was on its way"
+    with test_tabs {
+  play(() => {
+    tab = joined("ann").open_tab(described)
+    tab.set_network(:late_request(5s))
+    tab.click("Send report")
+    _ = list_stamps([specimen()])
+    wait(30s)
+    expect tab.has_text(css("body"), "That stamp is already listed, as No. 1.")
+  })
+}
+
+test "a collector sees what became of each report, and who has the credit" with test_tabs {
+  play(() => {
+    (cat, ann, bo) = (signed_in("admin"), joined("ann"), joined("bo"))
+    tab = ann.open_tab("/reports")
+    expect tab.is_visible("You haven't reported a stamp yet.")
+    _ = send_report(bo, specimen())
+    _ = accept_report(cat, send_report(ann, specimen()))
+    withdraw_entry(cat, accept_report(cat, send_report(ann, specimen(paper: :laid))))
+    cat.send(Server.desk.decline(send_report(ann, specimen(value: 7)), "There was no 7c."))
+    _ = send_report(ann, specimen(value: 10))
+
+    tab.reload()
+    expect tab.texts(css("td .badge"))
+      == ["Waiting", "Declined", "Accepted as No. 1a", "Accepted as No. 1"]
+    tab.click("7c Frigatebird")
+    expect tab.texts(css(".outcome p")) == ["There was no 7c."]
+    tab.visit("/reports/2")
+    expect tab.texts(css(".outcome p")) == ["The credit goes to an earlier report, by bo."]
+    tab.visit("/reports/3")
+    expect tab.texts(css(".outcome p")) == [
+      "This was the first report, so it has the credit.",
+      "The entry has since been withdrawn, and its page says why.",
+    ]
   })
 }

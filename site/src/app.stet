@@ -8,6 +8,7 @@ import ./catalog_screen
 import ./entry_screen
 import ./identify_screen
 import ./people_screen
+import ./report_screens
 import ./reset_screens
 import ./sign_in { SignInForm }
 

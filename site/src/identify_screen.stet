@@ -4,10 +4,12 @@ import icons { Icon }
 import ../../share/face_value
 import ../../share/features { DesignName, Features, Paper, Watermark }
 import ../../share/perforation { Gauge, Perforation }
+import ../../src/account
 import ../../src/comparing
 import ./comparison { ClosestEntries, VerdictCallout }
 import ./feature_fields { DesignField, PaperField, PerforationField, ValueField, WatermarkField }
 import ./layout { Layout }
+import ./report_form { ReportForm }
 import ./sketch
 
 // The description is kept in the address, so it can be shared, and lasts through signing in.
@@ -20,6 +22,7 @@ view IdentifyScreen(
   edit down: Int = 28,
 ) at "/identify" in Layout {
   live designs = await Server.comparing.design_names()
+  live profile = await Server.account.profile_if_signed_in()
   live perforation = Perforation { across: Gauge.of(@across), down: Gauge.of(@down) }
 
   <title>"Identify a stamp"</title>
@@ -45,7 +48,7 @@ view IdentifyScreen(
         watermark: @watermark,
         perforation: @perforation,
       }
-      <Results find={find} on.pick_design={@design = value}/>
+      <Results find={find} is_signed_in={@profile is not none} on.pick_design={@design = value}/>
     } else {
       <div class="empty">
         <Icon name={icons.scan_search}/>
@@ -63,14 +66,14 @@ pub fn identify_link(features: Features) -> Href {
   "/identify?design={design}&face={face}&paper={paper.name}&watermark={watermark.name}&across={across}&down={down}"
 }
 
-view Results(find: Features, on.pick_design: Text) {
+view Results(find: Features, is_signed_in: Bool, on.pick_design: Text) {
   live latest = Server.comparing.compare(find)
   live kept = calls.keep_previous(@latest)
 
   if @latest.failure is some(failure) {
     <p class="alert danger">{failure.message}</p>
   } else if @kept.value is some(comparison) {
-    <div class="stack results" aria-busy={@kept.is_stale}>
+    <div class="stack roomy results" aria-busy={@kept.is_stale}>
       <div class="verdict">
         <sketch.BothSides features={comparison.find}/>
         <VerdictCallout verdict={comparison.verdict}/>
@@ -84,6 +87,9 @@ view Results(find: Features, on.pick_design: Text) {
         </div>
       }
       <ClosestEntries comparison={comparison}/>
+      if comparison.verdict.standing is not :listed {
+        <ReportForm find={find} is_signed_in={is_signed_in}/>
+      }
     </div>
   }
 }

@@ -35,6 +35,9 @@ view Header(profile: Profile?) {
     <nav>
       <NavLink section="" icon={icons.book_open}>"Catalog"</NavLink>
       <NavLink section="identify" icon={icons.scan_search}>"Identify"</NavLink>
+      if profile is not none {
+        <NavLink section="reports" icon={icons.mail}>"My reports"</NavLink>
+      }
       if profile?.is_cataloger == true {
         <NavLink section="people" icon={icons.users}>"People"</NavLink>
       }

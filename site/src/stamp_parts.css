@@ -22,3 +22,7 @@
 .features div { display: grid; grid-template-columns: 7.5rem 1fr; align-items: baseline; padding: 0.55rem 0; border-bottom: 1px solid var(--border) }
 .features dt { color: var(--muted-foreground); font-weight: 400 }
 .features dd { margin: 0 }
+
+.stamp-line { display: flex; align-items: center; gap: 0.9rem; white-space: normal }
+.stamp-line a { font: 700 1.05rem var(--font-heading) }
+.stamp-line small { display: block; color: var(--muted-foreground); font-weight: 400 }

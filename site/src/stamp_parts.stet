@@ -28,3 +28,14 @@ pub view FeatureList(features: Features) {
     }
   </dl>
 }
+
+// A stamp as the first cell of a table's row, all of which then leads to `href`.
+pub view StampLine(features: Features, href: Href) {
+  <div class="stamp-line">
+    <sketch.Thumbnail features={features}/>
+    <div>
+      <a class="row-link" href={href}>{features.title()}</a>
+      <small>{features.particulars()}</small>
+    </div>
+  </div>
+}

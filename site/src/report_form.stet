@@ -1,0 +1,36 @@
+// Sends the stamp that has been described to the cataloger.
+import router
+import ../../share/features { Features }
+import ../../src/reports
+import ./sign_in { SignInButton }
+
+pub view ReportForm(find: Features, is_signed_in: Bool) {
+  if is_signed_in {
+    <form
+      class="card"
+      on.submit={
+        id = await Server.reports.send(find, form)
+        form.reset()
+        router.push("/reports/{id}")
+      }
+    >
+      <label>
+        "A note for the cataloger (optional)"
+        <textarea
+          name="note"
+          rows="2"
+          placeholder="Where did you find it, and how did you check it?"
+        ></textarea>
+      </label>
+      <div class="row">
+        <button class="primary">"Send report"</button>
+        <small class="muted">"If yours is the first, the catalog will credit you by name."</small>
+      </div>
+    </form>
+  } else {
+    <div class="card row">
+      <SignInButton class="primary">"Sign in to report it"</SignInButton>
+      <span class="muted">"The credit goes to the earliest report."</span>
+    </div>
+  }
+}

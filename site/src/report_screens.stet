@@ -1,0 +1,127 @@
+// A collector's list of their reports, and one report in full.
+import locale
+import extra/data_table
+import widgets/dialog
+import ../../src/comparing
+import ../../src/reports { ShownReport }
+import ../../src/state { Status }
+import ./comparison { ClosestEntries, VerdictCallout }
+import ./identify_screen { identify_link }
+import ./layout { Layout }
+import ./sketch
+import ./stamp_parts { FeatureList, NumberLink, StampLine }
+
+view MyReports() at "/reports" in Layout {
+  live mine = await Server.reports.mine()
+  live columns = [
+    data_table.column("stamp", "Stamp", has_data: false),
+    data_table.column("sent", "Sent"),
+    data_table.column("outcome", "Outcome", has_data: false),
+  ]
+  live table = data_table.table(@mine, report => "{report.id}", @columns)
+
+  <title>"My reports"</title>
+  <header>
+    <h1>"My reports"</h1>
+    <a class="button primary" href="/identify">"Report a find"</a>
+  </header>
+  <data_table.Table table={@table} label="Reports" empty="You haven't reported a stamp yet.">
+    view cell(report, field) {
+      match field {
+        "stamp" => <StampLine features={report.features} href="/reports/{report.id}"/>
+        "sent" => "{locale.date_time(report.sent)}"
+        else => <StatusBadge status={report.status}/>
+      }
+    }
+  </data_table.Table>
+  <data_table.Footer table={@table}/>
+}
+
+view StatusBadge(status: Status) {
+  match status {
+    :waiting => <span class="badge warning">"Waiting"</span>
+    :accepted(number) => <span class="badge success">"Accepted as No. {number.label()}"</span>
+    :declined => <span class="badge danger">"Declined"</span>
+    :taken_back => <span class="badge">"Taken back"</span>
+  }
+}
+
+view ReportScreen(id: Int) at "/reports/{id}" in Layout {
+  live report = await Server.reports.one(id)
+
+  <title>"Report {id}"</title>
+  <header>
+    <hgroup>
+      <h1>{@report.features.title()}</h1>
+      <p>"Report {id}, sent {locale.date_time(@report.sent)}"</p>
+    </hgroup>
+    if @report.status is :waiting {
+      <button on.click={await take_back(id)}>"Take it back"</button>
+    } else {
+      <a class="button" href={identify_link(@report.features)}>"Start another from this"</a>
+    }
+  </header>
+  <div class="specimen">
+    <div class="stack">
+      <sketch.BothSides features={@report.features}/>
+      <FeatureList features={@report.features}/>
+    </div>
+    <div class="stack roomy">
+      <Outcome report={@report}/>
+      if not @report.note.is_blank() {
+        <div><h2>"Your note"</h2><p class="written">{@report.note}</p></div>
+      }
+      if @report.status is :waiting { <Prospects report={@report}/> }
+    </div>
+  </div>
+}
+
+fn take_back(id: Int) {
+  detail = "You'll lose your place in line for the credit."
+  if await dialog.confirm(
+    "Take back this report?",
+    detail: detail,
+    accept: "Take back",
+    is_destructive: true,
+  ) {
+    await Server.reports.take_back(id)
+  }
+}
+
+pub view Outcome(report: ShownReport) {
+  <div
+    class="callout outcome"
+    class.is-declined={report.status is :declined}
+    class.is-accepted={report.status is :accepted(_)}
+  >
+    match report.status {
+      :waiting => <h2>"Waiting for the cataloger"</h2>
+      :accepted(number) => <h2>"Accepted as " <NumberLink number={number}/></h2>
+      :declined => <h2>"Declined"</h2>
+      :taken_back => <h2>"Taken back"</h2>
+    }
+    if not report.reply.is_empty() { <p class="written">{report.reply}</p> }
+    if report.credit is some(credit) {
+      <p>
+        if credit.is_for_this_report {
+          "This was the first report, so it has the credit."
+        } else {
+          "The credit goes to an earlier report, by {credit.finder}."
+        }
+      </p>
+      if credit.is_withdrawn {
+        <p>"The entry has since been withdrawn, and its page says why."</p>
+      }
+    }
+  </div>
+}
+
+// How a waiting report compares with the catalog as it is today.
+view Prospects(report: ShownReport) {
+  live latest = Server.comparing.compare(report.features)
+
+  if @latest is some(comparison) {
+    <VerdictCallout verdict={comparison.verdict}/>
+    <ClosestEntries comparison={comparison}/>
+  }
+}
