@@ -41,14 +41,15 @@ fieldset[name=code] { display: contents }
 .specimen { display: grid; grid-template-columns: minmax(0, 1fr); gap: 2rem; align-items: start }
 @media (min-width: 56rem) { .specimen { grid-template-columns: 23rem minmax(0, 1fr) } }
 
+/* Each verdict and outcome has its own ink, in a callout or a badge. */
+.callout, .inked { --ink: var(--primary-text); background: color-mix(in oklab, var(--ink) 9%, var(--card)) }
+.is-new_stamp, .is-accepted { --ink: light-dark(#1d6b3f, #86d6a5) }
+.is-new_variety { --ink: light-dark(#6b3a94, #cfaaf0) }
+.is-withdrawn, .is-declined { --ink: light-dark(#a32318, #f59d92) }
+.inked, .callout h2 { color: var(--ink) }
+
 .callout {
-  --accent-ink: var(--primary-text);
   display: grid; gap: 0.35rem; padding: 1rem 1.25rem; border-radius: var(--radius);
-  border: 1px solid color-mix(in oklab, var(--accent-ink) 35%, transparent);
-  background: color-mix(in oklab, var(--accent-ink) 8%, var(--card));
+  border: 1px solid color-mix(in oklab, var(--ink) 35%, transparent);
 }
 .callout > * { margin: 0 }
-.callout h2 { color: var(--accent-ink) }
-.callout:is(.is-new_stamp, .is-accepted) { --accent-ink: light-dark(#1d6b3f, #86d6a5) }
-.callout.is-new_variety { --accent-ink: light-dark(#6b3a94, #cfaaf0) }
-.callout:is(.is-withdrawn, .is-declined) { --accent-ink: light-dark(#a32318, #f59d92) }

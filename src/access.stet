@@ -1,7 +1,7 @@
 // Who may see and do what. Queries and mutations get their rows from these functions, and don't
 // test the user themselves. An export that takes `Staff` is for catalogers and admins alone.
 import calls
-import server/backend { User }
+import server/backend { Staff, User }
 import server/private_rows
 import ./account
 import ./roles { Role }
@@ -41,6 +41,10 @@ pub fn own_report_ids(db: State, user: User) -> List<Int> {
 
 pub fn own_waiting_reports(db: State, user: User) -> List<Report> {
   db.reports.all_with_key(it => it.collector, user.id).values().filter(it => it.status is :waiting)
+}
+
+pub fn all_waiting_ids(db: State, _: Staff) -> List<Int> {
+  db.reports.all_by(it => it.waiting).keys().sorted()
 }
 
 // Who sent the report that an entry credits is public.

@@ -22,7 +22,7 @@ pub fn propose(db: State, report_id: Int, report: Report) -> Proposal {
   Proposal { report_id, verdict, credited_report_id }
 }
 
-fn waiting_ids(db: State, find: Fingerprint) -> List<Int> {
+pub fn waiting_ids(db: State, find: Fingerprint) -> List<Int> {
   db.reports.all_with_key(it => it.waiting, find.index_key()).keys()
 }
 
@@ -37,12 +37,6 @@ fn first_in_line(db: State, find: Fingerprint) -> Int {
   }
 
   waiting_ids(db, find).min() else panic("only a waiting report is proposed")
-}
-
-export query proposal(staff: Staff, db: State, id: Int) -> Proposal {
-  report = access.report(db, User.of_staff(staff), id)
-  reports.check_is_waiting(report)
-  propose(db, id, report)
 }
 
 // Accepts this report and every identical one that's waiting, and returns their entry's number. If

@@ -4,6 +4,7 @@ import server/scenarios { TestClient, anonymous, kill, start }
 import ../share/features { Features }
 import ./account { joined, signed_in }
 import ./browsing
+import ./inbox
 import ./main { play }
 import ./people { invited }
 import ./specimens { numbered, specimen }
@@ -16,7 +17,8 @@ pub fn send_report(collector: TestClient, features: Features) -> Int {
 
 // The call that the Accept button would make, if it were drawn now.
 pub fn acceptance(cataloger: TestClient, id: Int) -> calls.ExportCall<Number> {
-  Server.desk.accept(Seen.of(cataloger.send(Server.desk.proposal(id))))
+  open_case = cataloger.send(Server.inbox.review(id)).open_case else panic("it isn't waiting")
+  Server.desk.accept(Seen.of(open_case.proposal))
 }
 
 pub fn accept_report(cataloger: TestClient, id: Int) -> Text {

@@ -5,6 +5,7 @@ import server/backend { Tx, User }
 import server/private_rows { Private }
 import ../share/features { Features }
 import ./access
+import ./account
 import ./history
 import ./identity
 import ./identity { Fingerprint }
@@ -19,6 +20,7 @@ pub data Credit { finder: Text, is_for_this_report: Bool, is_withdrawn: Bool }
 
 pub data ShownReport {
   key id: Int,
+  collector: Text,
   features: Features,
   sent: Moment,
   status: Status,
@@ -33,6 +35,7 @@ pub fn shown(db: State, user: User, id: Int) -> ShownReport {
   (report, remarks) = (access.report(db, user, id), access.remarks(db, user, id))
   ShownReport {
     id,
+    collector: account.name_of(db, report.collector_id),
     features: report.fingerprint.named(report.design),
     sent: report.sent,
     status: report.status,

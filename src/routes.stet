@@ -8,6 +8,7 @@ import ./catalog
 import ./comparing
 import ./corrections
 import ./desk
+import ./inbox
 import ./people
 import ./reports
 import ./reset
@@ -28,6 +29,7 @@ pub fn add(edit router: backend.Router) {
   comparing.add_routes(edit router)
   corrections.add_routes(edit router)
   desk.add_routes(edit router)
+  inbox.add_routes(edit router)
   people.add_routes(edit router)
   reports.add_routes(edit router)
   reset.add_routes(edit router)

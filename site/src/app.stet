@@ -5,11 +5,13 @@ import site
 import ./layout { Layout }
 import ./account_screen
 import ./catalog_screen
+import ./desk_screen
 import ./entry_screen
 import ./identify_screen
 import ./people_screen
 import ./report_screens
 import ./reset_screens
+import ./review_screen
 import ./sign_in { SignInForm }
 
 // The page's settings, which an ordinary app leaves as they are.

@@ -39,6 +39,7 @@ view Header(profile: Profile?) {
         <NavLink section="reports" icon={icons.mail}>"My reports"</NavLink>
       }
       if profile?.is_cataloger == true {
+        <NavLink section="desk" icon={icons.inbox}>"Desk"</NavLink>
         <NavLink section="people" icon={icons.users}>"People"</NavLink>
       }
     </nav>

@@ -1,0 +1,109 @@
+// Where a cataloger looks at one find, and accepts it or declines its reports.
+import calls
+import locale
+import router
+import widgets/dialog
+import widgets/toasts
+import ../../src/desk
+import ../../src/inbox { OpenCase }
+import ../../src/reports { ShownReport }
+import ./comparison { ClosestEntries, VerdictCallout }
+import ./layout { Layout }
+import ./reason_dialog { ReasonDialog }
+import ./report_screens { Outcome }
+import ./sketch
+import ./stamp_parts { FeatureList }
+
+view ReviewScreen(id: Int) at "/desk/{id}" in Layout {
+  live review = await Server.inbox.review(id)
+  live features = @review.report.features
+
+  <title>"Review report {id}"</title>
+  <header>
+    <hgroup>
+      <h1>{@features.title()}</h1>
+      <p>"Report {id}, from {@review.report.collector}"</p>
+    </hgroup>
+    <a class="button ghost" href="/desk">"Back to the desk"</a>
+    if @review.open_case is some(open_case) { <AcceptButton proposal={open_case.proposal}/> }
+  </header>
+  <div class="specimen">
+    <div class="stack">
+      <sketch.BothSides features={@features}/>
+      <FeatureList features={@features}/>
+    </div>
+    if @review.open_case is some(open_case) {
+      <Evidence open_case={open_case}/>
+    } else {
+      <Outcome report={@review.report}/>
+    }
+  </div>
+}
+
+view AcceptButton(proposal: desk.Proposal) {
+  live decision = calls.deciding_on(proposal)
+  live label = proposal.verdict.number.label()
+
+  fn accept() {
+    detail = "A published number can be withdrawn, but never changed or reused."
+    if not await dialog.confirm("Publish No. {@label}?", detail: detail, accept: "Publish") {
+      return
+    }
+
+    number = await Server.desk.accept(@decision.seen)
+    toasts.show("No. {number.label()} is in the catalog.", kind: :success)
+    router.push("/desk")
+  }
+
+  <button class="primary" on.click={await accept()}>"Accept as No. {@label}"</button>
+}
+
+view Evidence(open_case: OpenCase) {
+  live similar = open_case.comparison.similar_designs
+
+  <div class="stack roomy">
+    <VerdictCallout verdict={open_case.proposal.verdict}/>
+    if not @similar.is_empty() {
+      <p class="alert warning">
+        "Check the design's name. The catalog already has {locale.list(@similar)}."
+      </p>
+    }
+    <div>
+      <h2>{open_case.line.size.with_noun("report", "identical reports")}</h2>
+      <ol class="list line">
+        for report in open_case.line {
+          <ReportInLine
+            report={report}
+            has_credit={report.id == open_case.proposal.credited_report_id}
+          />
+        }
+      </ol>
+    </div>
+    <ClosestEntries comparison={open_case.comparison}/>
+  </div>
+}
+
+view ReportInLine(report: ShownReport, has_credit: Bool) {
+  var is_declining = false
+
+  <li>
+    <div>
+      <strong>{report.collector}</strong>
+      if has_credit { " " <span class="badge success">"Gets the credit"</span> }
+      <small>"Report {report.id}, sent {locale.date_time(report.sent)}"</small>
+      if not report.note.is_blank() { <p class="written">{report.note}</p> }
+    </div>
+    <button class="small" aria-label="Decline report {report.id}" on.click={@is_declining = true}>
+      "Decline"
+    </button>
+    if @is_declining {
+      <ReasonDialog
+        title="Decline {report.collector}'s report?"
+        hint="They'll see your reason. The report won't get the credit, even if the stamp is listed later."
+        verb="Decline it"
+        on.close={@is_declining = false}
+        on.submit={await Server.desk.decline(report.id, form)}
+      />
+    }
+  </li>
+}

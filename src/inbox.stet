@@ -1,0 +1,57 @@
+// What a cataloger reads before deciding. desk.stet has the decisions.
+import fields
+import server/backend { Staff, User }
+import ./access
+import ./comparing
+import ./comparing { Comparison }
+import ./desk
+import ./desk { Proposal }
+import ./identity { IndexKey }
+import ./numbering
+import ./numbering { Verdict }
+import ./reports
+import ./reports { ShownReport }
+import ./state { State }
+
+// A stamp that's waiting for a decision, however many people have reported it.
+pub data Find { first: ShownReport, report_count: Int, verdict: Verdict }
+
+pub Find is fields.Fields
+
+// The one that has waited longest comes first.
+export query finds(staff: Staff, db: State) -> List<Find> {
+  user = User.of_staff(staff)
+  var waiting = Map<IndexKey, Find>()
+  for id in access.all_waiting_ids(db, staff) {
+    fingerprint = access.report(db, user, id).fingerprint
+    if edit waiting.get(fingerprint.index_key()) is some(find) {
+      find.report_count += 1
+      continue
+    }
+
+    (first, verdict) = (reports.shown(db, user, id), numbering.judge(db, fingerprint))
+    waiting[fingerprint.index_key()] = Find { first, report_count: 1, verdict }
+  }
+
+  waiting.values()
+}
+
+// `line` has every report of this stamp that's waiting, with the earliest first.
+pub data OpenCase { proposal: Proposal, line: List<ShownReport>, comparison: Comparison }
+
+// `open_case` is none once the report has been decided or taken back.
+pub data Review { report: ShownReport, open_case: OpenCase? }
+
+export query review(staff: Staff, db: State, id: Int) -> Review {
+  user = User.of_staff(staff)
+  (saved, report) = (access.report(db, user, id), reports.shown(db, user, id))
+  if saved.status is not :waiting { return Review { report, open_case: none } }
+
+  open_case = OpenCase {
+    proposal: desk.propose(db, id, saved),
+    line: desk.waiting_ids(db, saved.fingerprint).map(it => reports.shown(db, user, it)),
+    comparison: comparing.compare(db, report.features),
+  }
+
+  Review { report, open_case }
+}

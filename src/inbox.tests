@@ -1,0 +1,85 @@
+import test_tabs { css }
+import server/scenarios { becomes_true, wait }
+import ./account { joined, signed_in }
+import ./corrections { look_up }
+import ./desk { accept_report, list_stamps, send_report }
+import ./main { play }
+import ./specimens { specimen }
+
+with scenarios
+
+test "the desk lists each find once, oldest first, with its verdict" with test_tabs {
+  play(() => {
+    (ann, bo) = (joined("ann"), joined("bo"))
+    _ = list_stamps([specimen()])
+    _ = send_report(bo, specimen(value: 10))
+    _ = send_report(ann, specimen(paper: :laid))
+    _ = send_report(ann, specimen(value: 10))
+    ann.send(Server.reports.take_back(send_report(ann, specimen(value: 20))))
+
+    tab = signed_in("admin").open_tab("/desk")
+    expect tab.is_visible("2 finds waiting, from 3 reports")
+    expect tab.texts(css("td a")) == ["10c Frigatebird", "5c Frigatebird"]
+    expect tab.texts(css("td .badge")) == ["New stamp", "New variety of No. 1"]
+    expect tab.is_visible("bo and 1 more") and tab.is_visible("ann")
+  })
+}
+
+test "a collector has no desk" with test_tabs {
+  play(() => {
+    ann = joined("ann")
+    expect not ann.open_tab("/").is_visible("Desk")
+    expect ann.send(Server.inbox.finds()) fails e and e.kind is :forbidden
+    expect ann.send(Server.inbox.review(send_report(ann, specimen()))) fails e
+      and e.kind is :forbidden
+  })
+}
+
+test "a cataloger sees who will be credited, and accepts once even if the reply is lost"
+    with test_tabs {
+  play(() => {
+    _ = (send_report(joined("bo"), specimen()), send_report(joined("ann"), specimen()))
+    tab = signed_in("admin").open_tab("/desk/2")
+    expect tab.texts(css(".line strong")) == ["bo", "ann"] and tab.count(css(".line .badge")) == 1
+    expect tab.has_text(css(".line li:first-child"), "Gets the credit")
+
+    tab.click("Accept as No. 1")
+    tab.set_network(each(:ok, :lost_reply(1)))
+    tab.click("Publish")
+    expect becomes_true(45s, () => tab.is_visible("The desk is clear."))
+    expect look_up("1").stamp.finder == "bo" and look_up("1").history.size == 1
+  })
+}
+
+test "a number that's taken while the cataloger confirms isn't swapped for another" with test_tabs {
+  play(() => {
+    (cat, ann) = (signed_in("admin"), joined("ann"))
+    (mine, theirs) = (send_report(ann, specimen(paper: :laid)), send_report(ann, specimen()))
+    tab = cat.open_tab("/desk/{mine}")
+    tab.click("Accept as No. 1")
+    _ = accept_report(cat, theirs)
+    wait(each(0s, 20s))
+    tab.click("Publish")
+    expect tab.has_text(css("body"), "changed since") and (look_up("1a") fails _)
+
+    tab.click("Accept as No. 1a")
+    tab.click("Publish")
+    expect look_up("1a").stamp.features.paper is :laid
+  })
+}
+
+test "a cataloger is warned of a likely misspelling, and has to give a reason to decline"
+    with test_tabs {
+  play(() => {
+    ann = joined("ann")
+    _ = list_stamps([specimen()])
+    tab = signed_in("admin").open_tab("/desk/{send_report(ann, specimen(design: "Frigatebrid"))}")
+    expect tab.is_visible("Check the design's name. The catalog already has Frigatebird.")
+    tab.click("Decline report 2")
+    tab.click("Decline it")
+    expect tab.is_visible("Say why, in up to 1,000 characters.")
+    tab.type("Reason", "It's No. 1.")
+    tab.click("Decline it")
+    expect tab.is_visible("Declined") and ann.send(Server.reports.one(2)).reply == "It's No. 1."
+  })
+}
