@@ -40,3 +40,4 @@ Who may see and do what
 - A withdrawal may point readers to another entry, which has to stand at the time.
 - Withdrawing a main number leaves its letters listed, and later varieties still go under it.
 - A withdrawn stamp can be reported. Accepting that report restores it, and restoring it accepts any that are waiting.
+- A design is spelled as in its first credited report. A cataloger can tidy that, but can't change its letters or digits.

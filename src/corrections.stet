@@ -1,11 +1,13 @@
 // How a cataloger corrects the catalog without changing a number.
-import calls { Seen }
+import calls { Edit, Seen }
 import server/backend { Staff, Tx }
+import ../share/features { DesignName }
 import ../share/numbers { Number }
 import ./catalog
 import ./catalog { Revision }
 import ./desk
 import ./history
+import ./identity
 import ./state { Reason, State, Withdrawal }
 
 // `see` is the number that readers should look at instead, as it was typed.
@@ -59,4 +61,23 @@ export mutation restore(
 
   // Anyone who has reported it since it was withdrawn now has their answer.
   desk.settle(edit db, entry.fingerprint, number)
+}
+
+// A design is first spelled as its finder typed it. This changes that for all of its entries.
+export mutation respell(
+  _: Staff,
+  edit db: State,
+  number: Number,
+  change: Edit<DesignName>,
+) -> DesignName {
+  entry = catalog.entry(db, number)
+  name = change.over(catalog.Stamp(db, entry).features.design)
+  if identity.design_key(name) != entry.fingerprint.design_key {
+    fail calls.invalid(
+      "That would be another design. Withdraw this entry, and list the stamp afresh."
+    )
+  }
+
+  db.designs.put(entry.fingerprint.design_key, name)
+  name
 }

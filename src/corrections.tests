@@ -1,4 +1,5 @@
-import server/scenarios { TestClient, anonymous }
+import test_tabs { css, open_tab }
+import server/scenarios { TestClient, anonymous, becomes_true }
 import ./account { joined, signed_in }
 import ./catalog { Details }
 import ./desk { accept_report, list_stamps, send_report }
@@ -85,12 +86,55 @@ test "a screen that's behind can't repeat a correction, or undo a newer one" {
   })
 }
 
-test "a collector can't withdraw or restore an entry, even their own" {
+test "a collector can't withdraw, respell or restore an entry, even their own" {
   play(() => {
     (cat, ann) = (signed_in("admin"), joined("ann"))
     _ = accept_report(cat, send_report(ann, specimen()))
     expect withdraw_entry(ann, "1") fails e and e.kind is :forbidden
+    respelling = Server.corrections.respell(numbered("1"), Edit.of("Frigatebird", "FRIGATEBIRD"))
+    expect ann.send(respelling) fails e and e.kind is :forbidden
     withdraw_entry(cat, "1")
     expect restore_entry(ann, "1") fails e and e.kind is :forbidden
+  })
+}
+
+// ## Through the page
+
+test "a cataloger withdraws and restores an entry, and an open page follows" with test_tabs {
+  play(() => {
+    _ = list_stamps([specimen(), specimen(paper: :laid)])
+    reader = if each(true, false) { open_tab("/no/1a") } else { joined("ann").open_tab("/no/1a") }
+    expect not reader.is_visible("Withdraw") and not reader.is_visible("Tidy the name")
+
+    tab = signed_in("admin").open_tab("/no/1a")
+    tab.click("Withdraw")
+    tab.type("Reason", "It's wove.")
+    tab.type("Number to see instead (optional)", "9")
+    tab.click("Withdraw it")
+    expect tab.is_visible("There's no No. 9 in the catalog.")
+    tab.type("Number to see instead (optional)", "1")
+    tab.click("Withdraw it")
+    expect becomes_true(1m, () => reader.is_visible("See No. 1 instead."))
+
+    tab.click("Restore")
+    tab.type("Reason", "It's laid after all.")
+    tab.click("Restore it")
+    expect tab.texts(css(".history small")) == ["It's wove.", "It's laid after all."]
+    expect tab.count(css(".callout")) == 0
+  })
+}
+
+test "a design's name can be tidied for all its entries, but not made another design"
+    with test_tabs {
+  play(() => {
+    _ = list_stamps([specimen(design: "green turtle"), specimen(design: "GREEN TURTLE", value: 10)])
+    tab = signed_in("admin").open_tab("/no/1")
+    tab.click("Tidy the name")
+    tab.type("Name", "Schooner")
+    tab.click("Save")
+    expect tab.has_text(css("dialog"), "That would be another design.")
+    tab.type("Name", "Green Turtle")
+    tab.click("Save")
+    expect look_up("2").stamp.features.title() == "10c Green Turtle"
   })
 }

@@ -1,7 +1,9 @@
 // One number's permanent page.
 import locale
+import ../../src/account
 import ../../src/catalog { PastEvent }
 import ../../src/state { Event, Withdrawal }
+import ./entry_tools { EntryTools }
 import ./identify_screen { identify_link }
 import ./layout { Layout }
 import ./sketch
@@ -9,6 +11,7 @@ import ./stamp_parts { Album, FeatureList, NumberLink }
 
 view EntryScreen(label: Text) at "/no/{label}" in Layout {
   live details = await Server.catalog.details(label)
+  live profile = await Server.account.profile_if_signed_in()
   live stamp = @details.stamp
   live number = @stamp.number
 
@@ -18,6 +21,7 @@ view EntryScreen(label: Text) at "/no/{label}" in Layout {
       <h1><b class="catalog-number">"No. {@number.label()}"</b>" {@stamp.features.title()}"</h1>
       <p>"First reported by {@stamp.finder}"</p>
     </hgroup>
+    if @profile?.is_cataloger == true { <EntryTools details={@details}/> }
     <a class="button" href={identify_link(@stamp.features)}>"Compare yours"</a>
   </header>
   if @stamp.withdrawal is some(withdrawal) { <Explanation withdrawal={withdrawal}/> }
