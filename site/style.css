@@ -53,3 +53,10 @@ fieldset[name=code] { display: contents }
   border: 1px solid color-mix(in oklab, var(--ink) 35%, transparent);
 }
 .callout > * { margin: 0 }
+
+/* A list whose rows each begin with a thumbnail. */
+.illustrated li { align-items: start; flex-wrap: nowrap }
+.illustrated li > :last-child { flex: 1; min-width: 0 }
+.illustrated h3 { margin: 0; font-size: 1.05rem }
+.illustrated p { margin: 0.25rem 0 0 }
+.illustrated .badge { font-family: var(--font-sans) }

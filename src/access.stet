@@ -48,7 +48,8 @@ pub fn all_waiting_ids(db: State, _: Staff) -> List<Int> {
 }
 
 // Who sent the report that an entry credits is public.
-pub fn finder_name(db: State, entry: Entry) -> Text {
-  credited = db.reports.get(entry.report_id) else panic("reports are never removed")
-  account.name_of(db, credited.collector_id)
+pub fn finder_id(db: State, entry: Entry) -> Text {
+  db.reports.get(entry.report_id)?.collector_id else panic("reports are never removed")
 }
+
+pub fn finder_name(db: State, entry: Entry) -> Text { account.name_of(db, finder_id(db, entry)) }

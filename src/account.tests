@@ -88,8 +88,9 @@ test "a visitor signs in from the header, and changes their name" with scenarios
     (_, tab) = (joined("ann"), open_tab("/"))
     tab.click("Sign in or join")
     sign_in_by_form(tab, "ann", "a-password")
-    expect tab.address() == "/" and not tab.is_visible("People")
+    expect tab.address() == "/"
     tab.click("Your account")
+    expect not tab.is_visible("People")
     tab.type("Your name", "Ann Yon")
     tab.click("Save name")
     expect tab.has_text(css(".shell > header"), "Ann Yon")

@@ -4,6 +4,7 @@ import server/http
 import ./account
 import ./account_mail
 import ./browsing
+import ./bulletin
 import ./catalog
 import ./comparing
 import ./corrections
@@ -25,6 +26,7 @@ pub fn config() -> http.Config {
 pub fn add(edit router: backend.Router) {
   account.add_routes(edit router)
   browsing.add_routes(edit router)
+  bulletin.add_routes(edit router)
   catalog.add_routes(edit router)
   comparing.add_routes(edit router)
   corrections.add_routes(edit router)

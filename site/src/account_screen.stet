@@ -10,6 +10,7 @@ view AccountScreen() at "/account" in Layout {
   <title>"Your account"</title>
   <header>
     <h1>"Your account"</h1>
+    if @profile.is_cataloger { <a class="button" href="/people">"People"</a> }
     <button on.click={Server.sign_out("/")}>"Sign out"</button>
   </header>
   <div class="columns">

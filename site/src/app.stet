@@ -4,6 +4,7 @@ import calls { CallError }
 import site
 import ./layout { Layout }
 import ./account_screen
+import ./bulletin_screen
 import ./catalog_screen
 import ./desk_screen
 import ./entry_screen

@@ -45,7 +45,7 @@ pub view ClosestEntries(comparison: Comparison) {
     if comparison.closest.is_empty() {
       <p class="muted">"Nothing in the catalog has a similar design or the same value."</p>
     }
-    <ol class="list neighbors">
+    <ol class="list illustrated neighbors">
       for neighbor in comparison.closest key neighbor.stamp.number.label() {
         <NeighborRow neighbor={neighbor} find={comparison.find}/>
       }
@@ -58,7 +58,7 @@ view NeighborRow(neighbor: Neighbor, find: Features) {
 
   <li>
     <sketch.Thumbnail features={@listed}/>
-    <div class="about">
+    <div>
       <h3>
         <NumberLink number={neighbor.stamp.number}/>
         " · {@listed.title()} "

@@ -34,13 +34,13 @@ view Header(profile: Profile?) {
     <a class="brand" href="/"><Icon name={icons.stamp}/>"Saint Orrin Stamp Bureau"</a>
     <nav>
       <NavLink section="" icon={icons.book_open}>"Catalog"</NavLink>
+      <NavLink section="bulletin" icon={icons.newspaper}>"Bulletin"</NavLink>
       <NavLink section="identify" icon={icons.scan_search}>"Identify"</NavLink>
       if profile is not none {
         <NavLink section="reports" icon={icons.mail}>"My reports"</NavLink>
       }
       if profile?.is_cataloger == true {
         <NavLink section="desk" icon={icons.inbox}>"Desk"</NavLink>
-        <NavLink section="people" icon={icons.users}>"People"</NavLink>
       }
     </nav>
     <div class="row">
