@@ -1,15 +1,18 @@
 import server/access_test { Customer }
 import server/scenarios { anonymous }
 import server/two_worlds
+import ../share/features { DesignName }
 import ./account { joined, signed_in }
+import ./corrections { withdraw_entry }
+import ./desk { list_stamps, send_report }
 import ./main { play }
 import ./people { invited }
 import ./reports
+import ./scans { attach_scan }
 import ./specimens { specimen }
 
-// This fails if a user can see or change what's another's, or use what's only for staff. It finds
-// each export by itself, so keep it when you replace the example. If the app is meant to share
-// something, list that here.
+// This fails if a user can see or change what's another's, or use what's only for catalogers. It
+// finds each export by itself.
 test "each route keeps users apart" with scenarios {
   set_time_limit(5m)
   access_test.run(play, set_up_users, [
@@ -22,9 +25,8 @@ test "each route keeps users apart" with scenarios {
   ])
 }
 
-// The test above lets a `:shared` route send anything. This one plays a scene twice, changing only
-// a secret, and fails if any route then sends an outsider something different. Copy it for each
-// thing that your app hides, such as a private title or a bid.
+// The test above lets a `:shared` route send anything. The next two play a scene twice, changing
+// only a secret, and fail if any route then sends an outsider something different.
 test "only staff can tell what a member's email address is" with scenarios {
   set_time_limit(5m)
   two_worlds.run(play, worlds => {
@@ -65,6 +67,10 @@ fn set_up_users(name: Str) -> Customer {
   expect signed_out.post("/_calls/sign_out", "").status() == 204
   ((clerk, _), (leaver, leaver_id)) =
     (invited("clerk-{name}", :cataloger), invited("left-{name}", :cataloger))
+  design = DesignName.of(name) else panic("a user's name is short")
+  attach_scan(user, send_report(user, specimen(design: design)))
+  labels = list_stamps([specimen(value: name.size), specimen(value: name.size, paper: :laid)])
+  withdraw_entry(admin, labels[1], see: labels[0])
   Customer {
     people: [user],
     staff: [copy admin, copy clerk],  // They may see every user's data.

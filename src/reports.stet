@@ -25,6 +25,7 @@ pub data ShownReport {
   sent: Moment,
   status: Status,
   note: Text,
+  scan_id: Text?,
   reply: Text,
   credit: Credit?,
 }
@@ -40,6 +41,7 @@ pub fn shown(db: State, user: User, id: Int) -> ShownReport {
     sent: report.sent,
     status: report.status,
     note: remarks.note,
+    scan_id: remarks.scan?.id,
     reply: remarks.reply else "",
     credit: credit(db, id, report.status),
   }

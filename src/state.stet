@@ -1,4 +1,6 @@
 // What the server saves. rules.stet says how it may change, and access.stet who may see it.
+import server/attachments
+import server/backend_uploads { SavedFile }
 import server/members
 import server/private_rows { Private }
 import server/saved_state
@@ -63,9 +65,10 @@ pub ReportIndexes is store.Indexes<Int, Report> {
   }
 }
 
-// What a collector and the cataloger have written to each other about a report. A note may say
+// What a collector and the cataloger have sent each other about a report. A note may say
 // where a valuable stamp is kept, so these are private.
-pub data Remarks { note: Note, reply: Reason? = none }
+pub data Remarks { note: Note, scan: Scan? = none, reply: Reason? = none }
+pub data Scan { id: Text, file: SavedFile }
 
 pub type State {
   // By user id. Show these to others, and not email addresses.
@@ -92,15 +95,21 @@ pub const store_options: saved_state.Options = saved_state.Options {
   members: members.Options {
     token_transport: :cookie,
     names: :confirmed_emails,
-    // So that an admin who leaves can be removed by another. Any admin can then demote or disable
-    // the rest, so say that in your README.
+    // So that an admin who leaves can be removed by another.
     top_role: Role.admin.rank(),
+  },
+  // Anyone can join, so scans mustn't be able to fill the disk.
+  files: attachments.Options {
+    max_bytes_per_owner: 200_000_000,
+    max_files_per_owner: 1_000,
+    max_bytes_total: 10_000_000_000,
   },
 }
 
 pub State is saved_state.Stored {
   keeps_members = true
   keeps_jobs = true
+  keeps_files = true
   staff_role = Role.cataloger.rank()  // The lowest rank for an export that takes `Staff`.
 
   // These two run after every change, whichever mutation made it. If a rule is broken, nothing is

@@ -8,6 +8,7 @@ import ../../src/state { Status }
 import ./comparison { ClosestEntries, VerdictCallout }
 import ./identify_screen { identify_link }
 import ./layout { Layout }
+import ./scan_views { OwnScan }
 import ./sketch
 import ./stamp_parts { FeatureList, NumberLink, StampLine }
 
@@ -71,6 +72,7 @@ view ReportScreen(id: Int) at "/reports/{id}" in Layout {
       if not @report.note.is_blank() {
         <div><h2>"Your note"</h2><p class="written">{@report.note}</p></div>
       }
+      <OwnScan report={@report}/>
       if @report.status is :waiting { <Prospects report={@report}/> }
     </div>
   </div>

@@ -11,6 +11,7 @@ import ./comparison { ClosestEntries, VerdictCallout }
 import ./layout { Layout }
 import ./reason_dialog { ReasonDialog }
 import ./report_screens { Outcome }
+import ./scan_views { ScanViewer }
 import ./sketch
 import ./stamp_parts { FeatureList }
 
@@ -92,6 +93,7 @@ view ReportInLine(report: ShownReport, has_credit: Bool) {
       if has_credit { " " <span class="badge success">"Gets the credit"</span> }
       <small>"Report {report.id}, sent {locale.date_time(report.sent)}"</small>
       if not report.note.is_blank() { <p class="written">{report.note}</p> }
+      <ScanViewer report={report}/>
     </div>
     <button class="small" aria-label="Decline report {report.id}" on.click={@is_declining = true}>
       "Decline"

@@ -1,0 +1,66 @@
+import test_tabs { css }
+import server/scenarios { TestClient, anonymous, kill, start, wait }
+import ./account { joined, signed_in }
+import ./desk { accept_report, send_report }
+import ./main { play }
+import ./specimens { specimen }
+
+with scenarios
+
+const gif = "GIF89a, and then the picture"
+
+pub fn attach_scan(collector: TestClient, report_id: Int, contents: Str = gif) {
+  upload = calls.Upload<8_000_000> {
+    client_file_name: "a.gif",
+    client_content_type: "image/gif",
+    bytes: contents.bytes,
+  }
+
+  collector.send(Server.scans.attach(report_id, upload))
+}
+
+test "a scan lasts, and only its collector and the catalogers can fetch it" {
+  play(() => {
+    (ann, bo) = (joined("ann"), joined("bo"))
+    attach_scan(ann, send_report(ann, specimen()))
+    kill()
+    start([])
+    wait(25h)
+    expect ann.get("/scans/1").contains(gif) and signed_in("admin").get("/scans/1").contains(gif)
+    expect bo.get("/scans/1").status() == 404 and anonymous().get("/scans/1").status() == 401
+  })
+}
+
+test "a scan has to be a picture, for the sender's own report, while that's waiting" {
+  play(() => {
+    (cat, ann) = (signed_in("admin"), joined("ann"))
+    id = send_report(ann, specimen())
+    expect attach_scan(ann, id, "<script>") fails e and e.message.contains("Choose a JPEG")
+    expect attach_scan(joined("bo"), id) fails e and e.kind is :not_found
+    expect attach_scan(cat, id) fails e and e.kind is :forbidden
+    _ = accept_report(cat, id)
+    expect attach_scan(ann, id) fails e and e.message.contains("already been accepted")
+  })
+}
+
+test "a screen that's behind can't remove a newer scan" {
+  play(() => {
+    ann = joined("ann")
+    attach_scan(ann, send_report(ann, specimen()))
+    first = ann.send(Server.reports.one(1)).scan_id else panic("it was just attached")
+    attach_scan(ann, 1)
+    expect ann.send(Server.scans.remove(1, first)) fails e and e.message.contains("replaced")
+  })
+}
+
+test "a collector adds a scan, the cataloger sees it, and the collector removes it" with test_tabs {
+  play(() => {
+    ann = joined("ann")
+    tab = ann.open_tab("/reports/{send_report(ann, specimen())}")
+    tab.add_file("a.gif", "image/gif", gif)
+    tab.type(css("input[type=file]"), "a.gif")
+    expect signed_in("admin").open_tab("/desk/1").count(css(".line img")) == 1
+    tab.click("Remove it")
+    expect tab.is_visible("Add a scan") and ann.get("/scans/1").status() == 404
+  })
+}
