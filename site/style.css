@@ -15,7 +15,13 @@ h1 { font-size: 2.1rem }
 h2 { font-size: 1.35rem }
 h1, h2, h3, p, dd { overflow-wrap: anywhere }
 .brand { font-family: var(--font-heading); font-size: 1.15rem }
+mark { font-weight: 600 }
 .stack.roomy { gap: 1.5rem }
+@media (max-width: 30rem) {
+  h1 { font-size: 1.75rem }
+  .brand { font-size: 0.95rem; line-height: 1.1 }
+}
+main > form.card { max-width: 28rem }
 .columns { align-items: start }
 
 .sign-in { width: 100%; max-width: 24rem; margin-inline: auto }

@@ -83,3 +83,17 @@ test "a cataloger is warned of a likely misspelling, and has to give a reason to
     expect tab.is_visible("Declined") and ann.send(Server.reports.one(2)).reply == "It's No. 1."
   })
 }
+
+test "a cataloger enters the bureau's first stamp" with test_tabs {
+  play(() => {
+    tab = signed_in("admin").open_tab("/desk")
+    tab.click("Enter a stamp yourself")
+    tab.type("Design", "Queen Adelaide")
+    tab.type("Face value", "1c")
+    for button in ["Send report", "Review it now", "Accept as No. 1", "Publish"] {
+      tab.click(button)
+    }
+
+    expect look_up("1").stamp.features.title() == "1c Queen Adelaide"
+  })
+}

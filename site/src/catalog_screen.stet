@@ -47,7 +47,7 @@ view CatalogScreen(
       <h1>"The stamps of Saint Orrin"</h1>
       <p>{summary(@listing.totals)}</p>
     </hgroup>
-    <a class="button primary" href="/identify">"Identify a stamp"</a>
+    <a class="button primary wide-only" href="/identify">"Identify a stamp"</a>
   </header>
   if @listing.totals == (Totals { stamps: 0, varieties: 0, withdrawn: 0 }) {
     <p class="empty">"No stamps are listed yet."</p>

@@ -25,7 +25,7 @@ view DeskScreen() at "/desk" in Layout {
         "{@finds.size.with_noun("find", "finds")} waiting, from {@report_count.with_noun("report", "reports")}"
       </p>
     </hgroup>
-    <a class="button ghost" href="/people">"People"</a>
+    <a class="button" href="/people">"People"</a>
     <a class="button" href="/identify">"Enter a stamp yourself"</a>
   </header>
   <data_table.Table table={@table} label="Finds" empty="The desk is clear." cell={Cell}/>

@@ -1,8 +1,9 @@
 label[for] { margin-bottom: 0.4rem }
-input { width: 100% }
+div > :global(input), input { width: 100% }
+fieldset small { color: var(--muted-foreground) }
+label[for], legend { font-weight: 600 }
 fieldset { display: grid; gap: 0.5rem; margin: 0; padding: 0; border: 0 }
 fieldset > * { margin: 0 }
-legend { margin-bottom: 0.4rem }
 
 .pair { display: grid; grid-template-columns: 1fr 1fr; gap: 0.75rem }
 .pair label { margin: 0 }

@@ -1,4 +1,5 @@
-// The staff's list of accounts. For anyone else the query is refused, and they get the error page.
+// The catalogers' list of accounts. For anyone else the query is refused, and they get the error
+// page.
 import icons { Icon }
 import extra/data_table
 import widgets/menus

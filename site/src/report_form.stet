@@ -14,6 +14,7 @@ pub view ReportForm(find: Features, is_signed_in: Bool) {
         router.push("/reports/{id}")
       }
     >
+      <h2>"Report this find"</h2>
       <label>
         "A note for the cataloger (optional)"
         <textarea

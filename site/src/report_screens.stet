@@ -2,6 +2,7 @@
 import locale
 import extra/data_table
 import widgets/dialog
+import ../../src/account
 import ../../src/comparing
 import ../../src/reports { ShownReport }
 import ../../src/state { Status }
@@ -49,6 +50,7 @@ view StatusBadge(status: Status) {
 
 view ReportScreen(id: Int) at "/reports/{id}" in Layout {
   live report = await Server.reports.one(id)
+  live profile = await Server.account.profile()
 
   <title>"Report {id}"</title>
   <header>
@@ -58,6 +60,9 @@ view ReportScreen(id: Int) at "/reports/{id}" in Layout {
     </hgroup>
     if @report.status is :waiting {
       <button on.click={await take_back(id)}>"Take it back"</button>
+      if @profile.is_cataloger {
+        <a class="button primary" href="/desk/{id}">"Review it now"</a>
+      }
     } else {
       <a class="button" href={identify_link(@report.features)}>"Start another from this"</a>
     }

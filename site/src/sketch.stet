@@ -55,7 +55,7 @@ table emblem(watermark: Watermark) -> icons.Drawing? {
 }
 
 // As in a real series, each value has its own ink.
-fn ink_hue(cents: Int) -> Int { (cents * 238 + 275) % 359 }
+fn ink_hue(cents: Int) -> Int { cents * 149 % 359 }
 
 // Each edge is a dotted line in the card's color. The stamp is 22 mm by 27, at five units to the
 // mm.
