@@ -23,7 +23,7 @@ Reports
 Who may see and do what
 - **Visitors** browse the catalog, and compare a stamp with it. They see the names of those who found each entry.
 - **Collectors** also send reports, and follow or take back their own. Anyone may join as one. Nobody else can take a report back, and only its collector and the catalogers can read it.
-- **Catalogers** also accept and decline reports, and withdraw and restore entries. Nobody below them can.
+- **Catalogers** also accept and decline reports, withdraw and restore entries, and invite and disable collectors. Nobody below them can.
 - **Admins** are catalogers who also give out roles.
 - Only catalogers and admins see email addresses.
 
@@ -43,3 +43,4 @@ Who may see and do what
 - A design is spelled as in its first credited report. A cataloger can tidy that, but can't change its letters or digits.
 - A report may have one scan of up to 8 MB, added while it's waiting and removed at any time. Each collector has 200 MB for them, and everyone together 10 GB. Catalogers get the file as it was sent, with any location that a camera put in it.
 - A withdrawn entry doesn't count toward the catalog's totals or its finder's. A credit shows the name that its finder has now.
+- Up to four closest entries are shown: those of the same design first, then of a similar name, then of just the same value. Withdrawn ones are included.
