@@ -99,12 +99,12 @@ view ReportInLine(report: ShownReport, has_credit: Bool) {
       "Decline"
     </button>
     if @is_declining {
+      // allow(unchecked-edit): the reason starts blank, and replaces nothing.
       <ReasonDialog
         title="Decline {report.collector}'s report?"
         hint="They'll see your reason. The report won't get the credit, even if the stamp is listed later."
         verb="Decline it"
         on.close={@is_declining = false}
-        // allow(unchecked-edit): the reason starts blank, and replaces nothing.
         on.submit={await Server.desk.decline(report.id, form)}
       />
     }
