@@ -70,6 +70,31 @@ test "the table has every feature, and can be sorted and filtered" with test_tab
   })
 }
 
+test "each column has its own order, which a second press reverses" with test_tabs {
+  play(() => {
+    list_six()
+    tab = open_tab("/?as_table=true")
+    orders = [
+      ("Design", "1 1a 4 3 2 2a"), ("Paper", "1a 1 2 2a 3 4"), ("Watermark", "1 1a 2 3 4 2a"),
+      ("Perforation", "1a 1 2 2a 3 4"), ("Perforation", "4 3 2a 2 1 1a"),
+    ]
+    for (column, order) in orders {
+      tab.click(css("th button", text: column))
+      expect numbers_on(tab) == order
+    }
+  })
+}
+
+test "the album can be narrowed to one paper" with test_tabs {
+  play(() => {
+    list_six()
+    tab = open_tab("/")
+    tab.click(css(".catalog-tools button", text: "Paper"))
+    tab.click("Laid")
+    expect numbers_on(tab) == "1a"
+  })
+}
+
 test "No. 10 comes after No. 9, and a page starts where the last one ends" {
   play(() => {
     _ = list_stamps(List.filled_by(12, i => specimen(value: i + 1)))

@@ -1,7 +1,7 @@
 import test_tabs { css }
 import server/scenarios { becomes_true, wait }
 import ./account { joined, signed_in }
-import ./corrections { look_up }
+import ./corrections { look_up, withdraw_entry }
 import ./desk { accept_report, list_stamps, send_report }
 import ./main { play }
 import ./specimens { specimen }
@@ -95,5 +95,20 @@ test "a cataloger enters the bureau's first stamp" with test_tabs {
     }
 
     expect look_up("1").stamp.features.title() == "1c Queen Adelaide"
+  })
+}
+
+test "a report of a withdrawn variety is shown as that, and is promised no credit" with test_tabs {
+  play(() => {
+    cat = signed_in("admin")
+    _ = list_stamps([specimen(), specimen(paper: :laid)])
+    withdraw_entry(cat, "1a")
+    _ = send_report(joined("ann"), specimen(paper: :laid))
+
+    tab = cat.open_tab("/desk")
+    expect tab.texts(css("td .badge")) == ["Withdrawn No. 1a"]
+    tab.click("5c Frigatebird")
+    expect tab.is_visible("It matches No. 1a, which an accepted report would restore.")
+    expect not tab.is_visible("Gets the credit")
   })
 }
