@@ -59,7 +59,10 @@ test "a collector adds a scan, the cataloger sees it, and the collector removes 
     tab = ann.open_tab("/reports/{send_report(ann, specimen())}")
     tab.add_file("a.gif", "image/gif", gif)
     tab.type(css("input[type=file]"), "a.gif")
-    expect signed_in("admin").open_tab("/desk/1").count(css(".line img")) == 1
+    cat = signed_in("admin")
+    address = cat.open_tab("/desk/1").attribute(css(".line img"), "src") else panic("it has one")
+    picture = cat.get(address)
+    expect picture.contains(gif) and picture.header("content-type") == "image/gif"
     tab.click("Remove it")
     expect tab.is_visible("Add a scan") and ann.get("/scans/1").status() == 404
   })
