@@ -11,14 +11,24 @@ import ../share/perforation { Perforation }
 pub fn design_key(name: Str) -> Text {
   var key = ""
   for char in text_search.fold(unicode.nfkc(name)).chars {
-    if is_significant(char) { key.push_char(char) }
+    // `fold` leaves the capitals of rarer letters, such as Ɫ.
+    if is_significant(char) { key.push_char(unicode.fold_char(char)) }
   }
 
   key
 }
 
 fn is_significant(char: Char) -> Bool {
-  unicode.is_word_char(char) and char != '_' and not unicode.is_default_ignorable(char)
+  unicode.is_word_char(char) and not unicode.is_default_ignorable(char) and not is_rare_accent(char)
+}
+
+// `fold` removes only the usual ones. Other marks, such as Hindi's vowel signs, are spelling.
+fn is_rare_accent(char: Char) -> Bool {
+  Int(char) is 0x483..=0x489 | 0x1ab0..=0x1aff | 0x1dc0..=0x1dff | 0x20d0..=0x20ff | 0xfe20..=0xfe2f
+}
+
+pub fn has_letter_or_digit(key: Str) -> Bool {
+  key.chars.any(char => unicode.mark_category(char) is none)
 }
 
 // A stamp's features, with its design's key in place of anyone's spelling. Two descriptions are of
@@ -39,7 +49,10 @@ pub fn Fingerprint.new(features: Features) -> Fingerprint {
 // For a description that a caller has sent. A name such as "?" would have nothing left in its key.
 pub fn checked_fingerprint(features: Features) -> Fingerprint {
   fingerprint = Fingerprint(features)
-  if fingerprint.design_key.is_empty() { fail calls.invalid("Name the design in words.") }
+  if not has_letter_or_digit(fingerprint.design_key) {
+    fail calls.invalid("Name the design in words.")
+  }
+
   fingerprint
 }
 
