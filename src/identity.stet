@@ -8,6 +8,8 @@ import ../share/perforation { Perforation }
 
 // A design's name without its capitals, accents, spaces and punctuation. Without this, "Frigate
 // bird" would earn a permanent number of its own beside "Frigatebird".
+//
+// Keys are saved, so no name's key may change. identity.tests pins them down.
 pub fn design_key(name: Str) -> Text {
   var key = ""
   for char in text_search.fold(unicode.nfkc(name)).chars {

@@ -1,3 +1,5 @@
+import codec
+import sha256
 import ./specimens { specimen }
 
 test "a design is the same however it's capitalized, accented, spaced or punctuated" {
@@ -51,4 +53,71 @@ test "a name needs a letter or a digit, and a mark by itself is neither" {
 
 test "a fingerprint loses nothing but the design's spelling" (features: Features) {
   expect Fingerprint(features).named(features.design) == features
+}
+
+// ## Keys are saved
+// If a change to the code or a newer Stet makes one of these fail, don't just bring it up to date.
+// A name would get another key than the one that's saved for it, so its rows need migrating.
+
+// This is written apart from design_key, and has to stay so.
+fn plain_key(ascii: Str) -> Text {
+  var key = ""
+  for char in ascii.lower_ascii().chars {
+    if char is 'a'..='z' | '0'..='9' { key.push_char(char) }
+  }
+
+  key
+}
+
+type Ascii = u8 where it < 128
+
+test "an ASCII name's key is its letters and digits, in lower case" (codes: [Ascii; 60]) {
+  name = codes.map(code => "{Char(code)}").join("")
+  expect design_key(name) == plain_key(name)
+}
+
+test "no word is dropped, shortened, spelled out or moved" {
+  name = each(
+    "Sea & Sky",
+    "Sea and Sky",
+    "The Harbour of St. Orrin",
+    "A Harbor at Saint Orrin",
+    "An Island's Boobies (2nd issue)",
+    "Mt. Mercy + Ft. Orrin, No. 007",
+    "George VI, 1937-1952",
+    "Twenty-one Terns, 50% off @ $1",
+    "Llanfairpwllgwyngyllgogerychwyrndrobwllllantysiliogogogoch 2",
+  )
+  expect design_key(name) == plain_key(name)
+}
+
+test "a character adds the same to a key, whatever is beside it" (name: Text) {
+  pieces = unicode.nfkc(name).chars.list().map(char => design_key("{char}"))
+  expect design_key(name) == pieces.join("")
+}
+
+test design_key {
+  "Sea & Sky"        => "seasky"
+  "Straße"           => "strasse"
+  "Œuvre d’Ørsted"   => "oeuvredorsted"
+  "Łódź"             => "lodz"
+  "İzmir Işığı"      => "izmirisigi"
+  "Hawaiʻi"          => "hawaii"
+  "Việt Nam"         => "vietnam"
+  "Οδός"             => "οδοσ"
+  "№ ½"              => "no12"
+  "Henry Ⅷ"          => "henryviii"
+  "Ɫa"               => "ɫa"
+  "か\u{3099}き"     => "がき"
+  "\u{1112}\u{1161}" => "하"
+  "Tern 🐦"          => "tern"
+}
+
+test "every character has the key that it has always had" {
+  set_time_limit(2m)
+  var digest = sha256.Sha256()
+  for char in all_chars() { digest.add("{design_key("{char}")}\n") }
+
+  expect codec.hex(digest.digest())
+    == "049e469d85748892cc035f8cd4153032a8375c5f47faa849e8d819482359adf6"
 }
