@@ -9,9 +9,31 @@ pub fn of(db: State, number: Number) -> List<Notice> {
   db.notices.all_with_key(it => it.number, number.position()).values()
 }
 
+// Whether `id` is the last notice about this number.
+pub spec fn is_latest(db: State, number: Number, id: Int) -> Bool {
+  db.notices.row(id)?.number == number
+    and every other_id, other in db.notices.contents() { other.number != number or other_id <= id }
+}
+
+pub spec fn is_withdrawn(db: State, number: Number) -> Bool {
+  any id, notice in db.notices.contents() {
+    is_latest(db, number, id) and notice.event is :withdrawn(_)
+  }
+}
+
 // This is none if the entry stands.
 pub fn withdrawal(db: State, number: Number) -> Withdrawal? {
-  :withdrawn(explanation) = (try of(db, number).last()).event else return none
+  claim (result is not none) == is_withdrawn(db, number)
+  claim if result is some(explanation) {
+    any id, notice in db.notices.contents() {
+      is_latest(db, number, id) and notice.event == :withdrawn(explanation)
+    }
+  }
+
+  notices = db.notices.all_with_key(it => it.number, number.position())
+  latest = try notices.reversed().limit(1).keys().first()
+  prove is_latest(db, number, latest)
+  :withdrawn(explanation) = (try db.notices.get(latest)).event else return none
   explanation
 }
 

@@ -33,12 +33,15 @@ pub fn entries_are_distinct(before: State, after: State) -> Bool {
 
 pub fn main_numbers_match_issues(before: State, after: State) -> Bool {
   after.entries.all_changes(before.entries, (position, _, new_entry) => {
-    entry = new_entry else return true
+    entry = new_entry else return false
     first = after.entries.get((entry.number.main, 0)) else return false
-    position == entry.number.position()
-      and first.fingerprint.issue() == entry.fingerprint.issue()
-      and after.entries.count_by(it => it.issue, entry.fingerprint.issue()) <= 1
+    position == entry.number.position() and first.fingerprint.issue() == entry.fingerprint.issue()
   })
+    and after.entries.all_new_values(
+      before.entries,
+      entry => entry.fingerprint.issue(),
+      issue => after.entries.count_by(it => it.issue, issue) <= 1,
+    )
 }
 
 pub fn numbers_have_no_gaps(before: State, after: State) -> Bool {

@@ -10,6 +10,7 @@ import ../share/numbers { Number }
 import ./identity { Fingerprint, IndexKey, Issue }
 import ./roles { Role }
 import ./rules
+import ./sound { is_sound }
 
 // A form shows the message that follows each `where`.
 pub type UserName = Text
@@ -163,6 +164,13 @@ pub State is saved_state.Stored {
       rules.reports_are_decided_by(before, after, tx.user_id, is_cataloger),
     )
     proved require by_right_person
+
+    // `invariants` checks these at each change. They're proved here because their proofs rely on
+    // the earlier rows being sound, which `keeps_rule` can't say.
+    gapless = rules.numbers_have_no_gaps(before, after)
+    if not tx.skips_proof {
+      proved require if is_sound(before) { gapless }
+    }
   }
 
   fn invariants(before: State, after: State, edit checks: saved_state.Checks) {
@@ -193,5 +201,7 @@ pub State is saved_state.Stored {
       "remarks belong to their report's collector",
       rules.remarks_follow_reports(before, after),
     )
+
+    proved require if is_sound(before) and checks.have_passed() { is_sound(after) }
   }
 }
