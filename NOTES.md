@@ -12,6 +12,8 @@ Numbers
 - A published number is never changed, removed or given to another stamp.
 - A new design or face value gets the next main number. Any other difference gets the next letter under the main number that has its design and value.
 - A withdrawn number still leads to an explanation, and what has been said about a number is never edited or erased.
+- Each notice is about a published number, in the name of the cataloger who gave it. A number is listed once, as its entry is made, and is then withdrawn and restored by turns.
+- A withdrawal may point readers to another entry, which has to stand at the time.
 
 Reports
 - Identical features have one entry, even if two reports are accepted at once.
@@ -37,7 +39,6 @@ Who may see and do what
 - A collector may have 50 reports waiting.
 - Accepting a report accepts every identical one that's waiting. Declining one affects only that one, and needs a reason.
 - Accept is refused if the number or the credit isn't what the cataloger's screen showed.
-- A withdrawal may point readers to another entry, which has to stand at the time.
 - Withdrawing a main number leaves its letters listed, and later varieties still go under it.
 - A withdrawn stamp can be reported. Accepting that report restores it, and restoring it accepts any that are waiting.
 - A design is spelled as in its first credited report. A cataloger can tidy that, but can't change its letters or digits.

@@ -20,7 +20,7 @@ export mutation withdraw(
   see: Text?,
 ) {
   number = catalog.entry(db, seen.value.number).number
-  if history.withdrawal(db, number) is not none {
+  if not history.stands(db, number) {
     fail calls.invalid("No. {number.label()} has already been withdrawn.")
   }
 
@@ -36,7 +36,7 @@ fn replacement(db: State, withdrawn: Number, typed: Str) -> Number {
     fail calls.invalid("There's no No. {number.label()} in the catalog.", field: "see")
   }
 
-  if number == withdrawn or history.withdrawal(db, number) is not none {
+  if number == withdrawn or not history.stands(db, number) {
     fail calls.invalid("Choose another entry, which isn't withdrawn.", field: "see")
   }
 

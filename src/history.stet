@@ -30,12 +30,36 @@ pub fn withdrawal(db: State, number: Number) -> Withdrawal? {
     }
   }
 
-  notices = db.notices.all_with_key(it => it.number, number.position())
-  latest = try notices.reversed().limit(1).keys().first()
-  prove is_latest(db, number, latest)
-  :withdrawn(explanation) = (try db.notices.get(latest)).event else return none
+  :withdrawn(explanation) = try last_event(db, number) else return none
   explanation
 }
+
+// This is false for a number that's withdrawn, or has never been listed.
+pub fn stands(db: State, number: Number) -> Bool {
+  last_event(db, number) is some(:listed | :restored(_))
+}
+
+// The last thing that was said about a number, or the last before the notice with this id.
+pub fn last_event(db: State, number: Number, before: Int? = none) -> Event? {
+  db.notices.get(try last_id(db, number, before))?.event
+}
+
+fn last_id(db: State, number: Number, before: Int?) -> Int? {
+  claim if result is some(id) {
+    db.notices.row(id)?.number == number and is_before(id, before)
+  }
+
+  claim every other_id, other in db.notices.contents() {
+    if other.number == number and is_before(other_id, before) {
+      result is some(id) and other_id <= id
+    }
+  }
+
+  ids = db.notices.all_with_key(it => it.number, number.position()).keys()
+  ids.filter(id => is_before(id, before)).max()
+}
+
+fn is_before(id: Int, end: Int?) -> Bool { id < (end else return true) }
 
 pub fn announce(edit db: State, tx: Tx, number: Number, event: Event) {
   notice = Notice { number, event, cataloger_id: tx.user_id, at: tx.now }

@@ -1,5 +1,6 @@
 // What each rule in state.stet means. Each function is given the data as it was before a change and
 // as it is after, and says whether that change keeps the rule.
+import ./history
 import ./identity { design_key }
 import ./state { Report, State }
 
@@ -59,6 +60,57 @@ pub fn designs_are_named(before: State, after: State) -> Bool {
       entry => entry.fingerprint.design_key,
       key => after.designs.has(key),
     )
+}
+
+// ## Notices
+
+// With no id to spare, a new notice is always the latest.
+pub fn notices_are_in_order(before: State, after: State) -> Bool {
+  after.notices.all_changes(before.notices, (id, _, notice) => {
+    notice is not none and 1 <= id <= after.notices.size()
+  })
+}
+
+pub fn notices_have_entries(before: State, after: State) -> Bool {
+  after.notices.all_new_values(
+    before.notices,
+    notice => notice.number,
+    number => after.entries.has(number.position()),
+  )
+}
+
+pub fn entries_have_notices(before: State, after: State) -> Bool {
+  after.entries.all_new_values(
+    before.entries,
+    entry => entry.number,
+    number => after.notices.count_by(it => it.number, number.position()) > 0,
+  )
+}
+
+pub fn notices_follow_on(before: State, after: State) -> Bool {
+  after.notices.all_changes(before.notices, (id, _, new_notice) => {
+    notice = new_notice else return false
+    previous = history.last_event(after, notice.number, before: id)
+    match notice.event {
+      :listed => previous is none
+      :withdrawn(_) => previous is some(:listed | :restored(_))
+      :restored(_) => previous is some(:withdrawn(_))
+    }
+  })
+}
+
+pub fn withdrawals_lead_on(before: State, after: State) -> Bool {
+  after.notices.all_changes(before.notices, (id, _, new_notice) => {
+    notice = new_notice else return false
+    :withdrawn(withdrawal) = notice.event else return true
+    instead = withdrawal.see else return true
+    instead != notice.number
+      and history.last_event(after, instead, before: id) is some(:listed | :restored(_))
+  })
+}
+
+pub fn notices_are_signed(before: State, after: State, user_id: Str) -> Bool {
+  after.notices.all_new_values(before.notices, notice => notice.cataloger_id, id => id == user_id)
 }
 
 // ## Reports

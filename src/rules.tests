@@ -3,14 +3,19 @@
 import server/private_rows { Private }
 import server/saved_state
 import ../share/features { Features }
-import ../share/numbers { Number }
 import ./identity { Fingerprint }
 import ./roles { Role }
 import ./specimens { numbered, specimen }
-import ./state { Entry, Notice, Remarks, Status, Withdrawal }
+import ./state { Entry, Event, Notice, Remarks, Status, Withdrawal }
+
+// Publishes an entry with its listing.
+fn put_entry(edit db: State, label: Str, features: Features, credit: Int? = none) {
+  put_bare_entry(edit db, label, features, credit: credit)
+  add_notice(edit db, label, :listed)
+}
 
 // Credits the first report that has these features, unless it's given another.
-fn put_entry(edit db: State, label: Str, features: Features, credit: Int? = none) {
+fn put_bare_entry(edit db: State, label: Str, features: Features, credit: Int? = none) {
   (number, fingerprint) = (numbered(label), Fingerprint(features))
   first = db.reports.all().to_list().first_where(row => row.1.fingerprint == fingerprint)?.0
   db.designs.put(fingerprint.design_key, features.design)
@@ -36,24 +41,26 @@ fn set_status(edit db: State, id: Int, status: Status) {
   _ = db.reports.update(id, report => { report.status = status })
 }
 
-const listing = Notice {
-  number: Number { main: 1 },
-  event: :listed,
-  cataloger_id: "cat",
-  at: Moment.epoch(),
+fn notice(label: Str, event: Event) -> Notice {
+  Notice { number: numbered(label), event, cataloger_id: "cat", at: Moment.epoch() }
 }
 
-const withdrawal = Notice {
-  ..listing,
-  event: :withdrawn(Withdrawal { reason: "A fake.", see: none }),
+fn add_notice(edit db: State, label: Str, event: Event) {
+  db.notices.put(db.notices.size() + 1, notice(label, event))
 }
+
+fn withdrawn(see: Str? = none) -> Event {
+  :withdrawn(Withdrawal { reason: "A fake.", see: see.map(label => numbered(label)) })
+}
+
+const withdrawal = notice("1", withdrawn())
+const restored = Event.restored("It's genuine.")
 
 // No. 1 is published, from report 1. Ann and then Bo have reported it on laid paper. Cy has
 // reported the 10c, and No. 1 again.
 fn starting_state() -> State {
   var db = State {}
   put_entry(edit db, "1", specimen())
-  db.notices.put(1, listing)
   put_report(edit db, 1, "cat", specimen(), :accepted(numbered("1")))
   put_report(edit db, 2, "ann", specimen(paper: :laid))
   put_report(edit db, 3, "bo", specimen(paper: :laid))
@@ -88,6 +95,61 @@ test "only a cataloger can add a notice, and nobody can edit or erase one" {
   expect outcome("ann", db => db.notices.put(2, withdrawal)).contains("only a cataloger")
   expect outcome("cat", db => db.notices.put(1, withdrawal)).contains("never edited")
   expect outcome("cat", db => db.notices.remove(1)).contains("never edited")
+}
+
+test "a notice can't be in another's name, or slipped in out of turn" {
+  expect outcome("cat", db => db.notices.put(2, Notice { ..withdrawal, cataloger_id: "ann" }))
+    .contains("in the name of the cataloger")
+  expect outcome("cat", db => db.notices.put(each(0, 3), withdrawal)).contains("is the latest")
+}
+
+test "a notice needs an entry, and an entry needs its listing" {
+  expect outcome("cat", db => add_notice(edit db, "2", each(:listed, withdrawn())))
+    .contains("about a published number")
+  expect outcome("cat", db => put_bare_entry(edit db, "2", specimen(value: 10)))
+    .contains("every entry has a notice")
+}
+
+// What the rules make of publishing No. 2 with these notices.
+fn outcome_of_history(events: [Event]) -> Text {
+  outcome("cat", db => {
+    put_bare_entry(edit db, "2", specimen(value: 10))
+    for event in events { add_notice(edit db, "2", event) }
+  })
+}
+
+test "a number is listed once, and is then withdrawn and restored by turns" {
+  expect outcome_of_history([:listed, withdrawn(), restored, withdrawn()]) == "allowed"
+  histories: List<List<Event>> = [
+    [withdrawn()],
+    [restored],
+    [:listed, :listed],
+    [:listed, restored],
+    [:listed, withdrawn(), :listed],
+    [:listed, withdrawn(), withdrawn()],
+    [:listed, withdrawn(), restored, restored],
+  ]
+  for events in histories { expect outcome_of_history(events).contains("by turns") }
+}
+
+test "a withdrawal can't point to itself, or to a number that was never published" {
+  expect outcome_of_history([:listed, withdrawn(see: "1")]) == "allowed"
+  expect outcome_of_history([:listed, withdrawn(see: each("2", "3", "1a"))])
+    .contains("stood at the time")
+}
+
+test "what counts is whether the other entry stood at the time, and not whether it does now" {
+  (first, second, expected) = each(
+    (notice("2", withdrawn(see: "1")), withdrawal, "allowed"),
+    (withdrawal, notice("2", withdrawn(see: "1")), "stood at the time"),
+  )
+  said = outcome("cat", db => {
+    put_entry(edit db, "2", specimen(value: 10))
+    db.notices.put(3, first)
+    db.notices.put(4, second)
+  })
+
+  expect said.contains(expected)
 }
 
 test "only a cataloger can publish a number" {

@@ -10,6 +10,7 @@ import ../share/numbers { Number }
 import ./identity { Fingerprint, IndexKey, Issue }
 import ./roles { Role }
 import ./rules
+import ./sound
 import ./sound { is_sound }
 
 // A form shows the message that follows each `where`.
@@ -141,6 +142,12 @@ pub State is saved_state.Stored {
     )
     proved require by_cataloger
 
+    signed = tx.keeps_rule(
+      "a notice is in the name of the cataloger who gave it",
+      rules.notices_are_signed(before, after, tx.user_id),
+    )
+    proved require signed
+
     credited = tx.keeps_rule(
       "the credit goes to the earliest report",
       rules.credit_goes_to_earliest(before, after),
@@ -168,8 +175,14 @@ pub State is saved_state.Stored {
     // `invariants` checks these at each change. They're proved here because their proofs rely on
     // the earlier rows being sound, which `keeps_rule` can't say.
     gapless = rules.numbers_have_no_gaps(before, after)
+    about_entries = rules.notices_have_entries(before, after)
+    follow_on = rules.notices_follow_on(before, after)
+    lead_on = rules.withdrawals_lead_on(before, after)
     if not tx.skips_proof {
       proved require if is_sound(before) { gapless }
+      proved require if is_sound(before) { about_entries }
+      proved require if is_sound(before) { follow_on }
+      proved require if is_sound(before) { lead_on }
     }
   }
 
@@ -192,6 +205,26 @@ pub State is saved_state.Stored {
     )
     proved require leads_to_entry
 
+    in_order =
+      checks.keeps_rule("a new notice is the latest", rules.notices_are_in_order(before, after))
+    proved require in_order
+
+    announced =
+      checks.keeps_rule("every entry has a notice", rules.entries_have_notices(before, after))
+    proved require announced
+
+    checks.guard_rule(
+      "a notice is about a published number",
+      rules.notices_have_entries(before, after),
+    )
+    checks.guard_rule(
+      "a number is listed first, and then withdrawn and restored by turns",
+      rules.notices_follow_on(before, after),
+    )
+    checks.guard_rule(
+      "a withdrawal only points to another entry that stood at the time",
+      rules.withdrawals_lead_on(before, after),
+    )
     checks.guard_rule(
       "a design's name is only a spelling of it",
       rules.designs_are_named(before, after),
@@ -202,6 +235,11 @@ pub State is saved_state.Stored {
       rules.remarks_follow_reports(before, after),
     )
 
-    proved require if is_sound(before) and checks.have_passed() { is_sound(after) }
+    // Rows that pass are sound. That's proved a part at a time, which is much quicker.
+    spec has_passed = is_sound(before) and checks.have_passed()
+    proved require if has_passed { sound.entries_are_in_place(after) }
+    proved require if has_passed { sound.notices_are_in_order(after) }
+    proved require if has_passed { sound.notices_have_entries(after) }
+    proved require if has_passed { is_sound(after) }
   }
 }
