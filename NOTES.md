@@ -19,6 +19,7 @@ Reports
 - Identical features have one entry, even if two reports are accepted at once.
 - The credit goes to the earlier report, whichever of them is accepted.
 - An accepted report leads to an entry with its features.
+- No report is left waiting for a stamp that's listed.
 - Nobody reports in someone else's name, and a report's features and its place in line never change.
 - A report is decided once.
 

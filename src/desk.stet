@@ -75,8 +75,35 @@ fn publish(edit db: State, tx: Tx, number: Number, report_id: Int) {
 
 // Accepts every report of this stamp that's waiting.
 pub fn settle(edit db: State, find: Fingerprint, number: Number) {
-  for (id, report) in db.reports.all_with_key(it => it.waiting, find.index_key()).to_list() {
+  claim identical(db, State { ..old db, reports: db.reports })
+  claim every id: Int {
+    db.reports.row(id) == settled((old db).reports.row(id), find, number)
+  }
+
+  claim db.reports.count_by(it => it.waiting, find.index_key()) == 0
+
+  ids = waiting_ids(db, find)
+  for done, id in ids {
+    invariant every other: Int {
+      db.reports.row(other)
+        == if ids[..done].has(other) {
+          settled((old db).reports.row(other), find, number)
+        } else {
+          (old db).reports.row(other)
+        }
+    }
+
+    report = db.reports.get(id) else panic("it's waiting")
     db.reports.put(id, Report { ..report, status: :accepted(number) })
+  }
+}
+
+spec fn settled(row: Report?, find: Fingerprint, number: Number) -> Report? {
+  report = try row
+  if report.status is :waiting and report.fingerprint == find {
+    Report { ..report, status: :accepted(number) }
+  } else {
+    report
   }
 }
 

@@ -134,6 +134,23 @@ pub fn accepted_reports_have_entries(before: State, after: State) -> Bool {
   })
 }
 
+// This could be broken by a report of a stamp that stands, or by a notice that makes one stand.
+pub fn no_report_waits_for_a_listed_stamp(before: State, after: State) -> Bool {
+  after.reports.all_changes(before.reports, (_, _, new_report) => {
+    report = new_report else return true
+    if report.status is not :waiting { return true }
+    (_, entry) =
+      after.entries.find(it => it.fingerprint, report.fingerprint.index_key()) else return true
+    history.withdrawal(after, entry.number) is not none
+  })
+    and after.notices.all_changes(before.notices, (_, _, new_notice) => {
+      notice = new_notice else return false
+      entry = after.entries.get(notice.number.position()) else return false
+      after.reports.count_by(it => it.waiting, entry.fingerprint.index_key()) == 0
+        or history.withdrawal(after, notice.number) is not none
+    })
+}
+
 pub fn reports_join_the_line(before: State, after: State, user_id: Str) -> Bool {
   after.reports.all_changes(before.reports, (id, old_report, new_report) => {
     (none, some(added)) = (old_report, new_report) else return true

@@ -8,10 +8,19 @@ import ./roles { Role }
 import ./specimens { numbered, specimen }
 import ./state { Entry, Event, Notice, Remarks, Status, Withdrawal }
 
-// Publishes an entry with its listing.
+// Publishes an entry with its listing, and accepts its reports.
 fn put_entry(edit db: State, label: Str, features: Features, credit: Int? = none) {
   put_bare_entry(edit db, label, features, credit: credit)
   add_notice(edit db, label, :listed)
+  accept_all(edit db, label, features)
+}
+
+fn accept_all(edit db: State, label: Str, features: Features) {
+  for (id, report) in db.reports.all().to_list() {
+    if report.status is :waiting and report.fingerprint == Fingerprint(features) {
+      set_status(edit db, id, :accepted(numbered(label)))
+    }
+  }
 }
 
 // Credits the first report that has these features, unless it's given another.
@@ -57,7 +66,7 @@ const withdrawal = notice("1", withdrawn())
 const restored = Event.restored("It's genuine.")
 
 // No. 1 is published, from report 1. Ann and then Bo have reported it on laid paper. Cy has
-// reported the 10c, and No. 1 again.
+// reported the 10c, and Di the 20c.
 fn starting_state() -> State {
   var db = State {}
   put_entry(edit db, "1", specimen())
@@ -65,14 +74,25 @@ fn starting_state() -> State {
   put_report(edit db, 2, "ann", specimen(paper: :laid))
   put_report(edit db, 3, "bo", specimen(paper: :laid))
   put_report(edit db, 4, "cy", specimen(value: 10))
-  put_report(edit db, 5, "cy", specimen())
+  put_report(edit db, 5, "di", specimen(value: 20))
+  db
+}
+
+// No. 1 has since been withdrawn, and Cy has reported it again.
+fn reported_again() -> State {
+  var db = starting_state()
+  add_notice(edit db, "1", withdrawn())
+  put_report(edit db, 6, "cy", specimen())
   db
 }
 
 // Returns the rule that stops `user_id` from making this edit, or "allowed". Cat is the cataloger.
 fn outcome(user_id: Str, make_edit: fn(edit State)) -> Text {
+  outcome_from(starting_state(), user_id, make_edit)
+}
+
+fn outcome_from(before: State, user_id: Str, make_edit: fn(edit State)) -> Text {
   role = if user_id == "cat" { Role.cataloger } else { Role.collector }
-  before = starting_state()
   var after = copy before, tx = saved_state.fake_tx(user_id, Moment.epoch(), role.rank())
   make_edit(edit after)
   saved_state.run_rules(before, after, edit tx)
@@ -114,6 +134,7 @@ test "a notice needs an entry, and an entry needs its listing" {
 fn outcome_of_history(events: [Event]) -> Text {
   outcome("cat", db => {
     put_bare_entry(edit db, "2", specimen(value: 10))
+    accept_all(edit db, "2", specimen(value: 10))
     for event in events { add_notice(edit db, "2", event) }
   })
 }
@@ -170,7 +191,11 @@ test "a stamp can't be given any number but the right one" {
 }
 
 test "identical features can't have a second entry" {
-  expect outcome("cat", db => put_entry(edit db, "1a", specimen(), credit: 5)).contains("one entry")
+  expect outcome_from(
+    reported_again(),
+    "cat",
+    db => put_entry(edit db, "1a", specimen(), credit: 6),
+  ).contains("one entry")
 }
 
 test "the credit can't go to a later report, or to one of another stamp" {
@@ -182,6 +207,33 @@ test "the credit can't go to a later report, or to one of another stamp" {
 test "a report can't be accepted as a number that isn't its stamp's" {
   status = Status.accepted(numbered(each("1", "1a")))
   expect outcome("cat", db => set_status(edit db, 2, status)).contains("leads to an entry")
+}
+
+test "an entry can't be published while one of its reports is left waiting" {
+  said = outcome("cat", db => {
+    put_entry(edit db, "1a", specimen(paper: :laid))
+    set_status(edit db, each(2, 3), :waiting)
+  })
+
+  expect said.contains("left waiting")
+}
+
+test "an entry can't be restored while a report of it is left waiting" {
+  before = reported_again()
+  expect outcome_from(before, "cat", db => add_notice(edit db, "1", restored))
+    .contains("left waiting")
+  said = outcome_from(before, "cat", db => {
+    add_notice(edit db, "1", restored)
+    accept_all(edit db, "1", specimen())
+  })
+
+  expect said == "allowed"
+}
+
+test "a stamp that has a number can only be reported while it's withdrawn" {
+  expect outcome("ann", db => put_report(edit db, 6, "ann", specimen())).contains("left waiting")
+  expect outcome_from(reported_again(), "ann", db => put_report(edit db, 7, "ann", specimen()))
+    == "allowed"
 }
 
 test "a design can be respelled, but not renamed or removed" {

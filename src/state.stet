@@ -178,11 +178,13 @@ pub State is saved_state.Stored {
     about_entries = rules.notices_have_entries(before, after)
     follow_on = rules.notices_follow_on(before, after)
     lead_on = rules.withdrawals_lead_on(before, after)
+    answered = rules.no_report_waits_for_a_listed_stamp(before, after)
     if not tx.skips_proof {
       proved require if is_sound(before) { gapless }
       proved require if is_sound(before) { about_entries }
       proved require if is_sound(before) { follow_on }
       proved require if is_sound(before) { lead_on }
+      proved require if is_sound(before) { answered }
     }
   }
 
@@ -224,6 +226,10 @@ pub State is saved_state.Stored {
     checks.guard_rule(
       "a withdrawal only points to another entry that stood at the time",
       rules.withdrawals_lead_on(before, after),
+    )
+    checks.guard_rule(
+      "no report is left waiting for a stamp that's listed",
+      rules.no_report_waits_for_a_listed_stamp(before, after),
     )
     checks.guard_rule(
       "a design's name is only a spelling of it",
