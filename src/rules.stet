@@ -1,7 +1,8 @@
 // What each rule in state.stet means. Each function is given the data as it was before a change and
 // as it is after, and says whether that change keeps the rule.
 import ./history
-import ./identity { design_key }
+import ./identity { design_key, has_letter_or_digit }
+import ./sound
 import ./state { Report, State }
 
 pub fn only_own_name_changes(before: State, after: State, user_id: Str) -> Bool {
@@ -156,6 +157,35 @@ pub fn reports_join_the_line(before: State, after: State, user_id: Str) -> Bool 
     (none, some(added)) = (old_report, new_report) else return true
     added.collector_id == user_id and added.status is :waiting and id == before.reports.size() + 1
   })
+}
+
+pub fn reports_are_keyed_by_name(before: State, after: State) -> Bool {
+  after.reports.all_changes(before.reports, (_, old_report, new_report) => {
+    (none, some(added)) = (old_report, new_report) else return true
+    is_keyed_by_name(added)
+  })
+}
+
+// For the rows that a release starts with. A decided report isn't tested, since it can't be mended
+// and its key no longer matters.
+pub fn waiting_reports_are_keyed_by_name(db: State) -> Bool {
+  claim if result { sound.reports_are_keyed_by_name(db) }
+
+  for row in db.reports.all() {
+    invariant every id, seen in db.reports.contents() {
+      if _rest.rows_left().get(id) is none { sound.is_keyed_by_name(seen) }
+    }
+
+    report = row.value()
+    if report.status is :waiting and not is_keyed_by_name(report) { return false }
+  }
+
+  true
+}
+
+fn is_keyed_by_name(report: Report) -> Bool {
+  key = design_key(report.design)
+  report.fingerprint.design_key == key and has_letter_or_digit(key)
 }
 
 pub fn reports_are_decided_once(before: State, after: State) -> Bool {

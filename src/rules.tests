@@ -253,6 +253,27 @@ test "a new report can't use another's name, jump the line or arrive decided" {
     .contains("a new report")
 }
 
+fn misnamed(status: Status = :waiting) -> Report {
+  fingerprint = Fingerprint(specimen(value: 50))
+  Report { collector_id: "ann", design: "Schooner", fingerprint, sent: Moment.epoch(), status }
+}
+
+test "a new report's key is that of its design's name, which has a letter or a digit" {
+  expect outcome("ann", db => db.reports.put(6, misnamed())).contains("key of the name")
+  expect outcome("ann", db => put_report(edit db, 6, "ann", specimen(design: "?!")))
+    .contains("key of the name")
+}
+
+test "a release that gives a saved name another key can't start" {
+  var db = starting_state()
+  db.reports.put(6, misnamed(status: :declined))
+  expect waiting_reports_are_keyed_by_name(db) and designs_are_named(State {}, db)
+  db.reports.put(7, misnamed())
+  expect not waiting_reports_are_keyed_by_name(db)
+  db.designs.put("sea&sky", "Sea & Sky")
+  expect not designs_are_named(State {}, db)
+}
+
 test "a report can't be edited, removed or decided again" {
   expect outcome("ann", db => put_report(edit db, 2, "ann", specimen(value: 10)))
     .contains("decided once")

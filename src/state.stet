@@ -160,6 +160,12 @@ pub State is saved_state.Stored {
     )
     proved require in_line
 
+    keyed = tx.keeps_rule(
+      "a new report has the key of the name that was typed",
+      rules.reports_are_keyed_by_name(before, after),
+    )
+    proved require keyed
+
     decided_once = tx.keeps_rule(
       "a report is decided once, and never edited or removed",
       rules.reports_are_decided_once(before, after),
@@ -179,12 +185,14 @@ pub State is saved_state.Stored {
     follow_on = rules.notices_follow_on(before, after)
     lead_on = rules.withdrawals_lead_on(before, after)
     answered = rules.no_report_waits_for_a_listed_stamp(before, after)
+    named = rules.designs_are_named(before, after)
     if not tx.skips_proof {
       proved require if is_sound(before) { gapless }
       proved require if is_sound(before) { about_entries }
       proved require if is_sound(before) { follow_on }
       proved require if is_sound(before) { lead_on }
       proved require if is_sound(before) { answered }
+      proved require if is_sound(before) { named }
     }
   }
 
@@ -206,6 +214,12 @@ pub State is saved_state.Stored {
       rules.accepted_reports_have_entries(before, after),
     )
     proved require leads_to_entry
+
+    owned = checks.keeps_rule(
+      "remarks belong to their report's collector",
+      rules.remarks_follow_reports(before, after),
+    )
+    proved require owned
 
     in_order =
       checks.keeps_rule("a new notice is the latest", rules.notices_are_in_order(before, after))
@@ -236,9 +250,11 @@ pub State is saved_state.Stored {
       rules.designs_are_named(before, after),
     )
     checks.guard_rule("no number or letter is skipped", rules.numbers_have_no_gaps(before, after))
+
+    // `before` is empty at a start, so this refuses a release that gives a saved name another key.
     checks.guard_rule(
-      "remarks belong to their report's collector",
-      rules.remarks_follow_reports(before, after),
+      "a waiting report has the key of the name that was typed",
+      before.reports.size() > 0 or rules.waiting_reports_are_keyed_by_name(after),
     )
 
     // Rows that pass are sound. That's proved a part at a time, which is much quicker.
@@ -246,6 +262,7 @@ pub State is saved_state.Stored {
     proved require if has_passed { sound.entries_are_in_place(after) }
     proved require if has_passed { sound.notices_are_in_order(after) }
     proved require if has_passed { sound.notices_have_entries(after) }
+    proved require if has_passed { sound.reports_are_keyed_by_name(after) }
     proved require if has_passed { is_sound(after) }
   }
 }
