@@ -5,6 +5,7 @@ import ../share/features { Features }
 import ../share/numbers { Number }
 import ./access
 import ./history
+import ./sound { is_sound }
 import ./state { Entry, Event, State, Withdrawal }
 
 pub data Stamp { number: Number, features: Features, finder: Text, withdrawal: Withdrawal? }
@@ -49,6 +50,16 @@ pub data PastEvent { event: Event, at: Moment }
 pub data Details { stamp: Stamp, history: List<PastEvent>, family: List<Stamp>, revision: Revision }
 
 export query details(db: State, label: Text) -> Details by anyone {
+  // Every published number has a page, and if it's withdrawn, that gives the latest explanation.
+  claim if Number.parse(label) returns some(number)
+      and db.entries.row(number.position()) is some(saved)
+      and is_sound(db) {
+    succeeds
+      and result.stamp.number == number
+      and result.stamp.features == saved.fingerprint.named(result.stamp.features.design)
+      and history.explains(db, number, result.stamp.withdrawal)
+  }
+
   number = Number.parse(label) else fail calls.not_found("That isn't a catalog number.")
   Details {
     stamp: Stamp(db, entry(db, number)),

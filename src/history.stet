@@ -10,7 +10,7 @@ pub fn of(db: State, number: Number) -> List<Notice> {
 }
 
 // Whether `id` is the last notice about this number.
-pub spec fn is_latest(db: State, number: Number, id: Int) -> Bool {
+spec fn is_latest(db: State, number: Number, id: Int) -> Bool {
   db.notices.row(id)?.number == number
     and every other_id, other in db.notices.contents() { other.number != number or other_id <= id }
 }
@@ -21,14 +21,17 @@ pub spec fn is_withdrawn(db: State, number: Number) -> Bool {
   }
 }
 
+// Whether `shown` is what a withdrawn number's latest notice says, or none if it isn't withdrawn.
+pub spec fn explains(db: State, number: Number, shown: Withdrawal?) -> Bool {
+  explanation = shown else return not is_withdrawn(db, number)
+  any id, notice in db.notices.contents() {
+    is_latest(db, number, id) and notice.event == :withdrawn(explanation)
+  }
+}
+
 // This is none if the entry stands.
 pub fn withdrawal(db: State, number: Number) -> Withdrawal? {
-  claim (result is not none) == is_withdrawn(db, number)
-  claim if result is some(explanation) {
-    any id, notice in db.notices.contents() {
-      is_latest(db, number, id) and notice.event == :withdrawn(explanation)
-    }
-  }
+  claim explains(db, number, result)
 
   :withdrawn(explanation) = try last_event(db, number) else return none
   explanation

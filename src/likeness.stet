@@ -7,6 +7,13 @@ pub fn differences(a: Fingerprint, b: Fingerprint) -> List<Feature> {
   // Nobody is shown "no differences" for another stamp, or a difference for the same one.
   claim result.is_empty() == (a == b)
 
+  // A feature is named exactly when it differs.
+  claim result.has(:design) == (a.design_key != b.design_key)
+  claim result.has(:value) == (a.value != b.value)
+  claim result.has(:paper) == (a.paper != b.paper)
+  claim result.has(:watermark) == (a.watermark != b.watermark)
+  claim result.has(:perforation) == (a.perforation != b.perforation)
+
   var found = List<Feature>()
   if a.design_key != b.design_key { found.push(:design) }
   if a.value != b.value { found.push(:value) }

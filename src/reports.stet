@@ -75,6 +75,11 @@ export mutation send(
   features: Features,
   note: Note,
 ) -> Int {
+  // What's saved is what the collector described.
+  claim if succeeds {
+    db.reports.row(result) is some(saved) and saved.fingerprint.named(saved.design) == features
+  }
+
   fingerprint = identity.checked_fingerprint(features)
   check_is_news(db, user, fingerprint)
 

@@ -121,8 +121,11 @@ pub State is saved_state.Stored {
     State { names: _, designs: _, entries: _, notices: _, reports: _, remarks: _ } = after
     is_cataloger = tx.role >= Role.cataloger.rank()
 
-    own_name = is_cataloger or rules.only_own_name_changes(before, after, tx.user_id)
-    tx.guard_rule("only a cataloger can set someone else's name", own_name)
+    own_name = tx.keeps_rule(
+      "only a cataloger can set someone else's name",
+      is_cataloger or rules.only_own_name_changes(before, after, tx.user_id),
+    )
+    proved require own_name
 
     permanent = tx.keeps_rule(
       "a published number is never changed or reused",
