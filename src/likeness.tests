@@ -11,3 +11,40 @@ test "short or unrelated names aren't similar" {
   (a, b) = each(("frigatebird", "tropicbird"), ("ark", "shark"), ("map", "cod"))
   expect not are_similar(a, b)
 }
+
+// This is the definition, tried every way. Keep it apart from edit_distance.
+fn plain_distance(a: [Char], b: [Char]) -> Int {
+  if a.is_empty() or b.is_empty() { return a.size + b.size }
+  if a[0] == b[0] { return plain_distance(a[1..], b[1..]) }
+  1 + min(plain_distance(a[1..], b[1..]), min(plain_distance(a[1..], b), plain_distance(a, b[1..])))
+}
+
+type Word = List<Letter> where it.size <= 6
+
+table Letter | char: Char {
+  a          | 'a'
+  b          | 'b'
+  zhe        | 'ж'
+}
+
+test "the distance between two names is the fewest edits" (a: Word, b: Word) {
+  (ours, theirs) = (a.map(it => it.char), b.map(it => it.char))
+  expect edit_distance(ours.map(it => "{it}").join(""), theirs.map(it => "{it}").join(""))
+    == plain_distance(ours, theirs)
+}
+
+test "a name of three characters may have one slip, and one of six or more may have two" {
+  (a, b, expected) = each(
+    ("ox", "ax", false),
+    ("cod", "cot", true),
+    ("conch", "couch", true),
+    ("conch", "cough", false),
+    ("turtle", "tirtke", true),
+    ("turtle", "tirtko", false),
+    ("frigatebird", "frogatebard", true),
+    ("frigatebird", "frogotebard", false),
+    ("tern", "arctictern", true),
+    ("灯台", "灯火", false),
+  )
+  expect are_similar(a, b) == expected and are_similar(b, a) == expected
+}
