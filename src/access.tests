@@ -1,15 +1,16 @@
 import server/access_test { Customer }
-import server/scenarios { anonymous }
+import server/scenarios { TestClient, anonymous }
 import server/two_worlds
 import ../share/features { DesignName }
 import ./account { joined, signed_in }
 import ./corrections { withdraw_entry }
-import ./desk { list_stamps, send_report }
+import ./desk { accept_report, list_stamps, send_report }
 import ./main { play }
 import ./people { invited }
 import ./reports
-import ./scans { attach_scan }
+import ./scans { attach_scan, attaching }
 import ./specimens { specimen }
+import ./comparing
 
 // This fails if a user can see or change what's another's, or use what's only for catalogers. It
 // finds each export by itself.
@@ -25,7 +26,7 @@ test "each route keeps users apart" with scenarios {
   ])
 }
 
-// The test above lets a `:shared` route send anything. The next two play a scene twice, changing
+// The test above lets a `:shared` route send anything. The next ones play a scene twice, changing
 // only a secret, and fail if any route then sends an outsider something different.
 test "only staff can tell what a member's email address is" with scenarios {
   set_time_limit(5m)
@@ -37,20 +38,111 @@ test "only staff can tell what a member's email address is" with scenarios {
       () => admin.post_call(Server.people.invite("Ann", "ann@example.com", :collector)),
       () => admin.post_call(Server.people.invite("Ann", "amy@example.com", :collector)),
     )
+    for outsider in [bo, anonymous()] { _ = outsider.post_call(attaching(1)) }
   })
 }
 
-test "other collectors can't tell what a waiting report says" with scenarios {
+type Fate = waiting | declined | taken_back | accepted
+
+// Brings Ann's report, which is the first, to this end.
+fn meet(fate: Fate, ann: TestClient, cataloger: TestClient) {
+  match fate {
+    :waiting => {}
+    :declined => cataloger.send(Server.desk.decline(1, "It's a forgery."))
+    :taken_back => ann.send(Server.reports.take_back(1))
+    :accepted => _ = accept_report(cataloger, 1)
+  }
+}
+
+// What an outsider might do to find out about the first report, beyond what two_worlds makes up.
+fn pry(outsider: TestClient) {
+  _ = outsider.get("/scans/1")
+  _ = outsider.post_call(attaching(1))
+  _ = outsider.post_call(Server.scans.remove(1, ""))
+  _ = outsider.post_call(Server.comparing.compare(specimen()))
+  _ = outsider.post_call(Server.reports.send(specimen(), ""))
+  _ = outsider.post_call(Server.reports.one(2))
+  _ = outsider.post_call(attaching(2))
+}
+
+test "other collectors can't tell what a report says, unless it's accepted" with scenarios {
   set_time_limit(5m)
+  fate = each(Fate.waiting, :declined, :taken_back)
   two_worlds.run(play, worlds => {
-    (ann, bo) = (joined("ann"), joined("bo"))
+    (cat, ann, bo) = (signed_in("admin"), joined("ann"), invited("bo").0)
     _ = worlds.secretly_either(
       owner: ann,
       outsiders: [bo, anonymous()],
       () => ann.post_call(Server.reports.send(specimen(), "In my safe")),
       () => ann.post_call(Server.reports.send(specimen(design: "Schooner"), "At the bank")),
     )
-    _ = bo.send(Server.reports.send(specimen(), ""))
+    meet(fate, ann, cat)
+    for outsider in [bo, anonymous()] { pry(outsider) }
+  })
+}
+
+test "an accepted report's note stays private" with scenarios {
+  set_time_limit(5m)
+  two_worlds.run(play, worlds => {
+    (cat, ann, bo) = (signed_in("admin"), joined("ann"), invited("bo").0)
+    _ = worlds.secretly_either(
+      owner: ann,
+      outsiders: [bo, anonymous()],
+      () => ann.post_call(Server.reports.send(specimen(), "In my safe")),
+      () => ann.post_call(Server.reports.send(specimen(), "")),
+    )
+    meet(:accepted, ann, cat)
+    for outsider in [bo, anonymous()] { pry(outsider) }
+  })
+}
+
+test "others can't tell that a report has a scan, whatever becomes of it" with scenarios {
+  set_time_limit(5m)
+  fate = each(Fate.waiting, :declined, :taken_back, :accepted)
+  two_worlds.run(play, worlds => {
+    (cat, ann, bo) = (signed_in("admin"), joined("ann"), invited("bo").0)
+    id = send_report(ann, specimen())
+
+    // A server's first upload is slower, which would shift the times in just one world.
+    attach_scan(bo, send_report(bo, specimen(value: 10)))
+    _ = worlds.secretly(
+      owner: ann,
+      outsiders: [bo, anonymous()],
+      () => ann.post_call(attaching(id)),
+    )
+    meet(fate, ann, cat)
+    for outsider in [bo, anonymous()] { pry(outsider) }
+  })
+}
+
+test "others can't tell why a report was declined" with scenarios {
+  set_time_limit(5m)
+  two_worlds.run(play, worlds => {
+    (cat, ann, bo) = (signed_in("admin"), joined("ann"), invited("bo").0)
+    id = send_report(ann, specimen())
+    _ = worlds.secretly_either(
+      owner: ann,
+      outsiders: [bo, anonymous()],
+      () => cat.post_call(Server.desk.decline(id, "It's a forgery.")),
+      () => cat.post_call(Server.desk.decline(id, "That paper is only stained.")),
+    )
+    for outsider in [bo, anonymous()] { pry(outsider) }
+  })
+}
+
+test "others can't tell a report that was declined or taken back from one that's waiting"
+    with scenarios {
+  set_time_limit(5m)
+  is_declined = each(true, false)
+  two_worlds.run(play, worlds => {
+    (cat, ann, bo) = (signed_in("admin"), joined("ann"), invited("bo").0)
+    id = send_report(ann, specimen())
+    _ = worlds.secretly(owner: ann, outsiders: [bo, anonymous()], () => {
+      if is_declined { return cat.post_call(Server.desk.decline(id, "No.")) }
+      ann.post_call(Server.reports.take_back(id))
+    })
+
+    for outsider in [bo, anonymous()] { pry(outsider) }
   })
 }
 

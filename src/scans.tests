@@ -9,14 +9,18 @@ with scenarios
 
 const gif = "GIF89a, and then the picture"
 
-pub fn attach_scan(collector: TestClient, report_id: Int, contents: Str = gif) {
+pub fn attaching(report_id: Int, contents: Str = gif) -> calls.ExportCall<()> {
   upload = calls.Upload<8_000_000> {
     client_file_name: "a.gif",
     client_content_type: "image/gif",
     bytes: contents.bytes,
   }
 
-  collector.send(Server.scans.attach(report_id, upload))
+  Server.scans.attach(report_id, upload)
+}
+
+pub fn attach_scan(collector: TestClient, report_id: Int, contents: Str = gif) {
+  collector.send(attaching(report_id, contents: contents))
 }
 
 test "a scan lasts, and only its collector and the catalogers can fetch it" {
