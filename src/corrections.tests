@@ -1,3 +1,4 @@
+import tasks
 import test_tabs { css, open_tab }
 import server/scenarios { TestClient, anonymous, becomes_true }
 import ./account { joined, signed_in }
@@ -66,6 +67,45 @@ test "readers can only be sent to another entry that stands" {
     }
 
     expect look_up("1").stamp.withdrawal is none
+  })
+}
+
+test "of two entries that are withdrawn at once in favor of each other, one stands" {
+  play(() => {
+    simulate(only: [], () => {
+      (cat, labels) = (signed_in("admin"), list_stamps([specimen(), specimen(value: 10)]))
+      presses = [0, 1].map(i => {
+        Server.corrections.withdraw(Seen.of(look_up(labels[i]).revision), "A fake.", labels[1 - i])
+      })
+
+      replies = tasks.map_index(2, i => cat.post_call(presses[i]))
+      expect replies.count(reply => reply.contains("Choose another entry")) == 1
+      expect labels.count(label => look_up(label).stamp.withdrawal is none) == 1
+    })
+  })
+}
+
+test "a report that's sent as its stamp is restored is accepted or refused, and never left waiting" {
+  play(() => {
+    simulate(only: [], () => {
+      (cat, ann) = (signed_in("admin"), joined("ann"))
+      withdraw_entry(cat, list_stamps([specimen(), specimen(paper: :laid)])[1])
+      restoration = Server.corrections.restore(Seen.of(look_up("1a").revision), "It's genuine.")
+      report = Server.reports.send(specimen(paper: :laid), "")
+      replies = tasks.map_index(2, i => if i == 0 {
+        cat.post_call(restoration)
+      } else {
+        ann.post_call(report)
+      })
+
+      statuses = ann.send(Server.reports.mine()).map(it => it.status)
+      expect look_up("1a").stamp.withdrawal is none
+      if replies[1].contains("already listed, as No. 1a") {
+        expect statuses.is_empty()
+      } else {
+        expect statuses == [:accepted(numbered("1a"))]
+      }
+    })
   })
 }
 
