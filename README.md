@@ -12,28 +12,39 @@ It needs Node 22.15 or later, and prints its mail unless you give it a relay. Th
 These are proved for every mutation, and also checked at each change:
 - A published entry is never edited or removed, so its number always means the same stamp. Nor is a notice about it, such as a withdrawal and its reason.
 - No two entries have identical features.
-- A lettered entry has the design and value of its main number, and no design and value has two main numbers.
+- A lettered entry has the design and value of its main number, and no design and value has two main numbers. No number or letter is skipped.
+- Every notice is about a published number, in the name of whoever gave it. Each entry's history begins with its listing, and then has withdrawals and restorations by turns. A withdrawal only points to another entry that stood at the time.
 - A new entry credits the lowest-numbered of the identical reports that were waiting. A new report takes the next number, in its sender's name.
-- An accepted report leads to an entry with its features.
-- A report is decided once, and is never removed. Its features and its sender never change.
-- Only a cataloger or an admin changes the catalog or decides a report, and only its collector takes one back.
+- A new report has the key of the design's name that's saved with it, and a design can't be renamed as one with another key.
+- An accepted report leads to an entry with its features, and no report is left waiting for a stamp that's listed.
+- A report is decided once, and is never removed. Its features and its sender never change, and its note, scan and reply are saved under its collector.
+- Only a cataloger or an admin changes the catalog, decides a report or sets someone else's name, and only its collector takes a report back.
 
 These are proved of single functions:
-- A find is judged to have a number exactly when an entry has its features. Otherwise it's a new variety exactly when a main number has its design and value.
-- Two stamps have no differences exactly when they're identical.
-- A report's saved note, scan and reply are opened only for the account that they're saved under, or for a cataloger.
+- A find is judged to have a number exactly when an entry has its features. The verdict then gives that entry's number, and says withdrawn exactly when its latest notice does. Otherwise it's a new variety exactly when a main number has its design and value, and is offered the letter after the last one there. A new stamp is offered the main number after the highest.
+- The query for a number's page never refuses a published number, and gives the latest explanation exactly when that's withdrawn. Writing a number as 12a and reading it back is only tested.
+- A report is saved with the features that were sent.
+- Comparing two stamps names a feature exactly when it differs.
+- A report's saved note, scan and reply are opened only for the account that they're saved under, or for a cataloger. Changing them makes no difference to what another collector gets from the catalog, a comparison, the bulletin or the query for one report, even a refusal. src/privacy.stet lists those queries. The list of one's own reports, fetching a scan and the mutations are only tested.
 
-Those proofs trust Stet's store, and go by each design's key. Turning a typed name into its key is only tested.
+Those proofs trust Stet's store and its sign-in. They're about calls that return, so they don't rule out a panic, and they stop at the server's reply. They go by each design's key, and turning a typed name into its key is only tested, though on every Unicode character.
 
-Three rules are checked at each change, but not proved: no number or letter is skipped, a design can't be renamed as another, and a report's note is saved under its collector.
+A release checks the rows that it starts with against the rules in `State.invariants`, and some of the proofs rely on that. The rules in `State.rules`, such as permanence and the credit, say nothing of rows that another release or a migration saved.
 
-The rest is only tested. That includes that a good report does get accepted, whether an entry shows as withdrawn, how numbers are written, which entries are closest, that no query leaks a waiting report or an email address, and everything on the page. The tests also race catalogers, lose replies and restart the server, and src/ledger.tests compares generated histories with a plain model.
+The rest is only tested:
+- That a good report, acceptance or correction goes through. src/ledger.tests compares generated histories with a plain model.
+- Which entries are closest, and their order. src/closest.tests compares them with a slow model.
+- That an outsider can't learn an email address, what a report says unless it's accepted, or whether it was declined or taken back. Reports are numbered in order, so a collector can tell how many have been sent.
+- Searching, the totals, the limits, the accounts and everything on the page.
+
+The tests also race catalogers and collectors, in about a dozen orders each, lose replies and restart the server.
 
 ## Where things are
-- Start at src/state.stet, which has the data and lists the rules. src/rules.stet spells them out, src/numbering.stet gives the verdict, and src/access.stet says who may see what.
+- Start at src/state.stet, which has the data and lists the rules. src/rules.stet spells them out, src/sound.stet says what the proofs know about all the rows, src/numbering.stet gives the verdict, and src/access.stet says who may see what.
 - share/ has the features and numbers, for both sides, and site/ has the page.
 - To look at the screens with data in them, call `fill_catalog()` in `stet eval src/main.stet`.
 - After changing a saved type, run `stet accept`.
+- Designs' keys are saved, so src/identity.tests fails if a change to the code or a newer Stet gives any character another key. A release that does so for a listed design or a waiting report won't start. Such a report can be declined first, but a listed design needs a migration.
 
 The page uses Stet's look, data_table, zoomable, uploads, icons, dialog, toasts, menus and combobox. It leaves out diff_view, which compares texts and not five named features; tree_view, since varieties are only one level deep and should all show; and tabs, since Album and Table are one list drawn two ways. The pictures of stamps are sketches made from their features, so their artwork and colors are invented.
 
