@@ -103,3 +103,12 @@ test "No. 10 comes after No. 9, and a page starts where the last one ends" {
       and second.total == 12
   })
 }
+
+test "a search, filter or order that's far longer than the page sends is refused" {
+  play(() => {
+    long = "ж".repeat(1_001)
+    query = each(Query { search: long }, Query { filter: long }, Query { sort: long })
+    expect anonymous().send(Server.browsing.list(query)) fails e
+      and e.message == "That search is too long."
+  })
+}
