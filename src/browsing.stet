@@ -12,13 +12,21 @@ pub data Totals { stamps: Int, varieties: Int, withdrawn: Int }
 pub data Listing { page: ServerPage<Stamp>, totals: Totals }
 
 export query list(db: State, query: Query) -> Listing by anyone {
-  var stamps = catalog.all_stamps(db)
+  stamps = catalog.all_stamps(db)
   totals = Totals {
     stamps: stamps.count(it => it.withdrawal is none and it.number.variety == 0),
     varieties: stamps.count(it => it.withdrawal is none and it.number.variety > 0),
     withdrawn: stamps.count(it => it.withdrawal is not none),
   }
 
+  Listing { page: page_for(query, stamps), totals }
+}
+
+// Anyone can send a query, and each of its bytes is work for every entry. The page's longest is
+// about half of this.
+type ShortQuery = Query where it.search.size + it.filter.size + it.sort.size <= 2_000
+
+fn page_for(query: ShortQuery, take stamps: List<Stamp>) -> ServerPage<Stamp> {
   filter_by(edit stamps, query.filter_values("paper"), it => it.features.paper.name)
   filter_by(edit stamps, query.filter_values("watermark"), it => it.features.watermark.name)
   filter_by(edit stamps, query.filter_values("status"), it => it.status())
@@ -27,7 +35,7 @@ export query list(db: State, query: Query) -> Listing by anyone {
   }
 
   sort(edit stamps, query.order("number"))
-  Listing { page: query.page_of(stamps), totals }
+  query.page_of(stamps)
 }
 
 fn filter_by(edit stamps: List<Stamp>, wanted: [Text], value_of: fn(Stamp) -> Text) {
