@@ -1,4 +1,5 @@
 // Searching and sorting the published list, which anyone may do.
+import calls
 import text_search
 import extra/data_table { Query, ServerPage }
 import extra/text_order
@@ -12,6 +13,7 @@ pub data Totals { stamps: Int, varieties: Int, withdrawn: Int }
 pub data Listing { page: ServerPage<Stamp>, totals: Totals }
 
 export query list(db: State, query: Query) -> Listing by anyone {
+  short = ShortQuery.of(query) else fail calls.invalid("That search is too long.")
   stamps = catalog.all_stamps(db)
   totals = Totals {
     stamps: stamps.count(it => it.withdrawal is none and it.number.variety == 0),
@@ -19,7 +21,7 @@ export query list(db: State, query: Query) -> Listing by anyone {
     withdrawn: stamps.count(it => it.withdrawal is not none),
   }
 
-  Listing { page: page_for(query, stamps), totals }
+  Listing { page: page_for(short, stamps), totals }
 }
 
 // Anyone can send a query, and each of its bytes is work for every entry. The page's longest is

@@ -1,5 +1,6 @@
 import test_tabs { BrowserTab, css, open_tab }
 import server/scenarios { anonymous }
+import ../share/features { Paper, Watermark }
 import ./account { signed_in }
 import ./corrections { withdraw_entry }
 import ./desk { list_stamps }
@@ -111,4 +112,12 @@ test "a search, filter or order that's far longer than the page sends is refused
     expect anonymous().send(Server.browsing.list(query)) fails e
       and e.message == "That search is too long."
   })
+}
+
+test "the longest query that the page sends is answered" {
+  var query = Query { search: "灯".repeat(200), sort: "-perforation" }
+  for paper in Paper.all { query = query.with_filter("paper", paper.name, true) }
+  for mark in Watermark.all { query = query.with_filter("watermark", mark.name, true) }
+  for status in ["Listed", "Withdrawn"] { query = query.with_filter("status", status, true) }
+  expect list(State {}, query) succeeds
 }

@@ -54,7 +54,7 @@ view CatalogScreen(
     return
   }
   <div class="row catalog-tools">
-    <data_table.Search table={@table} label="Search by number, design or value"/>
+    <data_table.Search table={@table} label="Search by number, design or value" maxlength="200"/>
     for field in ["paper", "watermark", "status"] {
       <data_table.Filter table={@table} field={field}/>
     }
