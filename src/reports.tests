@@ -64,6 +64,21 @@ test "each collector may have 50 reports waiting" {
   })
 }
 
+test "taking reports back doesn't let a collector send them without end" {
+  set_time_limit(2m)
+  play(() => {
+    (ann, one_more) = (joined("ann"), Server.reports.send(specimen(), ""))
+    for _ in 0..200 {
+      ann.send(Server.reports.take_back(send_report(ann, specimen())))
+    }
+
+    expect ann.send(one_more) fails e and e.message.contains("200 reports in one day")
+    expect joined("bo").send(one_more) == 201
+    wait(24h)
+    expect ann.send(one_more) == 202
+  })
+}
+
 test "only its collector can take a report back" {
   play(() => {
     ann = joined("ann")
