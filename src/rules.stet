@@ -1,5 +1,6 @@
 // What each rule in state.stet means. Each function is given the data as it was before a change and
 // as it is after, and says whether that change keeps the rule.
+import time
 import ./history
 import ./identity { design_key, has_letter_or_digit }
 import ./sound
@@ -156,6 +157,17 @@ pub fn reports_join_the_line(before: State, after: State, user_id: Str) -> Bool 
   after.reports.all_changes(before.reports, (id, old_report, new_report) => {
     (none, some(added)) = (old_report, new_report) else return true
     added.collector_id == user_id and added.status is :waiting and id == before.reports.size() + 1
+  })
+}
+
+// Anyone can join and no report is ever removed, so this keeps one account from filling the server.
+pub const max_unreviewed_per_day = 200
+
+pub fn unreviewed_reports_are_limited(before: State, after: State, now: Moment) -> Bool {
+  after.reports.all_changes(before.reports, (_, old_report, new_report) => {
+    (none, some(added)) = (old_report, new_report) else return true
+    today = after.reports.count_by(it => it.unreviewed, (added.collector_id, time.date(now)))
+    added.sent == now and today <= max_unreviewed_per_day
   })
 }
 

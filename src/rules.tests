@@ -253,6 +253,22 @@ test "a new report can't use another's name, jump the line or arrive decided" {
     .contains("a new report")
 }
 
+test "a day's limit counts the reports that are waiting or taken back, and can't be backdated" {
+  var db = starting_state()
+  status = each(Status.waiting, :taken_back, :declined)
+  for id in 6..=205 { put_report(edit db, id, "eve", specimen(value: 50), status) }
+
+  answer = outcome_from(db, "eve", after => put_report(edit after, 206, "eve", specimen(value: 7)))
+  expect answer.contains(if status is :declined { "allowed" } else { "a day's reports" })
+
+  backdated = outcome("eve", after => {
+    put_report(edit after, 6, "eve", specimen(value: 7))
+    _ = after.reports.update(6, report => { report.sent = report.sent - 24h })
+  })
+
+  expect backdated.contains("a day's reports")
+}
+
 fn misnamed(status: Status = :waiting) -> Report {
   fingerprint = Fingerprint(specimen(value: 50))
   Report { collector_id: "ann", design: "Schooner", fingerprint, sent: Moment.epoch(), status }

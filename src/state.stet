@@ -1,4 +1,5 @@
 // What the server saves. rules.stet says how it may change, and access.stet who may see it.
+import time
 import server/attachments
 import server/backend_uploads { SavedFile }
 import server/members
@@ -58,12 +59,20 @@ pub data Report {
   status: Status = :waiting,
 }
 
-pub data ReportIndexes { collector: store.Index<Text>, waiting: store.Index<IndexKey> }
+pub data ReportIndexes {
+  collector: store.Index<Text>,
+  waiting: store.Index<IndexKey>,
+  // Those that no cataloger has accepted or declined, by their collector and the day they were sent.
+  unreviewed: store.Index<(Text, time.Date)>,
+}
 
 pub ReportIndexes is store.Indexes<Int, Report> {
   fn add_keys(edit self, _id: Int, report: Report) {
     @collector.add(report.collector_id)
     if report.status is :waiting { @waiting.add(report.fingerprint.index_key()) }
+    if report.status is :waiting | :taken_back {
+      @unreviewed.add((report.collector_id, time.date(report.sent)))
+    }
   }
 }
 
@@ -162,6 +171,12 @@ pub State is saved_state.Stored {
       rules.reports_join_the_line(before, after, tx.user_id),
     )
     proved require in_line
+
+    within_limit = tx.keeps_rule(
+      "nobody can add more than a day's reports without a cataloger",
+      rules.unreviewed_reports_are_limited(before, after, tx.now),
+    )
+    proved require within_limit
 
     keyed = tx.keeps_rule(
       "a new report has the key of the name that was typed",
