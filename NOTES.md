@@ -22,6 +22,7 @@ Reports
 - No report is left waiting for a stamp that's listed.
 - Nobody reports in someone else's name, and a report's features and its place in line never change.
 - A report is decided once.
+- Nobody can send more than 200 reports in a day, by UTC, not counting those that a cataloger has accepted or declined.
 - A report is filed under the design that its collector named. A saved name's key, by which designs are told apart, never changes.
 
 Who may see and do what

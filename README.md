@@ -18,6 +18,7 @@ These are proved for every mutation, and also checked at each change:
 - A new report has the key of the design's name that's saved with it, and a design can't be renamed as one with another key.
 - An accepted report leads to an entry with its features, and no report is left waiting for a stamp that's listed.
 - A report is decided once, and is never removed. Its features and its sender never change, and its note, scan and reply are saved under its collector.
+- No account sends more than 200 reports in a day, apart from those that a cataloger has accepted or declined.
 - Only a cataloger or an admin changes the catalog, decides a report or sets someone else's name, and only its collector takes a report back.
 
 These are proved of single functions:

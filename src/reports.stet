@@ -1,6 +1,7 @@
 // A collector's own reports.
 import calls
 import fields
+import time
 import server/backend { Tx, User }
 import server/private_rows { Private }
 import ../share/features { Features }
@@ -10,6 +11,8 @@ import ./history
 import ./identity
 import ./identity { Fingerprint }
 import ./numbering
+import ./rules { max_unreviewed_per_day }
+import ./sound { is_sound }
 import ./state { Note, Remarks, Report, State, Status }
 
 // Anyone can join, so this keeps one account from burying the cataloger's desk.
@@ -82,6 +85,7 @@ export mutation send(
 
   fingerprint = identity.checked_fingerprint(features)
   check_is_news(db, user, fingerprint)
+  check_daily_limit(db, tx.user_id, time.date(tx.now))
 
   id = db.reports.size() + 1
   db.reports.insert(id, Report {
@@ -96,6 +100,13 @@ export mutation send(
 }
 
 fn check_is_news(db: State, user: User, find: Fingerprint) {
+  // A stamp that has an entry can only be reported while that's withdrawn.
+  claim if succeeds
+      and is_sound(db)
+      and db.entries.find(it => it.fingerprint, find.index_key()) returns some((_, entry)) {
+    history.is_withdrawn(db, entry.number)
+  }
+
   verdict = numbering.judge(db, find)
   if verdict.standing is :listed {
     fail calls.invalid("That stamp is already listed, as No. {verdict.number.label()}.")
@@ -109,6 +120,14 @@ fn check_is_news(db: State, user: User, find: Fingerprint) {
   if waiting.size >= max_waiting {
     fail calls.invalid(
       "You have {max_waiting} reports waiting. You can send more once some are decided."
+    )
+  }
+}
+
+fn check_daily_limit(db: State, collector_id: Text, today: time.Date) {
+  if db.reports.count_by(it => it.unreviewed, (collector_id, today)) >= max_unreviewed_per_day {
+    fail calls.invalid(
+      "You've sent {max_unreviewed_per_day} reports in one day. You can send more tomorrow."
     )
   }
 }

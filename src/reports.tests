@@ -79,6 +79,13 @@ test "taking reports back doesn't let a collector send them without end" {
   })
 }
 
+test "a cataloger can enter more stamps than that in a day" {
+  set_time_limit(2m)
+  play(() => {
+    expect list_stamps(List.filled_by(201, i => specimen(value: i + 1)))[200] == "201"
+  })
+}
+
 test "only its collector can take a report back" {
   play(() => {
     ann = joined("ann")

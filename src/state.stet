@@ -62,7 +62,7 @@ pub data Report {
 pub data ReportIndexes {
   collector: store.Index<Text>,
   waiting: store.Index<IndexKey>,
-  // Those that no cataloger has accepted or declined, by their collector and the day they were sent.
+  // Those that no cataloger has accepted or declined, by collector and by day.
   unreviewed: store.Index<(Text, time.Date)>,
 }
 
