@@ -55,6 +55,17 @@ test "a withdrawn entry is still recognized" {
   })
 }
 
+test "a misspelling that has been withdrawn isn't suggested, and is still warned of" {
+  play(() => {
+    withdraw_entry(signed_in("admin"), list_stamps([specimen(design: "Frigatebrid")])[0])
+    expect compared(specimen()).similar_designs.is_empty()
+
+    _ = list_stamps([specimen()])
+    expect anonymous().send(Server.comparing.design_names()) == ["Frigatebird"]
+    expect compared(specimen(design: "Frigatebrid", value: 10)).similar_designs == ["Frigatebird"]
+  })
+}
+
 // ## Through the page
 
 test "the verdict and the differences follow what a visitor describes" with test_tabs {
