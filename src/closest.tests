@@ -1,5 +1,5 @@
-// Checks the closest entries against a slow model, which picks them one at a time by the rule in
-// NOTES.md. Keep the model apart from likeness.stet.
+// Checks the closest entries and the suggested designs against a slow model of the rules in
+// NOTES.md. Keep the model apart from likeness.stet and comparing.stet.
 import server/saved_state
 import ../share/face_value { Cents }
 import ../share/features { DesignName, Features, Paper, Watermark }
@@ -28,7 +28,7 @@ const values: List<Cents> = [1, 5, 9, 100]
 const gauges: List<Gauge?> = [28, 25, 31, none]
 
 data Slip { design: Design, value: Pick, is_laid: Bool, has_star: Bool, across: Pick, down: Pick }
-data Line { number: Number, slip: Slip }
+data Line { number: Number, slip: Slip, is_withdrawn: Bool }
 
 fn Slip.features(self) -> Features {
   specimen(
@@ -90,6 +90,8 @@ fn expected(lines: [Line], find: Slip) -> List<Text> {
   shown
 }
 
+fn spellings(designs: [Design]) -> List<Text> { designs.map(it => Text(it.spelling)).sorted() }
+
 // ## The real comparison
 
 // Lists each slip that's new, and withdraws those that are marked.
@@ -115,7 +117,7 @@ fn catalog_of(slips: [(Slip, Bool)]) -> (State, List<Line>) {
       history.announce(edit db, tx, number, :withdrawn(Withdrawal { reason: "A fake.", see: none }))
     }
 
-    lines.push(Line { number, slip })
+    lines.push(Line { number, slip, is_withdrawn })
   }
 
   (db, lines)
@@ -137,4 +139,17 @@ test "the closest entries are the model's, in its order" (slips: List<(Slip, Boo
 // A mixed catalog is mostly ordered by design and value, so this one brings out the later rules.
 test "so they are in a catalog of one design" (slips: [(Slip, Bool); 12], find: Slip) {
   expect_agreement(slips.map(it => (Slip { ..it.0, design: find.design }, it.1)), find)
+}
+
+test "the designs that are suggested are those with an entry that stands" (
+  slips: List<(Slip, Bool)>,
+  find: Slip,
+) {
+  (db, lines) = catalog_of(slips)
+  listed =
+    Design.all.filter(design => lines.any(it => it.slip.design == design and not it.is_withdrawn))
+  expect comparing.design_names(db).sorted() == spellings(listed)
+
+  meant = listed.filter(it => it.family == find.design.family and not listed.has(find.design))
+  expect comparing.compare(db, find.features()).similar_designs.sorted() == spellings(meant)
 }
