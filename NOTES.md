@@ -49,4 +49,5 @@ Who may see and do what
 - A withdrawn entry doesn't count toward the catalog's totals or its finder's. A credit shows the name that its finder has now.
 - A search may have 200 characters. The server refuses one of over 2,000 bytes, with its filters and its order.
 - Up to four closest entries are shown: those of the same design first, then of a similar name, then of just the same value. Withdrawn ones are included. Within each group, the order is the same value, then the fewest differences, the nearest perforation along both edges, the nearest value and the lowest number. An edge with no holes counts as a gauge of 0.
+- A design is only suggested while one of its entries stands. For any other name, the collector and the cataloger are shown the similar ones that do.
 - Two names are similar if one has the other in it and that has four characters or more, or if they're one slip apart and have three or more, or two slips apart and have six or more.

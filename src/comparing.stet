@@ -1,6 +1,7 @@
 // Compares a description with the catalog. Anyone may, and nothing is saved.
 import ../share/features { Feature, Features }
 import ./catalog { Stamp }
+import ./history
 import ./identity
 import ./identity { Fingerprint }
 import ./likeness
@@ -12,7 +13,7 @@ const max_neighbors = 4
 
 pub data Neighbor { stamp: Stamp, differences: List<Feature> }
 
-// If the design is new, `similar_designs` has the listed ones that may have been meant.
+// If the design isn't listed, `similar_designs` has the listed ones that may have been meant.
 pub data Comparison {
   find: Features,
   verdict: Verdict,
@@ -27,12 +28,19 @@ export query compare(db: State, features: Features) -> Comparison by anyone {
     if likeness.are_similar(find.design_key, row.key()) { similar[row.key()] = row.value() }
   }
 
+  meant = similar.filter((key, _) => is_listed(db, key)).values()
   Comparison {
     find: find.named(db.designs.get(find.design_key) else features.design),
     verdict: numbering.judge(db, find),
     closest: closest(db, find, similar),
-    similar_designs: if db.designs.has(find.design_key) { [] } else { similar.values() },
+    similar_designs: if is_listed(db, find.design_key) { [] } else { meant },
   }
+}
+
+// A design whose entries have all been withdrawn was probably misnamed, so it's never suggested.
+fn is_listed(db: State, design_key: Text) -> Bool {
+  entries = db.entries.all_by(it => it.fingerprint).under(design_key).values()
+  entries.any(entry => history.stands(db, entry.number))
 }
 
 // An entry that has neither a similar design nor the same value isn't close at all.
@@ -50,5 +58,5 @@ fn closest(db: State, find: Fingerprint, similar: Map<Text, Text>) -> List<Neigh
 }
 
 export query design_names(db: State) -> List<Text> by anyone {
-  db.designs.all().map(row => Text(row.value()))
+  db.designs.all().to_list().filter(((key, _)) => is_listed(db, key)).map(((_, name)) => Text(name))
 }
