@@ -112,3 +112,12 @@ test "a report of a withdrawn variety is shown as that, and is promised no credi
     expect not tab.is_visible("Gets the credit")
   })
 }
+
+test "a cataloger who opens the later of two reports sees the spelling that will be published"
+    with test_tabs {
+  play(() => {
+    _ = send_report(joined("bo"), specimen(design: "fRiGaTe 💩 bIrD"))
+    tab = signed_in("admin").open_tab("/desk/{send_report(joined("ann"), specimen())}")
+    expect tab.texts(css("h1")) == ["5c fRiGaTe 💩 bIrD"]
+  })
+}
