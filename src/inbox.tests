@@ -121,3 +121,25 @@ test "a cataloger who opens the later of two reports sees the spelling that will
     expect tab.texts(css("h1")) == ["5c fRiGaTe 💩 bIrD"]
   })
 }
+
+test "an entry's page has the features that were on the screen when it was accepted"
+    with test_tabs {
+  play(() => {
+    cat = signed_in("admin")
+    verdict = each("new design", "new value", "new variety", "withdrawn")
+    match verdict {
+      "new value" => _ = list_stamps([specimen(value: 10)])
+      "new variety" => _ = list_stamps([specimen(paper: :laid)])
+      "withdrawn" => withdraw_entry(cat, list_stamps([specimen()])[0])
+      else => {}
+    }
+
+    earlier = send_report(joined("ann"), specimen(design: "frigate bird"))
+    later = send_report(joined("bo"), specimen(design: "FRIGATE-BIRD"))
+    tab = cat.open_tab("/desk/{each(earlier, later)}")
+    shown = tab.texts(css(".features dd"))
+    label = accept_report(cat, later)
+    tab.visit("/no/{label}")
+    expect shown.size == 5 and tab.texts(css(".features dd")) == shown
+  })
+}
