@@ -44,7 +44,7 @@ Who may see and do what
 - Accept is refused if the number or the credit isn't what the cataloger's screen showed.
 - Withdrawing a main number leaves its letters listed, and later varieties still go under it.
 - A withdrawn stamp can be reported. Accepting that report restores it, and restoring it accepts any that are waiting.
-- A design is spelled as in its first credited report. A cataloger can tidy that, but can't change its letters or digits.
+- A design is spelled as in its first credited report, and the cataloger sees that spelling before accepting. A cataloger can tidy that, but can't change its letters or digits.
 - A report may have one scan of up to 8 MB, added while it's waiting and removed at any time. Each collector has 200 MB for them, and everyone together 10 GB. Catalogers get the file as it was sent, with any location that a camera put in it.
 - A withdrawn entry doesn't count toward the catalog's totals or its finder's. A credit shows the name that its finder has now.
 - A search may have 200 characters. The server refuses one of over 2,000 bytes, with its filters and its order.

@@ -36,7 +36,8 @@ export query finds(staff: Staff, db: State) -> List<Find> {
   waiting.values()
 }
 
-// `line` has every report of this stamp that's waiting, with the earliest first.
+// `line` has every report of this stamp that's waiting, with the earliest first. The
+// comparison's `find` is spelled as it would be published.
 pub data OpenCase { proposal: Proposal, line: List<ShownReport>, comparison: Comparison }
 
 // `open_case` is none once the report has been decided or taken back.
@@ -47,10 +48,12 @@ export query review(staff: Staff, db: State, id: Int) -> Review {
   (saved, report) = (access.report(db, user, id), reports.shown(db, user, id))
   if saved.status is not :waiting { return Review { report, open_case: none } }
 
+  line = desk.waiting_ids(db, saved.fingerprint).map(it => reports.shown(db, user, it))
+  first = line.first() else panic("this report is waiting")
   open_case = OpenCase {
     proposal: desk.propose(db, id, saved),
-    line: desk.waiting_ids(db, saved.fingerprint).map(it => reports.shown(db, user, it)),
-    comparison: comparing.compare(db, report.features),
+    comparison: comparing.compare(db, first.features),
+    line,
   }
 
   Review { report, open_case }
