@@ -56,6 +56,26 @@ test "a search matches words anywhere, but numbers and values only whole" with t
   })
 }
 
+fn found_by(search: Str) -> Text {
+  rows = anonymous().send(Server.browsing.list(Query { search })).page.rows
+  rows.map(it => it.number.label()).join(" ")
+}
+
+test "a search finds a stamp that the catalog writes another way" {
+  play(() => {
+    _ = list_stamps([
+      specimen(design: "St. Brendan's Light"),
+      specimen(design: "Frigate Bird", value: 100),
+      specimen(design: "Regatta 1005", value: 50),
+    ])
+    searches = [
+      ("Frigatebird", "2"), ("st brendans - light", "1"), ("$1.00", "2"), ("5¢", "1"),
+      ("$0.50", "3"), ("No.2", "2"), ("no 2", "2"),
+    ]
+    for (words, found) in searches { expect found_by(words) == found }
+  })
+}
+
 test "the table has every feature, and can be sorted and filtered" with test_tabs {
   play(() => {
     list_six()
