@@ -1,6 +1,7 @@
 import test_tabs { BrowserTab, css, open_tab }
 import server/scenarios { anonymous }
-import ../share/features { Paper, Watermark }
+import ../share/face_value { Cents }
+import ../share/features { DesignName, Paper, Watermark }
 import ./account { signed_in }
 import ./corrections { withdraw_entry }
 import ./desk { list_stamps }
@@ -73,6 +74,38 @@ test "a search finds a stamp that the catalog writes another way" {
       ("$0.50", "3"), ("No.2", "2"), ("no 2", "2"),
     ]
     for (words, found) in searches { expect found_by(words) == found }
+  })
+}
+
+// How someone writes one letter of a name.
+data Stroke { is_capital: Bool, has_accent: Bool, gap: u8 }
+
+fn tern_as(strokes: [Stroke; 4]) -> DesignName {
+  var name = ""
+  for i, stroke in strokes {
+    name.add((if stroke.is_capital { "TERN" } else { "tern" })[i..i + 1])
+    if stroke.has_accent { name.add("\u{301}") }
+    name.add(["", "", " ", "-", "’", ". ", " & "][stroke.gap % 7])
+  }
+
+  DesignName.of(name) else panic("it's short")
+}
+
+test "however a design and a value are written, they find their stamp and no other" (
+  listed: [Stroke; 4],
+  typed: [Stroke; 4],
+  cents: Cents,
+) {
+  set_time_limit(2m)
+  play(() => {
+    _ = list_stamps([
+      specimen(design: tern_as(listed), value: cents),
+      specimen(design: tern_as(listed), value: cents % 99_999 + 1),
+      specimen(design: "Gull", value: cents, watermark: :star),
+    ])
+    for value in ["{cents}c", "{cents}¢", "${cents / 100}.{(cents % 100).zero_pad(2)}"] {
+      expect found_by("{value} {tern_as(typed)}") == "1"
+    }
   })
 }
 
