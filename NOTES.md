@@ -47,7 +47,7 @@ Who may see and do what
 - A design is spelled as in its first credited report, and the cataloger sees that spelling before accepting. A cataloger can tidy that, but can't change its letters or digits.
 - A report may have one scan of up to 8 MB, added while it's waiting and removed at any time. Each collector has 200 MB for them, and everyone together 10 GB. Catalogers get the file as it was sent, with any location that a camera put in it.
 - A withdrawn entry doesn't count toward the catalog's totals or its finder's. A credit shows the name that its finder has now.
-- A search may have 200 characters. The server refuses one of over 2,000 bytes, with its filters and its order.
+- A search finds a design however it's capitalized, accented, spaced or punctuated, and reads $1, $1.00 and 100c alike. It may have 200 characters. The server refuses one of over 2,000 bytes, with its filters and its order.
 - Up to four closest entries are shown: those of the same design first, then of a similar name, then of just the same value. Withdrawn ones are included. Within each group, the order is the same value, then the fewest differences, the nearest perforation along both edges, the nearest value and the lowest number. An edge with no holes counts as a gauge of 0.
 - A design is only suggested while one of its entries stands. For any other name, the collector and the cataloger are shown the similar ones that do.
 - Two names are similar if one has the other in it and that has four characters or more, or if they're one slip apart and have three or more, or two slips apart and have six or more.

@@ -4,8 +4,11 @@ import text_search
 import extra/data_table { Query, ServerPage }
 import extra/text_order
 import ../share/face_value
+import ../share/face_value { Cents }
+import ../share/numbers { Number }
 import ./catalog
 import ./catalog { Stamp }
+import ./identity { design_key }
 import ./state { State }
 
 // `stamps` and `varieties` count only the entries that stand.
@@ -32,9 +35,9 @@ fn page_for(query: ShortQuery, take stamps: List<Stamp>) -> ServerPage<Stamp> {
   filter_by(edit stamps, query.filter_values("paper"), it => it.features.paper.name)
   filter_by(edit stamps, query.filter_values("watermark"), it => it.features.watermark.name)
   filter_by(edit stamps, query.filter_values("status"), it => it.status())
-  for word in Set.of(query.search_words()) {
-    if word != "no." { stamps.retain(stamp => mentions(stamp, word)) }
-  }
+  terms =
+    query.search_words().filter(word => word != "no" and word != "no.").map(word => Term(word))
+  if not terms.is_empty() { stamps.retain(stamp => has_all(stamp, terms)) }
 
   sort(edit stamps, query.order("number"))
   query.page_of(stamps)
@@ -44,14 +47,30 @@ fn filter_by(edit stamps: List<Stamp>, wanted: [Text], value_of: fn(Stamp) -> Te
   if not wanted.is_empty() { stamps.retain(stamp => wanted.has(value_of(stamp))) }
 }
 
+// A word of a search, and what it would mean as a number, a value or part of a design's name.
+data Term { word: Text, number: Number?, value: Cents?, key: Text }
+
+fn Term.new(word: Str) -> Term {
+  Term {
+    word,
+    number: Number.parse(word.strip_prefix("no.") else word),
+    value: face_value.parse(word),
+    key: design_key(word),
+  }
+}
+
 // A number or a value has to match whole, so that 1 finds 1a and not 12, and 5c doesn't find 25c.
-fn mentions(stamp: Stamp, word: Str) -> Bool {
+fn has_all(stamp: Stamp, terms: [Term]) -> Bool {
   Stamp { number, features, finder, .. } = stamp
+  key = design_key(features.design)
   prose = "{features.design} {features.paper.label} {features.watermark.label} {finder}"
-  word == number.label()
-    or word == "{number.main}"
-    or word == face_value.label(features.value)
-    or text_search.contains(prose, word)
+  terms.all(term => {
+    term.number == number
+      or term.number == (Number { main: number.main })
+      or term.value == features.value
+      or (term.value is none and key.contains(term.key))
+      or text_search.contains(prose, term.word)
+  })
 }
 
 // The stamps come in the order of their numbers, which breaks any tie.
