@@ -13,3 +13,5 @@ test "a value that's unclear or out of range is refused" {
   expect parse(each("", "5", "c", "$", "0c", "-5c", "$1.5", "$1.505", "$5c", "1.5c", "$1000"))
     is none
 }
+
+test "a space doesn't join two numbers into one" { expect parse(each("$2 50", "1 5c")) is none }
