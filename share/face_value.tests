@@ -15,3 +15,11 @@ test "a value that's unclear or out of range is refused" {
 }
 
 test "a space doesn't join two numbers into one" { expect parse(each("$2 50", "1 5c")) is none }
+
+test "spaces leave a value as it is, unless they split its digits" (cents: Cents, place: u8) {
+  written = label(cents)
+  at = Int(place) % (written.size + 1)
+  splits_digits = 0 < at < written.size and written[at - 1].is_digit() and written[at].is_digit()
+  expected: Cents? = if splits_digits { none } else { cents }
+  expect parse("{written[..at]}{each(" ", "  ")}{written[at..]}") == expected
+}
