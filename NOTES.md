@@ -34,7 +34,7 @@ Who may see and do what
 
 ## Other rules
 - Two design names are the same design if they differ only in capitals, accents, spaces or punctuation. Symbols such as & and + count as punctuation. A mark that makes another letter, as in й, が or a Hindi vowel sign, isn't an accent.
-- A face value is a whole number of cents, from 1c to $999.99.
+- A face value is a whole number of cents, from 1c to $999.99. It's typed with its unit, and with no space between its digits.
 - Perforation is the number of holes in 2 cm, from 7 to 18 in halves, along the top and then down the side. Either may have no holes.
 - The letters after z are aa, ab and so on.
 - A design's name needs a letter or a digit in it.

@@ -9,7 +9,15 @@ pub fn label(cents: Cents) -> Text {
 
 // Reads a value such as 5c or $2.50. It needs its unit, since a bare 5 could be either.
 pub fn parse(typed: Str) -> Cents? {
-  text = typed.replace(" ", "").replace("¢", "c").lower_ascii()
+  var text = ""
+  for word in typed.replace("¢", "c").lower_ascii().split(' ') {
+    if word.is_empty() { continue }
+
+    // "$2 50" isn't $250.
+    if text.bytes.last()?.is_digit() == true and word[0].is_digit() { return none }
+    text.add(word)
+  }
+
   if text.strip_suffix("c") is some(digits) { return Cents.of(try digits.parse_digits(10)) }
   (whole, fraction) = (try text.strip_prefix("$")).cut('.')
   hundredths = fraction else "00"
