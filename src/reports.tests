@@ -122,6 +122,15 @@ test "a visitor joins to report a find, and doesn't have to describe it again" w
   })
 }
 
+test "a note stays while its collector retypes the face value" with test_tabs {
+  play(() => {
+    tab = joined("ann").open_tab(described)
+    tab.type(note_field, "On a postcard")
+    for typed in ["1", "10", "10c"] { tab.type("Face value", typed) }
+    expect tab.value(note_field) == "On a postcard"
+  })
+}
+
 test "a report is sent once, whatever the network does" with test_tabs {
   play(() => {
     ann = joined("ann")
