@@ -1,4 +1,4 @@
-import test_tabs { css, open_tab }
+import test_tabs { BrowserTab, css, open_tab }
 import server/scenarios { anonymous, becomes_true, kill, start, wait }
 import ./account { join_by_form, joined, signed_in }
 import ./corrections { withdraw_entry }
@@ -128,6 +128,46 @@ test "a note stays while its collector retypes the face value" with test_tabs {
     tab.type(note_field, "On a postcard")
     for typed in ["1", "10", "10c"] { tab.type("Face value", typed) }
     expect tab.value(note_field) == "On a postcard"
+  })
+}
+
+// What may happen between writing a note and sending it. Each ends with the same description.
+type Detour = retype_design | misname | retype_value | try_listed | outage | look_at_entry | reload
+
+fn go_through(tab: BrowserTab, detour: Detour) {
+  match detour {
+    :retype_design => for typed in ["", "Frigatebird"] { tab.type("Design", typed) }
+    :misname => for typed in ["?", "Frigatebird"] { tab.type("Design", typed) }
+    :retype_value => for typed in ["5", "5c"] { tab.type("Face value", typed) }
+    :try_listed => for paper in ["Laid", "Wove"] { tab.click(paper) }
+    :outage => {
+      tab.set_network(:offline)
+      tab.click("Chalky")
+      wait(1m)
+      tab.set_network(:ok)
+      tab.click("Wove")
+    }
+    :look_at_entry => {
+      tab.click(css(".neighbors a"))
+      tab.back()
+    }
+    :reload => tab.reload()
+  }
+
+  wait(1m)
+}
+
+test "a report has the note that was typed, whatever came between" (detours: [Detour; 3])
+    with test_tabs {
+  set_time_limit(5m)
+  play(() => {
+    _ = list_stamps([specimen(paper: :laid)])
+    ann = joined("ann")
+    tab = ann.open_tab(described)
+    tab.type(note_field, "On a postcard")
+    for detour in detours { go_through(tab, detour) }
+    tab.click("Send report")
+    expect ann.send(Server.reports.mine()).map(it => it.note) == ["On a postcard"]
   })
 }
 
