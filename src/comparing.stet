@@ -37,6 +37,11 @@ export query compare(db: State, features: Features) -> Comparison by anyone {
   }
 }
 
+// For a screen whose description may be incomplete.
+export query compare_if_described(db: State, features: Features?) -> Comparison? by anyone {
+  compare(db, try features)
+}
+
 // A design whose entries have all been withdrawn was probably misnamed, so it's never suggested.
 fn is_listed(db: State, design_key: Text) -> Bool {
   entries = db.entries.all_by(it => it.fingerprint).under(design_key).values()

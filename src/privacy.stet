@@ -19,7 +19,7 @@ pub type Question =
   | own_report(Int)
   | shown_report(Int)
   | details(Text)
-  | comparison(Features)
+  | comparison(Features?)
   | design_names
   | listing(Query)
   | news(Text?)
@@ -29,7 +29,7 @@ pub type Question =
 type Reply =
   | report(reports.ShownReport)
   | details(catalog.Details)
-  | comparison(comparing.Comparison)
+  | comparison(comparing.Comparison?)
   | design_names(List<Text>)
   | listing(browsing.Listing)
   | news(bulletin.News)
@@ -41,7 +41,7 @@ fn reply_to(db: State, user: User, question: Question) -> Reply {
     :own_report(id) => :report(reports.one(user, db, id))
     :shown_report(id) => :report(reports.shown(db, user, id))
     :details(label) => :details(catalog.details(db, label))
-    :comparison(features) => :comparison(comparing.compare(db, features))
+    :comparison(features) => :comparison(comparing.compare_if_described(db, features))
     :design_names => :design_names(comparing.design_names(db))
     :listing(query) => :listing(browsing.list(db, query))
     :news(before) => :news(bulletin.news(db, before))

@@ -126,7 +126,9 @@ test "a note stays while its collector retypes the face value" with test_tabs {
   play(() => {
     tab = joined("ann").open_tab(described)
     tab.type(note_field, "On a postcard")
-    for typed in ["1", "10", "10c"] { tab.type("Face value", typed) }
+    tab.type("Face value", "10")
+    expect not tab.is_visible("Send report")
+    tab.type("Face value", "10c")
     expect tab.value(note_field) == "On a postcard"
   })
 }
@@ -154,6 +156,7 @@ fn go_through(tab: BrowserTab, detour: Detour) {
     :reload => tab.reload()
   }
 
+  tab.press("escape")  // This closes the list of designs.
   wait(1m)
 }
 
@@ -166,6 +169,7 @@ test "a report has the note that was typed, whatever came between" (detours: [De
     tab = ann.open_tab(described)
     tab.type(note_field, "On a postcard")
     for detour in detours { go_through(tab, detour) }
+    expect not tab.has_text(css("body"), "may not have been saved")
     tab.click("Send report")
     expect ann.send(Server.reports.mine()).map(it => it.note) == ["On a postcard"]
   })

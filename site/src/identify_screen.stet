@@ -23,7 +23,13 @@ view IdentifyScreen(
 ) at "/identify" in Layout {
   live designs = await Server.comparing.design_names()
   live profile = await Server.account.profile_if_signed_in()
-  live perforation = Perforation { across: Gauge.of(@across), down: Gauge.of(@down) }
+  live find: Features? = Features {
+    design: try DesignName.of(@design.trim()),
+    value: try face_value.parse(@face),
+    paper: @paper,
+    watermark: @watermark,
+    perforation: Perforation { across: Gauge.of(@across), down: Gauge.of(@down) },
+  }
 
   <title>"Identify a stamp"</title>
   <header>
@@ -40,22 +46,7 @@ view IdentifyScreen(
       <WatermarkField watermark={edit @watermark}/>
       <PerforationField across={edit @across} down={edit @down}/>
     </div>
-    if DesignName.of(@design.trim()) is some(name) and face_value.parse(@face) is some(cents) {
-      find = Features {
-        design: name,
-        value: cents,
-        paper: @paper,
-        watermark: @watermark,
-        perforation: @perforation,
-      }
-      <Results find={find} is_signed_in={@profile is not none} on.pick_design={@design = value}/>
-    } else {
-      <div class="empty">
-        <Icon name={icons.scan_search}/>
-        <p>"Give the design and the face value, and the closest entries will appear here."</p>
-        <p>"A new design or value earns a new number. Any other difference earns a letter."</p>
-      </div>
-    }
+    <Results find={@find} is_signed_in={@profile is not none} on.pick_design={@design = value}/>
   </div>
 }
 
@@ -66,30 +57,40 @@ pub fn identify_link(features: Features) -> Href {
   "/identify?design={design}&face={face}&paper={paper.name}&watermark={watermark.name}&across={across}&down={down}"
 }
 
-view Results(find: Features, is_signed_in: Bool, on.pick_design: Text) {
-  live latest = Server.comparing.compare(find)
+// `find` is none while the description is incomplete.
+view Results(find: Features?, is_signed_in: Bool, on.pick_design: Text) {
+  live latest = Server.comparing.compare_if_described(find)
   live kept = calls.keep_previous(@latest)
+  live is_news = @latest.failure is none
+    and @kept.value is some(some(shown))
+    and shown.verdict.standing is not :listed
 
-  if @latest.failure is some(failure) {
-    <p class="alert danger">{failure.message}</p>
-  } else if @kept.value is some(comparison) {
-    <div class="stack roomy results" aria-busy={@kept.is_stale}>
-      <div class="verdict">
-        <sketch.BothSides features={comparison.find}/>
-        <VerdictCallout verdict={comparison.verdict}/>
+  <div class="stack roomy">
+    if find is none {
+      <div class="empty">
+        <Icon name={icons.scan_search}/>
+        <p>"Give the design and the face value, and the closest entries will appear here."</p>
+        <p>"A new design or value earns a new number. Any other difference earns a letter."</p>
       </div>
-      if not comparison.similar_designs.is_empty() {
-        <div class="row">
-          "That design isn't in the catalog. Did you mean:"
-          for name in comparison.similar_designs {
-            <button class="small" on.click={on.pick_design(name)}>{name}</button>
-          }
+    } else if @latest.failure is some(failure) {
+      <p class="alert danger">{failure.message}</p>
+    } else if @kept.value is some(some(comparison)) {
+      <div class="stack roomy results" aria-busy={@kept.is_stale}>
+        <div class="verdict">
+          <sketch.BothSides features={comparison.find}/>
+          <VerdictCallout verdict={comparison.verdict}/>
         </div>
-      }
-      <ClosestEntries comparison={comparison}/>
-      if comparison.verdict.standing is not :listed {
-        <ReportForm find={find} is_signed_in={is_signed_in}/>
-      }
-    </div>
-  }
+        if not comparison.similar_designs.is_empty() {
+          <div class="row">
+            "That design isn't in the catalog. Did you mean:"
+            for name in comparison.similar_designs {
+              <button class="small" on.click={on.pick_design(name)}>{name}</button>
+            }
+          </div>
+        }
+        <ClosestEntries comparison={comparison}/>
+      </div>
+    }
+    <ReportForm find={if @is_news { find } else { none }} is_signed_in={is_signed_in}/>
+  </div>
 }

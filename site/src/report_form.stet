@@ -4,12 +4,17 @@ import ../../share/features { Features }
 import ../../src/reports
 import ./sign_in { SignInButton }
 
-pub view ReportForm(find: Features, is_signed_in: Bool) {
+// `find` is none while there's nothing to report. The form is then only hidden, so that its note
+// lasts while the description is being changed.
+pub view ReportForm(find: Features?, is_signed_in: Bool) {
   if is_signed_in {
     <form
       class="card"
+      key={1}
+      hidden={find is none}
       on.submit={
-        id = await Server.reports.send(find, form)
+        features = find else return
+        id = await Server.reports.send(features, form)
         form.reset()
         router.push("/reports/{id}")
       }
@@ -28,7 +33,7 @@ pub view ReportForm(find: Features, is_signed_in: Bool) {
         <small class="muted">"If yours is the first, the catalog will credit you by name."</small>
       </div>
     </form>
-  } else {
+  } else if find is not none {
     <div class="card row">
       <SignInButton class="primary">"Sign in to report it"</SignInButton>
       <span class="muted">"The credit goes to the earliest report."</span>
