@@ -6,6 +6,10 @@ The brief is silent on these. Each says what the app does today.
 1. **What if a withdrawn stamp turns out to exist?** It gets its old number back, and the withdrawal stays in its history. A fresh number would give identical features two entries, and the old one still means the same stamp, so we don't count this as reuse. The credit stays with the first report.
 2. **Does an earlier report get the credit if it was declined or taken back?** No. The credit goes to the earliest report that's still waiting when the entry is made.
 3. **May a cataloger accept their own report?** Yes, since a bureau may have only one, and someone has to enter the first stamps. They can't pass over a collector's earlier report without declining it, with a reason.
+4. **May the bureau change a finder's public name?** Not today. A collector can take any name once they're credited, even "The Bureau" or an insult. It shows on all their entries, and disabling them leaves it there. Catalogers could be allowed to rename a collector.
+5. **Are "Sea & Sky" and "Sea and Sky" one design?** No, and they aren't even similar, so the cataloger gets no warning about the name. Nor are "San'a" and "Sanʿa", whose ʿ is a letter in Unicode, though those do get the warning. Joining such names would change saved keys, while a wider warning wouldn't.
+6. **Can the bureau clear up after a bad account?** Only by declining its reports one at a time. Until then they keep their place for the credit, even if the account is disabled. Only its collector can remove a scan, so 50 accounts could use up everyone's room for them.
+7. **Should a scan's location, or the number of reports, be hidden?** Neither is. Catalogers get a scan as it was sent, and a collector can tell from their report's number how many have been sent.
 
 ## Rules that always hold
 Numbers

@@ -14,10 +14,10 @@ These are proved for every mutation, and also checked at each change:
 - No two entries have identical features.
 - A lettered entry has the design and value of its main number, and no design and value has two main numbers. No number or letter is skipped.
 - Every notice is about a published number, in the name of whoever gave it. Each entry's history begins with its listing, and then has withdrawals and restorations by turns. A withdrawal only points to another entry that stood at the time.
-- A new entry credits the lowest-numbered of the identical reports that were waiting. A new report takes the next number, in its sender's name.
+- A new entry credits the lowest-numbered of the identical reports that were waiting. Showing that collector's name is only tested. A new report takes the next number, in its sender's name.
 - A new report has the key of the design's name that's saved with it, and a design can't be renamed as one with another key.
 - An accepted report leads to an entry with its features, and no report is left waiting for a stamp that's listed.
-- A report is decided once, and is never removed. Its features and its sender never change, and its note, scan and reply are saved under its collector.
+- A report is decided once, and is never removed. Its features and its sender never change, and its note, scan and reply are saved under its collector. Who may change those three is only tested.
 - No account sends more than 200 reports in a day, apart from those that a cataloger has accepted or declined.
 - Only a cataloger or an admin changes the catalog, decides a report or sets someone else's name, and only its collector takes a report back.
 
@@ -34,7 +34,8 @@ A release checks the rows that it starts with against the rules in `State.invari
 
 The rest is only tested:
 - That a good report, acceptance or correction goes through. src/ledger.tests compares generated histories with a plain model.
-- Which entries are closest, and their order. src/closest.tests compares them with a slow model.
+- That an acceptance publishes what the cataloger's screen showed, and that a withdrawal or a decline saves the reason that they typed.
+- Which entries are closest, their order, and which designs are suggested. src/closest.tests compares them with a slow model.
 - That an outsider can't learn an email address, what a report says unless it's accepted, or whether it was declined or taken back. Reports are numbered in order, so a collector can tell how many have been sent.
 - Searching, the totals, the limits, the accounts and everything on the page.
 
