@@ -9,6 +9,7 @@ import ./identity { Fingerprint }
 import ./numbering
 import ./numbering { Verdict }
 import ./reports
+import ./sound { saved_remarks }
 import ./state { Entry, Reason, Remarks, Report, State }
 
 // What accepting a report would do. A number is forever, so the page sends back what it showed, and
@@ -109,6 +110,10 @@ spec fn settled(row: Report?, find: Fingerprint, number: Number) -> Report? {
 
 // Declines just this report. The next identical one, if there is one, is then first in line.
 export mutation decline(staff: Staff, edit db: State, id: Int, reason: Reason) {
+  claim if succeeds {
+    saved_remarks(old db, id) is some(sent) and saved_remarks(db, id) == Remarks { ..sent, reply: reason }
+  }
+
   user = User.of_staff(staff)
   (report, remarks) = (access.report(db, user, id), access.remarks(db, user, id))
   reports.check_is_waiting(report)

@@ -12,7 +12,7 @@ import ./identity
 import ./identity { Fingerprint }
 import ./numbering
 import ./rules { max_unreviewed_per_day }
-import ./sound { is_sound }
+import ./sound { is_sound, saved_remarks }
 import ./state { Note, Remarks, Report, State, Status }
 
 // Anyone can join, so this keeps one account from burying the cataloger's desk.
@@ -36,6 +36,12 @@ pub data ShownReport {
 pub ShownReport is fields.Fields
 
 pub fn shown(db: State, user: User, id: Int) -> ShownReport {
+  claim if succeeds {
+    saved_remarks(db, id) is some(saved)
+      and result.note == saved.note
+      and result.reply == (saved.reply else "")
+  }
+
   (report, remarks) = (access.report(db, user, id), access.remarks(db, user, id))
   ShownReport {
     id,
@@ -82,6 +88,8 @@ export mutation send(
   claim if succeeds {
     db.reports.row(result) is some(saved) and saved.fingerprint.named(saved.design) == features
   }
+
+  claim if succeeds { db.remarks.row(result) == Private(user.id, Remarks { note }) }
 
   fingerprint = identity.checked_fingerprint(features)
   check_is_news(db, user, fingerprint)

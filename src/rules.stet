@@ -1,10 +1,11 @@
 // What each rule in state.stet means. Each function is given the data as it was before a change and
 // as it is after, and says whether that change keeps the rule.
 import time
+import server/private_rows { Private }
 import ./history
 import ./identity { design_key, has_letter_or_digit }
 import ./sound
-import ./state { Report, State }
+import ./state { Reason, Remarks, Report, Scan, State }
 
 pub fn only_own_name_changes(before: State, after: State, user_id: Str) -> Bool {
   after.names.all_changes(before.names, (id, _, _) => id == user_id)
@@ -221,6 +222,45 @@ pub fn reports_are_decided_by(
       :accepted(_) | :declined => is_cataloger
       :taken_back => report.collector_id == user_id
     }
+  })
+}
+
+// ## Remarks
+
+// main.stet lets `State.rules` call this, and stops any query or mutation that would.
+fn opened(stored: Private<Remarks>) -> Remarks {
+  stored.read(private_rows.read_as(stored.owner)) else panic("a row's owner can read it")
+}
+
+pub fn notes_are_permanent(before: State, after: State) -> Bool {
+  after.remarks.all_changes(before.remarks, (_, old_row, new_row) => {
+    previous = old_row else return true
+    current = new_row else return false
+    opened(previous).note == opened(current).note
+  })
+}
+
+// A report is decided once, so its reply can only be written once.
+pub fn replies_come_with_declines(before: State, after: State) -> Bool {
+  after.remarks.all_changes(before.remarks, (id, old_row, new_row) => {
+    reply_in(old_row) == reply_in(new_row) or is_being_declined(before, after, id)
+  })
+    and after.reports.all_changes(before.reports, (id, _, _) => {
+      not is_being_declined(before, after, id) or reply_in(after.remarks.get(id)) is not none
+    })
+}
+
+fn is_being_declined(before: State, after: State, id: Int) -> Bool {
+  before.reports.get(id)?.status is some(:waiting)
+    and after.reports.get(id)?.status is some(:declined)
+}
+
+fn reply_in(row: Private<Remarks>?) -> Reason? { opened(try row).reply }
+fn scan_in(row: Private<Remarks>?) -> Scan? { opened(try row).scan }
+
+pub fn scans_are_changed_by(before: State, after: State, user_id: Str) -> Bool {
+  after.remarks.all_changes(before.remarks, (_, old_row, new_row) => {
+    scan_in(old_row) == scan_in(new_row) or new_row?.owner == user_id
   })
 }
 

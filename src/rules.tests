@@ -1,12 +1,13 @@
 // These tests break each rule on purpose. The mutations never do, so nothing else would notice if a
 // rule were weakened or removed.
-import server/private_rows { Private }
+import server/attachments
+import server/backend_uploads { SavedFile }
 import server/saved_state
 import ../share/features { Features }
 import ./identity { Fingerprint }
 import ./roles { Role }
 import ./specimens { numbered, specimen }
-import ./state { Entry, Event, Notice, Remarks, Status, Withdrawal }
+import ./state { Entry, Event, Notice, Status, Withdrawal }
 
 // Publishes an entry with its listing, and accepts its reports.
 fn put_entry(edit db: State, label: Str, features: Features, credit: Int? = none) {
@@ -48,6 +49,18 @@ fn put_report(
 
 fn set_status(edit db: State, id: Int, status: Status) {
   _ = db.reports.update(id, report => { report.status = status })
+}
+
+fn decline(edit db: State, id: Int) {
+  set_status(edit db, id, :declined)
+  edit_remarks(edit db, id, remarks => { remarks.reply = "A forgery" })
+}
+
+fn edit_remarks(edit db: State, id: Int, change: fn(edit Remarks)) {
+  owner = db.reports.get(id)?.collector_id else panic("there's no such report")
+  var remarks = db.remarks.get(id).map(row => opened(row)) else Remarks { note: "" }
+  change(edit remarks)
+  db.remarks.put(id, Private(owner, remarks))
 }
 
 fn notice(label: Str, event: Event) -> Notice {
@@ -299,7 +312,7 @@ test "a report can't be edited, removed or decided again" {
 }
 
 test "only a cataloger declines a report, and only its collector takes it back" {
-  expect outcome("cat", db => set_status(edit db, 2, :declined)) == "allowed"
+  expect outcome("cat", db => decline(edit db, 2)) == "allowed"
   expect outcome("ann", db => set_status(edit db, 2, :taken_back)) == "allowed"
   expect outcome("bo", db => set_status(edit db, 2, :declined)).contains("only a cataloger")
   expect outcome(each("bo", "cat"), db => set_status(edit db, 2, :taken_back))
@@ -310,4 +323,56 @@ test "a report's remarks can't be handed to someone else" {
   remarks = Remarks { note: "In my safe" }
   expect outcome("ann", db => db.remarks.put(2, Private("ann", remarks))) == "allowed"
   expect outcome("bo", db => db.remarks.put(2, Private("bo", remarks))).contains("remarks belong")
+}
+
+fn scan(id: Str) -> Scan {
+  Scan {
+    id,
+    file: SavedFile { file: attachments.fake_file(id), name: "a.gif", media_type: "image/gif" },
+  }
+}
+
+// Every report has a note and a scan, and Bo's has been declined.
+fn with_remarks() -> State {
+  var db = starting_state()
+  for id in 1..=5 {
+    edit_remarks(edit db, id, remarks => {
+      remarks = Remarks { note: "On a postcard", scan: scan("first") }
+    })
+  }
+
+  decline(edit db, 3)
+  db
+}
+
+fn outcome_of_remarks(user_id: Str, id: Int, change: fn(edit Remarks)) -> Text {
+  outcome_from(with_remarks(), user_id, db => edit_remarks(edit db, id, change))
+}
+
+test "nobody can edit or remove a note" {
+  (user_id, id) = (each("ann", "cat"), each(1, 2, 3))
+  expect outcome_of_remarks(user_id, id, remarks => { remarks.note = "" })
+    .contains("note never changes")
+  expect outcome_from(with_remarks(), user_id, db => db.remarks.remove(id))
+    .contains("note never changes")
+}
+
+test "nobody can edit or remove the reason for a decline" {
+  reply = each(none, some(Reason("Spam")))
+  expect outcome_of_remarks(each("bo", "cat"), 3, remarks => { remarks.reply = reply })
+    .contains("a reason is given")
+}
+
+test "a decline needs a reason, and a reason needs a decline" {
+  expect outcome_from(with_remarks(), "cat", db => decline(edit db, 2)) == "allowed"
+  expect outcome("cat", db => set_status(edit db, 2, :declined)).contains("a reason is given")
+  expect outcome_of_remarks("cat", each(1, 2), remarks => { remarks.reply = "Spam" })
+    .contains("a reason is given")
+}
+
+test "only its collector can replace or remove a scan" {
+  new_scan = each(none, some(scan("second")))
+  expect outcome_of_remarks("ann", 2, remarks => { remarks.scan = new_scan }) == "allowed"
+  expect outcome_of_remarks(each("bo", "cat"), 2, remarks => { remarks.scan = new_scan })
+    .contains("only its collector")
 }

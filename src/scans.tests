@@ -2,7 +2,9 @@ import test_tabs { css }
 import server/scenarios { TestClient, anonymous, kill, start, wait }
 import ./account { joined, signed_in }
 import ./desk { accept_report, send_report }
+import ./inbox
 import ./main { play }
+import ./people { invited }
 import ./specimens { specimen }
 
 with scenarios
@@ -54,6 +56,33 @@ test "a screen that's behind can't remove a newer scan" {
     first = ann.send(Server.reports.one(1)).scan_id else panic("it was just attached")
     attach_scan(ann, 1)
     expect ann.send(Server.scans.remove(1, first)) fails e and e.message.contains("replaced")
+  })
+}
+
+test "a note stays as it was sent, through a scan and a decline" {
+  play(() => {
+    (edith, ann) = (invited("edith", :cataloger).0, joined("ann"))
+    id = ann.send(Server.reports.send(specimen(), "On a postcard"))
+    expect notes_read(ann, edith, id) == ["On a postcard", "On a postcard"]
+    attach_scan(ann, id)
+    expect notes_read(ann, edith, id) == ["On a postcard", "On a postcard"]
+    edith.send(Server.desk.decline(id, "A forgery"))
+    expect notes_read(ann, edith, id) == ["On a postcard", "On a postcard"]
+  })
+}
+
+fn notes_read(collector: TestClient, cataloger: TestClient, id: Int) -> List<Text> {
+  [collector.send(Server.reports.one(id)).note, cataloger.send(Server.inbox.review(id)).report.note]
+}
+
+test "the reason for a decline stays when the scan is removed" with test_tabs {
+  play(() => {
+    (edith, ann) = (invited("edith", :cataloger).0, joined("ann"))
+    attach_scan(ann, send_report(ann, specimen()))
+    edith.send(Server.desk.decline(1, "A forgery"))
+    tab = ann.open_tab("/reports/1")
+    tab.click("Remove it")
+    expect not tab.is_visible("Your scan") and tab.texts(css(".outcome p")) == ["A forgery"]
   })
 }
 

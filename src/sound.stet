@@ -1,7 +1,8 @@
 // What's true of all the saved rows together. A rule only looks at the rows that a change edits, so
 // state.stet proves that the rules are enough to keep this true. Other proofs may then rely on it.
+import server/private_rows
 import ./identity { design_key }
-import ./state { Report, State }
+import ./state { Remarks, Report, State }
 
 pub spec fn is_sound(db: State) -> Bool {
   entries_are_in_place(db)
@@ -36,4 +37,10 @@ pub spec fn is_keyed_by_name(report: Report) -> Bool {
   if report.status is :waiting and design_key(report.design) returns key {
     report.fingerprint.design_key == key
   }
+}
+
+// What's inside a report's private row. Only claims can call this.
+pub spec fn saved_remarks(db: State, id: Int) -> Remarks? {
+  stored = try db.remarks.row(id)
+  stored.read(private_rows.read_as(stored.owner))
 }

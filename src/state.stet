@@ -196,6 +196,21 @@ pub State is saved_state.Stored {
     )
     proved require by_right_person
 
+    as_sent = tx.keeps_rule("a report's note never changes", rules.notes_are_permanent(before, after))
+    proved require as_sent
+
+    as_given = tx.keeps_rule(
+      "a reason is given as its report is declined, and never changes",
+      rules.replies_come_with_declines(before, after),
+    )
+    proved require as_given
+
+    own_scan = tx.keeps_rule(
+      "only its collector changes a report's scan",
+      rules.scans_are_changed_by(before, after, tx.user_id),
+    )
+    proved require own_scan
+
     // `invariants` checks these at each change. They're proved here because their proofs rely on
     // the earlier rows being sound, which `keeps_rule` can't say.
     gapless = rules.numbers_have_no_gaps(before, after)
