@@ -4,7 +4,7 @@ import ./account
 import ./catalog
 import ./catalog { Stamp }
 import ./history
-import ./state { Event, State }
+import ./state { Entry, Event, State }
 
 const page_size = 20
 const max_finders = 10
@@ -28,8 +28,20 @@ export query news(db: State, before: Text?) -> News by anyone {
 
 pub data Finder { name: Text, entry_count: Int }
 
-// A withdrawn entry doesn't count. Two people may share a name, so this counts by account.
 export query top_finders(db: State) -> List<Finder> by anyone {
+  var finders =
+    entry_counts(db).map((id, entry_count) => Finder { name: account.name_of(db, id), entry_count })
+  finders.sort_by(finder => -finder.entry_count)
+  finders.truncate(max_finders)
+  finders
+}
+
+// A withdrawn entry doesn't count. Two people may share a name, so this counts by account.
+fn entry_counts(db: State) -> Map<Text, Int> {
+  claim every id: Text {
+    (result.get(id) else 0) == db.entries.all().values().count(entry => counts_for(db, entry, id))
+  }
+
   var counts = Map<Text, Int>()
   for entry in db.entries.all().values() {
     if history.withdrawal(db, entry.number) is none {
@@ -37,9 +49,10 @@ export query top_finders(db: State) -> List<Finder> by anyone {
     }
   }
 
-  var finders =
-    counts.map((id, entry_count) => Finder { name: account.name_of(db, id), entry_count })
-  finders.sort_by(finder => -finder.entry_count)
-  finders.truncate(max_finders)
-  finders
+  counts
+}
+
+spec fn counts_for(db: State, entry: Entry, collector_id: Text) -> Bool {
+  db.reports.row(entry.report_id)?.collector_id == collector_id
+    and not history.is_withdrawn(db, entry.number)
 }

@@ -35,6 +35,16 @@ test "the bulletin has the newest notice first, and counts only credits that sta
   })
 }
 
+test "a variety counts for its own finder, and not for its main number's" with test_tabs {
+  play(() => {
+    (cat, ann, bo) = (signed_in("admin"), joined("Ann"), joined("Bo"))
+    expect accept_report(cat, send_report(ann, specimen())) == "1"
+    expect accept_report(cat, send_report(bo, specimen(paper: :laid))) == "1a"
+    expect accept_report(cat, send_report(bo, specimen(paper: :toned))) == "1b"
+    expect open_tab("/bulletin").texts(css("aside li > *")) == ["Bo", "2 entries", "Ann", "1 entry"]
+  })
+}
+
 test "older notices start where the first page ends" with test_tabs {
   play(() => {
     _ = list_stamps(List.filled_by(22, i => specimen(value: i + 1)))

@@ -13,6 +13,10 @@ pub data Stamp { number: Number, features: Features, finder: Text, withdrawal: W
 pub Stamp is fields.Fields
 
 pub fn Stamp.new(db: State, saved: Entry) -> Stamp {
+  // An entry shows the name that its own finder has now.
+  claim db.reports.row(saved.report_id) is some(credited)
+    and result.finder == (db.names.row(credited.collector_id) else "")
+
   design = db.designs.get(saved.fingerprint.design_key)
     else panic("a design is saved with its first entry")
   Stamp {

@@ -6,13 +6,15 @@ import server/scenarios { TestClient, kill, start }
 import ../share/features { Features }
 import ./account { joined, signed_in }
 import ./browsing
+import ./bulletin
 import ./comparing
 import ./corrections { look_up, restore_entry, withdraw_entry }
-import ./desk { accept_report, send_report }
+import ./desk { accept_report }
 import ./main { play }
-import ./reports
+import ./reports { ShownReport }
+import ./scans { attach_scan }
 import ./specimens { specimen }
-import ./state { Event, Status }
+import ./state { Event, Note, Reason, Status }
 
 // There are few stamps and collectors, so that histories are full of clashes.
 type Pick = Int where 0 <= it <= 2
@@ -28,16 +30,19 @@ data Line {
 }
 
 // Each step brings in a report, and then does one of these.
-type Action = nothing | accept | decline | take_back | withdraw | restore | restart
-data Step { slip: Slip, action: Action, target: u8, see: u8? = none }
+type Action = nothing | accept | decline | take_back | withdraw | restore | remove_scan | restart
+data Step { slip: Slip, action: Action, target: u8, see: u8? = none, has_scan: Bool = false }
 
 const names: List<Text> = ["ann", "bo", "cy"]
 
-// `fates` says what has become of each report, by its id.
+// All that's kept about a report. `fate` says what has become of it.
+data Card { slip: Slip, note: Text, has_scan: Bool, fate: Text = "waiting", reply: Text = "" }
+
+// `cards` goes by each report's id.
 type Ledger {
   lines: List<Line> = [],
   waiting: List<(Int, Slip)> = [],
-  fates: Map<Int, Text> = Map(),
+  cards: Map<Int, Card> = Map(),
 }
 
 fn is_same_stamp(a: Slip, b: Slip) -> Bool { a.issue == b.issue and a.variety == b.variety }
@@ -80,7 +85,7 @@ fn Ledger.admit(edit self, slip: Slip) {
   }
 
   for (id, other) in @waiting {
-    if is_same_stamp(other, slip) { @fates[id] = "accepted as {line.label()}" }
+    if is_same_stamp(other, slip) { @cards[id].fate = "accepted as {line.label()}" }
   }
 
   @waiting.retain(it => not is_same_stamp(it.1, slip))
@@ -103,15 +108,18 @@ fn described(slip: Slip) -> Features {
   )
 }
 
-fn report(edit ledger: Ledger, collector: TestClient, slip: Slip) {
+fn report(edit ledger: Ledger, collector: TestClient, step: Step) {
+  (slip, note) = (step.slip, "Note {ledger.cards.size}")
+  sending = Server.reports.send(described(slip), Note.of(note) else panic("it's short"))
   verdict = collector.send(Server.comparing.compare(described(slip))).verdict
   expect "{verdict.standing.name} {verdict.number.label()}" == ledger.verdict(slip)
   if ledger.takes(slip) {
-    id = send_report(collector, described(slip))
+    id = collector.send(sending)
+    if step.has_scan { attach_scan(collector, id) }
     ledger.waiting.push((id, slip))
-    ledger.fates[id] = "waiting"
+    ledger.cards[id] = Card { slip, note, has_scan: step.has_scan }
   } else {
-    expect send_report(collector, described(slip)) fails e and e.message.contains("already")
+    expect collector.send(sending) fails e and e.message.contains("already")
   }
 }
 
@@ -124,12 +132,14 @@ fn decide(edit ledger: Ledger, cataloger: TestClient, collectors: [TestClient], 
       ledger.admit(slip)
     }
     :decline => {
-      cataloger.send(Server.desk.decline(id, "No."))
-      ledger.fates[id] = "declined"
+      reason = Reason.of("Reason {id}") else panic("it's short")
+      cataloger.send(Server.desk.decline(id, reason))
+      ledger.cards[id].fate = "declined"
+      ledger.cards[id].reply = reason
     }
     else => {
       collectors[slip.collector].send(Server.reports.take_back(id))
-      ledger.fates[id] = "taken back"
+      ledger.cards[id].fate = "taken back"
     }
   }
 
@@ -158,6 +168,16 @@ fn restore(edit ledger: Ledger, cataloger: TestClient, step: Step) {
   if line.is_withdrawn { ledger.admit(line.slip) }
 }
 
+fn remove_scan(edit ledger: Ledger, collectors: [TestClient], step: Step) {
+  scanned = ledger.cards.filter((_, card) => card.has_scan).keys()
+  if scanned.is_empty() { return }
+  id = scanned[Int(step.target) % scanned.size]
+  collector = collectors[ledger.cards[id].slip.collector]
+  scan_id = collector.send(Server.reports.one(id)).scan_id else panic("it has a scan")
+  collector.send(Server.scans.remove(id, scan_id))
+  ledger.cards[id].has_scan = false
+}
+
 fn told(event: Event) -> Text {
   match event {
     :listed => "listed"
@@ -181,11 +201,37 @@ fn expect_agreement(ledger: Ledger, cataloger: TestClient, collectors: [TestClie
   expect published.map(it => "{it.number.label()} {it.finder} {it.withdrawal is not none}")
     == written.map(it => "{it.label()} {names[it.slip.collector]} {it.is_withdrawn}")
   for line in written {
-    expect look_up(line.label()).history.map(it => told(it.event)).join(", ") == line.history
+    details = look_up(line.label())
+    expect details.history.map(it => told(it.event)).join(", ") == line.history
+    expect details.stamp.finder == names[line.slip.collector]
   }
 
   sent = collectors.flat_map(collector => collector.send(Server.reports.mine()))
-  expect Map.of(sent, it => (it.id, fate(it.status))) == ledger.fates
+  expect sent.map(it => it.id).sorted() == ledger.cards.keys()
+  for shown in sent { expect_card(ledger, shown) }
+
+  expect_top_finders(ledger, cataloger.send(Server.bulletin.top_finders()))
+}
+
+fn expect_card(ledger: Ledger, shown: ShownReport) {
+  card = ledger.cards[shown.id]
+  expect (fate(shown.status), shown.note, shown.reply) == (card.fate, card.note, card.reply)
+  expect (shown.scan_id is not none) == card.has_scan
+  if shown.credit is some(credit) {
+    expect credit.finder == names[ledger.line_for(card.slip).slip.collector]
+  }
+}
+
+// Nothing says which of two equal finders comes first.
+fn expect_top_finders(ledger: Ledger, shown: [bulletin.Finder]) {
+  var counts = List<(Int, Text)>()
+  for collector, name in names {
+    count = ledger.lines.count(line => line.slip.collector == collector and not line.is_withdrawn)
+    if count > 0 { counts.push((count, name)) }
+  }
+
+  expect shown.map(it => (it.entry_count, it.name)).sorted() == counts.sorted()
+  expect shown.map(it => it.entry_count) == counts.map(it => it.0).sorted().reversed()
 }
 
 fn run_history(steps: [Step]) {
@@ -193,12 +239,13 @@ fn run_history(steps: [Step]) {
     (cataloger, collectors) = (signed_in("admin"), names.map(name => joined(name)))
     var ledger = Ledger {}
     for step in steps {
-      report(edit ledger, collectors[step.slip.collector], step.slip)
+      report(edit ledger, collectors[step.slip.collector], step)
       match step.action {
         :nothing => {}
         :accept | :decline | :take_back => decide(edit ledger, cataloger, collectors, step)
         :withdraw => withdraw(edit ledger, cataloger, step)
         :restore => restore(edit ledger, cataloger, step)
+        :remove_scan => remove_scan(edit ledger, collectors, step)
         :restart => {
           kill()
           start([])
