@@ -90,6 +90,9 @@ test "a collector adds a scan, the cataloger sees it, and the collector removes 
   play(() => {
     ann = joined("ann")
     tab = ann.open_tab("/reports/{send_report(ann, specimen())}")
+    expect tab.is_visible(
+      "The catalogers get the file as it is, with any location that the camera put in it."
+    )
     tab.add_file("a.gif", "image/gif", gif)
     tab.type(css("input[type=file]"), "a.gif")
     cat = signed_in("admin")

@@ -36,6 +36,7 @@ pub view OwnScan(report: ShownReport) {
       on.files={if value.first() is some(file) { attach(file, report.id) }}
     >
       <p>"A picture helps the cataloger decide. It can be up to 8 MB, and is never published."</p>
+      <p>"The catalogers get the file as it is, with any location that the camera put in it."</p>
       <uploads.FileButton
         accept="image/*"
         multiple={false}
