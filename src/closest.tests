@@ -19,6 +19,10 @@ table Design      | spelling: Str   | family: Int {
   ship            | "Schooner"      | 2
   longer_ship     | "Mail Schooner" | 2
   flower          | "Hibiscus"      | 3
+  ampersand       | "Sea & Sky"     | 4
+  spelled_out     | "Sea AND Sky"   | 4
+  island          | "Island Sky"    | 5
+  cut_short       | "Isl Sky"       | 6
 }
 
 // Each feature has few choices, so that there are plenty of ties.

@@ -1,5 +1,5 @@
 // Compares a description with the catalog. Anyone may, and nothing is saved.
-import ../share/features { Feature, Features }
+import ../share/features { DesignName, Feature, Features }
 import ./catalog { Stamp }
 import ./history
 import ./identity
@@ -23,14 +23,11 @@ pub data Comparison {
 
 export query compare(db: State, features: Features) -> Comparison by anyone {
   find = identity.checked_fingerprint(features)
-  var similar = Map<Text, Text>()
-  for row in db.designs.all() {
-    if likeness.are_similar(find.design_key, row.key()) { similar[row.key()] = row.value() }
-  }
-
+  spelling = db.designs.get(find.design_key) else features.design
+  similar = similar_designs(db, find.design_key, [copy features.design, copy spelling])
   meant = similar.filter((key, _) => is_listed(db, key)).values()
   Comparison {
-    find: find.named(db.designs.get(find.design_key) else features.design),
+    find: find.named(spelling),
     verdict: numbering.judge(db, find),
     closest: closest(db, find, similar),
     similar_designs: if is_listed(db, find.design_key) { [] } else { meant },
@@ -40,6 +37,22 @@ export query compare(db: State, features: Features) -> Comparison by anyone {
 // For a screen whose description may be incomplete.
 export query compare_if_described(db: State, features: Features?) -> Comparison? by anyone {
   compare(db, try features)
+}
+
+// The catalog's names that are similar to the find's, by their keys. The find's `spellings` all
+// have its key, but may not all have "and" as a word.
+fn similar_designs(db: State, design_key: Str, spellings: [DesignName]) -> Map<Text, Text> {
+  without_and = spellings.map(name => likeness.key_without_and(name))
+  var similar = Map<Text, Text>()
+  for row in db.designs.all() {
+    (key, name) = (row.key(), row.value())
+
+    // Making a key is slow, and most names have no "and" to leave out.
+    shortened = if key.contains("and") { likeness.key_without_and(name) } else { copy key }
+    if likeness.are_similar(design_key, key) or without_and.has(shortened) { similar[key] = name }
+  }
+
+  similar
 }
 
 // A design whose entries have all been withdrawn was probably misnamed, so it's never suggested.

@@ -1,9 +1,10 @@
 import test_tabs { css, open_tab }
 import server/scenarios { anonymous }
-import ./account { signed_in }
+import ./account { joined, signed_in }
 import ./corrections { withdraw_entry }
-import ./desk { list_stamps }
+import ./desk { accept_report, list_stamps }
 import ./main { play }
+import ./people { invited }
 import ./specimens { numbered, specimen }
 
 with scenarios
@@ -66,7 +67,47 @@ test "a misspelling that has been withdrawn isn't suggested, and is still warned
   })
 }
 
+test "an \"and\" inside a word doesn't make names similar, and nor does one with a slip beside it" {
+  (listed, typed) =
+    each(("Island Sky", "Isl Sky"), ("Isl Sky", "Island Sky"), ("Sea & Sky", "Sea and Spy"))
+  play(() => {
+    _ = list_stamps([specimen(design: named(listed))])
+    comparison = compared(specimen(design: named(typed), value: 10))
+    expect comparison.similar_designs.is_empty() and comparison.closest.is_empty()
+  })
+}
+
+test "an \"and\" counts if it's a word as the find was typed, or as the catalog spells it" {
+  (listed, typed) = each(("SeaandSky", "Sea and Sky"), ("Sea and Sky", "SeaandSky"))
+  play(() => {
+    _ = list_stamps([specimen(design: "Sea & Sky"), specimen(design: named(listed))])
+    withdraw_entry(signed_in("admin"), "2")
+    expect compared(specimen(design: named(typed), value: 10)).similar_designs == ["Sea & Sky"]
+  })
+}
+
+fn named(name: Str) -> DesignName { DesignName.of(name) else panic("it's short") }
+
 // ## Through the page
+
+test "names that differ by an \"and\" are two designs, and everyone is warned" with test_tabs {
+  (listed, typed) = each(("Sea & Sky", "Sea AND Sky"), ("Sea AND Sky", "Sea & Sky"))
+  play(() => {
+    _ = list_stamps([specimen(design: named(listed))])
+    tab = joined("ann").open_tab("/identify?face=10c&watermark=crown")
+    tab.type("Design", typed)
+    tab.press("escape")
+    expect tab.is_visible("A new stamp") and tab.has_text(css(".results"), "Did you mean:")
+    expect tab.texts(css(".results button")) == [listed]
+    expect tab.texts(css(".neighbors a")) == ["No. 1"]
+    tab.click("Send report")
+
+    edith = invited("edith", :cataloger).0
+    expect edith.open_tab("/desk/2")
+      .is_visible("Check the design's name. The catalog already has {listed}.")
+    expect accept_report(edith, 2) == "2"
+  })
+}
 
 test "the verdict and the differences follow what a visitor describes" with test_tabs {
   play(() => {

@@ -30,7 +30,7 @@ test "a mark that makes another letter is part of the spelling" {
   expect design_key(a) != design_key(b)
 }
 
-fn all_chars() -> List<Char> {
+pub fn all_chars() -> List<Char> {
   List.filled_by(0x110000, code => Char.of(code)).filter_map(it => it)
 }
 

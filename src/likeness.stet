@@ -1,7 +1,8 @@
 // How close one stamp is to another. This only orders what people are shown, and never decides a
 // number.
+import unicode
 import ../share/features { Feature }
-import ./identity { Fingerprint }
+import ./identity { design_key, Fingerprint }
 
 pub fn differences(a: Fingerprint, b: Fingerprint) -> List<Feature> {
   // Nobody is shown "no differences" for another stamp, or a difference for the same one.
@@ -27,6 +28,27 @@ pub fn differences(a: Fingerprint, b: Fingerprint) -> List<Feature> {
 pub fn are_similar(a: Str, b: Str) -> Bool {
   shorter = min(a.char_count(), b.char_count())
   (shorter >= 4 and (a.contains(b) or b.contains(a))) or edit_distance(a, b) <= min(shorter / 3, 2)
+}
+
+// A name's key with the word "and" left out, so that "Sea and Sky" has that of "Sea & Sky". It
+// takes the name, since a key doesn't say where its words end.
+pub fn key_without_and(name: Str) -> Text {
+  var kept = "", word = ""
+
+  // The added space ends the last word.
+  for char in "{unicode.nfkc(name)} ".chars {
+    // A character that can't be seen, such as a soft hyphen in "Island", doesn't end one.
+    if unicode.is_default_ignorable(char) { continue }
+    if unicode.is_word_char(char) {
+      word.push_char(char)
+    } else {
+      if not word.equals_no_case_ascii("and") { kept.add(word) }
+      kept.push_char(char)
+      word.clear()
+    }
+  }
+
+  design_key(kept)
 }
 
 // The fewest characters to add, remove or replace to turn `a` into `b`.

@@ -1,3 +1,5 @@
+import ./identity { all_chars }
+
 expect edit_distance("kitten", "sitting") == 3 and edit_distance("", "abc") == 3
 
 test "a slip or an added word leaves a design similar" {
@@ -47,4 +49,30 @@ test "a name of three characters may have one slip, and one of six or more may h
     ("灯台", "灯火", false),
   )
   expect are_similar(a, b) == expected and are_similar(b, a) == expected
+}
+
+test key_without_and {
+  "Sea & Sky"                => "seasky"
+  "Sea AND Sky"              => "seasky"
+  "Sea-aNd-Sky"              => "seasky"
+  "Sea\u{a0}ａｎｄ_Sky"      => "seasky"
+  "And Sea and and Sky, and" => "seasky"
+  "Sea &and& Sky"            => "seasky"
+  "Sea and\u{200b} Sky"      => "seasky"
+  "SeaandSky"                => "seaandsky"
+  "Sea an d Sky"             => "seaandsky"
+  "Island Sky"               => "islandsky"
+  "Isl\u{ad}and Sky"         => "islandsky"
+  "Andes Sand"               => "andessand"
+  "Ölând Çand"               => "olandcand"
+  "1and 2"                   => "1and2"
+}
+
+test "a name with no \"and\" in it keeps its key" (name: Text) {
+  if not design_key(name).contains("and") { expect key_without_and(name) == design_key(name) }
+}
+
+test "so does every character" {
+  set_time_limit(2m)
+  for char in all_chars() { expect key_without_and("{char}") == design_key("{char}") }
 }
