@@ -2,6 +2,7 @@
 // test the user themselves. An export that takes `Staff` is for catalogers and admins alone.
 import calls
 import server/backend { Staff, User }
+import server/members { Member, Members }
 import server/private_rows
 import ./account
 import ./roles { Role }
@@ -9,6 +10,18 @@ import ./state { Entry, Remarks, Report, State }
 
 pub fn is_cataloger(user: User) -> Bool { user.role >= Role.cataloger.rank() }
 pub fn is_admin(user: User) -> Bool { user.role >= Role.admin.rank() }
+
+// Whether `staff` may disable this person, and so set their name too.
+pub fn may_change(staff: Staff, member: Member) -> Bool {
+  member.id != staff.id
+    and (member.role < staff.role or (member.role == staff.role and staff.role >= Role.admin.rank()))
+}
+
+pub fn person_to_change(everyone: Members, staff: Staff, id: Str) -> Member {
+  member = everyone.get(id) else fail calls.not_found("There's no such account.")
+  if id == staff.id or not may_change(staff, member) { fail calls.forbidden("You can't change that account.") }
+  member
+}
 
 const no_such_report = "There's no such report."
 

@@ -149,7 +149,7 @@ test "others can't tell a report that was declined or taken back from one that's
 // List what a lower role may use after `except`, so that a route that's added later is refused too.
 const only_for_admins = """
   /_calls/people/* except /_calls/people/list /_calls/people/invite /_calls/people/withdraw
-  /_calls/people/set_disabled
+  /_calls/people/set_disabled /_calls/people/set_name /_calls/people/release_name
   """
 
 // This is called for each of two users, on one server. If the test can't make an export work, it

@@ -10,11 +10,12 @@ pub type UserName = state.UserName
 
 pub fn name_of(db: State, user_id: Str) -> Text { db.names.get(user_id) else "" }
 
-pub data Profile { name: UserName, is_cataloger: Bool, is_admin: Bool }
+pub data Profile { name: UserName, is_name_held: Bool, is_cataloger: Bool, is_admin: Bool }
 
 export query profile(user: User, db: State) -> Profile {
   Profile {
     name: db.names.get(user.id) else panic("every account is given a name"),
+    is_name_held: db.held_names.has(user.id),
     is_cataloger: access.is_cataloger(user),
     is_admin: access.is_admin(user),
   }
@@ -27,6 +28,10 @@ export query profile_if_signed_in(user: User?, db: State) -> Profile? by anyone 
 
 // The catalog credits a person by this name.
 export mutation rename(user: User, edit db: State, change: Edit<UserName>) -> UserName {
+  if db.held_names.has(user.id) {
+    fail calls.forbidden("The bureau has set your name, so you can't change it.")
+  }
+
   name = change.over(profile(user, db).name)
   db.names.put(user.id, name)
   name

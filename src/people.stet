@@ -4,10 +4,12 @@
 //
 // Nothing here sets a password or an address, since whoever can do that can sign in as anyone, and
 // read what's private to them. People choose their own passwords, by a link that's mailed to them.
+import calls { Seen }
 import fields
 import server/backend { After, Staff, Tx }
 import server/members
 import server/password_reset
+import ./access
 import ./account
 import ./account { UserName }
 import ./account_mail
@@ -34,6 +36,7 @@ pub data Person {
   role: Role,
   is_invited: Bool,
   is_disabled: Bool,
+  hold: NameHold,
   may_change: Bool,
 }
 
@@ -47,8 +50,8 @@ export query list(staff: Staff) -> List<Person> {
     role: roles.with_rank(member.role),
     is_invited: member.invited,
     is_disabled: member.disabled,
-    may_change: member.role < staff.role
-      or (member.role == staff.role and staff.role >= Role.admin.rank() and member.id != staff.id),
+    hold: NameHold(database.state(), member.id),
+    may_change: access.may_change(staff, member),
   })
 }
 
@@ -75,6 +78,7 @@ Invitation is backend.Change {
 export mutation withdraw(staff: Staff, edit db: State, edit tx: Tx, id: Text) {
   members.withdraw_invitation(edit tx, id, members.as_staff(staff), database)
   db.names.remove(id)
+  db.held_names.remove(id)
 }
 
 export mutation set_role(staff: Staff, edit _db: State, edit tx: Tx, id: Text, role: Role) {
@@ -95,4 +99,59 @@ export mutation set_disabled(
   } else {
     members.enable(edit tx, id, members.as_staff(staff), database)
   }
+}
+
+// ## Names
+
+// `name` is the one that the bureau has set, if it has. This leaves out a name of the person's own,
+// or they could keep the bureau's screen out of date by changing it.
+pub data NameHold { person_id: Text, name: Text? }
+
+fn NameHold.new(db: State, person_id: Str) -> NameHold {
+  NameHold {
+    person_id,
+    name: if db.held_names.has(person_id) { db.names.get(person_id) } else { none },
+  }
+}
+
+// Its holder can't change this name until it's released.
+export mutation set_name(
+  staff: Staff,
+  edit db: State,
+  edit tx: Tx,
+  seen: Seen<NameHold>,
+  name: UserName,
+) {
+  spec person_id = seen.value.person_id
+  claim if succeeds {
+    db.names.row(person_id) == name and db.held_names.has(person_id)
+  }
+
+  // Nothing else changes, so every entry still credits the same account.
+  claim identical(db, State { ..old db, names: db.names, held_names: db.held_names })
+  claim db.names.differs_only_at((old db).names, person_id)
+  claim db.held_names.differs_only_at((old db).held_names, person_id)
+
+  id = checked_holder(db, tx, staff, seen)
+  db.names.put(id, name)
+  db.held_names.put(id, ())
+}
+
+// They keep the name, and may change it again.
+export mutation release_name(staff: Staff, edit db: State, edit tx: Tx, seen: Seen<NameHold>) {
+  claim if succeeds { not db.held_names.has(seen.value.person_id) }
+  claim identical(db, State { ..old db, held_names: db.held_names })
+  claim db.held_names.differs_only_at((old db).held_names, seen.value.person_id)
+
+  db.held_names.remove(checked_holder(db, tx, staff, seen))
+}
+
+fn checked_holder(db: State, tx: Tx, staff: Staff, seen: Seen<NameHold>) -> Text {
+  id = seen.value.person_id
+  _ = access.person_to_change(tx.members, staff, id)
+  seen.check_unchanged(
+    NameHold(db, id),
+    message: "Someone else has just set or released that name. Look again.",
+  )
+  id
 }

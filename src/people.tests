@@ -1,6 +1,7 @@
+import tasks
 import test_tabs { open_tab }
-import server/scenarios { TestClient, anonymous, checkpoint }
-import ./account { email_of, mailed_code, signed_in }
+import server/scenarios { TestClient, anonymous, checkpoint, kill, start }
+import ./account { email_of, joined, mailed_code, signed_in }
 import ./main { play }
 import ./people
 import ./reset
@@ -14,9 +15,12 @@ pub fn invited(name: Str, role: Role = :collector) -> (TestClient, Text) {
   (signed_in(name), id_of(admin, name))
 }
 
-fn id_of(staff: TestClient, name: Str) -> Text {
+pub fn id_of(staff: TestClient, name: Str) -> Text { person(staff, name).id }
+
+// Finds them by the name that they joined with, which is in their address.
+fn person(staff: TestClient, name: Str) -> Person {
   everyone = staff.send(Server.people.list())
-  copy (everyone.first_where(it => it.email == email_of(name)) else panic("not listed")).id
+  everyone.first_where(it => it.email == email_of(name)) else panic("not listed")
 }
 
 test "an admin invites someone as a cataloger, demotes them, and disables them"
@@ -58,5 +62,119 @@ test "an admin can disable another, even the first, but not themselves" with sce
     ann.send(Server.people.set_disabled(id_of(ann, "admin"), true))
     expect first.send(Server.people.list()) fails e and e.kind is :signed_out
     expect ann.send(Server.people.set_disabled(ann_id, true)) fails e and e.kind is :forbidden
+  })
+}
+
+// ## Names
+
+// The calls that People would make for this person, if it were drawn now for `staff`.
+pub fn naming(staff: TestClient, who: Str, name: UserName) -> calls.ExportCall<()> {
+  Server.people.set_name(Seen.of(person(staff, who).hold), name)
+}
+
+pub fn releasing(staff: TestClient, who: Str) -> calls.ExportCall<()> {
+  Server.people.release_name(Seen.of(person(staff, who).hold))
+}
+
+pub fn renaming(client: TestClient, name: UserName) -> calls.ExportCall<UserName> {
+  Server.account.rename(calls.Edit.of(client.send(Server.account.profile()).name, name))
+}
+
+const name_is_held = "The bureau has set your name, so you can't change it."
+
+test "a name that the bureau has set lasts until it's released" with scenarios {
+  play(() => {
+    (edith, ann) = (invited("edith", :cataloger).0, joined("ann"))
+    _ = ann.send(renaming(ann, "The Bureau"))
+    from_old_form = renaming(ann, "The Bureau")
+    edith.send(naming(edith, "ann", "Ann Reed"))
+    expect ann.send(from_old_form) fails e and e.message == name_is_held
+    kill()
+    start([])
+    expect ann.send(renaming(ann, "The Bureau")) fails e and e.message == name_is_held
+    expect person(edith, "ann").name == "Ann Reed"
+
+    edith.send(releasing(edith, "ann"))
+    expect person(edith, "ann").name == "Ann Reed"
+    _ = ann.send(renaming(ann, "Ann R."))
+    expect person(edith, "ann").name == "Ann R."
+  })
+}
+
+test "a name can be set and released by just those who may disable its holder" with scenarios {
+  (actor, allowed) = each(
+    ("bo", ""),
+    ("edith", "ann bo"),
+    ("admin", "ann bo edith fred gail"),
+    ("gail", "ann bo edith fred admin"),
+  )
+  play(() => {
+    _ = (joined("ann"), joined("bo"), invited("gail", :admin))
+    _ = (invited("edith", :cataloger), invited("fred", :cataloger))
+    (client, admin) = (signed_in(actor), signed_in("admin"))
+
+    // The first admin comes last, since disabling them signs them out.
+    for who in ["ann", "bo", "edith", "fred", "gail", "admin"] {
+      (before, may) = (person(admin, who), allowed.contains(who))
+      expect_allowed(client, naming(admin, who, "Renamed"), may)
+      expect_allowed(client, releasing(admin, who), may)
+      expect person(admin, who).name == if may { "Renamed" } else { before.name }
+      expect_allowed(client, Server.people.set_disabled(before.id, true), may)
+    }
+  })
+}
+
+fn expect_allowed(client: TestClient, call: calls.ExportCall<()>, is_allowed: Bool) {
+  if is_allowed { return client.send(call) }
+  expect client.send(call) fails e and e.kind is :forbidden
+}
+
+test "a cataloger whose name the admin has set can't change or release it" with scenarios {
+  play(() => {
+    (edith, admin) = (invited("edith", :cataloger).0, signed_in("admin"))
+    admin.send(naming(admin, "edith", "Edith Lee"))
+    expect edith.send(renaming(edith, "The Boss")) fails e and e.message == name_is_held
+    expect edith.send(releasing(edith, "edith")) fails e and e.kind is :forbidden
+  })
+}
+
+test "a disabled account's name can be set, and set again, and is still held once it's enabled"
+    with scenarios {
+  play(() => {
+    (edith, (_, ann_id)) = (invited("edith", :cataloger).0, invited("ann"))
+    edith.send(Server.people.set_disabled(ann_id, true))
+    edith.send(naming(edith, "ann", "Anne Reed"))
+    signed_in("admin").send(naming(edith, "ann", "Ann Reed"))
+    edith.send(Server.people.set_disabled(ann_id, false))
+    ann = signed_in("ann")
+    expect person(edith, "ann").name == "Ann Reed"
+      and (ann.send(renaming(ann, "The Bureau")) fails _)
+  })
+}
+
+test "a screen that's behind can't undo a name that someone else has set" with scenarios {
+  play(() => {
+    (edith, admin, _) = (invited("edith", :cataloger).0, signed_in("admin"), joined("ann"))
+    edith.send(naming(edith, "ann", "Anne"))
+    late = each(naming(edith, "ann", "Annie"), releasing(edith, "ann"))
+    admin.send(naming(admin, "ann", "Ann Reed"))
+    expect edith.send(late) fails e and e.code == "changed_elsewhere"
+    expect person(admin, "ann").hold.name == "Ann Reed"
+  })
+}
+
+test "the bureau's name wins over one that its holder saves at the same time" with scenarios {
+  play(() => {
+    simulate(only: [], () => {
+      (admin, ann) = (signed_in("admin"), joined("ann"))
+      (setting, saving) = (naming(admin, "ann", "Ann Reed"), renaming(ann, "The Bureau"))
+      _ = tasks.map_index(2, i => if i == 0 {
+        admin.send(setting)
+      } else {
+        _ = ann.post_call(saving)
+      })
+
+      expect person(admin, "ann").name == "Ann Reed"
+    })
   })
 }

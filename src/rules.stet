@@ -11,6 +11,19 @@ pub fn only_own_name_changes(before: State, after: State, user_id: Str) -> Bool 
   after.names.all_changes(before.names, (id, _, _) => id == user_id)
 }
 
+// A cataloger isn't the bureau when it comes to their own name.
+pub fn held_names_are_changed_by(
+  before: State,
+  after: State,
+  user_id: Str,
+  is_cataloger: Bool,
+) -> Bool {
+  after.held_names.all_changes(before.held_names, (id, _, _) => is_cataloger and id != user_id)
+    and after.names.all_changes(before.names, (id, old_name, _) => {
+      old_name is none or not before.held_names.has(id) or (is_cataloger and id != user_id)
+    })
+}
+
 // ## Numbers
 
 pub fn numbers_are_permanent(before: State, after: State) -> Bool {

@@ -117,6 +117,22 @@ test "only a cataloger can set someone else's name" {
   expect outcome("bo", db => db.names.put("ann", "Ann")).contains("someone else's name")
 }
 
+test "a name that the bureau has set is changed or released only by a cataloger, who isn't its holder" {
+  (holder, user_id, expected) = each(
+    ("ann", "cat", "allowed"),
+    ("ann", "ann", "only the bureau"),
+    ("cat", "cat", "only the bureau"),
+  )
+  var before = starting_state()
+  before.names.put(holder, "Ann Reed")
+  expect outcome_from(before, user_id, db => db.held_names.put(holder, ())).contains(expected)
+  before.held_names.put(holder, ())
+  expect outcome_from(before, user_id, db => db.names.put(holder, "The Bureau")).contains(expected)
+  expect outcome_from(before, user_id, db => db.names.remove(holder)).contains(expected)
+  expect outcome_from(before, user_id, db => db.held_names.remove(holder)).contains(expected)
+  expect outcome_from(before, "bo", db => db.held_names.remove(holder)).contains("only the bureau")
+}
+
 test "not even a cataloger can change or remove a published number" {
   expect outcome("cat", db => db.entries.remove((1, 0))).contains("never changed")
   expect outcome("cat", db => put_entry(edit db, "1", specimen(value: 10)))

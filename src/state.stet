@@ -85,6 +85,9 @@ pub type State {
   // By user id. Show these to others, and not email addresses.
   pub names: store.Table<Text, UserName> = store.Table(),
 
+  // The ids of those whose name the bureau has set, and hasn't released.
+  pub held_names: store.Table<Text, ()> = store.Table(),
+
   // How the catalog spells each design, by its key.
   pub designs: store.Table<Text, DesignName> = store.Table(),
 
@@ -127,7 +130,7 @@ pub State is saved_state.Stored {
   // saved. A rule that's followed by `proved require` is also proved for every mutation.
   fn rules(before: State, after: State, edit tx: saved_state.Tx) {
     // A new table won't compile until it's listed here, as a reminder to give it a rule.
-    State { names: _, designs: _, entries: _, notices: _, reports: _, remarks: _ } = after
+    State { names: _, held_names: _, designs: _, entries: _, notices: _, reports: _, remarks: _ } = after
     is_cataloger = tx.role >= Role.cataloger.rank()
 
     own_name = tx.keeps_rule(
@@ -135,6 +138,12 @@ pub State is saved_state.Stored {
       is_cataloger or rules.only_own_name_changes(before, after, tx.user_id),
     )
     proved require own_name
+
+    held = tx.keeps_rule(
+      "only the bureau changes or releases a name that it has set",
+      rules.held_names_are_changed_by(before, after, tx.user_id, is_cataloger),
+    )
+    proved require held
 
     permanent = tx.keeps_rule(
       "a published number is never changed or reused",
