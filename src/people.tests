@@ -1,11 +1,13 @@
 import tasks
-import test_tabs { open_tab }
-import server/scenarios { TestClient, anonymous, checkpoint, kill, start }
+import test_tabs { BrowserTab, css, open_tab }
+import server/scenarios { TestClient, anonymous, checkpoint, kill, start, wait }
 import ./account { email_of, joined, mailed_code, signed_in }
+import ./desk { accept_report, send_report }
 import ./main { play }
 import ./people
 import ./reset
 import ./roles { Role }
+import ./specimens { specimen }
 
 // Returns someone whom the admin has invited, and their account's id.
 pub fn invited(name: Str, role: Role = :collector) -> (TestClient, Text) {
@@ -176,5 +178,89 @@ test "the bureau's name wins over one that its holder saves at the same time" wi
 
       expect person(admin, "ann").name == "Ann Reed"
     })
+  })
+}
+
+fn set_name_by_form(office: BrowserTab, who: Str, name: Str) {
+  office.click("Change {email_of(who)}")
+  office.click("Set the name")
+  office.type("Name", name)
+  office.click("Set name")
+}
+
+test "a cataloger sets a finder's name, which shows everywhere, and then releases it"
+    with scenarios, test_tabs {
+  play(() => {
+    (edith, ann) = (invited("edith", :cataloger).0, joined("ann"))
+    _ = accept_report(edith, send_report(ann, specimen()))
+    own = ann.open_tab("/account")
+    own.type("Your name", "The Bureau")
+    own.click("Save name")
+    public = ["/no/1", "/?as_table=true", "/bulletin"].map(address => edith.open_tab(address))
+    for tab in public { expect tab.has_text(css("main"), "The Bureau") }
+
+    office = edith.open_tab("/people")
+    set_name_by_form(office, "ann", "Ann Reed")
+    wait(5s)
+    expect office.is_visible("Ann Reed Set by the bureau")
+    for tab in public {
+      expect tab.has_text(css("main"), "Ann Reed") and not tab.has_text(css("main"), "The Bureau")
+    }
+
+    expect public[2].texts(css("aside li > *")) == ["Ann Reed", "1 entry"]
+    expect own.is_visible(name_is_held) and not own.is_visible("Save name")
+
+    office.click("Change ann@example.com")
+    office.click("Release the name")
+    wait(5s)
+    expect not office.is_visible("Set by the bureau") and own.value("Your name") == "Ann Reed"
+    own.type("Your name", "Ann R.")
+    own.click("Save name")
+    expect person(edith, "ann").name == "Ann R."
+  })
+}
+
+test "a form that was open before the bureau set the name is refused" with scenarios, test_tabs {
+  play(() => {
+    (admin, own) = (signed_in("admin"), joined("ann").open_tab("/account"))
+    own.type("Your name", "The Bureau")
+    own.set_network(:late_request(5s))
+    own.click("Save name")
+    admin.send(naming(admin, "ann", "Ann Reed"))
+    wait(30s)
+    expect own.has_text(css("main"), name_is_held) and person(admin, "ann").name == "Ann Reed"
+    expect not own.is_visible("Your name has been saved.")
+  })
+}
+
+test "the bureau's name can't be blank, or over 100 characters" with scenarios, test_tabs {
+  (name, is_valid) = each(
+    ("", false),
+    ("  ", false),
+    ("é".repeat(101), false),
+    ("é".repeat(100), true),
+    ("ann", true),
+  )
+  play(() => {
+    (admin, _) = (signed_in("admin"), joined("ann"))
+    office = admin.open_tab("/people")
+    set_name_by_form(office, "ann", name)
+    expect office.is_visible("Enter a name of up to 100 characters.") == not is_valid
+    expect person(admin, "ann").hold.name == if is_valid { some(name) } else { none }
+  })
+}
+
+test "a holder who renames themselves while the dialog is open doesn't stop the bureau"
+    with scenarios, test_tabs {
+  play(() => {
+    (admin, ann) = (signed_in("admin"), joined("ann"))
+    office = admin.open_tab("/people")
+    office.click("Change ann@example.com")
+    office.click("Set the name")
+    office.type("Name", "Ann Reed")
+    _ = ann.send(renaming(ann, "The Bureau"))
+    wait(5s)
+    office.click("Set name")
+    expect person(admin, "ann").name == "Ann Reed"
   })
 }

@@ -14,8 +14,16 @@ view AccountScreen() at "/account" in Layout {
     <button on.click={Server.sign_out("/")}>"Sign out"</button>
   </header>
   <div class="columns">
-    <NameForm name={@profile.name}/>
+    if @profile.is_name_held { <HeldName name={@profile.name}/> } else { <NameForm name={@profile.name}/> }
     <PasswordForm/>
+  </div>
+}
+
+view HeldName(name: Str) {
+  <div class="card">
+    <h2>"Your name"</h2>
+    <p>{name}</p>
+    <p class="muted">"The bureau has set your name, so you can't change it."</p>
   </div>
 }
 

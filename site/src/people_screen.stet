@@ -1,7 +1,9 @@
 // The catalogers' list of accounts. For anyone else the query is refused, and they get the error
 // page.
+import calls
 import icons { Icon }
 import extra/data_table
+import widgets/dialog
 import widgets/menus
 import ../../src/account
 import ../../src/people { Person }
@@ -26,7 +28,11 @@ view PeopleScreen() at "/people" in Layout {
       <data_table.DataTable table={@table} label="Accounts">
         view cell(person, field) {
           match field {
-            "name" | "email" => "{@table.cell_text(person, field)}"
+            "name" => <span>
+              {person.name}
+              if person.hold.name is not none { " " <span class="badge">"Set by the bureau"</span> }
+            </span>
+            "email" => "{@table.cell_text(person, field)}"
             "role" => <span>
               {person.role.name}
               if person.is_invited { ", invited" }
@@ -70,12 +76,19 @@ view InvitationForm(is_admin: Bool) {
 }
 
 view PersonMenu(person: Person, is_admin: Bool) {
+  live hold = calls.deciding_on(person.hold)
+  var is_naming = false
+
   <menus.Menu class="ghost icon small" aria-label="Change {person.email}">
     view label() { <Icon name={icons.ellipsis}/> }
     for role in Role.all.filter(it => is_admin and it != person.role) key role {
       <menus.MenuItem on.click={await Server.people.set_role(person.id, role)}>
         "Make {role.name}"
       </menus.MenuItem>
+    }
+    <menus.MenuItem on.click={@is_naming = true}>"Set the name"</menus.MenuItem>
+    if person.hold.name is not none {
+      <menus.MenuItem on.click={await Server.people.release_name(@hold.seen)}>"Release the name"</menus.MenuItem>
     }
     <menus.MenuItem on.click={await Server.people.set_disabled(person.id, not person.is_disabled)}>
       if person.is_disabled { "Enable" } else { "Disable" }
@@ -86,4 +99,20 @@ view PersonMenu(person: Person, is_admin: Bool) {
       </menus.MenuItem>
     }
   </menus.Menu>
+  if @is_naming {
+    <dialog.Dialog aria-label="Set the name" on.close={@is_naming = false}>
+      <form on.submit={
+        await Server.people.set_name(@hold.seen, form)
+        @is_naming = false
+      }>
+        <h2>"Set the name of {person.email}"</h2>
+        <p class="muted">"It shows wherever their name does. They can't change it until it's released."</p>
+        <Field label="Name" name="name" value={person.name} autocomplete="off" autofocus/>
+        <footer>
+          <button type="button" on.click={@is_naming = false}>"Cancel"</button>
+          <button class="primary">"Set name"</button>
+        </footer>
+      </form>
+    </dialog.Dialog>
+  }
 }
