@@ -11,15 +11,19 @@ import ./state { Entry, Remarks, Report, State }
 pub fn is_cataloger(user: User) -> Bool { user.role >= Role.cataloger.rank() }
 pub fn is_admin(user: User) -> Bool { user.role >= Role.admin.rank() }
 
-// Whether `staff` may disable this person, and so set their name too.
+// Whether `staff` may disable this person, and so set their name and clear up after them too.
 pub fn may_change(staff: Staff, member: Member) -> Bool {
   member.id != staff.id
-    and (member.role < staff.role or (member.role == staff.role and staff.role >= Role.admin.rank()))
+    and (member.role < staff.role
+      or (member.role == staff.role and staff.role >= Role.admin.rank()))
 }
 
 pub fn person_to_change(everyone: Members, staff: Staff, id: Str) -> Member {
   member = everyone.get(id) else fail calls.not_found("There's no such account.")
-  if id == staff.id or not may_change(staff, member) { fail calls.forbidden("You can't change that account.") }
+  if id == staff.id or not may_change(staff, member) {
+    fail calls.forbidden("You can't change that account.")
+  }
+
   member
 }
 
@@ -54,6 +58,20 @@ pub fn own_report_ids(db: State, user: User) -> List<Int> {
 
 pub fn own_waiting_reports(db: State, user: User) -> List<Report> {
   db.reports.all_with_key(it => it.collector, user.id).values().filter(it => it.status is :waiting)
+}
+
+// Every report that this person has sent.
+pub fn report_ids_to_clear(
+  db: State,
+  everyone: Members,
+  staff: Staff,
+  person_id: Text,
+) -> List<Int> {
+  if not person_to_change(everyone, staff, person_id).disabled {
+    fail calls.invalid("Disable the account before you clear up after it.")
+  }
+
+  db.reports.all_with_key(it => it.collector, person_id).keys()
 }
 
 pub fn all_waiting_ids(db: State, _: Staff) -> List<Int> {

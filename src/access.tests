@@ -3,6 +3,7 @@ import server/scenarios { TestClient, anonymous }
 import server/two_worlds
 import ../share/features { DesignName }
 import ./account { joined, signed_in }
+import ./clearing { clearing_up, set_disabled }
 import ./corrections { withdraw_entry }
 import ./desk { accept_report, list_stamps, send_report }
 import ./main { play }
@@ -163,10 +164,16 @@ fn set_up_users(name: Str) -> Customer {
   attach_scan(user, send_report(user, specimen(design: design)))
   labels = list_stamps([specimen(value: name.size), specimen(value: name.size, paper: :laid)])
   withdraw_entry(admin, labels[1], see: labels[0])
+  _ = send_report(joined("bad-{name}"), specimen(design: design))
+  set_disabled(clerk, "bad-{name}", true)
+  clerk.send(clearing_up(clerk, "bad-{name}", "Spam"))
   Customer {
     people: [user],
     staff: [copy admin, copy clerk],  // They may see every user's data.
-    staff_only: ["/_calls/corrections/*", "/_calls/desk/*", "/_calls/inbox/*", "/_calls/people/*"],
+    staff_only: [
+      "/_calls/clearing/*", "/_calls/corrections/*", "/_calls/desk/*", "/_calls/inbox/*",
+      "/_calls/people/*",
+    ],
     refused: [(signed_out, "/_calls/account/profile"), (clerk, only_for_admins)],
     leavers: [(leaver, admin.new_call(Server.people.set_disabled(leaver_id, true)))],
   }

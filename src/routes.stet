@@ -7,6 +7,7 @@ import ./account_mail
 import ./browsing
 import ./bulletin
 import ./catalog
+import ./clearing
 import ./comparing
 import ./corrections
 import ./desk
@@ -30,6 +31,7 @@ pub fn add(edit router: backend.Router) {
   browsing.add_routes(edit router)
   bulletin.add_routes(edit router)
   catalog.add_routes(edit router)
+  clearing.add_routes(edit router)
   comparing.add_routes(edit router)
   corrections.add_routes(edit router)
   desk.add_routes(edit router)

@@ -271,9 +271,12 @@ fn is_being_declined(before: State, after: State, id: Int) -> Bool {
 fn reply_in(row: Private<Remarks>?) -> Reason? { opened(try row).reply }
 fn scan_in(row: Private<Remarks>?) -> Scan? { opened(try row).scan }
 
-pub fn scans_are_changed_by(before: State, after: State, user_id: Str) -> Bool {
-  after.remarks.all_changes(before.remarks, (_, old_row, new_row) => {
-    scan_in(old_row) == scan_in(new_row) or new_row?.owner == user_id
+pub fn scans_are_changed_by(before: State, after: State, user_id: Str, is_cataloger: Bool) -> Bool {
+  after.remarks.all_changes(before.remarks, (id, old_row, new_row) => {
+    if scan_in(old_row) == scan_in(new_row) or new_row?.owner == user_id { return true }
+    is_cataloger
+      and scan_in(new_row) is none
+      and after.reports.get(id)?.status is some(:declined | :taken_back)
   })
 }
 

@@ -386,9 +386,23 @@ test "a decline needs a reason, and a reason needs a decline" {
     .contains("a reason is given")
 }
 
-test "only its collector can replace or remove a scan" {
+test "only its collector can replace or remove a waiting report's scan" {
   new_scan = each(none, some(scan("second")))
   expect outcome_of_remarks("ann", 2, remarks => { remarks.scan = new_scan }) == "allowed"
   expect outcome_of_remarks(each("bo", "cat"), 2, remarks => { remarks.scan = new_scan })
     .contains("only its collector")
+}
+
+test "a cataloger can remove a scan from a report that failed, but can't replace one" {
+  expect outcome_of_remarks("cat", 3, remarks => { remarks.scan = none }) == "allowed"
+  expect outcome_of_remarks("cat", 3, remarks => { remarks.scan = scan("second") })
+    .contains("only its collector")
+  expect outcome_of_remarks("ann", 3, remarks => { remarks.scan = none })
+    .contains("only its collector")
+
+  var before = with_remarks()
+  put_entry(edit before, "2", specimen(value: 10))
+  expect outcome_from(before, "cat", db => edit_remarks(edit db, 4, remarks => {
+    remarks.scan = none
+  })).contains("only its collector")
 }

@@ -215,8 +215,8 @@ pub State is saved_state.Stored {
     proved require as_given
 
     own_scan = tx.keeps_rule(
-      "only its collector changes a report's scan",
-      rules.scans_are_changed_by(before, after, tx.user_id),
+      "only its collector changes a scan, unless a cataloger clears it from a report that failed",
+      rules.scans_are_changed_by(before, after, tx.user_id, is_cataloger),
     )
     proved require own_scan
 
