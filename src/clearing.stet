@@ -45,7 +45,7 @@ export mutation clear_up(
   if not current.is_empty() {
     seen.check_unchanged(
       current,
-      message: "Their reports or scans have changed since you saw them. Look again.",
+      message: "Their reports or scans have changed since you saw them. Cancel, and start again.",
     )
   }
 

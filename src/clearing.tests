@@ -1,4 +1,5 @@
 import tasks
+import test_tabs { BrowserTab, css }
 import server/scenarios { TestClient, count_files_containing, kill, start, wait }
 import ./account { joined, signed_in }
 import ./corrections { look_up, withdraw_entry }
@@ -176,5 +177,61 @@ test "of a clearing up and an acceptance at the same time, one happens whole and
         expect summary(edith)[1..4] == ["taken back, scan", "accepted, scan", "waiting"]
       }
     })
+  })
+}
+
+// ## Through the page
+
+fn choose(office: BrowserTab, item: Str) {
+  office.click("Change cy@example.com")
+  office.click(item)
+}
+
+fn is_told(office: BrowserTab, reports: Str, scans: Str) -> Bool {
+  office.has_text(
+    css("dialog"),
+    "{reports} will be declined with your reason, and {scans} removed.",
+  )
+}
+
+test "a cataloger is told what will go, has to give a reason, and clears up once" with test_tabs {
+  play(() => {
+    edith = set_scene()
+    office = edith.open_tab("/people")
+    office.click("Change cy@example.com")
+    expect not office.is_visible("Clear up after them")
+    office.click("Disable")
+    choose(office, "Clear up after them")
+    expect is_told(office, "2 reports", "2 scans")
+
+    office.type("Reason", each("", " "))
+    office.click("Clear up")
+    expect office.is_visible("Say why, in up to 1,000 characters.") and summary(edith) == untouched
+
+    office.type("Reason", "Spam")
+    office.set_network(each(:ok, :lost_reply(1)))
+    office.click("Clear up")
+    wait(45s)
+    expect office.count(css("dialog")) == 0 and summary(edith) == cleared
+    choose(office, "Clear up after them")
+    expect is_told(office, "0 reports", "0 scans")
+  })
+}
+
+test "a dialog that's out of date is refused, and has the new numbers when it's opened again"
+    with test_tabs {
+  play(() => {
+    edith = set_scene()
+    set_disabled(edith, "cy", true)
+    office = edith.open_tab("/people")
+    choose(office, "Clear up after them")
+    office.type("Reason", "Spam")
+    edith.send(Server.desk.decline(4, "A forgery"))
+    wait(5s)
+    office.click("Clear up")
+    expect office.has_text(css("dialog"), "changed since you saw them")
+    office.click("Cancel")
+    choose(office, "Clear up after them")
+    expect is_told(office, "1 report", "2 scans")
   })
 }

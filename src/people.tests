@@ -200,7 +200,7 @@ test "a cataloger sets a finder's name, which shows everywhere, and then release
     for tab in public { expect tab.has_text(css("main"), "The Bureau") }
 
     office = edith.open_tab("/people")
-    set_name_by_form(office, "ann", "Ann Reed")
+    for name in ["Anne Reed", "Ann Reed"] { set_name_by_form(office, "ann", name) }
     wait(5s)
     expect office.is_visible("Ann Reed Set by the bureau")
     for tab in public {
@@ -252,15 +252,19 @@ test "the bureau's name can't be blank, or over 100 characters" with scenarios, 
 
 test "a holder who renames themselves while the dialog is open doesn't stop the bureau"
     with scenarios, test_tabs {
+  name = each("Rude", "Ann Reed")
   play(() => {
     (admin, ann) = (signed_in("admin"), joined("ann"))
+    _ = ann.send(renaming(ann, "Rude"))
     office = admin.open_tab("/people")
+    office.type(css("input[type=search]"), "Rude")
+    wait(5s)
     office.click("Change ann@example.com")
     office.click("Set the name")
-    office.type("Name", "Ann Reed")
+    if office.value("Name") != name { office.type("Name", name) }
     _ = ann.send(renaming(ann, "The Bureau"))
     wait(5s)
     office.click("Set name")
-    expect person(admin, "ann").name == "Ann Reed"
+    expect person(admin, "ann").hold.name == name
   })
 }

@@ -14,7 +14,11 @@ view AccountScreen() at "/account" in Layout {
     <button on.click={Server.sign_out("/")}>"Sign out"</button>
   </header>
   <div class="columns">
-    if @profile.is_name_held { <HeldName name={@profile.name}/> } else { <NameForm name={@profile.name}/> }
+    if @profile.is_name_held {
+      <HeldName name={@profile.name}/>
+    } else {
+      <NameForm name={@profile.name}/>
+    }
     <PasswordForm/>
   </div>
 }

@@ -6,8 +6,10 @@ import extra/data_table
 import widgets/dialog
 import widgets/menus
 import ../../src/account
+import ../../src/clearing { Leftovers }
 import ../../src/people { Person }
 import ../../src/roles { Role }
+import ./clearing_dialog { ClearingDialog }
 import ./layout { Field, Layout }
 
 view PeopleScreen() at "/people" in Layout {
@@ -20,6 +22,10 @@ view PeopleScreen() at "/people" in Layout {
     data_table.actions_column("Changes"),
   ]
   live table = data_table.table(@everyone, person => person.id, @columns, default_sort: "name")
+
+  // The dialogs aren't drawn in a row, since a new name can take that out of a search.
+  var naming_id: Text? = none
+  var to_clear: (Text, Leftovers)? = none
 
   <title>"People"</title>
   <h1>"People"</h1>
@@ -39,7 +45,12 @@ view PeopleScreen() at "/people" in Layout {
               if person.is_disabled { ", disabled" }
             </span>
             else => if person.may_change {
-              <PersonMenu person={person} is_admin={@profile.is_admin}/>
+              <PersonMenu
+                person={person}
+                is_admin={@profile.is_admin}
+                on.set_name={@naming_id = person.id}
+                on.clear_up={@to_clear = (person.email, value)}
+              />
             }
           }
         }
@@ -47,6 +58,12 @@ view PeopleScreen() at "/people" in Layout {
     </div>
     <InvitationForm is_admin={@profile.is_admin}/>
   </div>
+  if @everyone.first_where(it => it.id == @naming_id) is some(person) {
+    <NameDialog key={person.id} person={person} on.close={@naming_id = none}/>
+  }
+  if @to_clear is some((email, leftovers)) {
+    <ClearingDialog email={email} leftovers={leftovers} on.close={@to_clear = none}/>
+  }
 }
 
 view InvitationForm(is_admin: Bool) {
@@ -75,9 +92,8 @@ view InvitationForm(is_admin: Bool) {
   </form>
 }
 
-view PersonMenu(person: Person, is_admin: Bool) {
+view PersonMenu(person: Person, is_admin: Bool, on.set_name, on.clear_up: Leftovers) {
   live hold = calls.deciding_on(person.hold)
-  var is_naming = false
 
   <menus.Menu class="ghost icon small" aria-label="Change {person.email}">
     view label() { <Icon name={icons.ellipsis}/> }
@@ -86,33 +102,55 @@ view PersonMenu(person: Person, is_admin: Bool) {
         "Make {role.name}"
       </menus.MenuItem>
     }
-    <menus.MenuItem on.click={@is_naming = true}>"Set the name"</menus.MenuItem>
+    <menus.MenuItem on.click={on.set_name()}>"Set the name"</menus.MenuItem>
     if person.hold.name is not none {
-      <menus.MenuItem on.click={await Server.people.release_name(@hold.seen)}>"Release the name"</menus.MenuItem>
+      <menus.MenuItem on.click={await Server.people.release_name(@hold.seen)}>
+        "Release the name"
+      </menus.MenuItem>
     }
     <menus.MenuItem on.click={await Server.people.set_disabled(person.id, not person.is_disabled)}>
       if person.is_disabled { "Enable" } else { "Disable" }
     </menus.MenuItem>
+    if person.is_disabled {
+      <menus.MenuItem
+        on.click={
+          leftovers = await Server.clearing.leftovers(person.id)
+          await on.clear_up(leftovers)
+        }
+      >
+        "Clear up after them"
+      </menus.MenuItem>
+    }
     if person.is_invited {
       <menus.MenuItem on.click={await Server.people.withdraw(person.id)}>
         "Cancel the invitation"
       </menus.MenuItem>
     }
   </menus.Menu>
-  if @is_naming {
-    <dialog.Dialog aria-label="Set the name" on.close={@is_naming = false}>
-      <form on.submit={
+}
+
+view NameDialog(person: Person, on.close) {
+  live hold = calls.deciding_on(person.hold)
+
+  // The field mustn't follow the holder's changes, or they could slip another name into it.
+  var shown_name = copy person.name
+
+  <dialog.Dialog aria-label="Set the name" on.close={on.close()}>
+    <form
+      on.submit={
         await Server.people.set_name(@hold.seen, form)
-        @is_naming = false
-      }>
-        <h2>"Set the name of {person.email}"</h2>
-        <p class="muted">"It shows wherever their name does. They can't change it until it's released."</p>
-        <Field label="Name" name="name" value={person.name} autocomplete="off" autofocus/>
-        <footer>
-          <button type="button" on.click={@is_naming = false}>"Cancel"</button>
-          <button class="primary">"Set name"</button>
-        </footer>
-      </form>
-    </dialog.Dialog>
-  }
+        await on.close()
+      }
+    >
+      <h2>"Set the name of {person.email}"</h2>
+      <p class="muted">
+        "It shows wherever their name does. They can't change it until it's released."
+      </p>
+      <Field label="Name" name="name" value={@shown_name} autocomplete="off" autofocus/>
+      <footer>
+        <button type="button" on.click={on.close()}>"Cancel"</button>
+        <button class="primary">"Set name"</button>
+      </footer>
+    </form>
+  </dialog.Dialog>
 }
