@@ -111,7 +111,8 @@ spec fn settled(row: Report?, find: Fingerprint, number: Number) -> Report? {
 // Declines just this report. The next identical one, if there is one, is then first in line.
 export mutation decline(staff: Staff, edit db: State, id: Int, reason: Reason) {
   claim if succeeds {
-    saved_remarks(old db, id) is some(sent) and saved_remarks(db, id) == Remarks { ..sent, reply: reason }
+    saved_remarks(old db, id) is some(sent)
+      and saved_remarks(db, id) == Remarks { ..sent, reply: reason }
   }
 
   user = User.of_staff(staff)

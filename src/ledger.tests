@@ -7,14 +7,16 @@ import ../share/features { Features }
 import ./account { joined, signed_in }
 import ./browsing
 import ./bulletin
+import ./clearing { clearing_up, set_disabled }
 import ./comparing
 import ./corrections { look_up, restore_entry, withdraw_entry }
 import ./desk { accept_report }
 import ./main { play }
+import ./people { id_of, naming, releasing, renaming }
 import ./reports { ShownReport }
 import ./scans { attach_scan }
 import ./specimens { specimen }
-import ./state { Event, Note, Reason, Status }
+import ./state { Event, Note, Reason, Status, UserName }
 
 // There are few stamps and collectors, so that histories are full of clashes.
 type Pick = Int where 0 <= it <= 2
@@ -31,7 +33,18 @@ data Line {
 
 // Each step brings in a report, and then does one of these.
 type Action = nothing | accept | decline | take_back | withdraw | restore | remove_scan | restart
-data Step { slip: Slip, action: Action, target: u8, see: u8? = none, has_scan: Bool = false }
+
+// It may then do one of these to a collector's account.
+type Measure = rename | set_name | release_name | clear_up
+
+data Step {
+  slip: Slip,
+  action: Action,
+  target: u8,
+  see: u8? = none,
+  has_scan: Bool = false,
+  measure: (Measure, Pick)? = none,
+}
 
 const names: List<Text> = ["ann", "bo", "cy"]
 
@@ -43,6 +56,8 @@ type Ledger {
   lines: List<Line> = [],
   waiting: List<(Int, Slip)> = [],
   cards: Map<Int, Card> = Map(),
+  shown_names: List<Text> = names,
+  is_held: List<Bool> = [false, false, false],
 }
 
 fn is_same_stamp(a: Slip, b: Slip) -> Bool { a.issue == b.issue and a.variety == b.variety }
@@ -89,6 +104,25 @@ fn Ledger.admit(edit self, slip: Slip) {
   }
 
   @waiting.retain(it => not is_same_stamp(it.1, slip))
+}
+
+// Returns how many reports were declined, and how many scans removed.
+fn Ledger.clear_up(edit self, collector: Pick, reason: Str) -> (Int, Int) {
+  var declined = 0, removed = 0
+  for id in @cards.keys() {
+    edit card = @cards[id]
+    if card.slip.collector != collector or card.fate.starts_with("accepted") { continue }
+    if card.has_scan { removed += 1 }
+    card.has_scan = false
+    if card.fate == "waiting" {
+      declined += 1
+      card.fate = "declined"
+      card.reply = reason
+    }
+  }
+
+  @waiting.retain(it => it.1.collector != collector)
+  (declined, removed)
 }
 
 // ## The same steps on both
@@ -178,6 +212,41 @@ fn remove_scan(edit ledger: Ledger, collectors: [TestClient], step: Step) {
   ledger.cards[id].has_scan = false
 }
 
+// `label` is the new name or the reason.
+fn take_measure(
+  edit ledger: Ledger,
+  cataloger: TestClient,
+  edit collector: TestClient,
+  measure: Measure,
+  who: Pick,
+  label: Text,
+) {
+  name = UserName.of(label) else panic("it's short")
+  match measure {
+    :rename => {
+      expect (collector.send(renaming(collector, name)) fails _) == ledger.is_held[who]
+      if not ledger.is_held[who] { ledger.shown_names[who] = name }
+    }
+    :set_name => {
+      cataloger.send(naming(cataloger, names[who], name))
+      ledger.shown_names[who] = name
+      ledger.is_held[who] = true
+    }
+    :release_name => {
+      cataloger.send(releasing(cataloger, names[who]))
+      ledger.is_held[who] = false
+    }
+    :clear_up => {
+      set_disabled(cataloger, names[who], true)
+      shown = cataloger.send(Server.clearing.leftovers(id_of(cataloger, names[who])))
+      expect (shown.report_count, shown.scan_count) == ledger.clear_up(who, label)
+      cataloger.send(clearing_up(cataloger, names[who], Reason.of(label) else panic("it's short")))
+      set_disabled(cataloger, names[who], false)
+      collector = signed_in(names[who])
+    }
+  }
+}
+
 fn told(event: Event) -> Text {
   match event {
     :listed => "listed"
@@ -199,11 +268,11 @@ fn expect_agreement(ledger: Ledger, cataloger: TestClient, collectors: [TestClie
   published = cataloger.send(Server.browsing.list(Query {})).page.rows
   written = ledger.lines.sorted_by(line => (line.main, line.letter))
   expect published.map(it => "{it.number.label()} {it.finder} {it.withdrawal is not none}")
-    == written.map(it => "{it.label()} {names[it.slip.collector]} {it.is_withdrawn}")
+    == written.map(it => "{it.label()} {ledger.shown_names[it.slip.collector]} {it.is_withdrawn}")
   for line in written {
     details = look_up(line.label())
     expect details.history.map(it => told(it.event)).join(", ") == line.history
-    expect details.stamp.finder == names[line.slip.collector]
+    expect details.stamp.finder == ledger.shown_names[line.slip.collector]
   }
 
   sent = collectors.flat_map(collector => collector.send(Server.reports.mine()))
@@ -218,14 +287,14 @@ fn expect_card(ledger: Ledger, shown: ShownReport) {
   expect (fate(shown.status), shown.note, shown.reply) == (card.fate, card.note, card.reply)
   expect (shown.scan_id is not none) == card.has_scan
   if shown.credit is some(credit) {
-    expect credit.finder == names[ledger.line_for(card.slip).slip.collector]
+    expect credit.finder == ledger.shown_names[ledger.line_for(card.slip).slip.collector]
   }
 }
 
 // Nothing says which of two equal finders comes first.
 fn expect_top_finders(ledger: Ledger, shown: [bulletin.Finder]) {
   var counts = List<(Int, Text)>()
-  for collector, name in names {
+  for collector, name in ledger.shown_names {
     count = ledger.lines.count(line => line.slip.collector == collector and not line.is_withdrawn)
     if count > 0 { counts.push((count, name)) }
   }
@@ -236,9 +305,9 @@ fn expect_top_finders(ledger: Ledger, shown: [bulletin.Finder]) {
 
 fn run_history(steps: [Step]) {
   play(() => {
-    (cataloger, collectors) = (signed_in("admin"), names.map(name => joined(name)))
-    var ledger = Ledger {}
-    for step in steps {
+    cataloger = signed_in("admin")
+    var collectors = names.map(name => joined(name)), ledger = Ledger {}
+    for i, step in steps {
       report(edit ledger, collectors[step.slip.collector], step)
       match step.action {
         :nothing => {}
@@ -250,6 +319,10 @@ fn run_history(steps: [Step]) {
           kill()
           start([])
         }
+      }
+
+      if step.measure is some((measure, who)) {
+        take_measure(edit ledger, cataloger, edit collectors[who], measure, who, "Step {i}")
       }
     }
 

@@ -130,7 +130,8 @@ pub State is saved_state.Stored {
   // saved. A rule that's followed by `proved require` is also proved for every mutation.
   fn rules(before: State, after: State, edit tx: saved_state.Tx) {
     // A new table won't compile until it's listed here, as a reminder to give it a rule.
-    State { names: _, held_names: _, designs: _, entries: _, notices: _, reports: _, remarks: _ } = after
+    State { names: _, held_names: _, designs: _, entries: _, notices: _, reports: _, remarks: _ } =
+      after
     is_cataloger = tx.role >= Role.cataloger.rank()
 
     own_name = tx.keeps_rule(
@@ -205,7 +206,8 @@ pub State is saved_state.Stored {
     )
     proved require by_right_person
 
-    as_sent = tx.keeps_rule("a report's note never changes", rules.notes_are_permanent(before, after))
+    as_sent =
+      tx.keeps_rule("a report's note never changes", rules.notes_are_permanent(before, after))
     proved require as_sent
 
     as_given = tx.keeps_rule(
