@@ -1,7 +1,7 @@
 // Who may see and do what. Queries and mutations get their rows from these functions, and don't
 // test the user themselves. An export that takes `Staff` is for catalogers and admins alone.
 import calls
-import server/backend { Staff, User }
+import server/backend { Staff, Tx, User }
 import server/members { Member, Members }
 import server/private_rows
 import ./account
@@ -18,13 +18,26 @@ pub fn may_change(staff: Staff, member: Member) -> Bool {
       or (member.role == staff.role and staff.role >= Role.admin.rank()))
 }
 
+const cant_change = "You can't change that account."
+
 pub fn person_to_change(everyone: Members, staff: Staff, id: Str) -> Member {
-  member = everyone.get(id) else fail calls.not_found("There's no such account.")
-  if id == staff.id or not may_change(staff, member) {
-    fail calls.forbidden("You can't change that account.")
+  // Nobody acts on their own account or a higher one, and only an admin acts on an equal's.
+  claim if succeeds {
+    everyone.get(id) == result
+      and result.id != staff.id
+      and result.role <= staff.role
+      and (result.role < staff.role or staff.role >= Role.admin.rank())
   }
 
+  member = everyone.get(id) else fail calls.not_found("There's no such account.")
+  if not may_change(staff, member) { fail calls.forbidden(cant_change) }
   member
+}
+
+// Nobody sets or releases their own name as the bureau. The tests of rank already refuse that, but
+// the rule about held names goes by `tx`, so its proof needs this one.
+pub fn check_not_own(tx: Tx, id: Str) {
+  if id == tx.user_id { fail calls.forbidden(cant_change) }
 }
 
 const no_such_report = "There's no such report."

@@ -43,7 +43,12 @@ fn entry_counts(db: State) -> Map<Text, Int> {
   }
 
   var counts = Map<Text, Int>()
-  for entry in db.entries.all().values() {
+  entries = db.entries.all().values()
+  for done, entry in entries {
+    invariant every id: Text {
+      (counts.get(id) else 0) == entries[..done].count(it => counts_for(db, it, id))
+    }
+
     if history.withdrawal(db, entry.number) is none {
       counts.get_or_insert(access.finder_id(db, entry), 0) += 1
     }

@@ -3,6 +3,7 @@ import calls { Seen }
 import server/backend { Staff, Tx, User }
 import server/private_rows { Private }
 import ./access
+import ./sound { saved_remarks }
 import ./state { database, Reason, Remarks, Report, State }
 
 // How many waiting reports would be declined, and how many scans removed.
@@ -37,6 +38,20 @@ export mutation clear_up(
   seen: Seen<Leftovers>,
   reason: Reason,
 ) {
+  spec whose = seen.value.person_id
+  claim if succeeds { tx.members.get(whose) is some(member) and member.disabled }
+  claim if succeeds {
+    every id, report in (old db).reports.contents() {
+      if report.collector_id == whose { is_cleared(old db, db, id, reason) }
+    }
+  }
+
+  // No published entry changes, and nor does anyone else's report or scan.
+  claim identical(db, State { ..old db, reports: db.reports, remarks: db.remarks })
+  claim every id: Int {
+    if (old db).reports.row(id)?.collector_id != whose { is_untouched(old db, db, id) }
+  }
+
   (user, person_id) = (User.of_staff(staff), seen.value.person_id)
   ids = access.report_ids_to_clear(db, tx.members, staff, person_id)
   current = count_leftovers(db, user, person_id, ids)
@@ -49,10 +64,24 @@ export mutation clear_up(
     )
   }
 
-  for id in ids { clear_report(edit db, user, id, reason) }
+  for done, id in ids {
+    invariant every other: Int {
+      if ids[..done].has(other) {
+        is_cleared(old db, db, other, reason)
+      } else {
+        is_untouched(old db, db, other)
+      }
+    }
+
+    clear_report(edit db, user, id, reason)
+  }
 }
 
 fn clear_report(edit db: State, user: User, id: Int, reason: Reason) {
+  claim if succeeds { is_cleared(old db, db, id, reason) }
+  claim identical(db, State { ..old db, reports: db.reports, remarks: db.remarks })
+  claim every other: Int { other == id or is_untouched(old db, db, other) }
+
   (report, remarks) = (access.report(db, user, id), access.remarks(db, user, id))
   match report.status {
     :waiting => {
@@ -67,5 +96,22 @@ fn clear_report(edit db: State, user: User, id: Int, reason: Reason) {
       db.remarks.put(id, Private(report.collector_id, Remarks { ..remarks, scan: none }))
     }
     :accepted(_) => {}
+  }
+}
+
+spec fn is_untouched(before: State, after: State, id: Int) -> Bool {
+  after.reports.row(id) == before.reports.row(id)
+    and after.remarks.row(id) == before.remarks.row(id)
+}
+
+spec fn is_cleared(before: State, after: State, id: Int, reason: Reason) -> Bool {
+  (some(report), some(remarks)) =
+    (before.reports.row(id), saved_remarks(before, id)) else return false
+  match report.status {
+    :accepted(_) => is_untouched(before, after, id)
+    :waiting => after.reports.row(id) == (Report { ..report, status: :declined })
+      and saved_remarks(after, id) == Remarks { note: remarks.note, scan: none, reply: reason }
+    :declined | :taken_back => after.reports.row(id) == report
+      and saved_remarks(after, id) == Remarks { ..remarks, scan: none }
   }
 }

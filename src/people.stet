@@ -70,6 +70,7 @@ Invitation is backend.Change {
     if @role is not :collector { roles.check_at_least(staff.role, :admin) }
     member = password_reset.invite(edit tx, @email, members.as_staff(staff), database)
     members.set_role(edit tx, member.id, @role.rank(), members.as_staff(staff), database)
+    access.check_not_own(tx, member.id)
     db.names.put(member.id, @name)
   }
 }
@@ -77,6 +78,7 @@ Invitation is backend.Change {
 // Removes someone who hasn't accepted, which ends their link and frees their address.
 export mutation withdraw(staff: Staff, edit db: State, edit tx: Tx, id: Text) {
   members.withdraw_invitation(edit tx, id, members.as_staff(staff), database)
+  access.check_not_own(tx, id)
   db.names.remove(id)
   db.held_names.remove(id)
 }
@@ -149,6 +151,7 @@ export mutation release_name(staff: Staff, edit db: State, edit tx: Tx, seen: Se
 fn checked_holder(db: State, tx: Tx, staff: Staff, seen: Seen<NameHold>) -> Text {
   id = seen.value.person_id
   _ = access.person_to_change(tx.members, staff, id)
+  access.check_not_own(tx, id)
   seen.check_unchanged(
     NameHold(db, id),
     message: "Someone else has just set or released that name. Look again.",

@@ -1,11 +1,12 @@
 // Says what clearing up after an account would do, and asks for the reason.
-import calls { Seen }
+import calls
 import widgets/toasts
 import ../../src/clearing { Leftovers }
 import ./reason_dialog { ReasonDialog }
 
 // `leftovers` doesn't change while this is open, and the server refuses it if it's out of date.
 pub view ClearingDialog(email: Str, leftovers: Leftovers, on.close) {
+  live decision = calls.deciding_on(leftovers)
   live reports = leftovers.report_count.with_noun("report", "reports")
   live scans = leftovers.scan_count.with_noun("scan", "scans")
 
@@ -15,7 +16,7 @@ pub view ClearingDialog(email: Str, leftovers: Leftovers, on.close) {
     verb="Clear up"
     on.close={on.close()}
     on.submit={
-      await Server.clearing.clear_up(Seen.of(leftovers), form)
+      await Server.clearing.clear_up(@decision.seen, form)
       toasts.show("The account has been cleared up.", kind: :success)
       await on.close()
     }
