@@ -2,7 +2,6 @@ import test_tabs { css }
 import server/scenarios { TestClient, anonymous, kill, start, wait }
 import ./account { joined, signed_in }
 import ./desk { accept_report, send_report }
-import ./inbox
 import ./main { play }
 import ./people { invited }
 import ./specimens { specimen }
@@ -59,20 +58,21 @@ test "a screen that's behind can't remove a newer scan" {
   })
 }
 
-test "a note stays as it was sent, through a scan and a decline" {
+test "a note stays as it was sent, through a scan and a decline" with test_tabs {
   play(() => {
     (edith, ann) = (invited("edith", :cataloger).0, joined("ann"))
     id = ann.send(Server.reports.send(specimen(), "On a postcard"))
-    expect notes_read(ann, edith, id) == ["On a postcard", "On a postcard"]
+    expect both_read(ann, edith, "On a postcard")
     attach_scan(ann, id)
-    expect notes_read(ann, edith, id) == ["On a postcard", "On a postcard"]
+    expect both_read(ann, edith, "On a postcard")
     edith.send(Server.desk.decline(id, "A forgery"))
-    expect notes_read(ann, edith, id) == ["On a postcard", "On a postcard"]
+    expect both_read(ann, edith, "On a postcard")
   })
 }
 
-fn notes_read(collector: TestClient, cataloger: TestClient, id: Int) -> List<Text> {
-  [collector.send(Server.reports.one(id)).note, cataloger.send(Server.inbox.review(id)).report.note]
+fn both_read(collector: TestClient, cataloger: TestClient, note: Str) -> Bool {
+  collector.open_tab("/reports/1").is_visible(note)
+    and cataloger.open_tab("/desk/1").is_visible(note)
 }
 
 test "the reason for a decline stays when the scan is removed" with test_tabs {

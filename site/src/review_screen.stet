@@ -36,7 +36,12 @@ view ReviewScreen(id: Int) at "/desk/{id}" in Layout {
     if @review.open_case is some(open_case) {
       <Evidence open_case={open_case}/>
     } else {
-      <Outcome report={@review.report}/>
+      <div class="stack roomy">
+        <Outcome report={@review.report}/>
+        if not @review.report.note.is_blank() {
+          <div><h2>"The collector's note"</h2><p class="written">{@review.report.note}</p></div>
+        }
+      </div>
     }
   </div>
 }
