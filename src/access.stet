@@ -18,17 +18,18 @@ pub fn may_change(staff: Staff, member: Member) -> Bool {
       or (member.role == staff.role and staff.role >= Role.admin.rank()))
 }
 
+// Nobody acts on their own account or a higher one, and only an admin acts on an equal's. Keep this
+// apart from may_change, which it checks.
+pub spec fn has_authority(everyone: Members, staff: Staff, id: Str) -> Bool {
+  member = everyone.get(id) else return false
+  member.id != staff.id
+    and member.role <= staff.role
+    and (member.role != staff.role or staff.role >= Role.admin.rank())
+}
+
 const cant_change = "You can't change that account."
 
 pub fn person_to_change(everyone: Members, staff: Staff, id: Str) -> Member {
-  // Nobody acts on their own account or a higher one, and only an admin acts on an equal's.
-  claim if succeeds {
-    everyone.get(id) == result
-      and result.id != staff.id
-      and result.role <= staff.role
-      and (result.role < staff.role or staff.role >= Role.admin.rank())
-  }
-
   member = everyone.get(id) else fail calls.not_found("There's no such account.")
   if not may_change(staff, member) { fail calls.forbidden(cant_change) }
   member

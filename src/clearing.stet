@@ -39,6 +39,7 @@ export mutation clear_up(
   reason: Reason,
 ) {
   spec whose = seen.value.person_id
+  claim if succeeds { access.has_authority(tx.members, staff, whose) }
   claim if succeeds { tx.members.get(whose) is some(member) and member.disabled }
   claim if succeeds {
     every id, report in (old db).reports.contents() {

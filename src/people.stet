@@ -125,6 +125,7 @@ export mutation set_name(
   name: UserName,
 ) {
   spec person_id = seen.value.person_id
+  claim if succeeds { access.has_authority(tx.members, staff, person_id) }
   claim if succeeds {
     db.names.row(person_id) == name and db.held_names.has(person_id)
   }
@@ -141,9 +142,11 @@ export mutation set_name(
 
 // They keep the name, and may change it again.
 export mutation release_name(staff: Staff, edit db: State, edit tx: Tx, seen: Seen<NameHold>) {
-  claim if succeeds { not db.held_names.has(seen.value.person_id) }
+  spec person_id = seen.value.person_id
+  claim if succeeds { access.has_authority(tx.members, staff, person_id) }
+  claim if succeeds { not db.held_names.has(person_id) }
   claim identical(db, State { ..old db, held_names: db.held_names })
-  claim db.held_names.differs_only_at((old db).held_names, seen.value.person_id)
+  claim db.held_names.differs_only_at((old db).held_names, person_id)
 
   db.held_names.remove(checked_holder(db, tx, staff, seen))
 }
