@@ -59,7 +59,7 @@ Who may see and do what
 - Two names are similar if one has the other in it and that has four characters or more, or if they're one slip apart and have three or more, or two slips apart and have six or more.
 - Two names are also similar if they'd be one design with the whole word "and", in any capitals, left out of both. Spaces and punctuation end a word. A find goes by its name as it was typed, and as the catalog spells it. So "Sea & Sky" and "Sea and Sky" are two designs with similar names, as are "San'a" and "Sanʿa".
 - The bureau can set a name whether or not its account is disabled, within the usual limits. Its holder's account page then says so. Releasing it keeps the name, and lets them change it again.
-- Setting or releasing a name is refused if someone else at the bureau has just done either. Its holder's own changes never get in the way.
+- Setting or releasing a name is refused if the bureau's name for that person isn't the one that the screen showed. Its holder's own changes never get in the way.
 - Disabling an account leaves its reports in line for the credit.
 - Clearing up after a disabled account declines all of its waiting reports with one reason, and removes its scans, which frees their room. Scans on accepted reports stay, even if the entry has been withdrawn.
 - Clearing up is refused for an account that's enabled, without a reason, or if the numbers of reports and scans aren't those that the page showed. Once there's nothing left, doing it again changes nothing.

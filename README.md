@@ -6,7 +6,7 @@ An island's stamp catalog. Describe a stamp by its design, face value, paper, wa
     stet test
     stet prove
 
-It needs Node 22.15 or later, and prints its mail unless you give it a relay. The catalog starts empty. Sign in as the admin, and from the Desk either enter the first stamps or invite a cataloger, under People. Any admin can demote or disable another.
+It needs Node 22.15 or later, and prints its mail unless you give it a relay. The catalog starts empty. Sign in as the admin, and from the Desk either enter the first stamps or invite a cataloger, under People. Any admin can demote or disable another. People is also where the bureau sets a person's name, and clears up after an account that it has disabled.
 
 ## What's proved and what's tested
 These are proved for every mutation, and also checked at each change:
@@ -14,17 +14,24 @@ These are proved for every mutation, and also checked at each change:
 - No two entries have identical features.
 - A lettered entry has the design and value of its main number, and no design and value has two main numbers. No number or letter is skipped.
 - Every notice is about a published number, in the name of whoever gave it. Each entry's history begins with its listing, and then has withdrawals and restorations by turns. A withdrawal only points to another entry that stood at the time.
-- A new entry credits the lowest-numbered of the identical reports that were waiting. Showing that collector's name is only tested. A new report takes the next number, in its sender's name.
+- A new entry credits the lowest-numbered of the identical reports that were waiting. A new report takes the next number, in its sender's name.
 - A new report has the key of the design's name that's saved with it, and a design can't be renamed as one with another key.
 - An accepted report leads to an entry with its features, and no report is left waiting for a stamp that's listed.
-- A report is decided once, and is never removed. Its features and its sender never change, and its note, scan and reply are saved under its collector. Who may change those three is only tested.
+- A report is decided once, and is never removed. Its features and its sender never change, and its note, scan and reply are saved under its collector.
+- A report's note never changes. A reason is saved as the report is declined, and never changes either.
+- Only its collector adds, replaces or removes a scan, except that a cataloger may remove one from a report that's declined or taken back.
+- A name that the bureau has set is changed or released only by a cataloger or an admin, and never by its holder.
 - No account sends more than 200 reports in a day, apart from those that a cataloger has accepted or declined.
 - Only a cataloger or an admin changes the catalog, decides a report or sets someone else's name, and only its collector takes a report back.
 
 These are proved of single functions:
 - A find is judged to have a number exactly when an entry has its features. The verdict then gives that entry's number, and says withdrawn exactly when its latest notice does. Otherwise it's a new variety exactly when a main number has its design and value, and is offered the letter after the last one there. A new stamp is offered the main number after the highest.
 - The query for a number's page never refuses a published number, and gives the latest explanation exactly when that's withdrawn. Writing a number as 12a and reading it back is only tested.
-- A report is saved with the features that were sent.
+- A report is saved with the features and the note that were sent, and a decline with its reason. A report is read back with the note and the reason that are saved.
+- An entry is given the name that its credited collector has now. Each account's count of finds is the number of standing entries that credit it. Naming and ordering the top finders is only tested, and so is the name on an accepted report's page.
+- A name is only set or released, and an account only cleared up, by someone of a higher rank, or by an admin for another admin.
+- Setting a name saves and holds the one that was sent, and releasing it keeps the name. Neither changes anything else in the catalog, the reports or the names.
+- Clearing up only works on a disabled account. It declines each of its waiting reports with the reason that was sent, and removes its scans, except those on accepted reports. It changes no entry, and nobody else's report or scan. The numbers that the page shows first, and freeing the room, are only tested.
 - Comparing two stamps names a feature exactly when it differs.
 - A report's saved note, scan and reply are opened only for the account that they're saved under, or for a cataloger. Changing them makes no difference to what another collector gets from the catalog, a comparison, the bulletin or the query for one report, even a refusal. src/privacy.stet lists those queries. The list of one's own reports, fetching a scan and the mutations are only tested.
 
@@ -33,9 +40,9 @@ Those proofs trust Stet's store and its sign-in. They're about calls that return
 A release checks the rows that it starts with against the rules in `State.invariants`, and some of the proofs rely on that. The rules in `State.rules`, such as permanence and the credit, say nothing of rows that another release or a migration saved.
 
 The rest is only tested:
-- That a good report, acceptance or correction goes through. src/ledger.tests compares generated histories with a plain model.
-- That an acceptance publishes what the cataloger's screen showed, and that a withdrawal or a decline saves the reason that they typed.
-- Which entries are closest, their order, and which designs are suggested. src/closest.tests compares them with a slow model.
+- That a good report, acceptance, correction, change of name or clearing up goes through. src/ledger.tests compares generated histories with a plain model.
+- That an acceptance publishes what the cataloger's screen showed, and that a withdrawal saves the reason that they typed.
+- Which names are similar, which entries are closest, their order, and which designs are suggested. src/closest.tests compares them with a slow model.
 - That an outsider can't learn an email address, what a report says unless it's accepted, or whether it was declined or taken back. Reports are numbered in order, so a collector can tell how many have been sent.
 - Searching, the totals, the limits, the accounts and everything on the page.
 
@@ -45,7 +52,7 @@ The tests also race catalogers and collectors, in about a dozen orders each, los
 - Start at src/state.stet, which has the data and lists the rules. src/rules.stet spells them out, src/sound.stet says what the proofs know about all the rows, src/numbering.stet gives the verdict, and src/access.stet says who may see what.
 - share/ has the features and numbers, for both sides, and site/ has the page.
 - To look at the screens with data in them, call `fill_catalog()` in `stet eval src/main.stet`.
-- After changing a saved type, run `stet accept`.
+- After changing a saved type, run `stet accept`. Once the bureau has set a name, a release from before it could do so may refuse the data.
 - Designs' keys are saved, so src/identity.tests fails if a change to the code or a newer Stet gives any character another key. A release that does so for a listed design or a waiting report won't start. Such a report can be declined first, but a listed design needs a migration.
 
 The page uses Stet's look, data_table, zoomable, uploads, icons, dialog, toasts, menus and combobox. It leaves out diff_view, which compares texts and not five named features; tree_view, since varieties are only one level deep and should all show; and tabs, since Album and Table are one list drawn two ways. The pictures of stamps are sketches made from their features, so their artwork and colors are invented.
