@@ -15,14 +15,23 @@ Numbers
 Reports
 - Identical features have one entry, even if two reports are accepted at once.
 - The credit goes to the earliest report that's still waiting, whichever of them is accepted. One that was declined or taken back doesn't get it.
+- Credit that has been given never moves.
 - An entry counts for its own finder, even if it's a variety of someone else's stamp.
 - An accepted report leads to an entry with its features.
 - No report is left waiting for a stamp that's listed.
-- Nobody reports in someone else's name, and a report's features and its place in line never change.
+- Nobody reports in someone else's name, and a report's place in line never changes.
+- A report's features change only while it's waiting, and only to exactly what another person, a cataloger, proposed and its collector agreed to.
 - A report is decided once.
 - A report's note never changes, and nor does the reason given for declining it.
 - Nobody can send more than 200 reports in a day, by UTC, not counting those that a cataloger has accepted or declined.
-- A report is filed under the design that its collector named. A saved name's key, by which designs are told apart, never changes.
+- A report is filed under the design that its collector named or agreed to. A saved name's key, by which designs are told apart, never changes.
+
+Queries
+- A report's record has its features as first sent, and each query, answer and cancellation in order, with who and when. It's only ever added to, and only its collector and the catalogers can read it.
+- Only a waiting report is queried, and it has one open query at a time. Deciding the report in any way, or taking it back, closes that.
+- Only its collector answers a query, once, while it's open.
+- A find isn't accepted while an open correction would take a report out of its line, or put one at the head of it.
+- The mail about a query has a link to the report, and nothing of what the report or the query says.
 
 Bad accounts
 - A name that the bureau has set is changed only by the bureau, until it's released. That holds for a cataloger's or an admin's own name too.
@@ -30,8 +39,8 @@ Bad accounts
 
 Who may see and do what
 - **Visitors** browse the catalog, and compare a stamp with it. They see the names of those who found each entry.
-- **Collectors** also send reports, and follow or take back their own. Anyone may join as one. Nobody else can take a report back, and only its collector and the catalogers can read it.
-- **Catalogers** also accept and decline reports, withdraw and restore entries, and invite and disable collectors. Nobody below them can.
+- **Collectors** also send reports, follow or take back their own, and answer queries about them. Anyone may join as one. Nobody else can take a report back, and only its collector and the catalogers can read it.
+- **Catalogers** also accept and decline reports, withdraw and restore entries, and invite and disable collectors. They send and cancel queries on any report but their own. Nobody below them can.
 - **Admins** are catalogers who also give out roles.
 - Whoever may disable someone may also set or release their name, and clear up after them. Nobody else can.
 - Only catalogers and admins see email addresses.
@@ -47,7 +56,16 @@ Who may see and do what
 - Reports are numbered in order, so a collector can tell how many have been sent.
 - A cataloger may accept their own report. They can't pass over an earlier one without declining it.
 - Accepting a report accepts every identical one that's waiting. Declining one affects only that one, and needs a reason.
-- Accept is refused if the number or the credit isn't what the cataloger's screen showed.
+- Accept is refused if the features, the number or the credit aren't what the cataloger's screen showed. That includes the design's spelling.
+- A query, and the answer to a plain question, have a message of up to 1,000 characters, which isn't blank. Agreeing to a correction or saying no may have one.
+- A correction can change any of the five features. One that would leave it the same stamp is refused.
+- Proposing and agreeing are both refused if the corrected stamp is listed, or if that collector has it waiting already. A withdrawn stamp is allowed. A refused agreement leaves the query open.
+- Sending, canceling or answering a query is refused if the report's record has grown since the screen showed it. So a collector only agrees to the correction that they saw.
+- A corrected report keeps its number, the time it was sent, its note and its scan, so it's ahead of every later report of the corrected stamp. It isn't a new report for the limits, and it can be corrected again. Until its collector agrees, it counts as it stands.
+- An open correction holds up accepting even while it can't be agreed to, as when its stamp has since been listed or its collector is disabled. Canceling it ends that. A plain question holds nothing up, and nothing holds up declining, clearing up, or restoring an entry from its page.
+- A query stays open if the cataloger who sent it is demoted or disabled.
+- Each query is mailed to the collector, and stands even if the mail can't be sent. That's tried for three days.
+- "My reports" marks each report that needs an answer, and its link shows how many do. The desk marks a find "Asked" if any of its reports has an open query, or else "Answered" if any one's latest query was answered. Agreeing and saying no are both answers.
 - Withdrawing a main number leaves its letters listed, and later varieties still go under it.
 - A withdrawn stamp can be reported. Accepting that report restores it, and restoring it accepts any that are waiting.
 - A design is spelled as in its first credited report, and the cataloger sees that spelling before accepting. A cataloger can tidy that, but can't change its letters or digits.
