@@ -2,6 +2,7 @@
 import calls { Seen }
 import server/backend { Staff, Tx, User }
 import server/private_rows { Private }
+import ../share/features { Features }
 import ../share/numbers { Number }
 import ./access
 import ./history
@@ -13,14 +14,17 @@ import ./sound { saved_remarks }
 import ./state { Entry, Reason, Remarks, Report, State }
 
 // What accepting a report would do. A number is forever, so the page sends back what it showed, and
-// nothing is published if the number or the credit has changed since.
-pub data Proposal { report_id: Int, verdict: Verdict, credited_report_id: Int }
+// nothing is published if the features, the number or the credit have changed since. `features` is
+// spelled as it would be published.
+pub data Proposal { report_id: Int, features: Features, verdict: Verdict, credited_report_id: Int }
 
 pub fn propose(db: State, report_id: Int, report: Report) -> Proposal {
   verdict = numbering.judge(db, report.fingerprint)
   credited_report_id =
     db.entries.get(verdict.number.position())?.report_id else first_in_line(db, report.fingerprint)
-  Proposal { report_id, verdict, credited_report_id }
+  credited = db.reports.get(credited_report_id) else panic("reports are never removed")
+  design = db.designs.get(report.fingerprint.design_key) else credited.design
+  Proposal { report_id, features: report.fingerprint.named(design), verdict, credited_report_id }
 }
 
 pub fn waiting_ids(db: State, find: Fingerprint) -> List<Int> {
@@ -45,12 +49,13 @@ fn first_in_line(db: State, find: Fingerprint) -> Int {
 export mutation accept(staff: Staff, edit db: State, edit tx: Tx, seen: Seen<Proposal>) -> Number {
   id = seen.value.report_id
   report = access.report(db, User.of_staff(staff), id)
-  if report.status is :accepted(given) { return given }
+  is_same_stamp = report.fingerprint == Fingerprint(seen.value.features)
+  if is_same_stamp and report.status is :accepted(given) { return given }
   reports.check_is_waiting(report)
   current = propose(db, id, report)
   seen.check_unchanged(
     current,
-    message: "The number or the credit has changed since you saw it. Look again, and then accept.",
+    message: "The stamp, its number or the credit has changed since you saw it. Look again.",
   )
 
   Verdict { standing, number } = current.verdict

@@ -93,6 +93,19 @@ test "the credit passes on if the earlier report is declined or taken back" {
   })
 }
 
+test "accepting is refused for other features than the report's, even once it has been accepted" {
+  play(() => {
+    cat = signed_in("admin")
+    id = send_report(joined("ann"), specimen())
+    shown = cat.send(Server.inbox.review(id)).open_case?.proposal else panic("it's waiting")
+    expect shown.features == specimen()
+    other = Server.desk.accept(Seen.of(Proposal { ..shown, features: specimen(paper: :laid) }))
+    expect cat.send(other) fails e and e.code == "changed_elsewhere"
+    expect accept_report(cat, id) == "1"
+    expect cat.send(other) fails e and e.message.contains("already been accepted, as No. 1.")
+  })
+}
+
 test "an accepted report can't be declined, taken back or sent again" {
   play(() => {
     (cat, ann) = (signed_in("admin"), joined("ann"))

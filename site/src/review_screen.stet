@@ -17,7 +17,7 @@ import ./stamp_parts { FeatureList }
 
 view ReviewScreen(id: Int) at "/desk/{id}" in Layout {
   live review = await Server.inbox.review(id)
-  live features = @review.open_case?.comparison.find else @review.report.features
+  live features = @review.open_case?.proposal.features else @review.report.features
 
   <title>"Review report {id}"</title>
   <header>
