@@ -6,7 +6,7 @@ import server/members { Member, Members }
 import server/private_rows
 import ./account
 import ./roles { Role }
-import ./state { Entry, Remarks, Report, State }
+import ./state { Entry, Remarks, Report, State, Turn }
 
 pub fn is_cataloger(user: User) -> Bool { user.role >= Role.cataloger.rank() }
 pub fn is_admin(user: User) -> Bool { user.role >= Role.admin.rank() }
@@ -58,6 +58,31 @@ pub fn remarks(db: State, user: User, id: Int) -> Remarks {
   stored = db.remarks.get(id) else fail calls.not_found(no_such_report)
   if not may_read(user, stored.owner) { fail calls.not_found(no_such_report) }
   stored.read(private_rows.read_as(stored.owner)) else panic("a row's owner can read it")
+}
+
+// This is none if the report's record has no turn at that place.
+pub fn turn(db: State, user: User, id: Int, place: Int) -> Turn? {
+  claim if succeeds and result is not none {
+    db.turns.row((id, place))?.owner == user.id or user.role >= Role.cataloger.rank()
+  }
+
+  stored = try db.turns.get((id, place))
+  if not may_read(user, stored.owner) { fail calls.not_found(no_such_report) }
+  stored.read(private_rows.read_as(stored.owner)) else panic("a row's owner can read it")
+}
+
+// Whether they may send and cancel queries on this report.
+pub fn may_query(user: User, saved: Report) -> Bool {
+  is_cataloger(user) and saved.collector_id != user.id
+}
+
+pub fn report_to_query(db: State, user: User, id: Int) -> Report {
+  saved = report(db, user, id)
+  if not may_query(user, saved) {
+    fail calls.forbidden("Only another cataloger can send or cancel a query on your own report.")
+  }
+
+  saved
 }
 
 pub fn own_report(db: State, user: User, id: Int) -> Report {

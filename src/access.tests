@@ -1,3 +1,4 @@
+import calls { Seen }
 import server/access_test { Customer }
 import server/scenarios { TestClient, anonymous }
 import server/two_worlds
@@ -8,10 +9,13 @@ import ./corrections { withdraw_entry }
 import ./desk { accept_report, list_stamps, send_report }
 import ./main { play }
 import ./people { invited }
+import ./queries { answer_with, ask_about }
+import ./records { Revision }
 import ./reports
 import ./scans { attach_scan, attaching }
 import ./specimens { specimen }
 import ./comparing
+import ./answers
 
 // This fails if a user can see or change what's another's, or use what's only for catalogers. It
 // finds each export by itself.
@@ -64,6 +68,11 @@ fn pry(outsider: TestClient) {
   _ = outsider.post_call(Server.reports.send(specimen(), ""))
   _ = outsider.post_call(Server.reports.one(2))
   _ = outsider.post_call(attaching(2))
+  _ = outsider.post_call(Server.records.of(1))
+  for turn_count in 0..=1 {
+    seen = Seen.of(Revision { report_id: 1, turn_count })
+    _ = outsider.post_call(Server.answers.answer(seen, "Yes"))
+  }
 }
 
 test "other collectors can't tell what a report says, unless it's accepted" with scenarios {
@@ -161,18 +170,22 @@ fn set_up_users(name: Str) -> Customer {
   ((clerk, _), (leaver, leaver_id)) =
     (invited("clerk-{name}", :cataloger), invited("left-{name}", :cataloger))
   design = DesignName.of(name) else panic("a user's name is short")
-  attach_scan(user, send_report(user, specimen(design: design)))
+  id = send_report(user, specimen(design: design))
+  attach_scan(user, id)
   labels = list_stamps([specimen(value: name.size), specimen(value: name.size, paper: :laid)])
-  withdraw_entry(admin, labels[1], see: labels[0])
   _ = send_report(joined("bad-{name}"), specimen(design: design))
   set_disabled(clerk, "bad-{name}", true)
   clerk.send(clearing_up(clerk, "bad-{name}", "Spam"))
+  ask_about(clerk, id, "Is it mint?")
+  answer_with(user, id, "Yes")
+  ask_about(clerk, id, "Is it hinged?")
+  withdraw_entry(admin, labels[1], see: labels[0])
   Customer {
     people: [user],
     staff: [copy admin, copy clerk],  // They may see every user's data.
     staff_only: [
       "/_calls/clearing/*", "/_calls/corrections/*", "/_calls/desk/*", "/_calls/inbox/*",
-      "/_calls/people/*",
+      "/_calls/people/*", "/_calls/queries/*",
     ],
     refused: [(signed_out, "/_calls/account/profile"), (clerk, only_for_admins)],
     leavers: [(leaver, admin.new_call(Server.people.set_disabled(leaver_id, true)))],

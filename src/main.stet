@@ -18,8 +18,9 @@ import ./privacy  // so that its claim is proved
 import ./routes
 import ./state { database }
 
-// Only access.remarks can look inside a report's saved remarks, and the rules, which show nothing.
-claim never uses private_rows.read_as except [access.remarks, state.State.rules]
+// Only these two can look inside a report's remarks and its record, and the rules, which show
+// nothing.
+claim never uses private_rows.read_as except [access.remarks, access.turn, state.State.rules]
 
 fn main() {
   system.private_file_modes()  // so that this machine's other users can't read what it saves

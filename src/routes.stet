@@ -4,6 +4,7 @@ import server/http
 import server/verbs { Verbs }
 import ./account
 import ./account_mail
+import ./answers
 import ./browsing
 import ./bulletin
 import ./catalog
@@ -13,6 +14,8 @@ import ./corrections
 import ./desk
 import ./inbox
 import ./people
+import ./queries
+import ./records
 import ./reports
 import ./reset
 import ./scans
@@ -28,6 +31,7 @@ pub fn config() -> http.Config {
 // A file's add_routes serves its queries and mutations.
 pub fn add(edit router: backend.Router) {
   account.add_routes(edit router)
+  answers.add_routes(edit router)
   browsing.add_routes(edit router)
   bulletin.add_routes(edit router)
   catalog.add_routes(edit router)
@@ -37,6 +41,8 @@ pub fn add(edit router: backend.Router) {
   desk.add_routes(edit router)
   inbox.add_routes(edit router)
   people.add_routes(edit router)
+  queries.add_routes(edit router)
+  records.add_routes(edit router)
   reports.add_routes(edit router)
   reset.add_routes(edit router)
   scans.add_routes(edit router)

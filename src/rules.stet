@@ -5,7 +5,7 @@ import server/private_rows { Private }
 import ./history
 import ./identity { design_key, has_letter_or_digit }
 import ./sound
-import ./state { Reason, Remarks, Report, Scan, State }
+import ./state { Act, Reason, Remarks, Report, Scan, State }
 
 pub fn only_own_name_changes(before: State, after: State, user_id: Str) -> Bool {
   after.names.all_changes(before.names, (id, _, _) => id == user_id)
@@ -241,7 +241,7 @@ pub fn reports_are_decided_by(
 // ## Remarks
 
 // main.stet lets `State.rules` call this, and stops any query or mutation that would.
-fn opened(stored: Private<Remarks>) -> Remarks {
+fn opened<T: Copy + Owned>(stored: Private<T>) -> T {
   stored.read(private_rows.read_as(stored.owner)) else panic("a row's owner can read it")
 }
 
@@ -283,5 +283,53 @@ pub fn scans_are_changed_by(before: State, after: State, user_id: Str, is_catalo
 pub fn remarks_follow_reports(before: State, after: State) -> Bool {
   after.remarks.all_changes(before.remarks, (id, _, remarks) => {
     remarks?.owner == after.reports.get(id)?.collector_id
+  })
+}
+
+// ## Queries
+
+pub fn records_only_grow(before: State, after: State) -> Bool {
+  after.turns.all_changes(before.turns, ((id, place), old_row, _) => {
+    old_row is none and place == before.turns.count_under(id) + 1
+  })
+}
+
+pub fn turns_are_taken_by(
+  before: State,
+  after: State,
+  user_id: Str,
+  is_cataloger: Bool,
+  now: Moment,
+) -> Bool {
+  after.turns.all_changes(before.turns, ((id, _), _, new_row) => {
+    turn = opened(new_row else return true)
+    is_own = before.reports.get(id)?.collector_id == user_id
+    is_allowed = match turn.act {
+      :asked(_) | :canceled => is_cataloger and not is_own
+      :answered(_) => is_own
+    }
+
+    is_allowed and turn.user_id == user_id and turn.at == now
+  })
+}
+
+pub fn turns_follow_on(before: State, after: State) -> Bool {
+  after.turns.all_changes(before.turns, ((id, place), _, new_row) => {
+    turn = opened(new_row else return true)
+    previous = act_at(before, id, place - 1)
+    follows = match turn.act {
+      :asked(_) => previous is not some(:asked(_))
+      :canceled | :answered(_) => previous is some(:asked(_))
+    }
+
+    follows and before.reports.get(id)?.status is some(:waiting)
+  })
+}
+
+fn act_at(db: State, id: Int, place: Int) -> Act? { opened(try db.turns.get((id, place))).act }
+
+pub fn records_follow_reports(before: State, after: State) -> Bool {
+  after.turns.all_changes(before.turns, ((id, _), _, turn) => {
+    turn?.owner == after.reports.get(id)?.collector_id
   })
 }

@@ -7,7 +7,7 @@ import ../share/features { Features }
 import ./identity { Fingerprint }
 import ./roles { Role }
 import ./specimens { numbered, specimen }
-import ./state { Entry, Event, Notice, Status, Withdrawal }
+import ./state { Entry, Event, Notice, Status, Turn, Withdrawal }
 
 // Publishes an entry with its listing, and accepts its reports.
 fn put_entry(edit db: State, label: Str, features: Features, credit: Int? = none) {
@@ -405,4 +405,77 @@ test "a cataloger can remove a scan from a report that failed, but can't replace
   expect outcome_from(before, "cat", db => edit_remarks(edit db, 4, remarks => {
     remarks.scan = none
   })).contains("only its collector")
+}
+
+fn turn(user_id: Str, act: Act) -> Turn { Turn { act, user_id, at: Moment.epoch() } }
+
+fn add_turn(edit db: State, id: Int, user_id: Str, act: Act) {
+  owner = db.reports.get(id)?.collector_id else panic("there's no such report")
+  db.turns.put((id, db.turns.count_under(id) + 1), Private(owner, turn(user_id, act)))
+}
+
+const question = Act.asked("Is it mint?")
+const answer_yes = Act.answered("Yes")
+
+// Cat has sent this query on Ann's report 2.
+fn queried(act: Act = question) -> State {
+  var db = starting_state()
+  add_turn(edit db, 2, "cat", act)
+  db
+}
+
+fn outcome_of_turn(before: State, id: Int, user_id: Str, act: Act) -> Text {
+  outcome_from(before, user_id, db => add_turn(edit db, id, user_id, act))
+}
+
+test "a turn can't be edited, erased or slipped in out of place" {
+  other = Private("ann", turn("cat", :asked("Is it used?")))
+  expect outcome_from(queried(), "cat", db => db.turns.remove((2, 1))).contains("only added to")
+  expect outcome_from(queried(), "cat", db => db.turns.put((2, each(0, 1, 3)), other))
+    .contains("only added to")
+}
+
+test "a cataloger queries another's report, and its collector answers, each in their own name" {
+  refused = "only a cataloger queries"
+  expect outcome_of_turn(starting_state(), 2, "cat", question) == "allowed"
+  expect outcome_of_turn(queried(), 2, "cat", :canceled) == "allowed"
+  expect outcome_of_turn(queried(), 2, "ann", answer_yes) == "allowed"
+  for user_id in ["ann", "bo"] {
+    expect outcome_of_turn(starting_state(), 2, user_id, question).contains(refused)
+    expect outcome_of_turn(queried(), 2, user_id, :canceled).contains(refused)
+  }
+
+  expect outcome_of_turn(queried(), 2, each("bo", "cat"), answer_yes).contains(refused)
+  expect outcome("cat", db => add_turn(edit db, 2, "di", question)).contains(refused)
+  backdated = Turn { ..turn("cat", question), at: Moment.epoch() - 1h }
+  expect outcome("cat", db => db.turns.put((2, 1), Private("ann", backdated))).contains(refused)
+
+  var own = starting_state()
+  put_report(edit own, 6, "cat", specimen(value: 50))
+  expect outcome_of_turn(own, 6, "cat", question).contains(refused)
+  add_turn(edit own, 6, "admin", question)
+  expect outcome_of_turn(own, 6, "cat", :canceled).contains(refused)
+}
+
+test "a query needs a waiting report with none open, and an answer needs an open one" {
+  refused = "one query at a time"
+  expect outcome_of_turn(queried(), 2, "cat", question).contains(refused)
+  var closed = queried()
+  match each("answered", "canceled", "declined") {
+    "answered" => add_turn(edit closed, 2, "ann", answer_yes)
+    "canceled" => add_turn(edit closed, 2, "cat", :canceled)
+    else => decline(edit closed, 2)
+  }
+
+  for before in [starting_state(), closed] {
+    expect outcome_of_turn(before, 2, "ann", answer_yes).contains(refused)
+    expect outcome_of_turn(before, 2, "cat", :canceled).contains(refused)
+  }
+
+  expect outcome_of_turn(with_remarks(), 3, "cat", question).contains(refused)
+}
+
+test "a report's record can't be handed to someone else" {
+  expect outcome("cat", db => db.turns.put((2, 1), Private("bo", turn("cat", question))))
+    .contains("a record belongs")
 }

@@ -23,6 +23,9 @@ pub type Note = Text where it.char_count() <= 1_000, "Keep the note to 1,000 cha
 pub type Reason = Text
   where not it.is_blank() and it.char_count() <= 1_000, "Say why, in up to 1,000 characters."
 
+pub type Message = Text
+  where not it.is_blank() and it.char_count() <= 1_000, "Write a message of up to 1,000 characters."
+
 // A stamp in the catalog, and the report that has the credit for it.
 pub data Entry { number: Number, fingerprint: Fingerprint, report_id: Int }
 
@@ -81,6 +84,12 @@ pub ReportIndexes is store.Indexes<Int, Report> {
 pub data Remarks { note: Note, scan: Scan? = none, reply: Reason? = none }
 pub data Scan { id: Text, file: SavedFile }
 
+// A cataloger asks or cancels, and the report's collector answers.
+pub type Act = asked(Message) | canceled | answered(Message)
+
+// One line of a report's record, which is as private as its note.
+pub data Turn { act: Act, user_id: Text, at: Moment }
+
 pub type State {
   // By user id. Show these to others, and not email addresses.
   pub names: store.Table<Text, UserName> = store.Table(),
@@ -98,6 +107,9 @@ pub type State {
   pub notices: store.Table<Int, Notice, store.InMemory, NoticeIndexes> = store.Table(),
   pub reports: store.Table<Int, Report, store.InMemory, ReportIndexes> = store.Table(),
   pub remarks: store.Table<Int, Private<Remarks>> = store.Table(),  // by report id
+
+  // By report id, and then by their place in its record, which counts up from 1.
+  pub turns: store.Table<(Int, Int), Private<Turn>> = store.Table(),
 }
 
 pub State is store.Tables
@@ -130,8 +142,17 @@ pub State is saved_state.Stored {
   // saved. A rule that's followed by `proved require` is also proved for every mutation.
   fn rules(before: State, after: State, edit tx: saved_state.Tx) {
     // A new table won't compile until it's listed here, as a reminder to give it a rule.
-    State { names: _, held_names: _, designs: _, entries: _, notices: _, reports: _, remarks: _ } =
-      after
+    State {
+      names: _,
+      held_names: _,
+      designs: _,
+      entries: _,
+      notices: _,
+      reports: _,
+      remarks: _,
+      turns: _,
+    } = after
+
     is_cataloger = tx.role >= Role.cataloger.rank()
 
     own_name = tx.keeps_rule(
@@ -222,6 +243,24 @@ pub State is saved_state.Stored {
     )
     proved require own_scan
 
+    added_to = tx.keeps_rule(
+      "a report's record is only added to, at its end",
+      rules.records_only_grow(before, after),
+    )
+    proved require added_to
+
+    own_turn = tx.keeps_rule(
+      "only a cataloger queries or cancels, never on their own report, and only its collector answers",
+      rules.turns_are_taken_by(before, after, tx.user_id, is_cataloger, tx.now),
+    )
+    proved require own_turn
+
+    by_turns = tx.keeps_rule(
+      "a waiting report has one query at a time, which is answered or canceled once",
+      rules.turns_follow_on(before, after),
+    )
+    proved require by_turns
+
     // `invariants` checks these at each change. They're proved here because their proofs rely on
     // the earlier rows being sound, which `keeps_rule` can't say.
     gapless = rules.numbers_have_no_gaps(before, after)
@@ -264,6 +303,12 @@ pub State is saved_state.Stored {
       rules.remarks_follow_reports(before, after),
     )
     proved require owned
+
+    own_record = checks.keeps_rule(
+      "a record belongs to its report's collector",
+      rules.records_follow_reports(before, after),
+    )
+    proved require own_record
 
     in_order =
       checks.keeps_rule("a new notice is the latest", rules.notices_are_in_order(before, after))

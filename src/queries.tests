@@ -1,0 +1,167 @@
+import server/scenarios { TestClient, anonymous }
+import ./account { joined, signed_in }
+import ./answers
+import ./desk { accept_report, list_stamps, send_report }
+import ./main { play }
+import ./people { invited }
+import ./specimens { specimen }
+
+with scenarios
+
+// What this person's screen would send with a button, if it were drawn now.
+pub fn seen_by(reader: TestClient, id: Int) -> Seen<Revision> {
+  Seen.of(reader.send(Server.records.of(id)).revision)
+}
+
+pub fn ask_about(cataloger: TestClient, id: Int, message: Message) {
+  cataloger.send(Server.queries.ask(seen_by(cataloger, id), message))
+}
+
+pub fn cancel_query(cataloger: TestClient, id: Int) {
+  cataloger.send(Server.queries.cancel(seen_by(cataloger, id)))
+}
+
+pub fn answer_with(collector: TestClient, id: Int, message: Message) {
+  collector.send(Server.answers.answer(seen_by(collector, id), message))
+}
+
+pub fn read_record(reader: TestClient, id: Int) -> List<Text> {
+  reader.send(Server.records.of(id)).turns.map(turn => match turn.act {
+    :asked(message) => "{turn.name} asked: {message}"
+    :answered(message) => "{turn.name} answered: {message}"
+    :canceled => "{turn.name} canceled"
+  })
+}
+
+// Lists the 5c Frigatebird as No. 1, from report 1. Returns Edith, who is a cataloger, Ann and Bo.
+pub fn open_bureau() -> (TestClient, TestClient, TestClient) {
+  _ = list_stamps([specimen()])
+  (invited("edith", :cataloger).0, joined("ann"), joined("bo"))
+}
+
+fn progress_of(reader: TestClient, id: Int) -> records.Progress {
+  reader.send(Server.records.of(id)).progress
+}
+
+test "a question is asked one at a time and answered once, and holds nothing up" {
+  play(() => {
+    (edith, ann, _) = open_bureau()
+    id = send_report(ann, specimen(paper: :laid))
+    expect answer_with(ann, id, "Yes") fails e and e.message.contains("no open query")
+    ask_about(edith, id, "Which way up is the crown?")
+    expect progress_of(edith, id) is :asked
+    expect ask_about(edith, id, "Well?") fails e and e.message.contains("already has an open query")
+    answer_with(ann, id, "Upright")
+    expect progress_of(edith, id) is :answered
+    expect answer_with(ann, id, "Sideways") fails e and e.message.contains("no open query")
+
+    ask_about(edith, id, "Is it mint?")
+    expect accept_report(edith, id) == "1a" and progress_of(ann, id) is :quiet
+    expect answer_with(ann, id, "Yes") fails e and e.message.contains("already been accepted")
+    for reader in [ann, edith] {
+      expect read_record(reader, id) == [
+        "edith asked: Which way up is the crown?",
+        "ann answered: Upright",
+        "edith asked: Is it mint?",
+      ]
+    }
+  })
+}
+
+test "declining a report or taking it back closes its query, and keeps its record" {
+  play(() => {
+    (edith, ann, _) = open_bureau()
+    id = send_report(ann, specimen(paper: :laid))
+    ask_about(edith, id, "Is it mint?")
+    fate = each("declined", "taken back")
+    if fate == "declined" {
+      edith.send(Server.desk.decline(id, "No."))
+    } else {
+      ann.send(Server.reports.take_back(id))
+    }
+
+    expect answer_with(ann, id, "Yes") fails e and e.message.contains(fate)
+    expect cancel_query(edith, id) fails e and e.message.contains(fate)
+    expect ask_about(edith, id, "Why?") fails e and e.message.contains(fate)
+    expect progress_of(ann, id) is :quiet and read_record(ann, id) == ["edith asked: Is it mint?"]
+  })
+}
+
+test "a screen that's behind can't answer or cancel a newer query, or ask over an unread answer" {
+  play(() => {
+    (edith, ann, _) = open_bureau()
+    id = send_report(ann, specimen(paper: :laid))
+    unasked = seen_by(edith, id)
+    ask_about(edith, id, "Is it mint?")
+    first = seen_by(ann, id)
+    cancel_query(signed_in("admin"), id)
+    expect progress_of(edith, id) is :quiet
+    ask_about(edith, id, "Is it used?")
+    expect ann.send(Server.answers.answer(first, "Yes")) fails e and e.code == "changed_elsewhere"
+    expect edith.send(Server.queries.cancel(first)) fails e and e.code == "changed_elsewhere"
+    answer_with(ann, id, "No")
+    expect edith.send(Server.queries.ask(unasked, "Used?")) fails e
+      and e.code == "changed_elsewhere"
+    expect read_record(ann, id) == [
+      "edith asked: Is it mint?",
+      "The Bureau canceled",
+      "edith asked: Is it used?",
+      "ann answered: No",
+    ]
+  })
+}
+
+test "only catalogers query and cancel, only its collector answers, and nobody else reads" {
+  play(() => {
+    (edith, ann, bo) = open_bureau()
+    id = send_report(ann, specimen(paper: :laid))
+    for collector in [ann, bo] {
+      expect collector.send(Server.queries.ask(seen_by(ann, id), "Mint?")) fails e
+        and e.kind is :forbidden
+    }
+
+    ask_about(edith, id, "Is it mint?")
+    seen = seen_by(ann, id)
+    for collector in [ann, bo] {
+      expect collector.send(Server.queries.cancel(seen)) fails e and e.kind is :forbidden
+    }
+
+    expect bo.send(Server.answers.answer(seen, "Yes")) fails e and e.kind is :not_found
+    expect answer_with(edith, id, "Yes") fails e and e.kind is :forbidden
+    expect read_record(bo, id) fails e and e.kind is :not_found
+    expect read_record(anonymous(), id) fails e and e.kind is :signed_out
+  })
+}
+
+test "a cataloger is only a collector to their own report" {
+  play(() => {
+    (edith, _, _) = open_bureau()
+    id = send_report(edith, specimen(paper: :laid))
+    expect ask_about(edith, id, "Is it mint?") fails e and e.kind is :forbidden
+    ask_about(signed_in("admin"), id, "Is it mint?")
+    expect cancel_query(edith, id) fails e and e.kind is :forbidden
+    answer_with(edith, id, "Yes")
+    expect read_record(edith, id) == ["The Bureau asked: Is it mint?", "edith answered: Yes"]
+  })
+}
+
+test "a message has up to 1,000 characters, and isn't blank" {
+  play(() => {
+    (edith, ann, _) = open_bureau()
+    id = send_report(ann, specimen(paper: :laid))
+    longest = "é".repeat(1_000)
+    send_messages(edith, edith.new_call(Server.queries.ask(seen_by(edith, id), "?")), longest)
+    send_messages(ann, ann.new_call(Server.answers.answer(seen_by(ann, id), "?")), longest)
+    expect read_record(ann, id) == ["edith asked: {longest}", "ann answered: {longest}"]
+  })
+}
+
+// A Message can't hold a bad one, so this puts each in place of the "?" in the call's body.
+fn send_messages(sender: TestClient, call: scenarios.Call, longest: Str) {
+  for message in ["", " \u{a0}", "{longest}é"] {
+    reply = sender.post(call.path, call.body.replace("?", message))
+    expect reply.status() == 400 and reply.contains("up to 1,000 characters")
+  }
+
+  expect sender.post(call.path, call.body.replace("?", longest)).status() < 300
+}

@@ -1,0 +1,82 @@
+// Each report's record of queries, answers and cancellations. A turn is never edited, so a query is
+// open while it's the last turn and its report is waiting. Deciding a report then closes its query,
+// with nothing more to save.
+import calls
+import calls { Seen }
+import server/backend { Tx, User }
+import server/private_rows { Private }
+import ../share/features { Features }
+import ./access
+import ./account
+import ./state { Act, Report, State, Turn }
+
+// What has become of a waiting report's latest query. Any other report is quiet.
+pub type Progress = quiet | asked | answered
+
+pub fn progress(db: State, user: User, id: Int) -> Progress {
+  if access.report(db, user, id).status is not :waiting { return :quiet }
+  match last_act(db, user, id) {
+    some(:asked(_)) => :asked
+    some(:answered(_)) => :answered
+    some(:canceled) | none => :quiet
+  }
+}
+
+fn last_act(db: State, user: User, id: Int) -> Act? {
+  access.turn(db, user, id, db.turns.count_under(id))?.act
+}
+
+// How much of a report's record someone has seen, and so which query they mean.
+pub data Revision { report_id: Int, turn_count: Int }
+
+fn Revision.new(db: State, report_id: Int) -> Revision {
+  Revision { report_id, turn_count: db.turns.count_under(report_id) }
+}
+
+pub fn check_seen(db: State, seen: Seen<Revision>) {
+  seen.check_unchanged(
+    Revision(db, seen.value.report_id),
+    message: "That report's queries have changed since you saw them. Look again.",
+  )
+}
+
+// Fails unless the query that was seen is still open.
+pub fn open_query(db: State, user: User, seen: Seen<Revision>) -> Act {
+  id = seen.value.report_id
+  if progress(db, user, id) is not :asked { fail calls.invalid("That report has no open query.") }
+  check_seen(db, seen)
+  last_act(db, user, id) else panic("a query is open")
+}
+
+pub fn add(edit db: State, tx: Tx, id: Int, report: Report, act: Act) {
+  turn = Turn { act, user_id: tx.user_id, at: tx.now }
+  db.turns.insert((id, db.turns.count_under(id) + 1), Private(report.collector_id, turn))
+}
+
+pub data ShownTurn { act: Act, name: Text, at: Moment }
+
+// `turns` has the oldest first. `may_query` says whether the reader may send and cancel queries.
+pub data Record {
+  first_sent: Features,
+  turns: List<ShownTurn>,
+  progress: Progress,
+  may_query: Bool,
+  revision: Revision,
+}
+
+export query of(user: User, db: State, id: Int) -> Record {
+  report = access.report(db, user, id)
+  revision = Revision(db, id)
+  turns = List.filled_by(revision.turn_count, i => {
+    turn = access.turn(db, user, id, i + 1) else panic("no turn is skipped")
+    ShownTurn { act: turn.act, name: account.name_of(db, turn.user_id), at: turn.at }
+  })
+
+  Record {
+    first_sent: report.fingerprint.named(report.design),
+    turns,
+    progress: progress(db, user, id),
+    may_query: access.may_query(user, report),
+    revision,
+  }
+}
