@@ -95,8 +95,9 @@ pub fn own_report_ids(db: State, user: User) -> List<Int> {
   db.reports.all_with_key(it => it.collector, user.id).keys()
 }
 
-pub fn own_waiting_reports(db: State, user: User) -> List<Report> {
-  db.reports.all_with_key(it => it.collector, user.id).values().filter(it => it.status is :waiting)
+pub fn waiting_ids_of(db: State, user: User, collector_id: Text) -> List<Int> {
+  if not may_read(user, collector_id) { fail calls.not_found(no_such_report) }
+  db.reports.all_with_key(it => it.waiting_collector, collector_id).keys()
 }
 
 // Every report that this person has sent.

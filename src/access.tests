@@ -9,7 +9,7 @@ import ./corrections { withdraw_entry }
 import ./desk { accept_report, list_stamps, send_report }
 import ./main { play }
 import ./people { invited }
-import ./queries { answer_with, ask_about }
+import ./queries { agree_to, answer_with, ask_about, propose_correction, say_no_to }
 import ./records { Revision }
 import ./reports
 import ./scans { attach_scan, attaching }
@@ -72,6 +72,8 @@ fn pry(outsider: TestClient) {
   for turn_count in 0..=1 {
     seen = Seen.of(Revision { report_id: 1, turn_count })
     _ = outsider.post_call(Server.answers.answer(seen, "Yes"))
+    _ = outsider.post_call(Server.answers.agree(seen, none))
+    _ = outsider.post_call(Server.answers.say_no(seen, none))
   }
 }
 
@@ -178,7 +180,11 @@ fn set_up_users(name: Str) -> Customer {
   clerk.send(clearing_up(clerk, "bad-{name}", "Spam"))
   ask_about(clerk, id, "Is it mint?")
   answer_with(user, id, "Yes")
-  ask_about(clerk, id, "Is it hinged?")
+  propose_correction(clerk, id, specimen(design: design, paper: :laid))
+  say_no_to(user, id)
+  propose_correction(clerk, id, specimen(design: design, paper: :toned))
+  agree_to(user, id)
+  propose_correction(clerk, id, specimen(design: design, paper: :chalky))
   withdraw_entry(admin, labels[1], see: labels[0])
   Customer {
     people: [user],

@@ -2,17 +2,21 @@
 import calls
 import calls { Seen }
 import server/backend { Staff, Tx, User }
+import ../share/features { Features }
 import ./access
+import ./identity
 import ./records
 import ./records { Revision }
 import ./reports
-import ./state { Message, State }
+import ./state { Act, Correction, Message, Report, State }
 
+// `corrected` is what the report would become, or none for a plain question.
 export mutation ask(
   staff: Staff,
   edit db: State,
   edit tx: Tx,
   seen: Seen<Revision>,
+  corrected: Features?,
   message: Message,
 ) {
   (user, id) = (User.of_staff(staff), seen.value.report_id)
@@ -23,7 +27,23 @@ export mutation ask(
   }
 
   records.check_seen(db, seen)
-  records.add(edit db, tx, id, report, :asked(message))
+  act: Act = if corrected is some(features) {
+    :proposed(message, checked_correction(db, user, report, features))
+  } else {
+    :asked(message)
+  }
+
+  records.add(edit db, tx, id, report, act)
+}
+
+fn checked_correction(db: State, user: User, report: Report, features: Features) -> Correction {
+  fingerprint = identity.checked_fingerprint(features)
+  if fingerprint == report.fingerprint {
+    fail calls.invalid("That correction would leave it the same stamp.")
+  }
+
+  reports.check_is_news(db, user, report.collector_id, fingerprint)
+  Correction { before: report.features(), after: features }
 }
 
 export mutation cancel(staff: Staff, edit db: State, edit tx: Tx, seen: Seen<Revision>) {

@@ -14,7 +14,19 @@ pub fn seen_by(reader: TestClient, id: Int) -> Seen<Revision> {
 }
 
 pub fn ask_about(cataloger: TestClient, id: Int, message: Message) {
-  cataloger.send(Server.queries.ask(seen_by(cataloger, id), message))
+  cataloger.send(Server.queries.ask(seen_by(cataloger, id), none, message))
+}
+
+pub fn propose_correction(cataloger: TestClient, id: Int, corrected: Features) {
+  cataloger.send(Server.queries.ask(seen_by(cataloger, id), corrected, "Look again"))
+}
+
+pub fn agree_to(collector: TestClient, id: Int) {
+  collector.send(Server.answers.agree(seen_by(collector, id), none))
+}
+
+pub fn say_no_to(collector: TestClient, id: Int) {
+  collector.send(Server.answers.say_no(seen_by(collector, id), none))
 }
 
 pub fn cancel_query(cataloger: TestClient, id: Int) {
@@ -29,6 +41,9 @@ pub fn read_record(reader: TestClient, id: Int) -> List<Text> {
   reader.send(Server.records.of(id)).turns.map(turn => match turn.act {
     :asked(message) => "{turn.name} asked: {message}"
     :answered(message) => "{turn.name} answered: {message}"
+    :proposed(message, _) => "{turn.name} proposed: {message}"
+    :agreed(message) => "{turn.name} agreed: {message else "-"}"
+    :said_no(message) => "{turn.name} said no: {message else "-"}"
     :canceled => "{turn.name} canceled"
   })
 }
@@ -100,7 +115,7 @@ test "a screen that's behind can't answer or cancel a newer query, or ask over a
     expect ann.send(Server.answers.answer(first, "Yes")) fails e and e.code == "changed_elsewhere"
     expect edith.send(Server.queries.cancel(first)) fails e and e.code == "changed_elsewhere"
     answer_with(ann, id, "No")
-    expect edith.send(Server.queries.ask(unasked, "Used?")) fails e
+    expect edith.send(Server.queries.ask(unasked, none, "Used?")) fails e
       and e.code == "changed_elsewhere"
     expect read_record(ann, id) == [
       "edith asked: Is it mint?",
@@ -116,7 +131,7 @@ test "only catalogers query and cancel, only its collector answers, and nobody e
     (edith, ann, bo) = open_bureau()
     id = send_report(ann, specimen(paper: :laid))
     for collector in [ann, bo] {
-      expect collector.send(Server.queries.ask(seen_by(ann, id), "Mint?")) fails e
+      expect collector.send(Server.queries.ask(seen_by(ann, id), none, "Mint?")) fails e
         and e.kind is :forbidden
     }
 
@@ -150,7 +165,7 @@ test "a message has up to 1,000 characters, and isn't blank" {
     (edith, ann, _) = open_bureau()
     id = send_report(ann, specimen(paper: :laid))
     longest = "é".repeat(1_000)
-    send_messages(edith, edith.new_call(Server.queries.ask(seen_by(edith, id), "?")), longest)
+    send_messages(edith, edith.new_call(Server.queries.ask(seen_by(edith, id), none, "?")), longest)
     send_messages(ann, ann.new_call(Server.answers.answer(seen_by(ann, id), "?")), longest)
     expect read_record(ann, id) == ["edith asked: {longest}", "ann answered: {longest}"]
   })

@@ -8,7 +8,7 @@ import server/private_rows { Private }
 import ../share/features { Features }
 import ./access
 import ./account
-import ./state { Act, Report, State, Turn }
+import ./state { Act, Correction, Report, State, Turn }
 
 // What has become of a waiting report's latest query. Any other report is quiet.
 pub type Progress = quiet | asked | answered
@@ -16,14 +16,19 @@ pub type Progress = quiet | asked | answered
 pub fn progress(db: State, user: User, id: Int) -> Progress {
   if access.report(db, user, id).status is not :waiting { return :quiet }
   match last_act(db, user, id) {
-    some(:asked(_)) => :asked
-    some(:answered(_)) => :answered
+    some(:asked(_) | :proposed(_, _)) => :asked
+    some(:answered(_) | :agreed(_) | :said_no(_)) => :answered
     some(:canceled) | none => :quiet
   }
 }
 
 fn last_act(db: State, user: User, id: Int) -> Act? {
   access.turn(db, user, id, db.turns.count_under(id))?.act
+}
+
+pub fn correction_in(act: Act) -> Correction? {
+  :proposed(_, correction) = act else return none
+  correction
 }
 
 // How much of a report's record someone has seen, and so which query they mean.
@@ -73,7 +78,8 @@ export query of(user: User, db: State, id: Int) -> Record {
   })
 
   Record {
-    first_sent: report.fingerprint.named(report.design),
+    first_sent: turns.filter_map(turn => correction_in(turn.act)).first()?.before
+      else report.features(),
     turns,
     progress: progress(db, user, id),
     may_query: access.may_query(user, report),

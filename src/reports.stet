@@ -46,7 +46,7 @@ pub fn shown(db: State, user: User, id: Int) -> ShownReport {
   ShownReport {
     id,
     collector: account.name_of(db, report.collector_id),
-    features: report.fingerprint.named(report.design),
+    features: report.features(),
     sent: report.sent,
     status: report.status,
     note: remarks.note,
@@ -92,7 +92,8 @@ export mutation send(
   claim if succeeds { db.remarks.row(result) == Private(user.id, Remarks { note }) }
 
   fingerprint = identity.checked_fingerprint(features)
-  check_is_news(db, user, fingerprint)
+  check_is_news(db, user, user.id, fingerprint)
+  check_waiting_limit(db, user)
   check_daily_limit(db, tx.user_id, time.date(tx.now))
 
   id = db.reports.size() + 1
@@ -107,7 +108,8 @@ export mutation send(
   id
 }
 
-fn check_is_news(db: State, user: User, find: Fingerprint) {
+// Fails unless this collector's report may be of this stamp. `user` is whoever is asking.
+pub fn check_is_news(db: State, user: User, collector_id: Text, find: Fingerprint) {
   // A stamp that has an entry can only be reported while that's withdrawn.
   claim if succeeds
       and is_sound(db)
@@ -120,12 +122,15 @@ fn check_is_news(db: State, user: User, find: Fingerprint) {
     fail calls.invalid("That stamp is already listed, as No. {verdict.number.label()}.")
   }
 
-  waiting = access.own_waiting_reports(db, user)
-  if waiting.any(report => report.fingerprint == find) {
-    fail calls.invalid("You've already reported that stamp, and it's waiting for the cataloger.")
+  waiting = access.waiting_ids_of(db, user, collector_id)
+  if waiting.any(id => access.report(db, user, id).fingerprint == find) {
+    who = if collector_id == user.id { "You've" } else { "This collector has" }
+    fail calls.invalid("{who} already reported that stamp, and it's waiting for the cataloger.")
   }
+}
 
-  if waiting.size >= max_waiting {
+fn check_waiting_limit(db: State, user: User) {
+  if access.waiting_ids_of(db, user, user.id).size >= max_waiting {
     fail calls.invalid(
       "You have {max_waiting} reports waiting. You can send more once some are decided."
     )
@@ -146,7 +151,6 @@ export mutation take_back(user: User, edit db: State, id: Int) {
   db.reports.put(id, Report { ..report, status: :taken_back })
 }
 
-// A report's features never change, so this is all that a screen could be out of date about.
 pub fn check_is_waiting(report: Report) {
   match report.status {
     :waiting => {}

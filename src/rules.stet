@@ -187,8 +187,9 @@ pub fn unreviewed_reports_are_limited(before: State, after: State, now: Moment) 
 
 pub fn reports_are_keyed_by_name(before: State, after: State) -> Bool {
   after.reports.all_changes(before.reports, (_, old_report, new_report) => {
-    (none, some(added)) = (old_report, new_report) else return true
-    is_keyed_by_name(added)
+    report = new_report else return true
+    (old_report is some(previous) and has_same_features(previous, report))
+      or is_keyed_by_name(report)
   })
 }
 
@@ -214,11 +215,34 @@ fn is_keyed_by_name(report: Report) -> Bool {
   report.fingerprint.design_key == key and has_letter_or_digit(key)
 }
 
+fn has_same_features(a: Report, b: Report) -> Bool {
+  a.design == b.design and a.fingerprint == b.fingerprint
+}
+
 pub fn reports_are_decided_once(before: State, after: State) -> Bool {
   after.reports.all_changes(before.reports, (_, old_report, new_report) => {
     previous = old_report else return true
     current = new_report else return false
-    previous == Report { ..current, status: :waiting }
+    previous == Report {
+      ..current,
+      design: previous.design,
+      fingerprint: previous.fingerprint,
+      status: :waiting,
+    }
+  })
+}
+
+// `turns_are_taken_by` says who may propose, and who may agree.
+pub fn features_change_by_agreement(before: State, after: State) -> Bool {
+  after.reports.all_changes(before.reports, (id, old_report, new_report) => {
+    (some(previous), some(current)) = (old_report, new_report) else return true
+    if has_same_features(previous, current) { return true }
+    last = before.turns.count_under(id)
+    previous.status is :waiting
+      and current.status is :waiting
+      and act_at(before, id, last) is some(:proposed(_, correction))
+      and act_at(after, id, last + 1) is some(:agreed(_))
+      and current.features() == correction.after
   })
 }
 
@@ -305,8 +329,8 @@ pub fn turns_are_taken_by(
     turn = opened(new_row else return true)
     is_own = before.reports.get(id)?.collector_id == user_id
     is_allowed = match turn.act {
-      :asked(_) | :canceled => is_cataloger and not is_own
-      :answered(_) => is_own
+      :asked(_) | :proposed(_, _) | :canceled => is_cataloger and not is_own
+      :answered(_) | :agreed(_) | :said_no(_) => is_own
     }
 
     is_allowed and turn.user_id == user_id and turn.at == now
@@ -317,12 +341,27 @@ pub fn turns_follow_on(before: State, after: State) -> Bool {
   after.turns.all_changes(before.turns, ((id, place), _, new_row) => {
     turn = opened(new_row else return true)
     previous = act_at(before, id, place - 1)
+    is_open = previous is some(:asked(_) | :proposed(_, _))
     follows = match turn.act {
-      :asked(_) => previous is not some(:asked(_))
-      :canceled | :answered(_) => previous is some(:asked(_))
+      :asked(_) | :proposed(_, _) => not is_open
+      :canceled => is_open
+      :answered(_) => previous is some(:asked(_))
+      :agreed(_) | :said_no(_) => previous is some(:proposed(_, _))
     }
 
     follows and before.reports.get(id)?.status is some(:waiting)
+  })
+}
+
+// The features as first sent are only kept in the first correction, so that has to be true.
+pub fn corrections_match_reports(before: State, after: State) -> Bool {
+  after.turns.all_changes(before.turns, ((id, place), _, new_row) => {
+    match opened(new_row else return true).act {
+      :proposed(_, correction) => before.reports.get(id)?.features() == correction.before
+      :agreed(_) => act_at(before, id, place - 1) is some(:proposed(_, correction))
+        and after.reports.get(id)?.features() == correction.after
+      else => true
+    }
   })
 }
 

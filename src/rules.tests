@@ -7,7 +7,7 @@ import ../share/features { Features }
 import ./identity { Fingerprint }
 import ./roles { Role }
 import ./specimens { numbered, specimen }
-import ./state { Entry, Event, Notice, Status, Turn, Withdrawal }
+import ./state { Correction, Entry, Event, Notice, Status, Turn, Withdrawal }
 
 // Publishes an entry with its listing, and accepts its reports.
 fn put_entry(edit db: State, label: Str, features: Features, credit: Int? = none) {
@@ -321,7 +321,12 @@ test "a release that gives a saved name another key can't start" {
 
 test "a report can't be edited, removed or decided again" {
   expect outcome("ann", db => put_report(edit db, 2, "ann", specimen(value: 10)))
-    .contains("decided once")
+    .contains("proposed and agreed to")
+  expect outcome("ann", db => put_report(edit db, 2, "bo", specimen(paper: :laid)))
+    .contains("keeps its collector")
+  expect outcome("ann", db => _ =
+      db.reports.update(2, report => { report.sent = report.sent - 1h }))
+    .contains("keeps its collector and its time")
   expect outcome("cat", db => db.reports.remove(2)).contains("decided once")
   expect outcome("cat", db => set_status(edit db, 1, each(:declined, :waiting)))
     .contains("decided once")
@@ -478,4 +483,53 @@ test "a query needs a waiting report with none open, and an answer needs an open
 test "a report's record can't be handed to someone else" {
   expect outcome("cat", db => db.turns.put((2, 1), Private("bo", turn("cat", question))))
     .contains("a record belongs")
+}
+
+const toned = specimen(paper: :toned)
+
+const proposal =
+  Act.proposed("Look again", Correction { before: specimen(paper: :laid), after: toned })
+
+fn agree(edit db: State, user_id: Str, features: Features) {
+  put_report(edit db, 2, "ann", features)
+  add_turn(edit db, 2, user_id, :agreed(none))
+}
+
+test "a report's features only change to what was proposed, as its collector agrees" {
+  (before, refused) = (queried(act: proposal), "proposed and agreed to")
+  expect outcome_from(before, "ann", db => agree(edit db, "ann", toned)) == "allowed"
+  expect outcome_from(before, "cat", db => agree(edit db, "cat", toned))
+    .contains("only its collector answers")
+  for other in [specimen(paper: :chalky), specimen(design: "FRIGATEBIRD", paper: :toned)] {
+    expect outcome_from(before, "ann", db => agree(edit db, "ann", other)).contains(refused)
+  }
+
+  expect outcome_from(before, "cat", db => put_report(edit db, 2, "ann", toned)).contains(refused)
+  expect outcome_from(queried(), "ann", db => agree(edit db, "ann", toned)).contains(refused)
+  expect outcome_from(before, "ann", db => {
+    agree(edit db, "ann", toned)
+    set_status(edit db, 2, :taken_back)
+  }).contains(refused)
+
+  var canceled = copy before
+  add_turn(edit canceled, 2, "cat", :canceled)
+  expect outcome_from(canceled, "ann", db => agree(edit db, "ann", toned)).contains(refused)
+}
+
+test "a collector can't propose, and each kind of query has its own answers" {
+  expect outcome_of_turn(starting_state(), 2, "cat", proposal) == "allowed"
+  expect outcome_of_turn(starting_state(), 2, "ann", proposal).contains("only a cataloger queries")
+  expect outcome_of_turn(queried(act: proposal), 2, "ann", :said_no(none)) == "allowed"
+  expect outcome_of_turn(queried(act: proposal), 2, "ann", answer_yes).contains("one query")
+  expect outcome_of_turn(queried(), 2, "ann", :said_no(none)).contains("one query")
+  expect outcome_of_turn(queried(), 2, "cat", proposal).contains("one query")
+}
+
+test "the record can't misstate a report's features, and a correction can't misfile it" {
+  expect outcome_of_turn(starting_state(), 4, "cat", proposal).contains("on the record")
+  expect outcome_of_turn(queried(act: proposal), 2, "ann", :agreed(none)).contains("on the record")
+  expect outcome_from(queried(act: proposal), "ann", db => {
+    agree(edit db, "ann", toned)
+    _ = db.reports.update(2, report => { report.fingerprint.design_key = "schooner" })
+  }).contains("key of the name")
 }

@@ -6,7 +6,7 @@ import server/members
 import server/private_rows { Private }
 import server/saved_state
 import server/store
-import ../share/features { DesignName }
+import ../share/features { DesignName, Features }
 import ../share/numbers { Number }
 import ./identity { Fingerprint, IndexKey, Issue }
 import ./roles { Role }
@@ -53,7 +53,8 @@ pub NoticeIndexes is store.Indexes<Int, Notice> {
 
 pub type Status = waiting | accepted(Number) | declined | taken_back
 
-// `design` is the name as the collector spelled it.
+// `design` is the name as the collector spelled it, or as it was in the last correction that they
+// agreed to.
 pub data Report {
   collector_id: Text,
   design: DesignName,
@@ -62,9 +63,12 @@ pub data Report {
   status: Status = :waiting,
 }
 
+pub fn Report.features(self) -> Features { @fingerprint.named(@design) }
+
 pub data ReportIndexes {
   collector: store.Index<Text>,
   waiting: store.Index<IndexKey>,
+  waiting_collector: store.Index<Text>,
   // Those that no cataloger has accepted or declined, by collector and by day.
   unreviewed: store.Index<(Text, time.Date)>,
 }
@@ -72,7 +76,11 @@ pub data ReportIndexes {
 pub ReportIndexes is store.Indexes<Int, Report> {
   fn add_keys(edit self, _id: Int, report: Report) {
     @collector.add(report.collector_id)
-    if report.status is :waiting { @waiting.add(report.fingerprint.index_key()) }
+    if report.status is :waiting {
+      @waiting.add(report.fingerprint.index_key())
+      @waiting_collector.add(report.collector_id)
+    }
+
     if report.status is :waiting | :taken_back {
       @unreviewed.add((report.collector_id, time.date(report.sent)))
     }
@@ -84,8 +92,17 @@ pub ReportIndexes is store.Indexes<Int, Report> {
 pub data Remarks { note: Note, scan: Scan? = none, reply: Reason? = none }
 pub data Scan { id: Text, file: SavedFile }
 
-// A cataloger asks or cancels, and the report's collector answers.
-pub type Act = asked(Message) | canceled | answered(Message)
+// `before` is what the report's features were when this was proposed.
+pub data Correction { before: Features, after: Features }
+
+// A cataloger does the first three, and the report's collector the rest.
+pub type Act =
+  | asked(Message)
+  | proposed(Message, Correction)
+  | canceled
+  | answered(Message)
+  | agreed(Message?)
+  | said_no(Message?)
 
 // One line of a report's record, which is as private as its note.
 pub data Turn { act: Act, user_id: Text, at: Moment }
@@ -210,16 +227,22 @@ pub State is saved_state.Stored {
     proved require within_limit
 
     keyed = tx.keeps_rule(
-      "a new report has the key of the name that was typed",
+      "a new or corrected report has the key of the name that was typed",
       rules.reports_are_keyed_by_name(before, after),
     )
     proved require keyed
 
     decided_once = tx.keeps_rule(
-      "a report is decided once, and never edited or removed",
+      "a report is decided once, is never removed, and keeps its collector and its time",
       rules.reports_are_decided_once(before, after),
     )
     proved require decided_once
+
+    by_agreement = tx.keeps_rule(
+      "a report's features change only while it's waiting, to what was proposed and agreed to",
+      rules.features_change_by_agreement(before, after),
+    )
+    proved require by_agreement
 
     by_right_person = tx.keeps_rule(
       "only a cataloger decides a report, and only its collector takes it back",
@@ -260,6 +283,12 @@ pub State is saved_state.Stored {
       rules.turns_follow_on(before, after),
     )
     proved require by_turns
+
+    truthful = tx.keeps_rule(
+      "a correction on the record has the features that its report had, and then got",
+      rules.corrections_match_reports(before, after),
+    )
+    proved require truthful
 
     // `invariants` checks these at each change. They're proved here because their proofs rely on
     // the earlier rows being sound, which `keeps_rule` can't say.
