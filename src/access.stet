@@ -5,6 +5,7 @@ import server/backend { Staff, Tx, User }
 import server/members { Member, Members }
 import server/private_rows
 import ./account
+import ./identity { Fingerprint }
 import ./roles { Role }
 import ./state { Entry, Remarks, Report, State, Turn }
 
@@ -116,6 +117,16 @@ pub fn report_ids_to_clear(
 
 pub fn all_waiting_ids(db: State, _: Staff) -> List<Int> {
   db.reports.all_by(it => it.waiting).keys().sorted()
+}
+
+// The reports that an open correction would make this stamp, with the earliest first.
+pub fn ids_proposed_as(db: State, _: Staff, find: Fingerprint) -> List<Int> {
+  proposals = db.turns.all_with_key(it => it.proposed, find.index_key()).keys()
+  open = proposals.filter(((id, place)) => {
+    place == db.turns.count_under(id) and db.reports.get(id)?.status is some(:waiting)
+  })
+
+  open.map(((id, _)) => id)
 }
 
 // Who sent the report that an entry credits is public.

@@ -1,4 +1,5 @@
 // The cataloger's desk, where reports are accepted or declined.
+import calls
 import calls { Seen }
 import server/backend { Staff, Tx, User }
 import server/private_rows { Private }
@@ -9,6 +10,7 @@ import ./history
 import ./identity { Fingerprint }
 import ./numbering
 import ./numbering { Verdict }
+import ./records
 import ./reports
 import ./sound { saved_remarks }
 import ./state { Entry, Reason, Remarks, Report, State }
@@ -44,6 +46,15 @@ fn first_in_line(db: State, find: Fingerprint) -> Int {
   waiting_ids(db, find).min() else panic("only a waiting report is proposed")
 }
 
+// The reports whose open corrections keep this find from being accepted, since they would put one
+// at the head of its line, or take one out.
+pub fn holding_ids(db: State, staff: Staff, find: Fingerprint) -> List<Int> {
+  (user, first) = (User.of_staff(staff), first_in_line(db, find))
+  arriving = access.ids_proposed_as(db, staff, find).filter(id => id < first)
+  leaving = waiting_ids(db, find).filter(id => records.open_correction(db, user, id) is not none)
+  arriving + leaving
+}
+
 // Accepts this report and every identical one that's waiting, and returns their entry's number. If
 // another cataloger has just done so, it only returns the number.
 export mutation accept(staff: Staff, edit db: State, edit tx: Tx, seen: Seen<Proposal>) -> Number {
@@ -52,6 +63,10 @@ export mutation accept(staff: Staff, edit db: State, edit tx: Tx, seen: Seen<Pro
   is_same_stamp = report.fingerprint == Fingerprint(seen.value.features)
   if is_same_stamp and report.status is :accepted(given) { return given }
   reports.check_is_waiting(report)
+  if holding_ids(db, staff, report.fingerprint).first() is some(other) {
+    fail calls.invalid("That find is waiting for an answer to the correction of report {other}.")
+  }
+
   current = propose(db, id, report)
   seen.check_unchanged(
     current,

@@ -37,8 +37,9 @@ export query finds(staff: Staff, db: State) -> List<Find> {
 }
 
 // `line` has every report of this stamp that's waiting, with the earliest first. The
-// comparison's `find` is spelled as it would be published.
-pub data OpenCase { proposal: Proposal, line: List<ShownReport>, comparison: Comparison }
+// comparison's `find` is spelled as it would be published. It can't be accepted until the
+// corrections of the reports in `holding_ids` are closed.
+pub data OpenCase { proposal: Proposal, line: List<ShownReport>, comparison: Comparison, holding_ids: List<Int> }
 
 // `open_case` is none once the report has been decided or taken back.
 pub data Review { report: ShownReport, open_case: OpenCase? }
@@ -54,6 +55,7 @@ export query review(staff: Staff, db: State, id: Int) -> Review {
     proposal: desk.propose(db, id, saved),
     comparison: comparing.compare(db, first.features),
     line,
+    holding_ids: desk.holding_ids(db, staff, saved.fingerprint),
   }
 
   Review { report, open_case }

@@ -26,7 +26,12 @@ fn last_act(db: State, user: User, id: Int) -> Act? {
   access.turn(db, user, id, db.turns.count_under(id))?.act
 }
 
-pub fn correction_in(act: Act) -> Correction? {
+pub fn open_correction(db: State, user: User, id: Int) -> Correction? {
+  if access.report(db, user, id).status is not :waiting { return none }
+  correction_in(try last_act(db, user, id))
+}
+
+fn correction_in(act: Act) -> Correction? {
   :proposed(_, correction) = act else return none
   correction
 }

@@ -107,6 +107,17 @@ pub type Act =
 // One line of a report's record, which is as private as its note.
 pub data Turn { act: Act, user_id: Text, at: Moment }
 
+// The stamp that each correction proposes, whether or not it's still open.
+pub data TurnIndexes { proposed: store.Index<IndexKey> }
+
+pub TurnIndexes is store.Indexes<(Int, Int), Private<Turn>> {
+  fn add_keys(edit self, _position: (Int, Int), stored: Private<Turn>) {
+    if stored.read_for_index(@proposed).act is :proposed(_, correction) {
+      @proposed.add(Fingerprint(correction.after).index_key())
+    }
+  }
+}
+
 pub type State {
   // By user id. Show these to others, and not email addresses.
   pub names: store.Table<Text, UserName> = store.Table(),
@@ -126,7 +137,7 @@ pub type State {
   pub remarks: store.Table<Int, Private<Remarks>> = store.Table(),  // by report id
 
   // By report id, and then by their place in its record, which counts up from 1.
-  pub turns: store.Table<(Int, Int), Private<Turn>> = store.Table(),
+  pub turns: store.Table<(Int, Int), Private<Turn>, store.InMemory, TurnIndexes> = store.Table(),
 }
 
 pub State is store.Tables
