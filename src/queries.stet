@@ -5,6 +5,7 @@ import server/backend { Staff, Tx, User }
 import ../share/features { Features }
 import ./access
 import ./identity
+import ./query_mail
 import ./records
 import ./records { Revision }
 import ./reports
@@ -34,6 +35,7 @@ export mutation ask(
   }
 
   records.add(edit db, tx, id, report, act)
+  query_mail.add(edit tx, report.collector_id, id)
 }
 
 fn checked_correction(db: State, user: User, report: Report, features: Features) -> Correction {

@@ -15,6 +15,7 @@ import ./desk
 import ./inbox
 import ./people
 import ./queries
+import ./query_mail
 import ./records
 import ./reports
 import ./reset
@@ -50,6 +51,7 @@ pub fn add(edit router: backend.Router) {
   backend.add_sign_out(edit router, database)
   router.background(() => account_mail.send_codes(database))
   router.background(() => account_mail.send_links(database))
+  router.background(() => query_mail.send_all())
 }
 
 // Says who sent each request.
