@@ -9,6 +9,8 @@ import ./desk { Proposal }
 import ./identity { IndexKey }
 import ./numbering
 import ./numbering { Verdict }
+import ./records
+import ./records { Record }
 import ./reports
 import ./reports { ShownReport }
 import ./state { State }
@@ -36,27 +38,33 @@ export query finds(staff: Staff, db: State) -> List<Find> {
   waiting.values()
 }
 
+pub data Dossier { report: ShownReport, record: Record }
+
+fn Dossier.new(db: State, user: User, id: Int) -> Dossier {
+  Dossier { report: reports.shown(db, user, id), record: records.of(user, db, id) }
+}
+
 // `line` has every report of this stamp that's waiting, with the earliest first. The
 // comparison's `find` is spelled as it would be published. It can't be accepted until the
 // corrections of the reports in `holding_ids` are closed.
-pub data OpenCase { proposal: Proposal, line: List<ShownReport>, comparison: Comparison, holding_ids: List<Int> }
+pub data OpenCase { proposal: Proposal, line: List<Dossier>, comparison: Comparison, holding_ids: List<Int> }
 
 // `open_case` is none once the report has been decided or taken back.
-pub data Review { report: ShownReport, open_case: OpenCase? }
+pub data Review { report: ShownReport, record: Record, open_case: OpenCase? }
 
 export query review(staff: Staff, db: State, id: Int) -> Review {
   user = User.of_staff(staff)
-  (saved, report) = (access.report(db, user, id), reports.shown(db, user, id))
-  if saved.status is not :waiting { return Review { report, open_case: none } }
+  (saved, Dossier { report, record }) = (access.report(db, user, id), Dossier(db, user, id))
+  if saved.status is not :waiting { return Review { report, record, open_case: none } }
 
-  line = desk.waiting_ids(db, saved.fingerprint).map(it => reports.shown(db, user, it))
+  line = desk.waiting_ids(db, saved.fingerprint).map(it => Dossier(db, user, it))
   first = line.first() else panic("this report is waiting")
   open_case = OpenCase {
     proposal: desk.propose(db, id, saved),
-    comparison: comparing.compare(db, first.features),
+    comparison: comparing.compare(db, first.report.features),
     line,
     holding_ids: desk.holding_ids(db, staff, saved.fingerprint),
   }
 
-  Review { report, open_case }
+  Review { report, record, open_case }
 }

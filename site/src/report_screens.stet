@@ -4,11 +4,13 @@ import extra/data_table
 import widgets/dialog
 import ../../src/account
 import ../../src/comparing
+import ../../src/records
 import ../../src/reports { ShownReport }
 import ../../src/state { Status }
 import ./comparison { ClosestEntries, VerdictCallout }
 import ./identify_screen { identify_link }
 import ./layout { Layout }
+import ./record_view { RecordView }
 import ./scan_views { OwnScan }
 import ./sketch
 import ./stamp_parts { FeatureList, NumberLink, StampLine }
@@ -50,6 +52,7 @@ view StatusBadge(status: Status) {
 
 view ReportScreen(id: Int) at "/reports/{id}" in Layout {
   live report = await Server.reports.one(id)
+  live record = await Server.records.of(id)
   live profile = await Server.account.profile()
 
   <title>"Report {id}"</title>
@@ -74,6 +77,7 @@ view ReportScreen(id: Int) at "/reports/{id}" in Layout {
     </div>
     <div class="stack roomy">
       <Outcome report={@report}/>
+      <div><h2>"The record"</h2><RecordView record={@record}/></div>
       if not @report.note.is_blank() {
         <div><h2>"Your note"</h2><p class="written">{@report.note}</p></div>
       }

@@ -6,10 +6,12 @@ import widgets/dialog
 import widgets/toasts
 import ../../src/desk
 import ../../src/inbox { OpenCase }
+import ../../src/records { Record }
 import ../../src/reports { ShownReport }
 import ./comparison { ClosestEntries, VerdictCallout }
 import ./layout { Layout }
 import ./reason_dialog { ReasonDialog }
+import ./record_view { RecordView }
 import ./report_screens { Outcome }
 import ./scan_views { ScanViewer }
 import ./sketch
@@ -41,6 +43,7 @@ view ReviewScreen(id: Int) at "/desk/{id}" in Layout {
         if not @review.report.note.is_blank() {
           <div><h2>"The collector's note"</h2><p class="written">{@review.report.note}</p></div>
         }
+        <div><h2>"The record"</h2><RecordView record={@review.record}/></div>
       </div>
     }
   </div>
@@ -77,10 +80,11 @@ view Evidence(open_case: OpenCase) {
     <div>
       <h2>{open_case.line.size.with_noun("report", "identical reports")}</h2>
       <ol class="list line">
-        for report in open_case.line {
+        for dossier in open_case.line key dossier.report.id {
           <ReportInLine
-            report={report}
-            has_credit={report.id == open_case.proposal.credited_report_id}
+            report={dossier.report}
+            record={dossier.record}
+            has_credit={dossier.report.id == open_case.proposal.credited_report_id}
           />
         }
       </ol>
@@ -89,7 +93,7 @@ view Evidence(open_case: OpenCase) {
   </div>
 }
 
-view ReportInLine(report: ShownReport, has_credit: Bool) {
+view ReportInLine(report: ShownReport, record: Record, has_credit: Bool) {
   var is_declining = false
 
   <li>
@@ -99,6 +103,7 @@ view ReportInLine(report: ShownReport, has_credit: Bool) {
       <small>"Report {report.id}, sent {locale.date_time(report.sent)}"</small>
       if not report.note.is_blank() { <p class="written">{report.note}</p> }
       <ScanViewer report={report}/>
+      <RecordView record={record}/>
     </div>
     <button class="small" aria-label="Decline report {report.id}" on.click={@is_declining = true}>
       "Decline"
