@@ -1,4 +1,5 @@
-import server/scenarios { TestClient, anonymous, kill, start }
+import test_tabs { css }
+import server/scenarios { TestClient, anonymous, kill, start, wait }
 import ../share/features { Features }
 import ./account { joined, signed_in }
 import ./corrections { look_up, withdraw_entry }
@@ -177,5 +178,89 @@ test "a report can be corrected again, even by a collector who's at the limit" {
 
     expect ann.send(Server.records.of(2)).first_sent == specimen(value: 51)
     expect ann.send(Server.reports.mine()).size == 50
+  })
+}
+
+// ## Through the page
+
+test "a collector sees what would change and the verdict, and agrees or says no just once"
+    with test_tabs {
+  play(() => {
+    (_, ann, _) = query_the_slip()
+    tab = ann.open_tab("/reports/2")
+    expect tab.texts(css(".change")) == ["Design: from Frigatbird to Frigatebird"]
+    expect tab.texts(css(".callout h2"))
+      == ["Waiting for the cataloger", "A new variety", "A new stamp"]
+    expect tab.has_text(css("form .callout"), "it would be No. 1a.")
+
+    (button, message, turn) = each(
+      ("Agree", "", "ann agreed: -"),
+      ("Agree", "My slip", "ann agreed: My slip"),
+      ("Say no", " ", "ann said no: -"),
+      ("Say no", "It's misprinted", "ann said no: It's misprinted"),
+    )
+    tab.type("A message (optional)", message)
+    tab.set_network(each(:ok, :lost_reply(1)))
+    tab.click(button)
+    wait(45s)
+    expect read_record(ann, 2) == ["edith proposed: Look again", turn]
+      and tab.count(css("form")) == 0
+    expect tab.texts(css("h1"))
+      == [if button == "Agree" { "5c Frigatebird" } else { "5c Frigatbird" }]
+  })
+}
+
+test "a collector answers a question with a message" with test_tabs {
+  play(() => {
+    (edith, ann, _) = open_bureau()
+    ask_about(edith, send_report(ann, laid), "Which way up is the crown?")
+    tab = ann.open_tab("/reports/2")
+    expect tab.is_visible("Which way up is the crown?") and not tab.is_visible("Agree")
+    tab.click("Send answer")
+    expect tab.is_visible("Write a message of up to 1,000 characters.")
+    tab.type("Your answer", "Upright")
+    tab.click("Send answer")
+    expect tab.texts(css(".record .written")) == ["Which way up is the crown?", "Upright"]
+    expect not tab.is_visible("Send answer")
+
+    ask_about(edith, 2, "Is it mint?")
+    wait(20s)
+    expect tab.value("Your answer") == ""
+  })
+}
+
+test "a correction that's replaced while its collector reads it isn't agreed to unseen"
+    with test_tabs {
+  play(() => {
+    (edith, ann, _) = open_bureau()
+    id = send_report(ann, specimen(design: "Schooner", value: 10))
+    propose_correction(edith, id, specimen(design: "Schooner", value: 15))
+    tab = ann.open_tab("/reports/2")
+    cancel_query(edith, id)
+    wait(each(0s, 20s))
+    propose_correction(edith, id, specimen(design: "Schooner", value: 20))
+    wait(each(0s, 20s))
+    tab.click("Agree")
+    wait(20s)
+    expect tab.texts(css("h1")) == ["10c Schooner"] and tab.has_text(css("body"), "changed")
+    expect tab.texts(css(".change")).last() == "Face value: from 10c to 20c"
+    tab.click("Agree")
+    expect tab.texts(css("h1")) == ["20c Schooner"]
+  })
+}
+
+test "a collector is told that the corrected stamp has been listed, and can still say no"
+    with test_tabs {
+  play(() => {
+    (edith, ann, bo) = open_bureau()
+    _ = (send_report(bo, toned), send_report(ann, laid))
+    propose_correction(edith, 3, toned)
+    _ = accept_report(edith, 2)
+    tab = ann.open_tab("/reports/3")
+    expect tab.has_text(css("form .callout"), "Already listed")
+    tab.click("Agree")
+    expect tab.is_visible("That stamp is already listed, as No. 1a.")
+    tab.click("Say no")
+    expect tab.texts(css(".record b")) == ["edith proposed a correction", "ann said no"]
   })
 }

@@ -8,6 +8,9 @@ import server/private_rows { Private }
 import ../share/features { Features }
 import ./access
 import ./account
+import ./identity { Fingerprint }
+import ./numbering
+import ./numbering { Verdict }
 import ./state { Act, Correction, Report, State, Turn }
 
 // What has become of a waiting report's latest query. Any other report is quiet.
@@ -66,10 +69,12 @@ pub fn add(edit db: State, tx: Tx, id: Int, report: Report, act: Act) {
 pub data ShownTurn { act: Act, name: Text, at: Moment }
 
 // `turns` has the oldest first. `may_query` says whether the reader may send and cancel queries.
+// While a correction is open, `if_agreed` is the verdict on the corrected stamp.
 pub data Record {
   first_sent: Features,
   turns: List<ShownTurn>,
   progress: Progress,
+  if_agreed: Verdict?,
   may_query: Bool,
   revision: Revision,
 }
@@ -87,6 +92,7 @@ export query of(user: User, db: State, id: Int) -> Record {
       else report.features(),
     turns,
     progress: progress(db, user, id),
+    if_agreed: open_correction(db, user, id).map(it => numbering.judge(db, Fingerprint(it.after))),
     may_query: access.may_query(user, report),
     revision,
   }

@@ -7,6 +7,7 @@ import ../../src/comparing
 import ../../src/records
 import ../../src/reports { ShownReport }
 import ../../src/state { Status }
+import ./answer_form { AnswerForm }
 import ./comparison { ClosestEntries, VerdictCallout }
 import ./identify_screen { identify_link }
 import ./layout { Layout }
@@ -78,6 +79,7 @@ view ReportScreen(id: Int) at "/reports/{id}" in Layout {
     <div class="stack roomy">
       <Outcome report={@report}/>
       <div><h2>"The record"</h2><RecordView record={@record}/></div>
+      <AnswerForm record={@record}/>
       if not @report.note.is_blank() {
         <div><h2>"Your note"</h2><p class="written">{@report.note}</p></div>
       }
