@@ -1,4 +1,5 @@
-import server/scenarios { TestClient, anonymous }
+import test_tabs { css }
+import server/scenarios { TestClient, anonymous, wait }
 import ./account { joined, signed_in }
 import ./answers
 import ./desk { accept_report, list_stamps, send_report }
@@ -179,4 +180,74 @@ fn send_messages(sender: TestClient, call: scenarios.Call, longest: Str) {
   }
 
   expect sender.post(call.path, call.body.replace("?", longest)).status() < 300
+}
+
+// ## Through the page
+
+test "a cataloger asks about one report in a line, once, and cancels the query" with test_tabs {
+  play(() => {
+    (edith, ann, bo) = open_bureau()
+    for collector in [ann, bo, edith] { _ = send_report(collector, specimen(paper: :laid)) }
+    tab = edith.open_tab("/desk/2")
+    expect not tab.is_visible("Query report 4")  // It's her own.
+    tab.click("Query report 3")
+    tab.click("Send query")
+    expect tab.is_visible("Write a message of up to 1,000 characters.")
+    tab.type("Message", "Is it mint?")
+    tab.set_network(each(:ok, :lost_reply(1)))
+    tab.click("Send query")
+    wait(45s)
+    expect tab.texts(css(".record b")) == ["edith asked"] and not tab.is_visible("Send query")
+    expect tab.is_visible("Query report 2") and not tab.is_visible("Query report 3")
+
+    tab.click("Cancel the query on report 3")
+    expect read_record(bo, 3) == ["edith asked: Is it mint?", "edith canceled"]
+    expect read_record(ann, 2) == [] and tab.is_visible("Query report 3")
+    ask_about(signed_in("admin"), 4, "Is it used?")
+    wait(20s)
+    expect tab.is_visible("Is it used?") and not tab.is_visible("Cancel the query on report 4")
+  })
+}
+
+test "a correction starts from its own report's features, and can change all five" with test_tabs {
+  play(() => {
+    (edith, ann, bo) = open_bureau()
+    _ = send_report(bo, specimen(design: "Mail Schooner", value: 250, paper: :laid, across: none))
+    _ = send_report(ann, specimen(design: "mail schooner", value: 250, paper: :laid, across: none))
+    tab = edith.open_tab("/desk/3")
+    tab.click("Query report 3")
+    tab.type("Message", "Look again")
+    tab.click("Propose a correction")
+    expect tab.value("Design") == "mail schooner" and tab.count(css(".change")) == 0
+    tab.click("Send query")
+    expect tab.is_visible("That correction would leave it the same stamp.")
+    tab.type("Face value", "5")
+    tab.click("Send query")
+    expect tab.is_visible("Give the corrected stamp's design and face value.")
+
+    tab.type("Design", "Fort Orrin")
+    tab.type("Face value", "5c")
+    for choice in ["Toned", "Star"] { tab.click(choice) }
+    tab.type("Along the top", "12½")
+    previewed = tab.texts(css(".change"))
+    tab.click("Send query")
+    expect previewed.size == 5 and tab.texts(css(".record .change")) == previewed
+    agree_to(ann, 3)
+    expect ann.send(Server.reports.one(3)).features
+      == specimen(design: "Fort Orrin", paper: :toned, watermark: :star, across: 25)
+  })
+}
+
+test "a correction that's been switched off isn't sent" with test_tabs {
+  play(() => {
+    (edith, ann, _) = open_bureau()
+    tab = edith.open_tab("/desk/{send_report(ann, specimen(paper: :laid))}")
+    for target in ["Query report 2", "Propose a correction", "Toned", "Propose a correction"] {
+      tab.click(target)
+    }
+
+    tab.type("Message", "Is it mint?")
+    tab.click("Send query")
+    expect read_record(ann, 2) == ["edith asked: Is it mint?"]
+  })
 }

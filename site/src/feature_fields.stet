@@ -1,10 +1,21 @@
-// The controls with which a collector describes a stamp.
+// The controls with which a stamp is described.
 import text_search
 import widgets/combobox
 import ../../share/face_value
-import ../../share/features { Paper, Watermark }
-import ../../share/perforation { Gauge, gauge_label, max_gauge, min_gauge }
+import ../../share/features { DesignName, Features, Paper, Watermark }
+import ../../share/perforation { Gauge, Perforation, gauge_label, max_gauge, min_gauge }
 import ./sketch
+
+// What's in the controls, or none while that's incomplete.
+pub fn described(design: Str, face: Str, paper: Paper, watermark: Watermark, across: Int, down: Int) -> Features? {
+  Features {
+    design: try DesignName.of(design.trim()),
+    value: try face_value.parse(face),
+    paper,
+    watermark,
+    perforation: Perforation { across: Gauge.of(across), down: Gauge.of(down) },
+  }
+}
 
 pub view DesignField(edit design: Text, listed: List<Text>) {
   live matching = listed.filter(name => text_search.contains(name, @design))

@@ -2,12 +2,11 @@
 import calls
 import icons { Icon }
 import ../../share/face_value
-import ../../share/features { DesignName, Features, Paper, Watermark }
-import ../../share/perforation { Gauge, Perforation }
+import ../../share/features { Features, Paper, Watermark }
 import ../../src/account
 import ../../src/comparing
 import ./comparison { ClosestEntries, VerdictCallout }
-import ./feature_fields { DesignField, PaperField, PerforationField, ValueField, WatermarkField }
+import ./feature_fields { DesignField, PaperField, PerforationField, ValueField, WatermarkField, described }
 import ./layout { Layout }
 import ./report_form { ReportForm }
 import ./sketch
@@ -23,13 +22,7 @@ view IdentifyScreen(
 ) at "/identify" in Layout {
   live designs = await Server.comparing.design_names()
   live profile = await Server.account.profile_if_signed_in()
-  live find: Features? = Features {
-    design: try DesignName.of(@design.trim()),
-    value: try face_value.parse(@face),
-    paper: @paper,
-    watermark: @watermark,
-    perforation: Perforation { across: Gauge.of(@across), down: Gauge.of(@down) },
-  }
+  live find = described(@design, @face, @paper, @watermark, @across, @down)
 
   <title>"Identify a stamp"</title>
   <header>

@@ -1,4 +1,4 @@
-// Where a cataloger looks at one find, and accepts it or declines its reports.
+// Where a cataloger looks at one find, and accepts it, or queries or declines its reports.
 import calls
 import locale
 import router
@@ -6,10 +6,12 @@ import widgets/dialog
 import widgets/toasts
 import ../../src/desk
 import ../../src/inbox { OpenCase }
+import ../../src/queries
 import ../../src/records { Record }
 import ../../src/reports { ShownReport }
 import ./comparison { ClosestEntries, VerdictCallout }
 import ./layout { Layout }
+import ./query_dialog { QueryDialog }
 import ./reason_dialog { ReasonDialog }
 import ./record_view { RecordView }
 import ./report_screens { Outcome }
@@ -94,6 +96,8 @@ view Evidence(open_case: OpenCase) {
 }
 
 view ReportInLine(report: ShownReport, record: Record, has_credit: Bool) {
+  live decision = calls.deciding_on(record.revision)
+  var is_querying = false
   var is_declining = false
 
   <li>
@@ -105,9 +109,23 @@ view ReportInLine(report: ShownReport, record: Record, has_credit: Bool) {
       <ScanViewer report={report}/>
       <RecordView record={record}/>
     </div>
-    <button class="small" aria-label="Decline report {report.id}" on.click={@is_declining = true}>
-      "Decline"
-    </button>
+    <div class="row">
+      if record.may_query and record.progress is :asked {
+        <button class="small" aria-label="Cancel the query on report {report.id}" on.click={await Server.queries.cancel(@decision.seen)}>
+          "Cancel query"
+        </button>
+      } else if record.may_query {
+        <button class="small" aria-label="Query report {report.id}" on.click={@is_querying = true}>
+          "Query"
+        </button>
+      }
+      <button class="small" aria-label="Decline report {report.id}" on.click={@is_declining = true}>
+        "Decline"
+      </button>
+    </div>
+    if @is_querying {
+      <QueryDialog report={report} revision={record.revision} on.close={@is_querying = false}/>
+    }
     if @is_declining {
       // allow(unchecked-edit): the reason starts blank, and replaces nothing.
       <ReasonDialog
