@@ -1,6 +1,7 @@
 // Which open corrections keep a find from being accepted.
 import tasks
-import server/scenarios { TestClient }
+import test_tabs { css }
+import server/scenarios { TestClient, wait }
 import ./account { joined, signed_in }
 import ./answers { credit_for, laid, query_the_slip, toned }
 import ./clearing { clearing_up, set_disabled }
@@ -126,5 +127,44 @@ test "of two queries and an acceptance at once, no correction is passed over" {
       expect worked.count(it => it) == 1
       expect read_record(ann, 2).size == if worked[2] { 0 } else { 1 }
     })
+  })
+}
+
+test "both finds' screens link to the report that they're waiting for" with test_tabs {
+  play(() => {
+    (edith, ann, _) = query_the_slip()
+    (id, button) = each((2, "Accept as No. 2"), (3, "Accept as No. 1a"))
+    tab = edith.open_tab("/desk/{id}")
+    expect tab.is_disabled(button)
+      and tab.texts(css(".hold"))
+        == ["This find can't be accepted until the correction of report 2 is answered or canceled."]
+    tab.click("report 2")
+    expect tab.address() == "/desk/2"
+
+    agree_to(ann, 2)
+    wait(20s)
+    expect tab.count(css(".hold")) == 0
+    tab.visit("/desk/3")
+    expect tab.texts(css(".line strong")) == ["ann", "bo"]
+    for target in ["Accept as No. 1a", "Publish"] { tab.click(target) }
+    expect look_up("1a").stamp.finder == "ann"
+  })
+}
+
+test "a stamp that's corrected while the cataloger confirms isn't published unseen" with test_tabs {
+  play(() => {
+    (edith, ann, _) = open_bureau()
+    id = send_report(ann, specimen(design: "Schooner", value: 10))
+    tab = signed_in("admin").open_tab("/desk/{id}")
+    tab.click("Accept as No. 2")
+    propose_correction(edith, id, specimen(design: "Schooner", value: 20))
+    agree_to(ann, id)
+    wait(each(0s, 20s))
+    tab.click("Publish")
+    expect tab.has_text(css("body"), "changed since") and (look_up("2") fails _)
+
+    expect tab.texts(css("h1")) == ["20c Schooner"]
+    for target in ["Accept as No. 2", "Publish"] { tab.click(target) }
+    expect look_up("2").stamp.features.title() == "20c Schooner"
   })
 }

@@ -30,7 +30,7 @@ view ReviewScreen(id: Int) at "/desk/{id}" in Layout {
       <p>"Report {id}, from {@review.report.collector}"</p>
     </hgroup>
     <a class="button ghost" href="/desk">"Back to the desk"</a>
-    if @review.open_case is some(open_case) { <AcceptButton proposal={open_case.proposal}/> }
+    if @review.open_case is some(open_case) { <AcceptButton proposal={open_case.proposal} is_held={not open_case.holding_ids.is_empty()}/> }
   </header>
   <div class="specimen">
     <div class="stack">
@@ -51,7 +51,7 @@ view ReviewScreen(id: Int) at "/desk/{id}" in Layout {
   </div>
 }
 
-view AcceptButton(proposal: desk.Proposal) {
+view AcceptButton(proposal: desk.Proposal, is_held: Bool) {
   live decision = calls.deciding_on(proposal)
   live label = proposal.verdict.number.label()
 
@@ -66,13 +66,22 @@ view AcceptButton(proposal: desk.Proposal) {
     router.push("/desk")
   }
 
-  <button class="primary" on.click={await accept()}>"Accept as No. {@label}"</button>
+  <button class="primary" disabled={is_held} on.click={await accept()}>"Accept as No. {@label}"</button>
 }
 
 view Evidence(open_case: OpenCase) {
   live similar = open_case.comparison.similar_designs
 
   <div class="stack roomy">
+    for id in open_case.holding_ids {
+      <p class="alert warning hold">
+        <span>
+          "This find can't be accepted until the correction of "
+          <a href="/desk/{id}">"report {id}"</a>
+          " is answered or canceled."
+        </span>
+      </p>
+    }
     <VerdictCallout verdict={open_case.proposal.verdict}/>
     if not @similar.is_empty() {
       <p class="alert warning">
