@@ -190,7 +190,7 @@ test "a collector sees what would change and the verdict, and agrees or says no 
     tab = ann.open_tab("/reports/2")
     expect tab.texts(css(".change")) == ["Design: from Frigatbird to Frigatebird"]
     expect tab.texts(css(".callout h2"))
-      == ["Waiting for the cataloger", "A new variety", "A new stamp"]
+      == ["Waiting for your answer", "A new variety", "A new stamp"]
     expect tab.has_text(css("form .callout"), "it would be No. 1a.")
 
     (button, message, turn) = each(

@@ -13,7 +13,6 @@ import ./queries {
   agree_to, ask_about, cancel_query, open_bureau, propose_correction, read_record, say_no_to,
   seen_by,
 }
-import ./records
 import ./reports
 import ./specimens { specimen }
 

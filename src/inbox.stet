@@ -10,13 +10,14 @@ import ./identity { IndexKey }
 import ./numbering
 import ./numbering { Verdict }
 import ./records
-import ./records { Record }
+import ./records { Progress, Record }
 import ./reports
 import ./reports { ShownReport }
 import ./state { State }
 
-// A stamp that's waiting for a decision, however many people have reported it.
-pub data Find { first: ShownReport, report_count: Int, verdict: Verdict }
+// A stamp that's waiting for a decision, however many people have reported it. It's asked if any of
+// its reports is, or else answered if any is.
+pub data Find { first: ShownReport, report_count: Int, verdict: Verdict, progress: Progress }
 
 pub Find is fields.Fields
 
@@ -28,11 +29,18 @@ export query finds(staff: Staff, db: State) -> List<Find> {
     fingerprint = access.report(db, user, id).fingerprint
     if edit waiting.get(fingerprint.index_key()) is some(find) {
       find.report_count += 1
+      progress = records.progress(db, user, id)
+      if progress is :asked or find.progress is :quiet { find.progress = progress }
       continue
     }
 
     (first, verdict) = (reports.shown(db, user, id), numbering.judge(db, fingerprint))
-    waiting[fingerprint.index_key()] = Find { first, report_count: 1, verdict }
+    waiting[fingerprint.index_key()] = Find {
+      progress: first.progress,
+      first,
+      report_count: 1,
+      verdict,
+    }
   }
 
   waiting.values()
@@ -47,7 +55,12 @@ fn Dossier.new(db: State, user: User, id: Int) -> Dossier {
 // `line` has every report of this stamp that's waiting, with the earliest first. The
 // comparison's `find` is spelled as it would be published. It can't be accepted until the
 // corrections of the reports in `holding_ids` are closed.
-pub data OpenCase { proposal: Proposal, line: List<Dossier>, comparison: Comparison, holding_ids: List<Int> }
+pub data OpenCase {
+  proposal: Proposal,
+  line: List<Dossier>,
+  comparison: Comparison,
+  holding_ids: List<Int>,
+}
 
 // `open_case` is none once the report has been decided or taken back.
 pub data Review { report: ShownReport, record: Record, open_case: OpenCase? }

@@ -1,11 +1,15 @@
-import test_tabs { css }
+import test_tabs { BrowserTab, css }
 import server/scenarios { wait }
-import ./account { signed_in }
-import ./answers { query_the_slip }
-import ./desk { accept_report }
+import ./account { joined, signed_in }
+import ./answers { laid, query_the_slip, toned }
+import ./desk { accept_report, send_report }
 import ./main { play }
-import ./queries { answer_with, ask_about, cancel_query, propose_correction, say_no_to, seen_by }
+import ./queries {
+  agree_to, answer_with, open_bureau, ask_about, cancel_query, propose_correction, say_no_to,
+  seen_by,
+}
 import ./specimens { specimen }
+import ./reports
 
 with scenarios
 
@@ -57,4 +61,66 @@ test "both screens show a report as first sent and each turn in order, even once
 
     expect bo.open_tab("/reports/2").is_visible("There's no such report.")
   })
+}
+
+test "a collector is shown which reports need an answer, and how many" with test_tabs {
+  play(() => {
+    (edith, ann, bo) = open_bureau()
+    for value in 10..15 { _ = send_report(ann, specimen(value: value)) }
+    tab = ann.open_tab("/reports")
+    expect tab.count(css("nav .badge")) == 0
+
+    for id in 2..=5 { ask_about(edith, id, "Is it mint?") }
+    propose_correction(edith, 6, laid)
+    ask_about(edith, send_report(bo, toned), "Is it mint?")
+    answer_with(ann, 3, "Yes")
+    cancel_query(edith, 4)
+    _ = accept_report(edith, 5)
+    wait(20s)
+    expect tab.texts(css("td .badge"))
+      == ["Needs your answer", "Accepted as No. 2", "Waiting", "Waiting", "Needs your answer"]
+    expect tab.texts(css("nav .badge")) == ["2 to answer"]
+
+    for target in ["14c Frigatebird", "Agree"] { tab.click(target) }
+    expect tab.texts(css("nav .badge")) == ["1 to answer"]
+    expect edith.open_tab("/").count(css("nav .badge")) == 0
+  })
+}
+
+test "the desk marks a find as asked, or else as answered, by any of its reports" with test_tabs {
+  play(() => {
+    ((edith, ann, bo), cy) = (open_bureau(), joined("cy"))
+    for collector in [ann, bo, cy] { _ = send_report(collector, laid) }
+    ((first, first_id), (second, second_id)) = each(((ann, 2), (bo, 3)), ((bo, 3), (ann, 2)))
+    tab = edith.open_tab("/desk")
+    expect marks(tab) == []
+    ask_about(edith, first_id, "Is it mint?")
+    expect marks(tab) == ["Asked"]
+    answer_with(first, first_id, "Yes")
+    expect marks(tab) == ["Answered"]
+    propose_correction(edith, second_id, toned)
+    expect marks(tab) == ["Asked"]
+    say_no_to(second, second_id)
+    ask_about(edith, first_id, "Never hinged?")
+    cancel_query(edith, first_id)
+    expect marks(tab) == ["Answered"]
+    second.send(Server.reports.take_back(second_id))
+    expect marks(tab) == []
+  })
+}
+
+test "a corrected report joins the find that it now matches, which is marked as answered"
+    with test_tabs {
+  play(() => {
+    (edith, ann, _) = query_the_slip()
+    tab = edith.open_tab("/desk")
+    expect marks(tab) == ["Asked"] and tab.is_visible("2 finds waiting, from 2 reports")
+    agree_to(ann, 2)
+    expect marks(tab) == ["Answered"] and tab.is_visible("1 find waiting, from 2 reports")
+  })
+}
+
+fn marks(desk: BrowserTab) -> List<Text> {
+  wait(20s)
+  desk.texts(css("td .badge + .badge"))
 }

@@ -11,6 +11,8 @@ import ./history
 import ./identity
 import ./identity { Fingerprint }
 import ./numbering
+import ./records
+import ./records { Progress }
 import ./rules { max_unreviewed_per_day }
 import ./sound { is_sound, saved_remarks }
 import ./state { Note, Remarks, Report, State, Status }
@@ -27,6 +29,7 @@ pub data ShownReport {
   features: Features,
   sent: Moment,
   status: Status,
+  progress: Progress,
   note: Text,
   scan_id: Text?,
   reply: Text,
@@ -49,6 +52,7 @@ pub fn shown(db: State, user: User, id: Int) -> ShownReport {
     features: report.features(),
     sent: report.sent,
     status: report.status,
+    progress: records.progress(db, user, id),
     note: remarks.note,
     scan_id: remarks.scan?.id,
     reply: remarks.reply else "",
@@ -74,6 +78,10 @@ export query one(user: User, db: State, id: Int) -> ShownReport {
 // The newest comes first.
 export query mine(user: User, db: State) -> List<ShownReport> {
   access.own_report_ids(db, user).reversed().map(id => shown(db, user, id))
+}
+
+export query count_to_answer(user: User, db: State) -> Int {
+  access.waiting_ids_of(db, user, user.id).count(id => records.progress(db, user, id) is :asked)
 }
 
 // Returns the report's id, which is its place in line for the credit.

@@ -20,7 +20,9 @@ pub view AnswerForm(record: Record) {
   if record.if_agreed is some(verdict) {
     <form class="card" on.submit={await decide(form)}>
       <h2>"If you agree"</h2>
-      <p class="muted">"Your report gets the features marked above, and keeps its place in line."</p>
+      <p class="muted">
+        "Your report gets the features marked above, and keeps its place in line."
+      </p>
       <VerdictCallout verdict={verdict}/>
       <label>"A message (optional)" <textarea name="message" rows="2"></textarea></label>
       <div class="row">

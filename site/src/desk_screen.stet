@@ -35,7 +35,14 @@ view DeskScreen() at "/desk" in Layout {
 view Cell(find: Find, field: Text) {
   match field {
     "stamp" => <StampLine features={find.first.features} href="/desk/{find.first.id}"/>
-    "standing" => <VerdictBadge verdict={find.verdict}/>
+    "standing" => <span class="row">
+      <VerdictBadge verdict={find.verdict}/>
+      match find.progress {
+        :asked => <span class="badge warning">"Asked"</span>
+        :answered => <span class="badge primary">"Answered"</span>
+        :quiet => {}
+      }
+    </span>
     "collector" => <span>
       {find.first.collector}
       if find.report_count > 1 {

@@ -7,7 +7,14 @@ import ../../share/perforation { Gauge, Perforation, gauge_label, max_gauge, min
 import ./sketch
 
 // What's in the controls, or none while that's incomplete.
-pub fn described(design: Str, face: Str, paper: Paper, watermark: Watermark, across: Int, down: Int) -> Features? {
+pub fn described(
+  design: Str,
+  face: Str,
+  paper: Paper,
+  watermark: Watermark,
+  across: Int,
+  down: Int,
+) -> Features? {
   Features {
     design: try DesignName.of(design.trim()),
     value: try face_value.parse(face),

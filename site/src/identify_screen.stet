@@ -6,7 +6,9 @@ import ../../share/features { Features, Paper, Watermark }
 import ../../src/account
 import ../../src/comparing
 import ./comparison { ClosestEntries, VerdictCallout }
-import ./feature_fields { DesignField, PaperField, PerforationField, ValueField, WatermarkField, described }
+import ./feature_fields {
+  DesignField, PaperField, PerforationField, ValueField, WatermarkField, described,
+}
 import ./layout { Layout }
 import ./report_form { ReportForm }
 import ./sketch

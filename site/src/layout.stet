@@ -5,6 +5,7 @@ import router
 import widgets/dialog
 import widgets/toasts
 import ../../src/account { Profile }
+import ../../src/reports
 import ./sign_in { SignInAgain, SignInButton }
 
 // Goes around every screen.
@@ -37,7 +38,7 @@ view Header(profile: Profile?) {
       <NavLink section="bulletin" icon={icons.newspaper}>"Bulletin"</NavLink>
       <NavLink section="identify" icon={icons.scan_search}>"Identify"</NavLink>
       if profile is not none {
-        <NavLink section="reports" icon={icons.mail}>"My reports"</NavLink>
+        <NavLink section="reports" icon={icons.mail}>"My reports" <CountToAnswer/></NavLink>
       }
       if profile?.is_cataloger == true {
         <NavLink section="desk" icon={icons.inbox}>"Desk"</NavLink>
@@ -54,6 +55,14 @@ view Header(profile: Profile?) {
       }
     </div>
   </header>
+}
+
+view CountToAnswer() {
+  live count = Server.reports.count_to_answer()
+
+  if @count is some(count) and count > 0 {
+    <span class="badge primary">"{count}" <span class="sr-only">" to answer"</span></span>
+  }
 }
 
 view NavLink(section: Str, icon: icons.Drawing, children: view()) {

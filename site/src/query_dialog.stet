@@ -22,8 +22,11 @@ pub view QueryDialog(report: ShownReport, revision: Revision, on.close) {
   var watermark = report.features.watermark
   var across = report.features.perforation.gauges().0
   var down = report.features.perforation.gauges().1
-  live corrected =
-    if @is_correcting { described(@design, @face, @paper, @watermark, @across, @down) } else { none }
+  live corrected = if @is_correcting {
+    described(@design, @face, @paper, @watermark, @across, @down)
+  } else {
+    none
+  }
 
   fn send(message: Message) {
     if @is_correcting and @corrected is none {
@@ -37,7 +40,9 @@ pub view QueryDialog(report: ShownReport, revision: Revision, on.close) {
   <dialog.Dialog aria-label="A query about report {report.id}" on.close={on.close()}>
     <form on.submit={await send(form)}>
       <h2>"Query {report.collector}'s report"</h2>
-      <p class="muted">"They'll be mailed a link to it. Only they and the catalogers can read this."</p>
+      <p class="muted">
+        "They'll be mailed a link to it. Only they and the catalogers can read this."
+      </p>
       <div><label>"Message" <textarea name="message" rows="3" autofocus></textarea></label></div>
       <label><input type="checkbox" checked={edit @is_correcting}/> "Propose a correction"</label>
       if @is_correcting {

@@ -6,7 +6,6 @@ import ../../src/account
 import ../../src/comparing
 import ../../src/records
 import ../../src/reports { ShownReport }
-import ../../src/state { Status }
 import ./answer_form { AnswerForm }
 import ./comparison { ClosestEntries, VerdictCallout }
 import ./identify_screen { identify_link }
@@ -35,15 +34,16 @@ view MyReports() at "/reports" in Layout {
       match field {
         "stamp" => <StampLine features={report.features} href="/reports/{report.id}"/>
         "sent" => "{locale.date_time(report.sent)}"
-        else => <StatusBadge status={report.status}/>
+        else => <StatusBadge report={report}/>
       }
     }
   </data_table.Table>
   <data_table.Footer table={@table}/>
 }
 
-view StatusBadge(status: Status) {
-  match status {
+view StatusBadge(report: ShownReport) {
+  match report.status {
+    :waiting if report.progress is :asked => <span class="badge primary">"Needs your answer"</span>
     :waiting => <span class="badge warning">"Waiting"</span>
     :accepted(number) => <span class="badge success">"Accepted as No. {number.label()}"</span>
     :declined => <span class="badge danger">"Declined"</span>
@@ -108,6 +108,7 @@ pub view Outcome(report: ShownReport) {
     class.is-accepted={report.status is :accepted(_)}
   >
     match report.status {
+      :waiting if report.progress is :asked => <h2>"Waiting for your answer"</h2>
       :waiting => <h2>"Waiting for the cataloger"</h2>
       :accepted(number) => <h2>"Accepted as " <NumberLink number={number}/></h2>
       :declined => <h2>"Declined"</h2>

@@ -30,7 +30,9 @@ view ReviewScreen(id: Int) at "/desk/{id}" in Layout {
       <p>"Report {id}, from {@review.report.collector}"</p>
     </hgroup>
     <a class="button ghost" href="/desk">"Back to the desk"</a>
-    if @review.open_case is some(open_case) { <AcceptButton proposal={open_case.proposal} is_held={not open_case.holding_ids.is_empty()}/> }
+    if @review.open_case is some(open_case) {
+      <AcceptButton proposal={open_case.proposal} is_held={not open_case.holding_ids.is_empty()}/>
+    }
   </header>
   <div class="specimen">
     <div class="stack">
@@ -66,7 +68,9 @@ view AcceptButton(proposal: desk.Proposal, is_held: Bool) {
     router.push("/desk")
   }
 
-  <button class="primary" disabled={is_held} on.click={await accept()}>"Accept as No. {@label}"</button>
+  <button class="primary" disabled={is_held} on.click={await accept()}>
+    "Accept as No. {@label}"
+  </button>
 }
 
 view Evidence(open_case: OpenCase) {
@@ -120,7 +124,11 @@ view ReportInLine(report: ShownReport, record: Record, has_credit: Bool) {
     </div>
     <div class="row">
       if record.may_query and record.progress is :asked {
-        <button class="small" aria-label="Cancel the query on report {report.id}" on.click={await Server.queries.cancel(@decision.seen)}>
+        <button
+          class="small"
+          aria-label="Cancel the query on report {report.id}"
+          on.click={await Server.queries.cancel(@decision.seen)}
+        >
           "Cancel query"
         </button>
       } else if record.may_query {
