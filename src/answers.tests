@@ -264,3 +264,16 @@ test "a collector is told that the corrected stamp has been listed, and can stil
     expect tab.texts(css(".record b")) == ["edith proposed a correction", "ann said no"]
   })
 }
+
+test "a report that restores an entry isn't told that a later report came first" with test_tabs {
+  play(() => {
+    (edith, ann, bo) = open_bureau()
+    _ = send_report(ann, toned)
+    withdraw_entry(edith, accept_report(edith, send_report(bo, laid)))
+    propose_correction(edith, 2, laid)
+    agree_to(ann, 2)
+    _ = accept_report(edith, 2)
+    expect ann.open_tab("/reports/2").texts(css(".outcome p"))
+      == ["The entry already credited bo, and credit never moves."]
+  })
+}

@@ -20,8 +20,14 @@ import ./state { Note, Remarks, Report, State, Status }
 // Anyone can join, so this keeps one account from burying the cataloger's desk.
 const max_waiting = 50
 
-// Who is credited by the entry that a report was accepted as.
-pub data Credit { finder: Text, is_for_this_report: Bool, is_withdrawn: Bool }
+// Who is credited by the entry that a report was accepted as. That can be for a later report,
+// if this one was corrected to a withdrawn stamp.
+pub data Credit {
+  finder: Text,
+  is_for_this_report: Bool,
+  is_for_later_report: Bool,
+  is_withdrawn: Bool,
+}
 
 pub data ShownReport {
   key id: Int,
@@ -66,6 +72,7 @@ fn credit(db: State, report_id: Int, status: Status) -> Credit? {
   Credit {
     finder: access.finder_name(db, entry),
     is_for_this_report: entry.report_id == report_id,
+    is_for_later_report: entry.report_id > report_id,
     is_withdrawn: history.withdrawal(db, number) is not none,
   }
 }

@@ -119,6 +119,8 @@ pub view Outcome(report: ShownReport) {
       <p>
         if credit.is_for_this_report {
           "This was the first report, so it has the credit."
+        } else if credit.is_for_later_report {
+          "The entry already credited {credit.finder}, and credit never moves."
         } else {
           "The credit goes to an earlier report, by {credit.finder}."
         }
