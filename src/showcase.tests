@@ -4,6 +4,7 @@ import ./account { joined }
 import ./corrections
 import ./desk { accept_report, send_report }
 import ./people { invited }
+import ./queries { answer_with, ask_about, seen_by }
 import ./reports
 import ./specimens { specimen }
 
@@ -40,4 +41,17 @@ pub fn fill_catalog() {
   _ = send_report(collectors[2], specimen(design: "Queen Conch", value: 30))
   slip = send_report(collectors[0], specimen(design: "Frigatebrid"))
   edith.send(Server.desk.decline(slip, "This is No. 3, with a slip in the design's name."))
+
+  ask_about(edith, 14, "Which way do the lines in the paper run?")
+  answer_with(collectors[0], 14, "From top to bottom. They're clearest in the margin.")
+  misread = "The scan shows an anchor, and I make the top 12½. Would you measure it again?"
+  corrected = specimen(
+    design: "Green Turtle",
+    value: 15,
+    paper: :laid,
+    watermark: :anchor,
+    across: 25,
+    down: 25,
+  )
+  edith.send(Server.queries.ask(seen_by(edith, 14), corrected, misread))
 }

@@ -18,6 +18,7 @@ pub view AnswerForm(record: Record) {
   }
 
   if record.if_agreed is some(verdict) {
+    // allow(unchecked-edit): the message starts blank, and replaces nothing.
     <form class="card" on.submit={await decide(form)}>
       <h2>"If you agree"</h2>
       <p class="muted">

@@ -61,7 +61,7 @@ view CountToAnswer() {
   live count = Server.reports.count_to_answer()
 
   if @count is some(count) and count > 0 {
-    <span class="badge primary">"{count}" <span class="sr-only">" to answer"</span></span>
+    <span class="badge">"{count}" <span class="sr-only">" to answer"</span></span>
   }
 }
 

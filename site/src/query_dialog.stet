@@ -38,6 +38,7 @@ pub view QueryDialog(report: ShownReport, revision: Revision, on.close) {
   }
 
   <dialog.Dialog aria-label="A query about report {report.id}" on.close={on.close()}>
+    // allow(unchecked-edit): a query replaces nothing, and is refused if the record has changed.
     <form on.submit={await send(form)}>
       <h2>"Query {report.collector}'s report"</h2>
       <p class="muted">

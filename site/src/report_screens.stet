@@ -84,6 +84,7 @@ view ReportScreen(id: Int) at "/reports/{id}" in Layout {
         <div><h2>"Your note"</h2><p class="written">{@report.note}</p></div>
       }
       <OwnScan report={@report}/>
+      if @record.if_agreed is not none { <h2>"As it stands"</h2> }
       if @report.status is :waiting { <Prospects report={@report}/> }
     </div>
   </div>

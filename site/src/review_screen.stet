@@ -78,13 +78,13 @@ view Evidence(open_case: OpenCase) {
 
   <div class="stack roomy">
     for id in open_case.holding_ids {
-      <p class="alert warning hold">
+      <div class="alert warning hold">
         <span>
           "This find can't be accepted until the correction of "
           <a href="/desk/{id}">"report {id}"</a>
           " is answered or canceled."
         </span>
-      </p>
+      </div>
     }
     <VerdictCallout verdict={open_case.proposal.verdict}/>
     if not @similar.is_empty() {
@@ -121,24 +121,32 @@ view ReportInLine(report: ShownReport, record: Record, has_credit: Bool) {
       if not report.note.is_blank() { <p class="written">{report.note}</p> }
       <ScanViewer report={report}/>
       <RecordView record={record}/>
-    </div>
-    <div class="row">
-      if record.may_query and record.progress is :asked {
+      <div class="row tools">
+        if record.may_query and record.progress is :asked {
+          <button
+            class="small"
+            aria-label="Cancel the query on report {report.id}"
+            on.click={await Server.queries.cancel(@decision.seen)}
+          >
+            "Cancel query"
+          </button>
+        } else if record.may_query {
+          <button
+            class="small"
+            aria-label="Query report {report.id}"
+            on.click={@is_querying = true}
+          >
+            "Query"
+          </button>
+        }
         <button
           class="small"
-          aria-label="Cancel the query on report {report.id}"
-          on.click={await Server.queries.cancel(@decision.seen)}
+          aria-label="Decline report {report.id}"
+          on.click={@is_declining = true}
         >
-          "Cancel query"
+          "Decline"
         </button>
-      } else if record.may_query {
-        <button class="small" aria-label="Query report {report.id}" on.click={@is_querying = true}>
-          "Query"
-        </button>
-      }
-      <button class="small" aria-label="Decline report {report.id}" on.click={@is_declining = true}>
-        "Decline"
-      </button>
+      </div>
     </div>
     if @is_querying {
       <QueryDialog report={report} revision={record.revision} on.close={@is_querying = false}/>

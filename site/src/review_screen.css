@@ -1,0 +1,1 @@
+.tools { margin-top: 0.6rem }
