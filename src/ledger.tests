@@ -11,12 +11,17 @@ import ./clearing { clearing_up, set_disabled }
 import ./comparing
 import ./corrections { look_up, restore_entry, withdraw_entry }
 import ./desk { accept_report }
+import ./inbox
 import ./main { play }
 import ./people { id_of, naming, releasing, renaming }
+import ./queries {
+  agree_to, answer_with, ask_about, cancel_query, propose_correction, read_record, say_no_to,
+}
 import ./reports { ShownReport }
 import ./scans { attach_scan }
 import ./specimens { specimen }
 import ./state { Event, Note, Reason, Status, UserName }
+import ./records
 
 // There are few stamps and collectors, so that histories are full of clashes.
 type Pick = Int where 0 <= it <= 2
@@ -37,8 +42,14 @@ type Action = nothing | accept | decline | take_back | withdraw | restore | remo
 // It may then do one of these to a collector's account.
 type Measure = rename | set_name | release_name | clear_up
 
+// Before its action, someone may take a turn on a report. `issue` and `variety` are for proposing.
+type Verb = ask | propose | cancel | answer | agree | say_no
+
+data Move { verb: Verb, target: u8, issue: Pick = 0, variety: Pick = 0 }
+
 data Step {
   slip: Slip,
+  moves: (Move?, Move?) = (none, none),
   action: Action,
   target: u8,
   see: u8? = none,
@@ -49,7 +60,20 @@ data Step {
 const names: List<Text> = ["ann", "bo", "cy"]
 
 // All that's kept about a report. `fate` says what has become of it.
-data Card { slip: Slip, note: Text, has_scan: Bool, fate: Text = "waiting", reply: Text = "" }
+data Card {
+  slip: Slip,
+  first_slip: Slip,
+  note: Text,
+  has_scan: Bool,
+  fate: Text = "waiting",
+  reply: Text = "",
+  query: LatestQuery = :nothing,
+  record: List<Text> = [],
+}
+
+type LatestQuery = nothing | question | correction(Slip) | answered
+
+fn Card.is_asked(self) -> Bool { @fate == "waiting" and @query is :question | :correction(_) }
 
 // `cards` goes by each report's id.
 type Ledger {
@@ -87,6 +111,18 @@ fn Ledger.verdict(self, slip: Slip) -> Text {
   }
 
   "{standing} {line.label()}"
+}
+
+// The reports that would leave this stamp's line, or come to head it, if their collectors agreed.
+fn Ledger.awaited(self, slip: Slip) -> List<Int> {
+  var ids = List<Int>()
+  for (id, now) in @waiting {
+    :correction(corrected) = @cards[id].query else continue
+    line = @waiting.filter(it => is_same_stamp(if it.0 == id { corrected } else { it.1 }, slip))
+    if is_same_stamp(now, slip) or line.first()?.0 == id { ids.push(id) }
+  }
+
+  ids
 }
 
 // Lists or restores this stamp, which answers everyone who has reported it.
@@ -151,10 +187,60 @@ fn report(edit ledger: Ledger, collector: TestClient, step: Step) {
     id = collector.send(sending)
     if step.has_scan { attach_scan(collector, id) }
     ledger.waiting.push((id, slip))
-    ledger.cards[id] = Card { slip, note, has_scan: step.has_scan }
+    ledger.cards[id] = Card { slip, first_slip: slip, note, has_scan: step.has_scan }
   } else {
     expect collector.send(sending) fails e and e.message.contains("already")
   }
+}
+
+// A move goes to a report that it might work on, if there's one.
+fn take_turn(edit ledger: Ledger, cataloger: TestClient, collectors: [TestClient], move: Move) {
+  is_query = move.verb is :ask | :propose
+  likely =
+    ledger.cards.filter((_, it) => if is_query { it.fate == "waiting" } else { it.is_asked() })
+  ids = if likely.is_empty() { ledger.cards.keys() } else { likely.keys() }
+  id = ids[Int(move.target) % ids.size]
+  var card = copy ledger.cards[id]
+  collector = collectors[card.slip.collector]
+  proposed = Slip { ..card.slip, issue: move.issue, variety: move.variety }
+  is_allowed = card.fate == "waiting" and match move.verb {
+    :ask => not card.is_asked()
+    :propose => not card.is_asked() and proposed != card.slip and ledger.takes(proposed)
+    :cancel => card.is_asked()
+    :answer => card.query is :question
+    :agree => card.query is :correction(corrected) and ledger.takes(corrected)
+    :say_no => card.query is :correction(_)
+  }
+
+  is_refused = match move.verb {
+    :ask => ask_about(cataloger, id, "Well?") fails _
+    :propose => propose_correction(cataloger, id, described(proposed)) fails _
+    :cancel => cancel_query(cataloger, id) fails _
+    :answer => answer_with(collector, id, "Yes") fails _
+    :agree => agree_to(collector, id) fails _
+    :say_no => say_no_to(collector, id) fails _
+  }
+
+  expect is_refused != is_allowed
+  if is_refused { return }
+
+  if move.verb is :agree and card.query is :correction(corrected) { card.slip = corrected }
+  (query, written): (LatestQuery, Text) = match move.verb {
+    :ask => (:question, "asked: Well?")
+    :propose => (:correction(proposed), "proposed: Look again")
+    :cancel => (:nothing, "canceled")
+    :answer => (:answered, "answered: Yes")
+    :agree => (:answered, "agreed: -")
+    :say_no => (:answered, "said no: -")
+  }
+
+  card.query = query
+  card.record.push(written)
+  for edit waiting in ledger.waiting {
+    if waiting.0 == id { waiting.1 = card.slip }
+  }
+
+  ledger.cards[id] = card
 }
 
 fn decide(edit ledger: Ledger, cataloger: TestClient, collectors: [TestClient], step: Step) {
@@ -162,6 +248,13 @@ fn decide(edit ledger: Ledger, cataloger: TestClient, collectors: [TestClient], 
   (id, slip) = copy ledger.waiting[Int(step.target) % ledger.waiting.size]
   match step.action {
     :accept => {
+      awaited = ledger.awaited(slip)
+      expect cataloger.send(Server.inbox.review(id)).open_case?.holding_ids.sorted() == awaited
+      if not awaited.is_empty() {
+        expect accept_report(cataloger, id) fails e and e.message.contains("correction of report")
+        return
+      }
+
       expect accept_report(cataloger, id) == ledger.line_for(slip).label()
       ledger.admit(slip)
     }
@@ -278,6 +371,7 @@ fn expect_agreement(ledger: Ledger, cataloger: TestClient, collectors: [TestClie
   sent = collectors.flat_map(collector => collector.send(Server.reports.mine()))
   expect sent.map(it => it.id).sorted() == ledger.cards.keys()
   for shown in sent { expect_card(ledger, shown) }
+  expect_queries(ledger, cataloger, collectors)
 
   expect_top_finders(ledger, cataloger.send(Server.bulletin.top_finders()))
 }
@@ -286,9 +380,44 @@ fn expect_card(ledger: Ledger, shown: ShownReport) {
   card = ledger.cards[shown.id]
   expect (fate(shown.status), shown.note, shown.reply) == (card.fate, card.note, card.reply)
   expect (shown.scan_id is not none) == card.has_scan
+  expect shown.features == described(card.slip) and (shown.progress is :asked) == card.is_asked()
   if shown.credit is some(credit) {
     expect credit.finder == ledger.shown_names[ledger.line_for(card.slip).slip.collector]
   }
+}
+
+fn expect_queries(ledger: Ledger, cataloger: TestClient, collectors: [TestClient]) {
+  for id, card in ledger.cards {
+    collector = collectors[card.slip.collector]
+    expect collector.send(Server.records.of(id)).first_sent == described(card.first_slip)
+    expect read_record(collector, id) == card.record.map(written => {
+      is_answer = ["answered", "agreed", "said no"].any(verb => written.starts_with(verb))
+      "{if is_answer { ledger.shown_names[card.slip.collector] } else { "The Bureau" }} {written}"
+    })
+  }
+
+  for who, collector in collectors {
+    expect collector.send(Server.reports.count_to_answer())
+      == ledger.cards.values().count(card => card.slip.collector == who and card.is_asked())
+  }
+
+  var finds = List<(Int, Int, Text)>()
+  for (id, slip) in ledger.waiting {
+    line = ledger.waiting.filter(it => is_same_stamp(it.1, slip))
+    cards = line.map(it => copy ledger.cards[it.0])
+    mark = if cards.any(card => card.is_asked()) {
+      "asked"
+    } else if cards.any(card => card.query is :answered) {
+      "answered"
+    } else {
+      "quiet"
+    }
+
+    if line[0].0 == id { finds.push((id, line.size, mark)) }
+  }
+
+  on_desk = cataloger.send(Server.inbox.finds())
+  expect on_desk.map(it => (it.first.id, it.report_count, Text(it.progress.name))) == finds
 }
 
 // Nothing says which of two equal finders comes first.
@@ -309,6 +438,10 @@ fn run_history(steps: [Step]) {
     var collectors = names.map(name => joined(name)), ledger = Ledger {}
     for i, step in steps {
       report(edit ledger, collectors[step.slip.collector], step)
+      for move in [step.moves.0, step.moves.1] {
+        take_turn(edit ledger, cataloger, collectors, move else continue)
+      }
+
       match step.action {
         :nothing => {}
         :accept | :decline | :take_back => decide(edit ledger, cataloger, collectors, step)
@@ -353,6 +486,21 @@ test "so they do after a history that starts with a withdrawn stamp being found 
     step(:nothing, variety, collector: 1),
     step(:nothing, 2, collector: 1),
     step(ending, variety, collector: 2),
+  ]
+  run_history(opening.list() + steps.list())
+}
+
+// Nor does it often have a correction open between two lines.
+test "so they do after a history that starts with a correction to another waiting stamp" (
+  steps: [Step; 6],
+) with scenarios {
+  set_time_limit(5m)
+  proposal = Move { verb: :propose, target: each(0, 2), variety: 1 }
+  reply = each<Move?>(none, Move { verb: :agree, target: 0 })
+  opening = [
+    step(:nothing, 0),
+    step(:nothing, 1, collector: 1),
+    Step { ..step(:accept, 0, collector: 2, target: 1), moves: (proposal, reply) },
   ]
   run_history(opening.list() + steps.list())
 }
