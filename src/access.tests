@@ -2,14 +2,14 @@ import calls { Seen }
 import server/access_test { Customer }
 import server/scenarios { TestClient, anonymous }
 import server/two_worlds
-import ../share/features { DesignName }
+import ../share/features { DesignName, Features }
 import ./account { joined, signed_in }
 import ./clearing { clearing_up, set_disabled }
 import ./corrections { withdraw_entry }
 import ./desk { accept_report, list_stamps, send_report }
 import ./main { play }
 import ./people { invited }
-import ./queries { agree_to, answer_with, ask_about, propose_correction, say_no_to }
+import ./queries { agree_to, answer_with, ask_about, propose_correction, say_no_to, seen_by }
 import ./records { Revision }
 import ./reports
 import ./scans { attach_scan, attaching }
@@ -154,6 +154,38 @@ test "others can't tell a report that was declined or taken back from one that's
       ann.post_call(Server.reports.take_back(id))
     })
 
+    for outsider in [bo, anonymous()] { pry(outsider) }
+  })
+}
+
+test "others can't tell that a report has been queried, even if that holds up their own"
+    with scenarios {
+  set_time_limit(5m)
+  corrected = each<Features?>(none, specimen())
+  two_worlds.run(play, worlds => {
+    (cat, ann, bo) = (signed_in("admin"), joined("ann"), invited("bo").0)
+    id = send_report(ann, specimen(paper: :laid))
+    asking = Server.queries.ask(seen_by(cat, id), corrected, "Is it the one in your safe?")
+    _ = worlds.secretly(owner: ann, outsiders: [bo, anonymous()], () => cat.post_call(asking))
+    for outsider in [bo, anonymous()] { pry(outsider) }
+  })
+}
+
+test "others can't tell what a corrected report was first sent as, even once it's accepted"
+    with scenarios {
+  set_time_limit(5m)
+  two_worlds.run(play, worlds => {
+    (cat, ann, bo) = (signed_in("admin"), joined("ann"), invited("bo").0)
+    _ = worlds.secretly_either(
+      owner: ann,
+      outsiders: [bo, anonymous()],
+      () => ann.post_call(Server.reports.send(specimen(design: "Frigatbird"), "")),
+      () => ann.post_call(Server.reports.send(specimen(value: 10, paper: :laid), "")),
+    )
+    _ = send_report(bo, specimen())
+    propose_correction(cat, 1, specimen())
+    agree_to(ann, 1)
+    meet(:accepted, ann, cat)
     for outsider in [bo, anonymous()] { pry(outsider) }
   })
 }
