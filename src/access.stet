@@ -7,6 +7,7 @@ import server/private_rows
 import ./account
 import ./identity { Fingerprint }
 import ./roles { Role }
+import ./sound { is_offered }
 import ./state { Entry, Remarks, Report, State, Turn }
 
 pub fn is_cataloger(user: User) -> Bool { user.role >= Role.cataloger.rank() }
@@ -77,9 +78,10 @@ pub fn may_query(user: User, saved: Report) -> Bool {
   is_cataloger(user) and saved.collector_id != user.id
 }
 
-pub fn report_to_query(db: State, user: User, id: Int) -> Report {
+// `tx` has the same user. The rule about turns goes by that, so its proof needs the second test.
+pub fn report_to_query(db: State, tx: Tx, user: User, id: Int) -> Report {
   saved = report(db, user, id)
-  if not may_query(user, saved) {
+  if not may_query(user, saved) or saved.collector_id == tx.user_id {
     fail calls.forbidden("Only another cataloger can send or cancel a query on your own report.")
   }
 
@@ -121,10 +123,29 @@ pub fn all_waiting_ids(db: State, _: Staff) -> List<Int> {
 
 // The reports that an open correction would make this stamp, with the earliest first.
 pub fn ids_proposed_as(db: State, _: Staff, find: Fingerprint) -> List<Int> {
+  claim every id: Int {
+    if is_offered(db, id, find) { result.has(id) }
+  }
+
   proposals = db.turns.all_with_key(it => it.proposed, find.index_key()).keys()
+  prove every id: Int {
+    if is_offered(db, id, find) {
+      db.turns.rows_with(it => it.proposed, find.index_key()).get((id, db.turns.count_under(id)))
+        is not none
+    }
+  }
+
+  prove every id: Int {
+    if is_offered(db, id, find) { proposals.has((id, db.turns.count_under(id))) }
+  }
+
   open = proposals.filter(((id, place)) => {
     place == db.turns.count_under(id) and db.reports.get(id)?.status is some(:waiting)
   })
+
+  prove every id: Int {
+    if is_offered(db, id, find) { open.has((id, db.turns.count_under(id))) }
+  }
 
   open.map(((id, _)) => id)
 }

@@ -12,7 +12,7 @@ import ./numbering
 import ./numbering { Verdict }
 import ./records
 import ./reports
-import ./sound { saved_remarks }
+import ./sound { is_offered, on_offer, saved_remarks }
 import ./state { Entry, Reason, Remarks, Report, State }
 
 // What accepting a report would do. A number is forever, so the page sends back what it showed, and
@@ -49,10 +49,35 @@ fn first_in_line(db: State, find: Fingerprint) -> Int {
 // The reports whose open corrections keep this find from being accepted, since they would put one
 // at the head of its line, or take one out.
 pub fn holding_ids(db: State, staff: Staff, find: Fingerprint) -> List<Int> {
+  claim if succeeds {
+    every id: Int {
+      if holds_up(db, id, find) { result.has(id) }
+    }
+  }
+
   (user, first) = (User.of_staff(staff), first_in_line(db, find))
-  arriving = access.ids_proposed_as(db, staff, find).filter(id => id < first)
-  leaving = waiting_ids(db, find).filter(id => records.open_correction(db, user, id) is not none)
-  arriving + leaving
+  var ids = access.ids_proposed_as(db, staff, find).filter(id => id < first)
+  line = waiting_ids(db, find)
+  spec arriving = ids
+  for done, id in line {
+    invariant every other in arriving { ids.has(other) }
+    invariant every other in line[..done] {
+      if on_offer(db, other) is not none { ids.has(other) }
+    }
+
+    if records.open_correction(db, user, id) is not none { ids.push(id) }
+  }
+
+  ids
+}
+
+spec fn holds_up(db: State, id: Int, find: Fingerprint) -> Bool {
+  would_leave = on_offer(db, id) is not none and db.reports.row(id)?.fingerprint == find
+  would_lead = is_offered(db, id, find) and every other_id, other in db.reports.contents() {
+    if other.status is :waiting and other.fingerprint == find { id < other_id }
+  }
+
+  would_leave or would_lead
 }
 
 // Accepts this report and every identical one that's waiting, and returns their entry's number. If
@@ -60,8 +85,10 @@ pub fn holding_ids(db: State, staff: Staff, find: Fingerprint) -> List<Int> {
 export mutation accept(staff: Staff, edit db: State, edit tx: Tx, seen: Seen<Proposal>) -> Number {
   id = seen.value.report_id
   report = access.report(db, User.of_staff(staff), id)
-  is_same_stamp = report.fingerprint == Fingerprint(seen.value.features)
-  if is_same_stamp and report.status is :accepted(given) { return given }
+  if report.status is :accepted(given) and report.fingerprint == Fingerprint(seen.value.features) {
+    return given
+  }
+
   reports.check_is_waiting(report)
   if holding_ids(db, staff, report.fingerprint).first() is some(other) {
     fail calls.invalid("That find is waiting for an answer to the correction of report {other}.")

@@ -21,7 +21,7 @@ export mutation ask(
   message: Message,
 ) {
   (user, id) = (User.of_staff(staff), seen.value.report_id)
-  report = access.report_to_query(db, user, id)
+  report = access.report_to_query(db, tx, user, id)
   reports.check_is_waiting(report)
   if records.progress(db, user, id) is :asked {
     fail calls.invalid("That report already has an open query.")
@@ -50,7 +50,7 @@ fn checked_correction(db: State, user: User, report: Report, features: Features)
 
 export mutation cancel(staff: Staff, edit db: State, edit tx: Tx, seen: Seen<Revision>) {
   (user, id) = (User.of_staff(staff), seen.value.report_id)
-  report = access.report_to_query(db, user, id)
+  report = access.report_to_query(db, tx, user, id)
   reports.check_is_waiting(report)
   _ = records.open_query(db, user, seen)
   records.add(edit db, tx, id, report, :canceled)

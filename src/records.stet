@@ -11,6 +11,7 @@ import ./account
 import ./identity { Fingerprint }
 import ./numbering
 import ./numbering { Verdict }
+import ./sound { on_offer }
 import ./state { Act, Correction, Report, State, Turn }
 
 // What has become of a waiting report's latest query. Any other report is quiet.
@@ -30,6 +31,8 @@ fn last_act(db: State, user: User, id: Int) -> Act? {
 }
 
 pub fn open_correction(db: State, user: User, id: Int) -> Correction? {
+  claim if succeeds { result?.after == on_offer(db, id) }
+
   if access.report(db, user, id).status is not :waiting { return none }
   correction_in(try last_act(db, user, id))
 }

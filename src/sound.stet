@@ -1,8 +1,9 @@
 // What's true of all the saved rows together. A rule only looks at the rows that a change edits, so
 // state.stet proves that the rules are enough to keep this true. Other proofs may then rely on it.
 import server/private_rows
-import ./identity { design_key }
-import ./state { Remarks, Report, State }
+import ../share/features { Features }
+import ./identity { Fingerprint, design_key }
+import ./state { Act, Remarks, Report, State }
 
 pub spec fn is_sound(db: State) -> Bool {
   entries_are_in_place(db)
@@ -43,4 +44,21 @@ pub spec fn is_keyed_by_name(report: Report) -> Bool {
 pub spec fn saved_remarks(db: State, id: Int) -> Remarks? {
   stored = try db.remarks.row(id)
   stored.read(private_rows.read_as(stored.owner))
+}
+
+// The same for the last turn in its record.
+pub spec fn last_saved_act(db: State, id: Int) -> Act? {
+  stored = try db.turns.row((id, db.turns.count_under(id)))
+  stored.read(private_rows.read_as(stored.owner))?.act
+}
+
+// What a report would become, if it has an open correction.
+pub spec fn on_offer(db: State, id: Int) -> Features? {
+  if db.reports.row(id)?.status is not some(:waiting) { return none }
+  some(:proposed(_, correction)) = last_saved_act(db, id) else return none
+  correction.after
+}
+
+pub spec fn is_offered(db: State, id: Int, find: Fingerprint) -> Bool {
+  on_offer(db, id) is some(corrected) and Fingerprint(corrected) == find
 }
