@@ -1,5 +1,5 @@
-// Proves that no query tells an outsider anything about a report's note, scan or reply. Nothing
-// calls this code.
+// Proves that no query tells an outsider anything about a report's note, scan, reply or record.
+// Nothing calls this code.
 import extra/data_table { Query }
 import server/backend { User }
 import server/private_rows { Private }
@@ -11,10 +11,11 @@ import ./catalog
 import ./comparing
 import ./reports
 import ./roles { Role }
-import ./state { Remarks, State }
+import ./state { Remarks, State, Turn }
 
 // Add a case for each new query that a visitor or a collector may call. `reports.mine` is a list
-// of what `reports.shown` gives, and only that part of it is proved.
+// of what `reports.shown` gives, and only that part of it is proved. `reports.count_to_answer` is
+// only tested, and `records.of` has a claim of its own.
 pub type Question =
   | own_report(Int)
   | shown_report(Int)
@@ -72,6 +73,26 @@ pub fn remarks_change_no_reply(
 
   before = outcome(() => reply_to(db, user, question))
   db.remarks.put(report_id, Private(owner, other_remarks))
+  after = outcome(() => reply_to(db, user, question))
+  proof_only(identical(before, after))
+}
+
+// That covers a turn that's added, as well as one that says something else.
+pub fn turns_change_no_reply(
+  edit db: State,
+  user: User,
+  question: Question,
+  report_id: Int,
+  place: Int,
+  other_turn: Turn,
+) -> ProofOnly<Bool> fails nothing {
+  claim result
+
+  owner = db.reports.get(report_id)?.collector_id else return proof_only(true)
+  if owner == user.id or user.role >= Role.cataloger.rank() { return proof_only(true) }
+
+  before = outcome(() => reply_to(db, user, question))
+  db.turns.put((report_id, place), Private(owner, other_turn))
   after = outcome(() => reply_to(db, user, question))
   proof_only(identical(before, after))
 }

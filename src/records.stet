@@ -11,7 +11,8 @@ import ./account
 import ./identity { Fingerprint }
 import ./numbering
 import ./numbering { Verdict }
-import ./sound { on_offer }
+import ./roles { Role }
+import ./sound { last_saved_act, on_offer }
 import ./state { Act, Correction, Report, State, Turn }
 
 // What has become of a waiting report's latest query. Any other report is quiet.
@@ -58,6 +59,14 @@ pub fn check_seen(db: State, seen: Seen<Revision>) {
 
 // Fails unless the query that was seen is still open.
 pub fn open_query(db: State, user: User, seen: Seen<Revision>) -> Act {
+  // It's the last turn, and nothing has been added since the record was seen.
+  spec meant = seen.value
+  claim if succeeds {
+    last_saved_act(db, meant.report_id) == result
+      and db.turns.count_under(meant.report_id) == meant.turn_count
+      and result is :asked(_) | :proposed(_, _)
+  }
+
   id = seen.value.report_id
   if progress(db, user, id) is not :asked { fail calls.invalid("That report has no open query.") }
   check_seen(db, seen)
@@ -83,6 +92,10 @@ pub data Record {
 }
 
 export query of(user: User, db: State, id: Int) -> Record {
+  claim if succeeds {
+    db.reports.row(id)?.collector_id == user.id or user.role >= Role.cataloger.rank()
+  }
+
   report = access.report(db, user, id)
   revision = Revision(db, id)
   turns = List.filled_by(revision.turn_count, i => {
