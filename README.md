@@ -1,6 +1,6 @@
 # Saint Orrin Stamp Bureau
 
-An island's stamp catalog. Describe a stamp by its design, face value, paper, watermark and perforation, and it says whether that's listed, a new variety or a new stamp, and shows the closest entries with their differences. Collectors report their finds, a cataloger accepts them or withdraws mistakes, and anyone can browse the result. Every number keeps its page, at an address such as /no/12a. NOTES.md has the rules.
+An island's stamp catalog. Describe a stamp by its design, face value, paper, watermark and perforation, and it says whether that's listed, a new variety or a new stamp, and shows the closest entries with their differences. Collectors report their finds, a cataloger accepts them or withdraws mistakes, and anyone can browse the result. A cataloger can also query a report, and propose a correction that keeps its place in line if its collector agrees. Every number keeps its page, at an address such as /no/12a. NOTES.md has the rules.
 
     ADMIN_EMAIL=you@example.com ADMIN_PASSWORD=… stet run --watch   # http://127.0.0.1:8081
     stet test
@@ -15,9 +15,12 @@ These are proved for every mutation, and also checked at each change:
 - A lettered entry has the design and value of its main number, and no design and value has two main numbers. No number or letter is skipped.
 - Every notice is about a published number, in the name of whoever gave it. Each entry's history begins with its listing, and then has withdrawals and restorations by turns. A withdrawal only points to another entry that stood at the time.
 - A new entry credits the lowest-numbered of the identical reports that were waiting. A new report takes the next number, in its sender's name.
-- A new report has the key of the design's name that's saved with it, and a design can't be renamed as one with another key.
+- A new or corrected report has the key of the design's name that's saved with it, and a design can't be renamed as one with another key.
 - An accepted report leads to an entry with its features, and no report is left waiting for a stamp that's listed.
-- A report is decided once, and is never removed. Its features and its sender never change, and its note, scan and reply are saved under its collector.
+- A report is decided once, and is never removed. Its number, its sender and the time it was sent never change, and its note, scan, reply and record are saved under its collector.
+- A report's features change only while it's waiting, and only as its collector agrees to the correction that's open. They become exactly what that proposed.
+- A report's record is only added to, at its end, while the report is waiting. Each turn has who took it and when, and a correction has the features that its report had then.
+- A report has one open query at a time, which is answered or canceled at most once. Only a cataloger who isn't its collector sends or cancels one, and only its collector answers.
 - A report's note never changes. A reason is saved as the report is declined, and never changes either.
 - Only its collector adds, replaces or removes a scan, except that a cataloger may remove one from a report that's declined or taken back.
 - A name that the bureau has set is changed or released only by a cataloger or an admin, and never by its holder.
@@ -32,27 +35,33 @@ These are proved of single functions:
 - A name is only set or released, and an account only cleared up, by someone of a higher rank, or by an admin for another admin.
 - Setting a name saves and holds the one that was sent, and releasing it keeps the name. Neither changes anything else in the catalog, the reports or the names.
 - Clearing up only works on a disabled account. It declines each of its waiting reports with the reason that was sent, and removes its scans, except those on accepted reports. It changes no entry, and nobody else's report or scan. The numbers that the page shows first, and freeing the room, are only tested.
+- Looking up the query that someone means to answer or cancel only works while it's the last turn, and nothing has been added since they saw the record.
+- The list of reports that a find is waiting for has every one whose open correction would take it out of that line, or put it at the head. That it has no others, and that accepting is refused unless it's empty, is only tested.
 - Comparing two stamps names a feature exactly when it differs.
-- A report's saved note, scan and reply are opened only for the account that they're saved under, or for a cataloger. Changing them makes no difference to what another collector gets from the catalog, a comparison, the bulletin or the query for one report, even a refusal. src/privacy.stet lists those queries. The list of one's own reports, fetching a scan and the mutations are only tested.
+- A report's saved note, scan, reply and record are opened only for the account that they're saved under, or for a cataloger, and the query for a record refuses anyone else. Changing them, or adding to the record, makes no difference to what another collector gets from the catalog, a comparison, the bulletin or the query for one report, even a refusal. src/privacy.stet lists those queries. The list of one's own reports, how many need an answer, the words in which a record is refused, fetching a scan and the mutations are only tested.
 
 Those proofs trust Stet's store and its sign-in. They're about calls that return, so they don't rule out a panic, and they stop at the server's reply. They go by each design's key, and turning a typed name into its key is only tested, though on every Unicode character.
 
 A release checks the rows that it starts with against the rules in `State.invariants`, and some of the proofs rely on that. The rules in `State.rules`, such as permanence and the credit, say nothing of rows that another release or a migration saved.
 
 The rest is only tested:
-- That a good report, acceptance, correction, change of name or clearing up goes through. src/ledger.tests compares generated histories with a plain model.
+- That a good report, query, answer, acceptance, withdrawal, restoration, change of name or clearing up goes through. src/ledger.tests compares generated histories with a plain model.
 - That an acceptance publishes what the cataloger's screen showed, and that a withdrawal saves the reason that they typed.
+- That a query is saved with the message and the correction that were sent, and an answer with its message. So is reading a record back, with its features as first sent, and marking whose turn it is.
+- That a correction is refused if it leaves the same stamp, or one that its collector has waiting, and that agreeing to one keeps the scan.
+- That each query is mailed as just a link, and stands if the mail is down.
 - Which names are similar, which entries are closest, their order, and which designs are suggested. src/closest.tests compares them with a slow model.
-- That an outsider can't learn an email address, what a report says unless it's accepted, or whether it was declined or taken back. Reports are numbered in order, so a collector can tell how many have been sent.
+- That an outsider can't learn an email address, what a report says unless it's accepted, what it was first sent as, or whether it was queried, declined or taken back. Reports are numbered in order, so a collector can tell how many have been sent.
 - Searching, the totals, the limits, the accounts and everything on the page.
 
 The tests also race catalogers and collectors, in about a dozen orders each, lose replies and restart the server.
 
 ## Where things are
 - Start at src/state.stet, which has the data and lists the rules. src/rules.stet spells them out, src/sound.stet says what the proofs know about all the rows, src/numbering.stet gives the verdict, and src/access.stet says who may see what.
+- src/records.stet keeps each report's record, src/queries.stet and src/answers.stet add to it, and src/query_mail.stet tells the collector. src/corrections.stet is for correcting the catalog, and not a report.
 - share/ has the features and numbers, for both sides, and site/ has the page.
 - To look at the screens with data in them, call `fill_catalog()` in `stet eval src/main.stet`.
-- After changing a saved type, run `stet accept`. Once the bureau has set a name, a release from before it could do so may refuse the data.
+- After changing a saved type, run `stet accept`. Once the bureau has set a name, a release from before it could do so may refuse the data. So may a release from before queries, once this one has opened the data, so back it up first.
 - Designs' keys are saved, so src/identity.tests fails if a change to the code or a newer Stet gives any character another key. A release that does so for a listed design or a waiting report won't start. Such a report can be declined first, but a listed design needs a migration.
 
 The page uses Stet's look, data_table, zoomable, uploads, icons, dialog, toasts, menus and combobox. It leaves out diff_view, which compares texts and not five named features; tree_view, since varieties are only one level deep and should all show; and tabs, since Album and Table are one list drawn two ways. The pictures of stamps are sketches made from their features, so their artwork and colors are invented.
