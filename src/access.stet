@@ -133,6 +133,8 @@ pub fn ids_proposed_as(db: State, _: Staff, find: Fingerprint) -> List<Int> {
       db.turns.rows_with(it => it.proposed, find.index_key()).get((id, db.turns.count_under(id)))
         is not none
     }
+  } by {
+    unfold is_offered(db, id, find) 1
   }
 
   prove every id: Int {
@@ -147,7 +149,9 @@ pub fn ids_proposed_as(db: State, _: Staff, find: Fingerprint) -> List<Int> {
     if is_offered(db, id, find) { open.has((id, db.turns.count_under(id))) }
   }
 
-  open.map(((id, _)) => id)
+  ids = open.map(((id, _)) => id)
+  prove every position in open { ids.has(position.0) }
+  ids
 }
 
 // Who sent the report that an entry credits is public.

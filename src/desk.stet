@@ -68,10 +68,26 @@ pub fn holding_ids(db: State, staff: Staff, find: Fingerprint) -> List<Int> {
     if records.open_correction(db, user, id) is not none { ids.push(id) }
   }
 
+  prove every id: Int {
+    if is_offered(db, id, find) and id < first { ids.has(id) }
+  }
+
+  prove every id: Int {
+    if on_offer(db, id) is not none and db.reports.row(id)?.fingerprint == find { ids.has(id) }
+  }
+
+  prove every id: Int {
+    if holds_up(db, id, find) { ids.has(id) }
+  } by {
+    unfold holds_up(db, id, find) 1
+  }
+
   ids
 }
 
 spec fn holds_up(db: State, id: Int, find: Fingerprint) -> Bool {
+  opaque  // or it slows down the proofs about `accept`
+
   would_leave = on_offer(db, id) is not none and db.reports.row(id)?.fingerprint == find
   would_lead = is_offered(db, id, find) and every other_id, other in db.reports.contents() {
     if other.status is :waiting and other.fingerprint == find { id < other_id }

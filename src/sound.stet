@@ -60,5 +60,7 @@ pub spec fn on_offer(db: State, id: Int) -> Features? {
 }
 
 pub spec fn is_offered(db: State, id: Int, find: Fingerprint) -> Bool {
+  opaque
+
   on_offer(db, id) is some(corrected) and Fingerprint(corrected) == find
 }
