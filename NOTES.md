@@ -1,7 +1,7 @@
 # Notes
 
 ## Open questions
-None.
+- Should "Also reported by" name someone whose report hasn't been accepted, such as one that's waiting on a withdrawn entry? The ticket says those "who have reported that same stamp", but such a report is private to its collector and the catalogers. So for now only accepted reports count.
 
 ## Rules that always hold
 Numbers
@@ -17,6 +17,9 @@ Reports
 - The credit goes to the earliest report that's still waiting, whichever of them is accepted. One that was declined or taken back doesn't get it.
 - Credit that has been given never moves.
 - An entry counts for its own finder, even if it's a variety of someone else's stamp.
+- Being named under "Also reported by" gives no credit, and adds to nobody's count of finds.
+- That line never names an account twice, or the entry's finder, or an account that didn't report that stamp.
+- A report that's waiting, declined or taken back makes no difference to that line: not to its names, their order or how many more there are.
 - An accepted report leads to an entry with its features.
 - No report is left waiting for a stamp that's listed.
 - Nobody reports in someone else's name, and a report's place in line never changes.
@@ -38,7 +41,7 @@ Bad accounts
 - Setting a name or clearing up never changes a published entry or whose account it credits, nor anyone else's report or scan.
 
 Who may see and do what
-- **Visitors** browse the catalog, and compare a stamp with it. They see the names of those who found each entry.
+- **Visitors** browse the catalog, and compare a stamp with it. They see the names of those who found each entry, and of the others whose reports of it were accepted.
 - **Collectors** also send reports, follow or take back their own, and answer queries about them. Anyone may join as one. Nobody else can take a report back, and only its collector and the catalogers can read it.
 - **Catalogers** also accept and decline reports, withdraw and restore entries, and invite and disable collectors. They send and cancel queries on any report but their own. Nobody below them can.
 - **Admins** are catalogers who also give out roles.
@@ -71,6 +74,8 @@ Who may see and do what
 - A design is spelled as in its first credited report, and the cataloger sees that spelling before accepting. A cataloger can tidy that, but can't change its letters or digits.
 - A report may have one scan of up to 8 MB, added while it's waiting and removed at any time. Each collector has 200 MB for them, and everyone together 10 GB. Catalogers get the file as it was sent, with any location that a camera put in it, and the page says so where a scan is added.
 - A withdrawn entry doesn't count toward the catalog's totals or its finder's. A credit shows the name that its finder has now.
+- An entry's page, even a withdrawn one's, says "Also reported by" and names the other accounts that have an accepted report with its five features. With nobody else, there's no line. A main number and each of its letters have their own.
+- That line goes in the order of each account's earliest such report, and a corrected one keeps its place. It names the first ten, and says how many more there are. It has the name that each has now, even if two share a name or one is disabled.
 - A search finds a design however it's capitalized, accented, spaced or punctuated, and reads $1, $1.00 and 100c alike. It may have 200 characters. The server refuses one of over 2,000 bytes, with its filters and its order.
 - Up to four closest entries are shown: those of the same design first, then of a similar name, then of just the same value. Withdrawn ones are included. Within each group, the order is the same value, then the fewest differences, the nearest perforation along both edges, the nearest value and the lowest number. An edge with no holes counts as a gauge of 0.
 - A design is only suggested while one of its entries stands. For any other name, the collector and the cataloger are shown the similar ones that do.
