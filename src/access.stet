@@ -160,3 +160,10 @@ pub fn finder_id(db: State, entry: Entry) -> Text {
 }
 
 pub fn finder_name(db: State, entry: Entry) -> Text { account.name_of(db, finder_id(db, entry)) }
+
+// So is who sent each accepted report of its stamp, but no other report is. The earliest comes
+// first, and an account that has sent several comes up for each.
+pub fn reporter_ids(db: State, entry: Entry) -> List<Text> {
+  accepted = db.reports.all_with_key(it => it.accepted, entry.fingerprint.index_key())
+  accepted.values().map(saved => saved.collector_id)
+}

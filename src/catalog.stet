@@ -5,6 +5,7 @@ import ../share/features { Features }
 import ../share/numbers { Number }
 import ./access
 import ./history
+import ./others { Others }
 import ./sound { is_sound }
 import ./state { Entry, Event, State, Withdrawal }
 
@@ -51,7 +52,13 @@ pub fn Revision.new(db: State, number: Number) -> Revision {
 pub data PastEvent { event: Event, at: Moment }
 
 // `family` is every entry under the same main number, including this one.
-pub data Details { stamp: Stamp, history: List<PastEvent>, family: List<Stamp>, revision: Revision }
+pub data Details {
+  stamp: Stamp,
+  others: Others,
+  history: List<PastEvent>,
+  family: List<Stamp>,
+  revision: Revision,
+}
 
 export query details(db: State, label: Text) -> Details by anyone {
   // Every published number has a page, and if it's withdrawn, that gives the latest explanation.
@@ -65,8 +72,10 @@ export query details(db: State, label: Text) -> Details by anyone {
   }
 
   number = Number.parse(label) else fail calls.not_found("That isn't a catalog number.")
+  published = entry(db, number)
   Details {
-    stamp: Stamp(db, entry(db, number)),
+    stamp: Stamp(db, published),
+    others: Others(db, published),
     history: history.of(db, number).map(notice => PastEvent { event: notice.event, at: notice.at }),
     family: db.entries.all().under(number.main).values().map(saved => Stamp(db, saved)),
     revision: Revision(db, number),

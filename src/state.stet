@@ -69,6 +69,7 @@ pub data ReportIndexes {
   collector: store.Index<Text>,
   waiting: store.Index<IndexKey>,
   waiting_collector: store.Index<Text>,
+  accepted: store.Index<IndexKey>,
   // Those that no cataloger has accepted or declined, by collector and by day.
   unreviewed: store.Index<(Text, time.Date)>,
 }
@@ -81,6 +82,7 @@ pub ReportIndexes is store.Indexes<Int, Report> {
       @waiting_collector.add(report.collector_id)
     }
 
+    if report.status is :accepted(_) { @accepted.add(report.fingerprint.index_key()) }
     if report.status is :waiting | :taken_back {
       @unreviewed.add((report.collector_id, time.date(report.sent)))
     }

@@ -1,0 +1,176 @@
+import tasks
+import extra/data_table { Query }
+import server/scenarios { TestClient, anonymous, kill, start }
+import ./account { joined }
+import ./browsing
+import ./bulletin
+import ./clearing { clearing_up, set_disabled }
+import ./corrections { look_up, restore_entry, withdraw_entry }
+import ./desk { accept_report, acceptance, send_report }
+import ./main { play }
+import ./people { invited, naming, renaming }
+import ./queries { agree_to, propose_correction }
+import ./reports
+import ./specimens { specimen }
+
+with scenarios
+
+const laid = specimen(paper: :laid)
+
+// Edith is a cataloger, and her own report 1 is No. 1.
+fn edith_with_no_1() -> TestClient {
+  (edith, _) = invited("Edith", :cataloger)
+  _ = accept_report(edith, send_report(edith, specimen()))
+  edith
+}
+
+// Ann, Bo and Cy report the laid stamp in that order, and Edith accepts Cy's report as No. 1a.
+fn three_find_no_1a() -> (TestClient, TestClient, TestClient) {
+  (edith, ann, bo) = (edith_with_no_1(), joined("Ann"), joined("Bo"))
+  ids = [ann, bo, joined("Cy")].map(collector => send_report(collector, laid))
+  expect accept_report(edith, ids[2]) == "1a"
+  (edith, ann, bo)
+}
+
+// Whom a visitor is told of, as in "Ann: Bo, Cy", where the finder comes first.
+fn reporters(label: Str) -> Text {
+  details = look_up(label)
+  expect details.others.more == 0
+  "{details.stamp.finder}: {details.others.names.join(", ")}"
+}
+
+fn top_finders() -> List<Text> {
+  anonymous().send(Server.bulletin.top_finders()).map(it => "{it.name} {it.entry_count}")
+}
+
+test "the others who reported a stamp are named under its own number, and get no credit" {
+  play(() => {
+    _ = three_find_no_1a()
+    expect reporters("1a") == "Ann: Bo, Cy" and reporters("1") == "Edith: "
+    expect top_finders() == ["Edith 1", "Ann 1"]
+    expect anonymous().send(Server.browsing.list(Query { search: "Cy" })).page.rows.is_empty()
+  })
+}
+
+test "they have the names that they have now, also after a restart" {
+  play(() => {
+    (edith, _, bo) = three_find_no_1a()
+    _ = bo.send(renaming(bo, "Bo Tan"))
+    edith.send(naming(edith, "Cy", "Collector 7"))
+    expect reporters("1a") == "Ann: Bo Tan, Collector 7"
+    kill()
+    start([])
+    expect reporters("1a") == "Ann: Bo Tan, Collector 7"
+  })
+}
+
+test "those who find a withdrawn stamp again join the line once it's restored, each once" {
+  play(() => {
+    (edith, ann, bo) = three_find_no_1a()
+    withdraw_entry(edith, "1a")
+    expect reporters("1a") == "Ann: Bo, Cy"
+    ids = [joined("Dee"), bo, ann].map(collector => send_report(collector, laid))
+    expect reporters("1a") == "Ann: Bo, Cy"
+    if each(true, false) { _ = accept_report(edith, ids[0]) } else { restore_entry(edith, "1a") }
+    expect reporters("1a") == "Ann: Bo, Cy, Dee" and top_finders() == ["Edith 1", "Ann 1"]
+  })
+}
+
+test "a corrected report keeps its place, and counts only for the stamp that it became" {
+  play(() => {
+    (edith, bo, toned) = (edith_with_no_1(), joined("Bo"), specimen(paper: :toned))
+    _ = [send_report(joined("Ann"), laid), send_report(bo, toned), send_report(joined("Cy"), laid)]
+    propose_correction(edith, 3, laid)
+    agree_to(bo, 3)
+    _ = accept_report(edith, 2)
+    _ = accept_report(edith, send_report(edith, toned))
+    expect reporters("1a") == "Ann: Bo, Cy" and reporters("1b") == "Edith: "
+  })
+}
+
+test "a report that's corrected to a withdrawn stamp may be earlier than the finder's" {
+  play(() => {
+    (edith, dee) = (edith_with_no_1(), joined("Dee"))
+    early = send_report(dee, specimen(paper: :toned))
+    ids = ["Ann", "Bo"].map(name => send_report(joined(name), laid))
+    withdraw_entry(edith, accept_report(edith, ids[0]))
+    propose_correction(edith, early, laid)
+    agree_to(dee, early)
+    _ = accept_report(edith, early)
+    expect reporters("1a") == "Ann: Dee, Bo"
+  })
+}
+
+test "accounts that share a name are each shown" {
+  play(() => {
+    edith = edith_with_no_1()
+    _ = send_report(joined("Ann"), laid)
+    namesakes = each(1, 2)
+    for i in 0..namesakes {
+      other = joined("other{i}")
+      _ = other.send(renaming(other, "Ann"))
+      _ = send_report(other, laid)
+    }
+
+    _ = accept_report(edith, 2)
+    expect reporters("1a") == if namesakes == 1 { "Ann: Ann" } else { "Ann: Ann, Ann" }
+  })
+}
+
+// Collectors c0, c1 and so on report the laid stamp, in that order, and it's accepted.
+fn crowd_finds_no_1a(edith: TestClient, size: Int) -> List<TestClient> {
+  crowd = List.filled_by(size, i => joined("c{i}"))
+  ids = crowd.map(collector => send_report(collector, laid))
+  _ = accept_report(edith, ids[0])
+  crowd
+}
+
+test "the first ten are named, and the other accounts are counted, each once" {
+  set_time_limit(2m)
+  (size, more) = each((11, 0), (12, 1), (13, 2))
+  play(() => {
+    edith = edith_with_no_1()
+    crowd = crowd_finds_no_1a(edith, size)
+    expected = Others { names: List.filled_by(10, i => "c{i + 1}"), more }
+    expect look_up("1a").stamp.finder == "c0" and look_up("1a").others == expected
+
+    withdraw_entry(edith, "1a")
+    for collector in crowd.reversed() { _ = send_report(collector, laid) }
+    restore_entry(edith, "1a")
+    expect look_up("1a").others == expected
+  })
+}
+
+test "a report that was declined or taken back neither names its collector nor holds a place" {
+  play(() => {
+    (edith, bo, cy) = (edith_with_no_1(), joined("Bo"), joined("Cy"))
+    ids = [joined("Ann"), bo, cy, joined("Dee")].map(collector => send_report(collector, laid))
+    edith.send(Server.desk.decline(ids[1], "It's a forgery."))
+    cy.send(Server.reports.take_back(ids[2]))
+    _ = accept_report(edith, send_report(bo, laid))
+    expect reporters("1a") == "Ann: Dee, Bo"
+  })
+}
+
+test "clearing up after an account leaves it on the line" {
+  play(() => {
+    (edith, _, _) = three_find_no_1a()
+    set_disabled(edith, "Bo", true)
+    edith.send(clearing_up(edith, "Bo", "Spam"))
+    expect reporters("1a") == "Ann: Bo, Cy"
+  })
+}
+
+test "a report that races the acceptance is on the line exactly if it was taken" {
+  play(() => {
+    simulate(only: [], () => {
+      (edith, bo) = (edith_with_no_1(), joined("Bo"))
+      press = acceptance(edith, send_report(joined("Ann"), laid))
+      is_taken = tasks.map_index(2, i => {
+        if i == 0 { edith.send(press) succeeds } else { send_report(bo, laid) succeeds }
+      })
+
+      expect is_taken[0] and reporters("1a") == if is_taken[1] { "Ann: Bo" } else { "Ann: " }
+    })
+  })
+}
