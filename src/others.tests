@@ -1,4 +1,5 @@
 import tasks
+import test_tabs { css, open_tab }
 import extra/data_table { Query }
 import server/scenarios { TestClient, anonymous, kill, start }
 import ./account { joined }
@@ -172,5 +173,45 @@ test "a report that races the acceptance is on the line exactly if it was taken"
 
       expect is_taken[0] and reporters("1a") == if is_taken[1] { "Ann: Bo" } else { "Ann: " }
     })
+  })
+}
+
+// ## The page
+
+// What a visitor reads under an entry's heading.
+fn bylines(label: Str) -> List<Text> { open_tab("/no/{label}").texts(css("hgroup p")) }
+
+test "a visitor reads the line under the credit, even on a withdrawn entry's page" with test_tabs {
+  play(() => {
+    (edith, _, _) = three_find_no_1a()
+    expect bylines("1a") == ["First reported by Ann", "Also reported by Bo and Cy"]
+    expect bylines("1") == ["First reported by Edith"]
+    withdraw_entry(edith, "1a")
+    expect bylines("1a") == ["First reported by Ann", "Also reported by Bo and Cy"]
+    _ = accept_report(edith, send_report(joined("Dee"), laid))
+    expect bylines("1a") == ["First reported by Ann", "Also reported by Bo, Cy and Dee"]
+  })
+}
+
+test "the page shows a name as often as there are accounts that have it" with test_tabs {
+  play(() => {
+    edith = edith_with_no_1()
+    crowd = crowd_finds_no_1a(edith, 2)
+    for collector in crowd { _ = collector.send(renaming(collector, "Ann")) }
+    expect bylines("1a") == ["First reported by Ann", "Also reported by Ann"]
+
+    withdraw_entry(edith, "1a")
+    _ = accept_report(edith, send_report(joined("Ann"), laid))
+    expect bylines("1a") == ["First reported by Ann", "Also reported by Ann and Ann"]
+  })
+}
+
+test "the page only speaks of more when there are over ten" with test_tabs {
+  set_time_limit(2m)
+  (size, ending) = each((11, " and c10"), (12, ", c10 and 1 more"), (13, ", c10 and 2 more"))
+  play(() => {
+    _ = crowd_finds_no_1a(edith_with_no_1(), size)
+    expect bylines("1a")
+      == ["First reported by c0", "Also reported by c1, c2, c3, c4, c5, c6, c7, c8, c9{ending}"]
   })
 }

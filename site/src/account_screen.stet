@@ -46,7 +46,7 @@ view NameForm(name: account.UserName) {
     <label>
       "Your name"
       <input aria-label="Your name" value={edit @draft} required autocomplete="name"/>
-      <small>"Everyone can see it beside the stamps that you're credited with."</small>
+      <small>"Everyone can see it beside the stamps that you've reported, once they're accepted."</small>
     </label>
     <button>"Save name"</button>
   </form>

@@ -2,6 +2,7 @@
 import locale
 import ../../src/account
 import ../../src/catalog { PastEvent }
+import ../../src/others { Others }
 import ../../src/state { Event, Withdrawal }
 import ./entry_tools { EntryTools }
 import ./identify_screen { identify_link }
@@ -20,6 +21,7 @@ view EntryScreen(label: Text) at "/no/{label}" in Layout {
     <hgroup>
       <h1><b class="catalog-number">"No. {@number.label()}"</b>" {@stamp.features.title()}"</h1>
       <p>"First reported by {@stamp.finder}"</p>
+      if not @details.others.names.is_empty() { <AlsoReported others={@details.others}/> }
     </hgroup>
     if @profile?.is_cataloger == true { <EntryTools details={@details}/> }
     <a class="button" href={identify_link(@stamp.features)}>"Compare yours"</a>
@@ -41,6 +43,19 @@ view EntryScreen(label: Text) at "/no/{label}" in Layout {
       <Album stamps={@details.family} current={@number}/>
     </section>
   }
+}
+
+// Without <bdi>, names that are written from right to left would swap places.
+view AlsoReported(others: Others) {
+  <p>
+    "Also reported by "
+    for i, name in others.names key i {
+      is_last = i == others.names.size - 1 and others.more == 0
+      if i > 0 { if is_last { " and " } else { ", " } }
+      <bdi>{name}</bdi>
+    }
+    if others.more > 0 { " and {others.more.with_commas()} more" }
+  </p>
 }
 
 view Explanation(withdrawal: Withdrawal) {

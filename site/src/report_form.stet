@@ -30,7 +30,9 @@ pub view ReportForm(find: Features?, is_signed_in: Bool) {
       </label>
       <div class="row">
         <button class="primary">"Send report"</button>
-        <small class="muted">"If yours is the first, the catalog will credit you by name."</small>
+        <small class="muted">
+          "If it's accepted, the catalog will show your name. The first report gets the credit."
+        </small>
       </div>
     </form>
   } else if find is not none {
