@@ -125,6 +125,18 @@ fn Ledger.awaited(self, slip: Slip) -> List<Int> {
   ids
 }
 
+// Who else has had a report of this line's stamp accepted. The cards are in the order of sending.
+fn Ledger.others(self, line: Line) -> List<Pick> {
+  var others = List<Pick>()
+  for _, card in @cards {
+    who = card.slip.collector
+    if not is_same_stamp(card.slip, line.slip) or not card.fate.starts_with("accepted") { continue }
+    if who != line.slip.collector and not others.has(who) { others.push(who) }
+  }
+
+  others
+}
+
 // Lists or restores this stamp, which answers everyone who has reported it.
 fn Ledger.admit(edit self, slip: Slip) {
   line = @line_for(slip)
@@ -366,6 +378,8 @@ fn expect_agreement(ledger: Ledger, cataloger: TestClient, collectors: [TestClie
     details = look_up(line.label())
     expect details.history.map(it => told(it.event)).join(", ") == line.history
     expect details.stamp.finder == ledger.shown_names[line.slip.collector]
+    expect details.others.names == ledger.others(line).map(who => copy ledger.shown_names[who])
+    expect details.others.more == 0
   }
 
   sent = collectors.flat_map(collector => collector.send(Server.reports.mine()))
