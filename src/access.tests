@@ -14,6 +14,7 @@ import ./records { Revision }
 import ./reports
 import ./scans { attach_scan, attaching }
 import ./specimens { specimen }
+import ./catalog
 import ./comparing
 import ./answers
 
@@ -49,13 +50,13 @@ test "only staff can tell what a member's email address is" with scenarios {
 
 type Fate = waiting | declined | taken_back | accepted
 
-// Brings Ann's report, which is the first, to this end.
-fn meet(fate: Fate, ann: TestClient, cataloger: TestClient) {
+// Brings Ann's report to this end.
+fn meet(fate: Fate, ann: TestClient, cataloger: TestClient, id: Int = 1) {
   match fate {
     :waiting => {}
-    :declined => cataloger.send(Server.desk.decline(1, "It's a forgery."))
-    :taken_back => ann.send(Server.reports.take_back(1))
-    :accepted => _ = accept_report(cataloger, 1)
+    :declined => cataloger.send(Server.desk.decline(id, "It's a forgery."))
+    :taken_back => ann.send(Server.reports.take_back(id))
+    :accepted => _ = accept_report(cataloger, id)
   }
 }
 
@@ -90,6 +91,28 @@ test "other collectors can't tell what a report says, unless it's accepted" with
     )
     meet(fate, ann, cat)
     for outsider in [bo, anonymous()] { pry(outsider) }
+  })
+}
+
+test "nor does an entry's page tell them who has reported its stamp, unless that's accepted"
+    with scenarios {
+  set_time_limit(5m)
+  fate = each(Fate.waiting, :declined, :taken_back)
+  two_worlds.run(play, worlds => {
+    (cat, ann, bo) = (signed_in("admin"), joined("ann"), invited("bo").0)
+    withdraw_entry(cat, list_stamps([specimen()])[0])
+    _ = worlds.secretly_either(
+      owner: ann,
+      outsiders: [bo, anonymous()],
+      () => ann.post_call(Server.reports.send(specimen(), "")),
+      () => ann.post_call(Server.reports.send(specimen(design: "Schooner"), "")),
+    )
+    meet(fate, ann, cat, id: 2)
+    if fate is not :waiting { _ = accept_report(cat, send_report(bo, specimen())) }
+    for outsider in [bo, anonymous()] {
+      _ = outsider.post_call(Server.catalog.details("1"))
+      pry(outsider)
+    }
   })
 }
 
