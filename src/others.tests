@@ -1,6 +1,7 @@
 import tasks
 import test_tabs { css, open_tab }
 import extra/data_table { Query }
+import server/scenarios
 import server/scenarios { TestClient, anonymous, kill, start }
 import ./account { joined }
 import ./browsing
@@ -8,6 +9,7 @@ import ./bulletin
 import ./clearing { clearing_up, set_disabled }
 import ./corrections { look_up, restore_entry, withdraw_entry }
 import ./desk { accept_report, acceptance, send_report }
+import ./main
 import ./main { play }
 import ./people { invited, naming, renaming }
 import ./queries { agree_to, propose_correction }
@@ -213,5 +215,18 @@ test "the page only speaks of more when there are over ten" with test_tabs {
     _ = crowd_finds_no_1a(edith_with_no_1(), size)
     expect bylines("1a")
       == ["First reported by c0", "Also reported by c1, c2, c3, c4, c5, c6, c7, c8, c9{ending}"]
+  })
+}
+
+// The last release without this line saved these in a scene, after the steps of `three_find_no_1a`.
+// The zeros that padded the journal have been cut off.
+const earlier_journal: [u8] = embed "earlier_catalog/state.1"
+const earlier_spare: [u8] = embed "earlier_catalog/state.0"
+
+test "an entry that an earlier release published has its line too" with test_tabs {
+  files = [("data/state.0", earlier_spare), ("data/state.1", earlier_journal)]
+  scenarios.run(main.main, settings: ["DATA_THERE=1"], files: files, () => {
+    expect bylines("1a") == ["First reported by Ann", "Also reported by Bo and Cy"]
+    expect bylines("1") == ["First reported by Edith"]
   })
 }
