@@ -46,7 +46,9 @@ view NameForm(name: account.UserName) {
     <label>
       "Your name"
       <input aria-label="Your name" value={edit @draft} required autocomplete="name"/>
-      <small>"Everyone can see it beside the stamps that you've reported, once they're accepted."</small>
+      <small>
+        "Everyone can see it beside the stamps that you've reported, once they're accepted."
+      </small>
     </label>
     <button>"Save name"</button>
   </form>

@@ -51,7 +51,9 @@ view AlsoReported(others: Others) {
     "Also reported by "
     for i, name in others.names key i {
       is_last = i == others.names.size - 1 and others.more == 0
-      if i > 0 { if is_last { " and " } else { ", " } }
+      if i > 0 {
+        if is_last { " and " } else { ", " }
+      }
       <bdi>{name}</bdi>
     }
     if others.more > 0 { " and {others.more.with_commas()} more" }
