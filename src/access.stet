@@ -7,7 +7,7 @@ import server/private_rows
 import ./account
 import ./identity { Fingerprint }
 import ./roles { Role }
-import ./sound { is_offered }
+import ./sound { has_reported, is_offered }
 import ./state { Entry, Remarks, Report, State, Turn }
 
 pub fn is_cataloger(user: User) -> Bool { user.role >= Role.cataloger.rank() }
@@ -164,6 +164,8 @@ pub fn finder_name(db: State, entry: Entry) -> Text { account.name_of(db, finder
 // So is who sent each accepted report of its stamp, but no other report is. The earliest comes
 // first, and an account that has sent several comes up for each.
 pub fn reporter_ids(db: State, entry: Entry) -> List<Text> {
+  claim every id: Text { result.has(id) == has_reported(db, id, entry.fingerprint) }
+
   accepted = db.reports.all_with_key(it => it.accepted, entry.fingerprint.index_key())
   accepted.values().map(saved => saved.collector_id)
 }

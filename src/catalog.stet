@@ -69,6 +69,7 @@ export query details(db: State, label: Text) -> Details by anyone {
       and result.stamp.number == number
       and result.stamp.features == saved.fingerprint.named(result.stamp.features.design)
       and history.explains(db, number, result.stamp.withdrawal)
+      and result.others == Others(db, saved)
   }
 
   number = Number.parse(label) else fail calls.not_found("That isn't a catalog number.")

@@ -40,6 +40,15 @@ pub spec fn is_keyed_by_name(report: Report) -> Bool {
   }
 }
 
+// Whether this collector has had a report of this stamp accepted.
+pub spec fn has_reported(db: State, collector_id: Text, stamp: Fingerprint) -> Bool {
+  any _, report in db.reports.contents() {
+    report.collector_id == collector_id
+      and report.fingerprint == stamp
+      and report.status is :accepted(_)
+  }
+}
+
 // What's inside a report's private row. Only claims can call this.
 pub spec fn saved_remarks(db: State, id: Int) -> Remarks? {
   stored = try db.remarks.row(id)
