@@ -1,6 +1,6 @@
 # Saint Orrin Stamp Bureau
 
-An island's stamp catalog. Describe a stamp by its design, face value, paper, watermark and perforation, and it says whether that's listed, a new variety or a new stamp, and shows the closest entries with their differences. Collectors report their finds, a cataloger accepts them or withdraws mistakes, and anyone can browse the result. A cataloger can also query a report, and propose a correction that keeps its place in line if its collector agrees. Every number keeps its page, at an address such as /no/12a. NOTES.md has the rules.
+An island's stamp catalog. Describe a stamp by its design, face value, paper, watermark and perforation, and it says whether that's listed, a new variety or a new stamp, and shows the closest entries with their differences. Collectors report their finds, a cataloger accepts them or withdraws mistakes, and anyone can browse the result. A cataloger can also query a report, and propose a correction that keeps its place in line if its collector agrees. Every number keeps its page, at an address such as /no/12a, which names its finder and the others who reported it. NOTES.md has the rules.
 
     ADMIN_EMAIL=you@example.com ADMIN_PASSWORD=… stet run --watch   # http://127.0.0.1:8081
     stet test
@@ -32,6 +32,7 @@ These are proved of single functions:
 - The query for a number's page never refuses a published number, and gives the latest explanation exactly when that's withdrawn. Writing a number as 12a and reading it back is only tested.
 - A report is saved with the features and the note that were sent, and a decline with its reason. A report is read back with the note and the reason that are saved.
 - An entry is given the name that its credited collector has now. Each account's count of finds is the number of standing entries that credit it. Naming and ordering the top finders is only tested, and so is the name on an accepted report's page.
+- The accounts behind an entry's "Also reported by" are exactly those with an accepted report of its five features, apart from its finder, and none comes twice. Its page is sent the present names of ten, or of all if there are fewer, and how many more there are. Their order, which decides the ten, is only tested.
 - A name is only set or released, and an account only cleared up, by someone of a higher rank, or by an admin for another admin.
 - Setting a name saves and holds the one that was sent, and releasing it keeps the name. Neither changes anything else in the catalog, the reports or the names.
 - Clearing up only works on a disabled account. It declines each of its waiting reports with the reason that was sent, and removes its scans, except those on accepted reports. It changes no entry, and nobody else's report or scan. The numbers that the page shows first, and freeing the room, are only tested.
@@ -54,10 +55,10 @@ The rest is only tested:
 - That an outsider can't learn an email address, what a report says unless it's accepted, what it was first sent as, or whether it was queried, declined or taken back. Reports are numbered in order, so a collector can tell how many have been sent.
 - Searching, the totals, the limits, the accounts and everything on the page.
 
-The tests also race catalogers and collectors, in about a dozen orders each, lose replies and restart the server.
+The tests also race catalogers and collectors, in about a dozen orders each, lose replies and restart the server. One starts it on src/earlier_catalog/, which was saved by the last release without "Also reported by".
 
 ## Where things are
-- Start at src/state.stet, which has the data and lists the rules. src/rules.stet spells them out, src/sound.stet says what the proofs know about all the rows, src/numbering.stet gives the verdict, and src/access.stet says who may see what.
+- Start at src/state.stet, which has the data and lists the rules. src/rules.stet spells them out, src/sound.stet says what the proofs know about all the rows, src/numbering.stet gives the verdict, src/others.stet says who else reported a stamp, and src/access.stet says who may see what.
 - src/records.stet keeps each report's record, src/queries.stet and src/answers.stet add to it, and src/query_mail.stet tells the collector. src/corrections.stet is for correcting the catalog, and not a report.
 - share/ has the features and numbers, for both sides, and site/ has the page.
 - To look at the screens with data in them, call `fill_catalog()` in `stet eval src/main.stet`.
