@@ -9,51 +9,66 @@ An island's stamp catalog. Describe a stamp by its design, face value, paper, wa
 It needs Node 22.15 or later, and prints its mail unless you give it a relay. The catalog starts empty. Sign in as the admin, and from the Desk either enter the first stamps or invite a cataloger, under People. Any admin can demote or disable another. People is also where the bureau sets a person's name, and clears up after an account that it has disabled.
 
 ## What's proved and what's tested
-These are proved for every mutation, and also checked at each change:
-- A published entry is never edited or removed, so its number always means the same stamp. Nor is a notice about it, such as a withdrawal and its reason.
+### Proved of every change to the data
+The server also checks these each time it saves.
+
+The catalog:
+- A published entry is never edited or removed, so its number always means the same stamp. A design can be respelled, but not renamed as another.
 - No two entries have identical features.
 - A lettered entry has the design and value of its main number, and no design and value has two main numbers. No number or letter is skipped.
-- Every notice is about a published number, in the name of whoever gave it. Each entry's history begins with its listing, and then has withdrawals and restorations by turns. A withdrawal only points to another entry that stood at the time.
-- A new entry credits the lowest-numbered of the identical reports that were waiting. A new report takes the next number, in its sender's name.
-- A new or corrected report has the key of the design's name that's saved with it, and a design can't be renamed as one with another key.
+- An entry's history begins with its listing, and then has withdrawals and restorations by turns. Each is saved in the name of whoever did it, and is never edited or removed. A withdrawal only points to another entry that stood at the time.
+- A new entry credits the earliest of the identical reports that were waiting.
+- Only a cataloger or an admin changes the catalog or decides a report.
+
+Reports:
+- A new report goes last in line, in its sender's name. A report is filed under the design that it names, even after a correction.
+- A report is decided once, and is never removed. Only its collector takes it back.
+- Its number, its sender, the time it was sent and its note never change. Nor does the reason given for declining it.
 - An accepted report leads to an entry with its features, and no report is left waiting for a stamp that's listed.
-- A report is decided once, and is never removed. Its number, its sender and the time it was sent never change, and its note, scan, reply and record are saved under its collector.
-- A report's features change only while it's waiting, and only as its collector agrees to the correction that's open. They become exactly what that proposed.
-- A report's record is only added to, at its end, while the report is waiting. Each turn has who took it and when, and a correction has the features that its report had then.
-- A report has one open query at a time, which is answered or canceled at most once. Only a cataloger who isn't its collector sends or cancels one, and only its collector answers.
-- A report's note never changes. A reason is saved as the report is declined, and never changes either.
 - Only its collector adds, replaces or removes a scan, except that a cataloger may remove one from a report that's declined or taken back.
-- A name that the bureau has set is changed or released only by a cataloger or an admin, and never by its holder.
-- No account sends more than 200 reports in a day, apart from those that a cataloger has accepted or declined.
-- Only a cataloger or an admin changes the catalog, decides a report or sets someone else's name, and only its collector takes a report back.
+- No account sends more than 200 reports in a day. That its waiting and taken-back reports are the ones that count is only tested.
 
-These are proved of single functions:
-- A find is judged to have a number exactly when an entry has its features. The verdict then gives that entry's number, and says withdrawn exactly when its latest notice does. Otherwise it's a new variety exactly when a main number has its design and value, and is offered the letter after the last one there. A new stamp is offered the main number after the highest.
-- The query for a number's page never refuses a published number, and gives the latest explanation exactly when that's withdrawn. Writing a number as 12a and reading it back is only tested.
-- A report is saved with the features and the note that were sent, and a decline with its reason. A report is read back with the note and the reason that are saved.
-- An entry is given the name that its credited collector has now. Each account's count of finds is the number of standing entries that credit it. Naming and ordering the top finders is only tested, and so is the name on an accepted report's page.
-- The accounts behind an entry's "Also reported by" are exactly those with an accepted report of its five features, apart from its finder, and none comes twice. Its page is sent the present names of ten, or of all if there are fewer, and how many more there are. Their order, which decides the ten, is only tested.
-- A name is only set or released, and an account only cleared up, by someone of a higher rank, or by an admin for another admin.
-- Setting a name saves and holds the one that was sent, and releasing it keeps the name. Neither changes anything else in the catalog, the reports or the names.
-- Clearing up only works on a disabled account. It declines each of its waiting reports with the reason that was sent, and removes its scans, except those on accepted reports. It changes no entry, and nobody else's report or scan. The numbers that the page shows first, and freeing the room, are only tested.
-- Looking up the query that someone means to answer or cancel only works while it's the last turn, and nothing has been added since they saw the record.
-- The list of reports that a find is waiting for has every one whose open correction would take it out of that line, or put it at the head. That it has no others, and that accepting is refused unless it's empty, is only tested.
-- Comparing two stamps names a feature exactly when it differs.
-- A report's saved note, scan, reply and record are opened only for the account that they're saved under, or for a cataloger, and the query for a record refuses anyone else. Changing them, or adding to the record, makes no difference to what another collector gets from the catalog, a comparison, the bulletin or the query for one report, even a refusal. src/privacy.stet lists those queries. The list of one's own reports, how many need an answer, the words in which a record is refused, fetching a scan and the mutations are only tested.
+Queries:
+- A report's features change only while it's waiting, when its collector agrees to the open correction. They become exactly what that proposed.
+- A report's record of queries and answers is only added to, and only while the report is waiting. Each line has who wrote it and when, and a correction has the features that the report had before.
+- A report has one open query at a time, which is answered or canceled at most once. Only a cataloger who isn't its collector sends or cancels one, and only its collector answers.
 
-Those proofs trust Stet's store and its sign-in. They're about calls that return, so they don't rule out a panic, and they stop at the server's reply. They go by each design's key, and turning a typed name into its key is only tested, though on every Unicode character.
+Names:
+- Only a cataloger or an admin sets someone else's name. Once the bureau has set a name, its holder can't change or release it.
 
-A release checks the rows that it starts with against the rules in `State.invariants`, and some of the proofs rely on that. The rules in `State.rules`, such as permanence and the credit, say nothing of rows that another release or a migration saved.
+### Proved of what the server does when it's asked
+- Looking up a published number is never refused, and gives the latest explanation exactly when it's withdrawn. Writing a number as 12a and reading it back is only tested.
+- "Also reported by" covers exactly the accounts with an accepted report of that stamp, apart from its finder, and each only once. The page is sent the present names of ten, or of all if there are fewer, and how many more there are. Their order, which decides the ten, is only tested.
+- A report is saved with the features and the note that were sent, and a decline with its reason.
+- "Set the name" saves that name and locks it, and "Release the name" unlocks it. Neither changes the catalog, a report or any other name.
+- Clearing up only works on a disabled account. It declines each of its waiting reports with the reason that was sent, and removes its scans, except those on accepted reports. It changes no entry, and nobody else's report or scan. The counts that the page shows first, and freeing the room, are only tested.
+- Setting a name, releasing it and clearing up each need a higher rank than the account's, though an admin may act on another admin. Inviting someone again also replaces their name, and there the rank is left to Stet's sign-in.
+- A report's note, scan, reason for declining and record are saved under its collector, and are opened only for them or a cataloger. They make no difference to what another collector gets from the catalog, a comparison, the bulletin or asking for that report. src/privacy.stet has the full list. That nothing leaks in another way is only tested, as through "My reports", fetching a scan, the wording of a refusal to show a record, or the reply to a change.
 
-The rest is only tested:
+### Proved of one step along the way
+Each of these is worked out correctly. That the server then uses the answer, and sends it on unchanged, is only tested.
+- The verdict on a find. It's listed or withdrawn, under the entry's number, exactly when an entry has its features, and the entry's latest notice says which. Otherwise, if a main number has its design and value, it's a new variety with the next letter there. If not, it's a new stamp with the next main number.
+- Which features differ between two stamps.
+- The name in an entry's credit, which is the one that its finder has now. The name on an accepted report's page is only tested.
+- Each account's count of finds, which is the number of standing entries that credit it. Naming and ordering the top finders is only tested.
+- The note and the reason that are read back with a report, which are those that were saved.
+- The check before an answer or a cancellation, which only passes if the query is still open and nothing has been added since the screen showed it.
+- The corrections that hold up accepting a find. None is missed that would take a report out of its line, or put one at the head. That no others hold it up is only tested.
+
+### Where the proofs stop
+- Whether two typed names are the same design is only tested. Every rule above about designs or identical features relies on that.
+- The proofs trust Stet's store and its sign-in. They don't rule out a panic, and they say nothing of what the page does with a reply.
+- They don't cover data that was lost, put back from a backup, or saved by another release or a migration. At startup the server checks that the data fits together, as in having no duplicate or skipped number (`State.invariants`). It can't tell that an entry or its credit was changed, or that the latest numbers are missing.
+
+### Only tested
 - That a good report, query, answer, acceptance, withdrawal, restoration, change of name or clearing up goes through. src/ledger.tests compares generated histories with a plain model.
 - That an acceptance publishes what the cataloger's screen showed, and that a withdrawal saves the reason that they typed.
-- That a query is saved with the message and the correction that were sent, and an answer with its message. So is reading a record back, with its features as first sent, and marking whose turn it is.
+- That a query or an answer is saved as it was sent, that a record is read back with its features as first sent, and the marks that say whose turn it is.
 - That a correction is refused if it leaves the same stamp, or one that its collector has waiting, and that agreeing to one keeps the scan.
 - That each query is mailed as just a link, and stands if the mail is down.
 - Which names are similar, which entries are closest, their order, and which designs are suggested. src/closest.tests compares them with a slow model.
 - That an outsider can't learn an email address, what a report says unless it's accepted, what it was first sent as, or whether it was queried, declined or taken back. Reports are numbered in order, so a collector can tell how many have been sent.
-- Searching, the totals, the limits, the accounts and everything on the page.
+- Searching, the totals, the other limits, the accounts and everything on the page.
 
 The tests also race catalogers and collectors, in about a dozen orders each, lose replies and restart the server. One starts it on src/earlier_catalog/, which was saved by the last release without "Also reported by".
 
