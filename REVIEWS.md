@@ -1,5 +1,37 @@
 # Reviews
 
+## 2027-01-09, second review, at a355489
+Three more bugs, all on the page and each seen in Chromium against the built server. None touches a number or a credit. The code hasn't changed since the first review, below, so its findings still stand.
+
+### Bugs, worst first
+1. **The "Catalog" link in the header does nothing, for everyone.**
+   - Input: open /bulletin, /identify or /no/1, and press "Catalog". In a scene, that's `joined("ann").open_tab("/bulletin").click("Catalog")`.
+   - Right answer: the catalog opens. It's the first link on every screen, and SPEC.md has visitors browse that list.
+   - What it did: stayed where it was, with no message. The console says "this link has data that doesn't fit in its address, such as an empty part of its path", and the scene panics with that. The link has no address on any screen. Pressing the bureau's name does lead to the catalog.
+2. **After a scan fails for lack of a connection, the next one isn't sent, and nothing says so.**
+   - Input: on her waiting report, Ann adds a scan while she's offline. After about 30 seconds it says "The server can't be reached. Please try again." Back online, she presses "Add a scan" and chooses a picture.
+   - Right answer: it's saved, as it is after a file that was too large or wasn't a picture, or else the page shows that it's waiting. NOTES.md lets her add a scan while the report is waiting.
+   - What it did: nothing. A minute later the page still showed only the old failure, and the report had no scan. Reloading dropped the picture, with "Your last change may not have been saved". It's only sent if she first presses "Try again" or "Remove" on the old one.
+3. **One report's upload shows on another report's page, and its buttons there act on the first.**
+   - Input: Ann's scan for report 4 fails as above. Back online, she goes by "My reports" to report 5, which has no scan either.
+   - Right answer: report 5's box is empty, or says which report the file is for.
+   - What it did: listed the file in report 5's box as if it were that report's. "Try again" there saved it on report 4, and left report 5 without one. A slow upload or a refused file follows her in the same way, and "Cancel" on report 5 stopped report 4's upload.
+
+### For the owner to decide
+I saw each of these. They may be deliberate, but could hurt someone.
+1. **Should disabling an admin end the invitations that they sent?** Rog invited a second address as an admin, and was then disabled. The link still worked, and the new account demoted the first admin. People shows the invitation, but not who sent it.
+2. **Should a cataloger be told that another entry points to the one they're withdrawing?** No. 3 was withdrawn with "See No. 4 instead", and then No. 4 was withdrawn with no warning. No. 3 still sends readers there. Changing that takes restoring it and withdrawing it again, in public.
+3. **Should a search read a value or a number that has punctuation beside it?** `5c, Frigatebird`, `Frigatebird (5c)`, `$ 2.50` and `No.5,` find nothing, though each is listed. Nor does `wove paper`, as the album writes it. `No. 5` also finds "Coronation 1953", and `€` finds everything.
+
+### What I tried, and found right
+- The page in Chromium: the links on each screen, paging, typing over a slow connection or with a Japanese input method, Back and reload, a design with `& # % + ?` in it, the query dialog by keyboard, and seven screens at 360 pixels wide.
+- Open screens as things changed: a find accepted and withdrawn during "Publish No. 1a?", a report accepted during its upload, a cataloger demoted and a collector disabled. An unsent note wasn't shown to the next person to sign in on that browser.
+- Scans: 40 refused and 40 replaced ones of 7.7 MB left nothing on the disk. Eight at once didn't pass the 200 MB, and removing one freed its room. An SVG was refused, and a script in a GIF was served as a sandboxed picture.
+- Accounts: two admins demoting each other at once, 30 times, always left one. A disabled person's invitation was refused. Starting with ADMIN_EMAIL set to a demoted, disabled, invited or collector's address gave nobody a role, and a new address added an admin.
+- A release, which passed and opened the data that the plain build had saved. With STET_BEHIND_PROXY=https its cookies were secure, and it refused a name that wasn't in HOSTS.
+
+I couldn't try the backup tool, the Dockerfile or a release's `--verify`, since they need extra tools that this copy of Stet doesn't have. I used no browser but Chromium.
+
 ## 2027-01-09, at b48f16b
 Three small bugs, each seen on the built server. None loses data or shows anything private.
 
