@@ -1,0 +1,74 @@
+// A decline is of the report that the cataloger saw as she opened Decline.
+import test_tabs { BrowserTab, css }
+import server/scenarios { TestClient, wait }
+import ./answers { laid, toned }
+import ./corrections { look_up }
+import ./desk { accept_report, send_report }
+import ./main { play }
+import ./queries { agree_to, open_bureau, propose_correction, say_no_to }
+import ./reports
+
+with scenarios, test_tabs
+
+const refusal =
+  "Report 2 was corrected after you opened Decline, so it hasn't been declined. Look again."
+
+// Ann's report 2 is toned, with an open correction to laid, and Bo's report 3 is laid. Returns
+// Edith, her screen with Decline open on Ann's report, and Ann.
+fn start_declining() -> (TestClient, BrowserTab, TestClient) {
+  (edith, ann, bo) = open_bureau()
+  _ = (send_report(ann, toned), send_report(bo, laid))
+  propose_correction(edith, 2, laid)
+  tab = edith.open_tab("/desk/2")
+  tab.click("Decline report 2")
+  tab.type("Reason", "Not toned")
+  (edith, tab, ann)
+}
+
+fn shown_paper(tab: BrowserTab) -> Text { copy tab.texts(css(".features dd"))[2] }
+
+test "a decline is refused if the report was corrected meanwhile, and that keeps its place" {
+  play(() => {
+    (_, tab, ann) = start_declining()
+    has_refreshed = each(true, false)
+    if not has_refreshed { tab.set_network(:hold_streams) }
+    agree_to(ann, 2)
+    wait(if has_refreshed { 20s } else { 0s })
+    expect shown_paper(tab) == if has_refreshed { "Laid" } else { "Toned" }
+
+    tab.click("Decline it")
+    report = ann.send(Server.reports.one(2))
+    expect report.status is :waiting and report.features == laid and report.reply == ""
+    expect tab.is_visible(refusal) and not tab.is_visible("Decline it")
+    expect shown_paper(tab) == "Laid" and tab.texts(css(".line strong")) == ["ann", "bo"]
+
+    for button in ["Accept as No. 1a", "Publish"] { tab.click(button) }
+    expect look_up("1a").stamp.finder == "ann" and look_up("1a").others.names == ["bo"]
+  })
+}
+
+test "the corrected report can then be declined afresh" {
+  play(() => {
+    (edith, tab, ann) = start_declining()
+    agree_to(ann, 2)
+    tab.click("Decline it")
+    tab.click("Decline report 2")
+    tab.type("Reason", "Not laid either")
+    tab.click("Decline it")
+    report = ann.send(Server.reports.one(2))
+    expect report.status is :declined and report.reply == "Not laid either"
+    expect accept_report(edith, 3) == "1a"
+    expect look_up("1a").stamp.finder == "bo" and look_up("1a").others.names.is_empty()
+  })
+}
+
+test "a correction that's still open, or that its collector says no to, holds up no decline" {
+  play(() => {
+    (_, tab, ann) = start_declining()
+    if each(true, false) { say_no_to(ann, 2) }
+    wait(each(0s, 20s))
+    tab.click("Decline it")
+    report = ann.send(Server.reports.one(2))
+    expect report.status is :declined and report.reply == "Not toned"
+  })
+}
