@@ -1,11 +1,14 @@
 // A decline is of the report that the cataloger saw as she opened Decline.
 import test_tabs { BrowserTab, css }
 import server/scenarios { TestClient, wait }
+import ../share/features { Features }
 import ./answers { laid, toned }
 import ./corrections { look_up }
 import ./desk { accept_report, send_report }
 import ./main { play }
-import ./queries { agree_to, open_bureau, propose_correction, say_no_to }
+import ./queries {
+  agree_to, answer_with, ask_about, cancel_query, open_bureau, propose_correction, say_no_to,
+}
 import ./reports
 
 with scenarios, test_tabs
@@ -31,9 +34,9 @@ test "a decline is refused if the report was corrected meanwhile, and that keeps
   play(() => {
     (_, tab, ann) = start_declining()
     has_refreshed = each(true, false)
-    if not has_refreshed { tab.set_network(:hold_streams) }
+    if not has_refreshed { tab.set_network(:offline) }
     agree_to(ann, 2)
-    wait(if has_refreshed { 20s } else { 0s })
+    if has_refreshed { wait(20s) } else { tab.set_network(:ok) }
     expect shown_paper(tab) == if has_refreshed { "Laid" } else { "Toned" }
 
     tab.click("Decline it")
@@ -70,5 +73,74 @@ test "a correction that's still open, or that its collector says no to, holds up
     tab.click("Decline it")
     report = ann.send(Server.reports.one(2))
     expect report.status is :declined and report.reply == "Not toned"
+  })
+}
+
+// ## Any history
+
+// What may pass between a cataloger and a collector. A correction swaps toned and laid, so two of
+// them leave a report with the features that it had.
+type Exchange = answered | canceled | said_no | corrected
+
+fn swapped(collector: TestClient, id: Int) -> Features {
+  if collector.send(Server.reports.one(id)).features == toned { laid } else { toned }
+}
+
+fn hold(exchange: Exchange, cataloger: TestClient, collector: TestClient, id: Int) {
+  if exchange is :answered {
+    ask_about(cataloger, id, "Is it mint?")
+    return answer_with(collector, id, "Yes")
+  }
+
+  propose_correction(cataloger, id, swapped(collector, id))
+  match exchange {
+    :canceled => cancel_query(cataloger, id)
+    :said_no => say_no_to(collector, id)
+    else => agree_to(collector, id)
+  }
+}
+
+// An exchange is with Ann, whose report is being declined, or else with Bo.
+data Happening { exchange: Exchange, is_with_ann: Bool }
+
+test "a decline is saved exactly if its report wasn't corrected since Decline was opened" (
+  meanwhile: [Happening; 3],
+  leaves_query_open: Bool,
+) {
+  set_time_limit(2m)
+  (screen, has_refreshed) = (each(2, 3), each(true, false))
+  play(() => {
+    // Both reports have been corrected before, and are in one line.
+    (edith, ann, bo) = open_bureau()
+    for collector in [ann, bo] {
+      hold(:corrected, edith, collector, send_report(collector, laid))
+    }
+
+    tab = edith.open_tab("/desk/{screen}")
+    tab.click("Decline report 2")
+    tab.type("Reason", "Not toned")
+
+    if not has_refreshed { tab.set_network(:offline) }
+    for it in meanwhile {
+      if it.is_with_ann {
+        hold(it.exchange, edith, ann, 2)
+      } else {
+        hold(it.exchange, edith, bo, 3)
+      }
+    }
+
+    if leaves_query_open { propose_correction(edith, 2, swapped(ann, 2)) }
+    if has_refreshed { wait(20s) } else { tab.set_network(:ok) }
+    tab.click("Decline it")
+
+    report = ann.send(Server.reports.one(2))
+    if meanwhile.any(it => it.is_with_ann and it.exchange is :corrected) {
+      expect report.status is :waiting and tab.is_visible(refusal)
+      expect tab.address() == "/desk/2" and shown_paper(tab) == report.features.paper.label
+    } else {
+      expect report.status is :declined and report.reply == "Not toned"
+    }
+
+    expect not tab.is_visible("Decline it") and bo.send(Server.reports.one(3)).status is :waiting
   })
 }
