@@ -25,6 +25,7 @@ Reports
 - Nobody reports in someone else's name, and a report's place in line never changes.
 - A report's features change only while it's waiting, and only to exactly what another person, a cataloger, proposed and its collector agreed to.
 - A report is decided once.
+- No decline is saved against a report that was corrected after the cataloger opened Decline, even if it has been corrected back. Clearing up isn't held to that.
 - A report's note never changes, and nor does the reason given for declining it.
 - Nobody can send more than 200 reports in a day, by UTC, not counting those that a cataloger has accepted or declined.
 - A report is filed under the design that its collector named or agreed to. A saved name's key, by which designs are told apart, never changes.
@@ -60,12 +61,13 @@ Who may see and do what
 - A cataloger may accept their own report. They can't pass over an earlier one without declining it.
 - Accepting a report accepts every identical one that's waiting. Declining one affects only that one, and needs a reason.
 - Accept is refused if the features, the number or the credit aren't what the cataloger's screen showed. That includes the design's spelling.
+- A decline that's refused for a correction leaves the report waiting in its place. The cataloger is told why and taken to the report as it now is, where she can decline it afresh. An answer that corrects nothing holds up no decline.
 - A query, and the answer to a plain question, have a message of up to 1,000 characters, which isn't blank. Agreeing to a correction or saying no may have one.
 - A correction can change any of the five features. One that would leave it the same stamp is refused.
 - Proposing and agreeing are both refused if the corrected stamp is listed, or if that collector has it waiting already. A withdrawn stamp is allowed. A refused agreement leaves the query open.
 - Sending, canceling or answering a query is refused if the report's record has grown since the screen showed it. So a collector only agrees to the correction that they saw.
 - A corrected report keeps its number, the time it was sent, its note and its scan, so it's ahead of every later report of the corrected stamp. It isn't a new report for the limits, and it can be corrected again. Until its collector agrees, it counts as it stands.
-- An open correction holds up accepting even while it can't be agreed to, as when its stamp has since been listed or its collector is disabled. Canceling it ends that. A plain question holds nothing up, and nothing holds up declining, clearing up, or restoring an entry from its page.
+- An open correction holds up accepting even while it can't be agreed to, as when its stamp has since been listed or its collector is disabled. Canceling it ends that. A plain question holds nothing up, and no open query holds up declining, clearing up, or restoring an entry from its page.
 - A query stays open if the cataloger who sent it is demoted or disabled.
 - Each query is mailed to the collector, and stands even if the mail can't be sent. That's tried for three days.
 - "My reports" marks each report that needs an answer, and its link shows how many do. The desk marks a find "Asked" if any of its reports has an open query, or else "Answered" if any one's latest query was answered. Agreeing and saying no are both answers.

@@ -6,7 +6,7 @@ import ../share/features { DesignName, Features }
 import ./account { joined, signed_in }
 import ./clearing { clearing_up, set_disabled }
 import ./corrections { withdraw_entry }
-import ./desk { accept_report, list_stamps, send_report }
+import ./desk { accept_report, declining, list_stamps, send_report }
 import ./main { play }
 import ./people { invited }
 import ./queries { agree_to, answer_with, ask_about, propose_correction, say_no_to, seen_by }
@@ -54,7 +54,7 @@ type Fate = waiting | declined | taken_back | accepted
 fn meet(fate: Fate, ann: TestClient, cataloger: TestClient, id: Int = 1) {
   match fate {
     :waiting => {}
-    :declined => cataloger.send(Server.desk.decline(id, "It's a forgery."))
+    :declined => cataloger.send(declining(cataloger, id, "It's a forgery."))
     :taken_back => ann.send(Server.reports.take_back(id))
     :accepted => _ = accept_report(cataloger, id)
   }
@@ -154,12 +154,12 @@ test "others can't tell why a report was declined" with scenarios {
   set_time_limit(5m)
   two_worlds.run(play, worlds => {
     (cat, ann, bo) = (signed_in("admin"), joined("ann"), invited("bo").0)
-    id = send_report(ann, specimen())
+    seen = seen_by(cat, send_report(ann, specimen()))
     _ = worlds.secretly_either(
       owner: ann,
       outsiders: [bo, anonymous()],
-      () => cat.post_call(Server.desk.decline(id, "It's a forgery.")),
-      () => cat.post_call(Server.desk.decline(id, "That paper is only stained.")),
+      () => cat.post_call(Server.desk.decline(seen, "It's a forgery.")),
+      () => cat.post_call(Server.desk.decline(seen, "That paper is only stained.")),
     )
     for outsider in [bo, anonymous()] { pry(outsider) }
   })
@@ -172,8 +172,9 @@ test "others can't tell a report that was declined or taken back from one that's
   two_worlds.run(play, worlds => {
     (cat, ann, bo) = (signed_in("admin"), joined("ann"), invited("bo").0)
     id = send_report(ann, specimen())
+    decline = declining(cat, id, "No.")
     _ = worlds.secretly(owner: ann, outsiders: [bo, anonymous()], () => {
-      if is_declined { return cat.post_call(Server.desk.decline(id, "No.")) }
+      if is_declined { return cat.post_call(decline) }
       ann.post_call(Server.reports.take_back(id))
     })
 

@@ -3,7 +3,7 @@ import test_tabs { BrowserTab, css }
 import server/scenarios { TestClient, count_files_containing, kill, start, wait }
 import ./account { joined, signed_in }
 import ./corrections { look_up, withdraw_entry }
-import ./desk { accept_report, acceptance, send_report }
+import ./desk { accept_report, acceptance, declining, send_report }
 import ./inbox
 import ./main { play }
 import ./people { id_of, invited }
@@ -128,7 +128,7 @@ test "doing it again changes nothing, even with another reason" {
 test "an earlier decline keeps its reason, and a withdrawn entry keeps its scan" {
   play(() => {
     edith = set_scene()
-    edith.send(Server.desk.decline(3, "A forgery"))
+    edith.send(declining(edith, 3, "A forgery"))
     withdraw_entry(edith, "1")
     set_disabled(edith, "cy", true)
     edith.send(clearing_up(edith, "cy", "Spam"))
@@ -226,7 +226,7 @@ test "a dialog that's out of date is refused, and has the new numbers when it's 
     office = edith.open_tab("/people")
     choose(office, "Clear up after them")
     office.type("Reason", "Spam")
-    edith.send(Server.desk.decline(4, "A forgery"))
+    edith.send(declining(edith, 4, "A forgery"))
     wait(5s)
     office.click("Clear up")
     expect office.has_text(css("dialog"), "changed since you saw them")

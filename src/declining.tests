@@ -1,20 +1,22 @@
 // A decline is of the report that the cataloger saw as she opened Decline.
+import tasks
 import test_tabs { BrowserTab, css }
-import server/scenarios { TestClient, wait }
+import server/scenarios { TestClient, becomes_true, wait }
 import ../share/features { Features }
 import ./answers { laid, toned }
 import ./corrections { look_up }
-import ./desk { accept_report, send_report }
+import ./desk { accept_report, declining, send_report }
 import ./main { play }
 import ./queries {
   agree_to, answer_with, ask_about, cancel_query, open_bureau, propose_correction, say_no_to,
+  seen_by,
 }
 import ./reports
 
 with scenarios, test_tabs
 
 const refusal =
-  "Report 2 was corrected after you opened Decline, so it hasn't been declined. Look again."
+  "Report 2 was corrected after you opened Decline, so it's still waiting. Look again."
 
 // Ann's report 2 is toned, with an open correction to laid, and Bo's report 3 is laid. Returns
 // Edith, her screen with Decline open on Ann's report, and Ann.
@@ -28,6 +30,13 @@ fn start_declining() -> (TestClient, BrowserTab, TestClient) {
   (edith, tab, ann)
 }
 
+// A tab that's been kept from refreshing is offline, and only comes back after the press.
+fn press_decline_it(tab: BrowserTab) {
+  tab.click("Decline it")
+  tab.set_network(:ok)
+  expect becomes_true(10s, () => not tab.is_visible("Decline it"))
+}
+
 fn shown_paper(tab: BrowserTab) -> Text { copy tab.texts(css(".features dd"))[2] }
 
 test "a decline is refused if the report was corrected meanwhile, and that keeps its place" {
@@ -36,13 +45,13 @@ test "a decline is refused if the report was corrected meanwhile, and that keeps
     has_refreshed = each(true, false)
     if not has_refreshed { tab.set_network(:offline) }
     agree_to(ann, 2)
-    if has_refreshed { wait(20s) } else { tab.set_network(:ok) }
+    if has_refreshed { wait(20s) }
     expect shown_paper(tab) == if has_refreshed { "Laid" } else { "Toned" }
 
-    tab.click("Decline it")
+    press_decline_it(tab)
     report = ann.send(Server.reports.one(2))
     expect report.status is :waiting and report.features == laid and report.reply == ""
-    expect tab.is_visible(refusal) and not tab.is_visible("Decline it")
+    expect tab.is_visible(refusal)
     expect shown_paper(tab) == "Laid" and tab.texts(css(".line strong")) == ["ann", "bo"]
 
     for button in ["Accept as No. 1a", "Publish"] { tab.click(button) }
@@ -73,6 +82,23 @@ test "a correction that's still open, or that its collector says no to, holds up
     tab.click("Decline it")
     report = ann.send(Server.reports.one(2))
     expect report.status is :declined and report.reply == "Not toned"
+  })
+}
+
+test "of a decline and an agreement at once, just one is saved" {
+  play(() => {
+    simulate(only: [], () => {
+      (edith, ann, _) = open_bureau()
+      propose_correction(edith, send_report(ann, toned), laid)
+      presses = [
+        edith.new_call(declining(edith, 2, "Not toned")),
+        ann.new_call(Server.answers.agree(seen_by(ann, 2), none)),
+      ]
+      worked = tasks.map_index(2, i => presses[i].send().status() < 300)
+      report = ann.send(Server.reports.one(2))
+      expect worked[0] != worked[1] and (report.status is :declined) == worked[0]
+      expect report.features == if worked[0] { toned } else { laid }
+    })
   })
 }
 
@@ -130,8 +156,8 @@ test "a decline is saved exactly if its report wasn't corrected since Decline wa
     }
 
     if leaves_query_open { propose_correction(edith, 2, swapped(ann, 2)) }
-    if has_refreshed { wait(20s) } else { tab.set_network(:ok) }
-    tab.click("Decline it")
+    if has_refreshed { wait(20s) }
+    press_decline_it(tab)
 
     report = ann.send(Server.reports.one(2))
     if meanwhile.any(it => it.is_with_ann and it.exchange is :corrected) {
@@ -141,6 +167,6 @@ test "a decline is saved exactly if its report wasn't corrected since Decline wa
       expect report.status is :declined and report.reply == "Not toned"
     }
 
-    expect not tab.is_visible("Decline it") and bo.send(Server.reports.one(3)).status is :waiting
+    expect bo.send(Server.reports.one(3)).status is :waiting
   })
 }

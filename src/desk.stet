@@ -11,8 +11,9 @@ import ./identity { Fingerprint }
 import ./numbering
 import ./numbering { Verdict }
 import ./records
+import ./records { Revision }
 import ./reports
-import ./sound { is_offered, on_offer, saved_remarks }
+import ./sound { is_corrected_since, is_offered, on_offer, saved_remarks }
 import ./state { Entry, Reason, Remarks, Report, State }
 
 // What accepting a report would do. A number is forever, so the page sends back what it showed, and
@@ -172,15 +173,22 @@ spec fn settled(row: Report?, find: Fingerprint, number: Number) -> Report? {
 }
 
 // Declines just this report. The next identical one, if there is one, is then first in line.
-export mutation decline(staff: Staff, edit db: State, id: Int, reason: Reason) {
+// `seen` is its record as the cataloger opened Decline.
+export mutation decline(staff: Staff, edit db: State, seen: Seen<Revision>, reason: Reason) {
+  spec meant = seen.value
   claim if succeeds {
-    saved_remarks(old db, id) is some(sent)
-      and saved_remarks(db, id) == Remarks { ..sent, reply: reason }
+    saved_remarks(old db, meant.report_id) is some(sent)
+      and saved_remarks(db, meant.report_id) == Remarks { ..sent, reply: reason }
   }
 
-  user = User.of_staff(staff)
+  claim if succeeds {
+    not is_corrected_since(old db, meant.report_id, meant.turn_count)
+  }
+
+  (user, id) = (User.of_staff(staff), seen.value.report_id)
   (report, remarks) = (access.report(db, user, id), access.remarks(db, user, id))
   reports.check_is_waiting(report)
+  records.check_uncorrected(db, user, seen)
   db.reports.put(id, Report { ..report, status: :declined })
   db.remarks.put(id, Private(report.collector_id, Remarks { ..remarks, reply: reason }))
 }

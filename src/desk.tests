@@ -7,6 +7,7 @@ import ./browsing
 import ./inbox
 import ./main { play }
 import ./people { invited }
+import ./queries { seen_by }
 import ./specimens { numbered, specimen }
 
 with scenarios
@@ -23,6 +24,11 @@ pub fn acceptance(cataloger: TestClient, id: Int) -> calls.ExportCall<Number> {
 
 pub fn accept_report(cataloger: TestClient, id: Int) -> Text {
   cataloger.send(acceptance(cataloger, id)).label()
+}
+
+// The call that "Decline it" would make, if Decline were opened now.
+pub fn declining(cataloger: TestClient, id: Int, reason: Reason) -> calls.ExportCall<()> {
+  Server.desk.decline(seen_by(cataloger, id), reason)
 }
 
 // Has the admin report and accept each of these, and returns their numbers.
@@ -82,7 +88,7 @@ test "the credit passes on if the earlier report is declined or taken back" {
     (accept_earlier, accept_later) = (acceptance(cat, earlier), acceptance(cat, later))
     fate = each("declined", "taken back")
     if fate == "declined" {
-      cat.send(Server.desk.decline(earlier, "It's a forgery."))
+      cat.send(declining(cat, earlier, "It's a forgery."))
     } else {
       ann.send(Server.reports.take_back(earlier))
     }
@@ -112,7 +118,7 @@ test "an accepted report can't be declined, taken back or sent again" {
     id = send_report(ann, specimen())
     _ = accept_report(cat, id)
     too_late = "That report has already been accepted, as No. 1."
-    expect cat.send(Server.desk.decline(id, "No.")) fails e and e.message == too_late
+    expect cat.send(declining(cat, id, "No.")) fails e and e.message == too_late
     expect ann.send(Server.reports.take_back(id)) fails e and e.message == too_late
     expect send_report(ann, specimen()) fails e and e.message.contains("already listed, as No. 1.")
   })
@@ -123,7 +129,7 @@ test "a collector can't accept or decline, even their own report" {
     ann = joined("ann")
     id = send_report(ann, specimen())
     expect ann.send(acceptance(signed_in("admin"), id)) fails e and e.kind is :forbidden
-    expect ann.send(Server.desk.decline(id, "No.")) fails e and e.kind is :forbidden
+    expect ann.send(declining(ann, id, "No.")) fails e and e.kind is :forbidden
   })
 }
 

@@ -6,7 +6,7 @@ import ./account { joined, signed_in }
 import ./answers { credit_for, laid, query_the_slip, toned }
 import ./clearing { clearing_up, set_disabled }
 import ./corrections { look_up, restore_entry, withdraw_entry }
-import ./desk { accept_report, acceptance, send_report }
+import ./desk { accept_report, acceptance, declining, send_report }
 import ./inbox
 import ./main { play }
 import ./queries {
@@ -39,7 +39,7 @@ test "a correction holds up the line that its report would leave, and the one th
       "says no" => say_no_to(ann, 2)
       "canceled" => cancel_query(edith, 2)
       "taken back" => ann.send(Server.reports.take_back(2))
-      "declined" => edith.send(Server.desk.decline(2, "No."))
+      "declined" => edith.send(declining(edith, 2, "No."))
       else => {
         set_disabled(edith, "ann", true)
         for id in 3..=4 { expect_held(edith, id, [2]) }

@@ -1,5 +1,6 @@
 // Runs generated histories against the server and against a paper ledger, which is too plain to be
 // wrong in the same way. Keep the ledger apart from the code that it checks.
+import calls { Seen }
 import extra/data_table { Query }
 import server/scenarios
 import server/scenarios { TestClient, kill, start }
@@ -16,12 +17,13 @@ import ./main { play }
 import ./people { id_of, naming, releasing, renaming }
 import ./queries {
   agree_to, answer_with, ask_about, cancel_query, propose_correction, read_record, say_no_to,
+  seen_by,
 }
 import ./reports { ShownReport }
 import ./scans { attach_scan }
 import ./specimens { specimen }
 import ./state { Event, Note, Reason, Status, UserName }
-import ./records
+import ./records { Revision }
 
 // There are few stamps and collectors, so that histories are full of clashes.
 type Pick = Int where 0 <= it <= 2
@@ -69,6 +71,7 @@ data Card {
   reply: Text = "",
   query: LatestQuery = :nothing,
   record: List<Text> = [],
+  times_corrected: Int = 0,
 }
 
 type LatestQuery = nothing | question | correction(Slip) | answered
@@ -236,7 +239,11 @@ fn take_turn(edit ledger: Ledger, cataloger: TestClient, collectors: [TestClient
   expect is_refused != is_allowed
   if is_refused { return }
 
-  if move.verb is :agree and card.query is :correction(corrected) { card.slip = corrected }
+  if move.verb is :agree and card.query is :correction(corrected) {
+    card.slip = corrected
+    card.times_corrected += 1
+  }
+
   (query, written): (LatestQuery, Text) = match move.verb {
     :ask => (:question, "asked: Well?")
     :propose => (:correction(proposed), "proposed: Look again")
@@ -255,9 +262,23 @@ fn take_turn(edit ledger: Ledger, cataloger: TestClient, collectors: [TestClient
   ledger.cards[id] = card
 }
 
-fn decide(edit ledger: Ledger, cataloger: TestClient, collectors: [TestClient], step: Step) {
-  if ledger.waiting.is_empty() { return }
-  (id, slip) = copy ledger.waiting[Int(step.target) % ledger.waiting.size]
+// A report as it was when the cataloger opened its screen, which is before the step's moves.
+data Opened { id: Int, seen: Seen<Revision>, times_corrected: Int }
+
+fn open_report(ledger: Ledger, cataloger: TestClient, step: Step) -> Opened? {
+  if ledger.waiting.is_empty() or step.action is not :accept | :decline | :take_back { return none }
+  id = ledger.waiting[Int(step.target) % ledger.waiting.size].0
+  Opened { id, seen: seen_by(cataloger, id), times_corrected: ledger.cards[id].times_corrected }
+}
+
+fn decide(
+  edit ledger: Ledger,
+  cataloger: TestClient,
+  collectors: [TestClient],
+  step: Step,
+  opened: Opened,
+) {
+  (id, slip) = (opened.id, copy ledger.cards[opened.id].slip)
   match step.action {
     :accept => {
       awaited = ledger.awaited(slip)
@@ -272,7 +293,9 @@ fn decide(edit ledger: Ledger, cataloger: TestClient, collectors: [TestClient], 
     }
     :decline => {
       reason = Reason.of("Reason {id}") else panic("it's short")
-      cataloger.send(Server.desk.decline(id, reason))
+      is_late = ledger.cards[id].times_corrected > opened.times_corrected
+      expect (cataloger.send(Server.desk.decline(opened.seen, reason)) fails _) == is_late
+      if is_late { return }
       ledger.cards[id].fate = "declined"
       ledger.cards[id].reply = reason
     }
@@ -452,13 +475,16 @@ fn run_history(steps: [Step]) {
     var collectors = names.map(name => joined(name)), ledger = Ledger {}
     for i, step in steps {
       report(edit ledger, collectors[step.slip.collector], step)
+      opened = open_report(ledger, cataloger, step)
       for move in [step.moves.0, step.moves.1] {
         take_turn(edit ledger, cataloger, collectors, move else continue)
       }
 
       match step.action {
         :nothing => {}
-        :accept | :decline | :take_back => decide(edit ledger, cataloger, collectors, step)
+        :accept | :decline | :take_back => if opened is some(it) {
+          decide(edit ledger, cataloger, collectors, step, it)
+        }
         :withdraw => withdraw(edit ledger, cataloger, step)
         :restore => restore(edit ledger, cataloger, step)
         :remove_scan => remove_scan(edit ledger, collectors, step)
@@ -517,4 +543,14 @@ test "so they do after a history that starts with a correction to another waitin
     Step { ..step(:accept, 0, collector: 2, target: 1), moves: (proposal, reply) },
   ]
   run_history(opening.list() + steps.list())
+}
+
+// Nor a correction of the very report that's being declined.
+test "so they do after a history that starts with an answer while Decline is open" (
+  steps: [Step; 6],
+) with scenarios {
+  set_time_limit(5m)
+  proposal = Move { verb: :propose, target: 0, variety: 1 }
+  reply = Move { verb: each(Verb.agree, :say_no), target: 0 }
+  run_history([Step { ..step(:decline, 0), moves: (proposal, reply) }].list() + steps.list())
 }

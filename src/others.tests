@@ -8,7 +8,7 @@ import ./browsing
 import ./bulletin
 import ./clearing { clearing_up, set_disabled }
 import ./corrections { look_up, restore_entry, withdraw_entry }
-import ./desk { accept_report, acceptance, send_report }
+import ./desk { accept_report, acceptance, declining, send_report }
 import ./main
 import ./main { play }
 import ./people { invited, naming, renaming }
@@ -148,7 +148,7 @@ test "a report that was declined or taken back neither names its collector nor h
   play(() => {
     (edith, bo, cy) = (edith_with_no_1(), joined("Bo"), joined("Cy"))
     ids = [joined("Ann"), bo, cy, joined("Dee")].map(collector => send_report(collector, laid))
-    edith.send(Server.desk.decline(ids[1], "It's a forgery."))
+    edith.send(declining(edith, ids[1], "It's a forgery."))
     cy.send(Server.reports.take_back(ids[2]))
     _ = accept_report(edith, send_report(bo, laid))
     expect reporters("1a") == "Ann: Dee, Bo"

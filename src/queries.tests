@@ -2,7 +2,7 @@ import test_tabs { css }
 import server/scenarios { TestClient, anonymous, wait }
 import ./account { joined, signed_in }
 import ./answers
-import ./desk { accept_report, list_stamps, send_report }
+import ./desk { accept_report, declining, list_stamps, send_report }
 import ./main { play }
 import ./people { invited }
 import ./specimens { specimen }
@@ -91,7 +91,7 @@ test "declining a report or taking it back closes its query, and keeps its recor
     ask_about(edith, id, "Is it mint?")
     fate = each("declined", "taken back")
     if fate == "declined" {
-      edith.send(Server.desk.decline(id, "No."))
+      edith.send(declining(edith, id, "No."))
     } else {
       ann.send(Server.reports.take_back(id))
     }

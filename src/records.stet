@@ -12,7 +12,7 @@ import ./identity { Fingerprint }
 import ./numbering
 import ./numbering { Verdict }
 import ./roles { Role }
-import ./sound { last_saved_act, on_offer }
+import ./sound { is_corrected_since, last_saved_act, on_offer }
 import ./state { Act, Correction, Report, State, Turn }
 
 // What has become of a waiting report's latest query. Any other report is quiet.
@@ -55,6 +55,22 @@ pub fn check_seen(db: State, seen: Seen<Revision>) {
     Revision(db, seen.value.report_id),
     message: "That report's queries have changed since you saw them. Look again.",
   )
+}
+
+// Fails if the report has been corrected since its record was seen, even if it has then been
+// corrected back. Any other turn is let by.
+pub fn check_uncorrected(db: State, user: User, seen: Seen<Revision>) {
+  claim if succeeds {
+    not is_corrected_since(db, seen.value.report_id, seen.value.turn_count)
+  }
+
+  id = seen.value.report_id
+  for place in 1..=db.turns.count_under(id) {
+    if place > seen.value.turn_count and access.turn(db, user, id, place)?.act is some(:agreed(_)) {
+      why = "Report {id} was corrected after you opened Decline, so it's still waiting. Look again."
+      fail calls.invalid(why).with_code("corrected")
+    }
+  }
 }
 
 // Fails unless the query that was seen is still open.

@@ -2,7 +2,7 @@ import test_tabs { BrowserTab, css, open_tab }
 import server/scenarios { anonymous, becomes_true, kill, start, wait }
 import ./account { join_by_form, joined, signed_in }
 import ./corrections { withdraw_entry }
-import ./desk { accept_report, list_stamps, send_report }
+import ./desk { accept_report, declining, list_stamps, send_report }
 import ./main { play }
 import ./specimens { specimen }
 
@@ -206,7 +206,7 @@ test "a collector sees what became of each report, and who has the credit" with 
     _ = send_report(bo, specimen())
     _ = accept_report(cat, send_report(ann, specimen()))
     withdraw_entry(cat, accept_report(cat, send_report(ann, specimen(paper: :laid))))
-    cat.send(Server.desk.decline(send_report(ann, specimen(value: 7)), "There was no 7c."))
+    cat.send(declining(cat, send_report(ann, specimen(value: 7)), "There was no 7c."))
     _ = send_report(ann, specimen(value: 10))
 
     tab.reload()

@@ -1,7 +1,7 @@
 import test_tabs { css }
 import server/scenarios { TestClient, anonymous, kill, start, wait }
 import ./account { joined, signed_in }
-import ./desk { accept_report, send_report }
+import ./desk { accept_report, declining, send_report }
 import ./main { play }
 import ./people { invited }
 import ./specimens { specimen }
@@ -65,7 +65,7 @@ test "a note stays as it was sent, through a scan and a decline" with test_tabs 
     expect both_read(ann, edith, "On a postcard")
     attach_scan(ann, id)
     expect both_read(ann, edith, "On a postcard")
-    edith.send(Server.desk.decline(id, "A forgery"))
+    edith.send(declining(edith, id, "A forgery"))
     expect both_read(ann, edith, "On a postcard")
   })
 }
@@ -79,7 +79,7 @@ test "the reason for a decline stays when the scan is removed" with test_tabs {
   play(() => {
     (edith, ann) = (invited("edith", :cataloger).0, joined("ann"))
     attach_scan(ann, send_report(ann, specimen()))
-    edith.send(Server.desk.decline(1, "A forgery"))
+    edith.send(declining(edith, 1, "A forgery"))
     tab = ann.open_tab("/reports/1")
     tab.click("Remove it")
     expect not tab.is_visible("Your scan") and tab.texts(css(".outcome p")) == ["A forgery"]

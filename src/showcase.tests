@@ -2,7 +2,7 @@
 import calls
 import ./account { joined }
 import ./corrections
-import ./desk { accept_report, send_report }
+import ./desk { accept_report, declining, send_report }
 import ./people { invited }
 import ./queries { answer_with, ask_about, seen_by }
 import ./reports
@@ -40,7 +40,7 @@ pub fn fill_catalog() {
   _ = collectors[1].send(Server.reports.send(turtle, "A mint pair, from my grandfather's album."))
   _ = send_report(collectors[2], specimen(design: "Queen Conch", value: 30))
   slip = send_report(collectors[0], specimen(design: "Frigatebrid"))
-  edith.send(Server.desk.decline(slip, "This is No. 3, with a slip in the design's name."))
+  edith.send(declining(edith, slip, "This is No. 3, with a slip in the design's name."))
 
   ask_about(edith, 14, "Which way do the lines in the paper run?")
   answer_with(collectors[0], 14, "From top to bottom. They're clearest in the margin.")

@@ -55,10 +55,22 @@ pub spec fn saved_remarks(db: State, id: Int) -> Remarks? {
   stored.read(private_rows.read_as(stored.owner))
 }
 
-// The same for the last turn in its record.
-pub spec fn last_saved_act(db: State, id: Int) -> Act? {
-  stored = try db.turns.row((id, db.turns.count_under(id)))
+// The same for a turn in its record.
+spec fn saved_act(db: State, id: Int, place: Int) -> Act? {
+  stored = try db.turns.row((id, place))
   stored.read(private_rows.read_as(stored.owner))?.act
+}
+
+pub spec fn last_saved_act(db: State, id: Int) -> Act? {
+  saved_act(db, id, db.turns.count_under(id))
+}
+
+// Whether its collector has agreed to a correction since the record had this many turns. The rules
+// let a report's features change in no other way.
+pub spec fn is_corrected_since(db: State, id: Int, turn_count: Int) -> Bool {
+  any place in 1..=db.turns.count_under(id) {
+    place > turn_count and saved_act(db, id, place) is some(:agreed(_))
+  }
 }
 
 // What a report would become, if it has an open correction.

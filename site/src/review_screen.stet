@@ -5,7 +5,7 @@ import router
 import widgets/dialog
 import widgets/toasts
 import ../../src/desk
-import ../../src/inbox { OpenCase }
+import ../../src/inbox { Dossier, OpenCase }
 import ../../src/queries
 import ../../src/records { Record }
 import ../../src/reports { ShownReport }
@@ -23,6 +23,18 @@ view ReviewScreen(id: Int) at "/desk/{id}" in Layout {
   live review = await Server.inbox.review(id)
   live features = @review.open_case?.proposal.features else @review.report.features
 
+  // The dialog isn't drawn in a row, since a correction can take that out of the line.
+  var to_decline: Dossier? = none
+
+  // Accept starts over with each look, or it would warn again of the same correction.
+  var looks = 1
+
+  fn look_again(report_id: Int, why: Str) {
+    toasts.show(why, kind: :warning, duration: 15s)
+    @looks += 1
+    router.push("/desk/{report_id}")
+  }
+
   <title>"Review report {id}"</title>
   <header>
     <hgroup>
@@ -31,7 +43,11 @@ view ReviewScreen(id: Int) at "/desk/{id}" in Layout {
     </hgroup>
     <a class="button ghost" href="/desk">"Back to the desk"</a>
     if @review.open_case is some(open_case) {
-      <AcceptButton proposal={open_case.proposal} is_held={not open_case.holding_ids.is_empty()}/>
+      <AcceptButton
+        key={@looks}
+        proposal={open_case.proposal}
+        is_held={not open_case.holding_ids.is_empty()}
+      />
     }
   </header>
   <div class="specimen">
@@ -40,7 +56,7 @@ view ReviewScreen(id: Int) at "/desk/{id}" in Layout {
       <FeatureList features={@features}/>
     </div>
     if @review.open_case is some(open_case) {
-      <Evidence open_case={open_case}/>
+      <Evidence open_case={open_case} on.decline={@to_decline = value}/>
     } else {
       <div class="stack roomy">
         <Outcome report={@review.report}/>
@@ -51,6 +67,13 @@ view ReviewScreen(id: Int) at "/desk/{id}" in Layout {
       </div>
     }
   </div>
+  if @to_decline is some(dossier) {
+    <DeclineDialog
+      dossier={dossier}
+      on.close={@to_decline = none}
+      on.corrected={look_again(dossier.report.id, value)}
+    />
+  }
 }
 
 view AcceptButton(proposal: desk.Proposal, is_held: Bool) {
@@ -73,7 +96,7 @@ view AcceptButton(proposal: desk.Proposal, is_held: Bool) {
   </button>
 }
 
-view Evidence(open_case: OpenCase) {
+view Evidence(open_case: OpenCase, on.decline: Dossier) {
   live similar = open_case.comparison.similar_designs
 
   <div class="stack roomy">
@@ -100,6 +123,7 @@ view Evidence(open_case: OpenCase) {
             report={dossier.report}
             record={dossier.record}
             has_credit={dossier.report.id == open_case.proposal.credited_report_id}
+            on.decline={on.decline(dossier)}
           />
         }
       </ol>
@@ -108,10 +132,9 @@ view Evidence(open_case: OpenCase) {
   </div>
 }
 
-view ReportInLine(report: ShownReport, record: Record, has_credit: Bool) {
+view ReportInLine(report: ShownReport, record: Record, has_credit: Bool, on.decline) {
   live decision = calls.deciding_on(record.revision)
   var is_querying = false
-  var is_declining = false
 
   <li>
     <div>
@@ -139,11 +162,7 @@ view ReportInLine(report: ShownReport, record: Record, has_credit: Bool) {
             "Query"
           </button>
         }
-        <button
-          class="small"
-          aria-label="Decline report {report.id}"
-          on.click={@is_declining = true}
-        >
+        <button class="small" aria-label="Decline report {report.id}" on.click={on.decline()}>
           "Decline"
         </button>
       </div>
@@ -151,15 +170,25 @@ view ReportInLine(report: ShownReport, record: Record, has_credit: Bool) {
     if @is_querying {
       <QueryDialog report={report} revision={record.revision} on.close={@is_querying = false}/>
     }
-    if @is_declining {
-      // allow(unchecked-edit): the reason starts blank, and replaces nothing.
-      <ReasonDialog
-        title="Decline {report.collector}'s report?"
-        hint="They'll see your reason. The report won't get the credit, even if the stamp is listed later."
-        verb="Decline it"
-        on.close={@is_declining = false}
-        on.submit={await Server.desk.decline(report.id, form)}
-      />
-    }
   </li>
+}
+
+// `dossier` doesn't change while this is open. If the report has been corrected since, the server
+// refuses it, and `on.corrected` gets the explanation.
+view DeclineDialog(dossier: Dossier, on.close, on.corrected: Text) {
+  <ReasonDialog
+    title="Decline {dossier.report.collector}'s report?"
+    hint="They'll see your reason. The report won't get the credit, even if the stamp is listed later."
+    verb="Decline it"
+    on.close={on.close()}
+    on.submit={
+      // allow(unchecked-edit): no refresh changes `dossier`, and the reason replaces nothing.
+      await Server.desk.decline(calls.Seen.of(dossier.record.revision), form) catch error {
+        if error.code != "corrected" { fail error }
+        await on.corrected(error.message)
+      }
+
+      await on.close()
+    }
+  />
 }
