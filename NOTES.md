@@ -41,6 +41,9 @@ Bad accounts
 - A name that the bureau has set is changed only by the bureau, until it's released. That holds for a cataloger's or an admin's own name too.
 - Setting a name or clearing up never changes a published entry or whose account it credits, nor anyone else's report or scan.
 
+The page
+- Every link on every screen leads somewhere.
+
 Who may see and do what
 - **Visitors** browse the catalog, and compare a stamp with it. They see the names of those who found each entry, and of the others whose reports of it were accepted.
 - **Collectors** also send reports, follow or take back their own, and answer queries about them. Anyone may join as one. Nobody else can take a report back, and only its collector and the catalogers can read it.

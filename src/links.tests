@@ -16,7 +16,7 @@ test "the header's link opens the catalog, for everyone" {
     for tab in [open_tab(address), ann.open_tab(address), edith.open_tab(address)] {
       tab.click("Catalog")
       expect tab.address() == "/" and tab.texts(css(".album h3")) == ["1 5c Frigatebird"]
-      expect tab.texts(css("nav [aria-current=page]")) == ["Catalog"]
+      expect tab.texts(css("header [aria-current=page]")) == ["Catalog"]
     }
   })
 }

@@ -68,7 +68,10 @@ view CountToAnswer() {
 view NavLink(section: Str, icon: icons.Drawing, children: view()) {
   live is_current = (router.segments().first() else "") == section
 
-  <a href="/{section}" aria-current={if @is_current { "page" }}>
+  // A hole in an address can't be empty.
+  live href: Href = if section == "" { "/" } else { "/{section}" }
+
+  <a href={@href} aria-current={if @is_current { "page" }}>
     <Icon name={icon}/>children()
   </a>
 }
