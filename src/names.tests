@@ -1,12 +1,16 @@
 // How the names of designs and people are shown, whatever is in them.
-import test_tabs { css, open_tab }
-import server/scenarios
+import test_tabs { BrowserTab, css, open_tab }
+import server/scenarios { TestClient }
+import ../share/features { DesignName }
 import ./account { joined }
 import ./answers { laid }
+import ./corrections { withdraw_entry }
 import ./desk { accept_report, send_report }
+import ./links { tour }
 import ./main { play }
-import ./people { renaming }
-import ./queries { open_bureau }
+import ./people { naming, renaming }
+import ./queries { agree_to, open_bureau, propose_correction }
+import ./scans { attach_scan }
 import ./specimens { specimen }
 import ./state { UserName }
 
@@ -48,5 +52,86 @@ test "a design can't pass for another by being written backward" {
     tab.visit("/no/2")
     expect tab.texts(css("h1")) == ["No. 2 5c dribetagirF"]
     expect tab.texts(css(".caption")) == ["dribetagirF"]
+  })
+}
+
+// ## Every screen
+
+const unruly =
+  "\u{202a}\u{202b}\u{202c}\u{202d}\u{202e}\u{2069}\u{2066}\u{2067}\u{2068}\u{2029}\u{85}"
+
+// Its Hebrew letter shows where a name is on a screen.
+fn unruly_name(word: Str) -> DesignName {
+  DesignName.of("{unruly}{word}ש{unruly}z") else panic("it's short")
+}
+
+// The page may use only two of those characters, as a pair round a name. Outside a field, each name
+// has to be in such a pair or in a <bdi>.
+fn expect_names_contained(tab: BrowserTab) {
+  for line in tab.screen().lines() + [tab.title()] {
+    marks = line.chars.filter(char => unruly.chars.any(it => it == char)).map(char => "{char}")
+    expect marks.join("").replace("\u{2068}\u{2069}", "") == ""
+  }
+
+  expect loose_names(tab.texts(css("body"))) == loose_names(tab.texts(css("bdi")))
+}
+
+fn loose_names(texts: [Text]) -> Int {
+  outside =
+    texts.join("").split_text("\u{2068}").list().map(part => part.cut_text("\u{2069}").1 else part)
+  outside.sum(part => part.chars.filter(char => char == 'ש').size)
+}
+
+// Every design and person has an unruly name, and every sentence that names one is on some screen.
+fn open_unruly_bureau() -> (TestClient, TestClient, TestClient) {
+  (edith, ann, bo) = open_bureau()
+  _ = (
+    edith.send(renaming(edith, unruly_name("Edith"))),
+    ann.send(renaming(ann, unruly_name("Ann"))),
+  )
+  edith.send(naming(edith, "bo", unruly_name("Bo")))
+  [tern, terns, gull] = ["Tern", "Terns", "Gull"].map(word => specimen(design: unruly_name(word)))
+    else panic("there are three")
+
+  // Bo's report 2 is corrected to No. 2, whose credit Ann's report 3 has.
+  _ = (send_report(bo, gull), send_report(ann, tern), send_report(bo, tern))
+  withdraw_entry(edith, accept_report(edith, 3))
+  propose_correction(edith, 2, tern)
+  agree_to(bo, 2)
+  _ = accept_report(edith, 2)
+
+  attach_scan(ann, send_report(ann, terns))
+  _ = send_report(bo, terns)
+  propose_correction(edith, 5, gull)
+  (edith, ann, bo)
+}
+
+test "no screen lets a name change direction, or run into the words around it" {
+  set_time_limit(5m)
+  play(() => {
+    (edith, ann, bo) = open_unruly_bureau()
+    tab = [edith, ann, bo][each(0..3)].open_tab("/")
+    _ = tour(
+      tab,
+      ["/?as_table=true", "/identify?design=Terns%D7%A9z&face=5c"],
+      () => expect_names_contained(tab),
+    )
+  })
+}
+
+test "nor does a dialog or a list of suggestions" {
+  (address, presses) = each<(Text, List<Text>)>(
+    ("/desk/5", ["Decline report 5"]),
+    ("/desk/5", ["Query report 6", "Propose a correction"]),
+    ("/no/2", ["Tidy the name"]),
+    ("/people", ["Change ann@example.com", "Set the name"]),
+    ("/identify", ["Design"]),
+  )
+  play(() => {
+    tab = open_unruly_bureau().0.open_tab(address)
+    for target in presses { tab.click(target) }
+    if address == "/identify" { tab.press("down") }
+    expect tab.is_visible(css("dialog, [role=option]"))
+    expect_names_contained(tab)
   })
 }
