@@ -43,6 +43,7 @@ Bad accounts
 
 The page
 - Every link on every screen leads somewhere.
+- Direction characters have no effect wherever a design's or a person's name is shown, even one that was saved with them. Nothing in a name reorders the words around it, and Arabic and Hebrew names read from right to left.
 
 Who may see and do what
 - **Visitors** browse the catalog, and compare a stamp with it. They see the names of those who found each entry, and of the others whose reports of it were accepted.
@@ -54,6 +55,7 @@ Who may see and do what
 
 ## Other rules
 - Two design names are the same design if they differ only in capitals, accents, spaces or punctuation. Symbols such as & and + count as punctuation. A mark that makes another letter, as in й, が or a Hindi vowel sign, isn't an accent.
+- A name is shown without U+202A to U+202E and U+2066 to U+2069. It also loses the three direction marks (U+061C, U+200E and U+200F), which can turn it round as well, and a line break or a tab shows as a space. A name isn't refused for any of these, and a saved one is only rewritten when someone edits it.
 - A face value is a whole number of cents, from 1c to $999.99. It's typed with its unit, and with no space between its digits.
 - Perforation is the number of holes in 2 cm, from 7 to 18 in halves, along the top and then down the side. Either may have no holes.
 - The letters after z are aa, ab and so on.

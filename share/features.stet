@@ -1,6 +1,7 @@
 // The five features by which a stamp is described, and how each one is written.
 import ./face_value
 import ./face_value { Cents }
+import ./names
 import ./perforation { Perforation }
 
 pub type DesignName = Text
@@ -35,7 +36,7 @@ pub data Features {
 }
 
 // What collectors call the stamp, as in "5c Frigatebird".
-pub fn Features.title(self) -> Text { "{face_value.label(@value)} {@design}" }
+pub fn Features.title(self) -> Text { "{face_value.label(@value)} {names.shown(@design)}" }
 
 // What tells it from its varieties, as in "Laid paper, crown, perf 14".
 pub fn Features.particulars(self) -> Text {
@@ -54,7 +55,7 @@ pub table Feature | label: Str {
 
 pub fn Features.describe(self, feature: Feature) -> Text {
   match feature {
-    :design => @design
+    :design => names.shown(@design)
     :value => face_value.label(@value)
     :paper => @paper.label
     :watermark => @watermark.label

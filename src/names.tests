@@ -4,7 +4,7 @@ import server/scenarios { TestClient }
 import ../share/features { DesignName }
 import ./account { joined }
 import ./answers { laid }
-import ./corrections { withdraw_entry }
+import ./corrections { look_up, withdraw_entry }
 import ./desk { accept_report, send_report }
 import ./links { tour }
 import ./main { play }
@@ -55,10 +55,30 @@ test "a design can't pass for another by being written backward" {
   })
 }
 
+test "a field that edits a name drops those characters, whether they're saved or typed" {
+  play(() => {
+    (edith, _, _) = open_bureau()
+    _ = edith.send(renaming(edith, "E\u{202e}dith"))
+    tab = edith.open_tab("/account")
+    expect tab.value("Your name") == "Edith"
+    tab.type("Your name", "Edith\u{202e} Tan")
+    tab.click("Save name")
+    expect tab.value("Your name") == "Edith Tan"
+    expect edith.send(Server.account.profile()).name == "Edith Tan"
+
+    tab.visit("/no/{accept_report(edith, send_report(edith, specimen(design: "\u{202e}nret")))}")
+    tab.click("Tidy the name")
+    expect tab.value("Name") == "nret"
+    tab.type("Name", "\u{202e}Nret")
+    tab.click("Save")
+    expect look_up("2").stamp.features.design == "Nret"
+  })
+}
+
 // ## Every screen
 
 const unruly =
-  "\u{202a}\u{202b}\u{202c}\u{202d}\u{202e}\u{2069}\u{2066}\u{2067}\u{2068}\u{2029}\u{85}"
+  "\u{202a}\u{202b}\u{202c}\u{202d}\u{202e}\u{2069}\u{2066}\u{2067}\u{2068}\u{200f}\u{2029}\u{85}"
 
 // Its Hebrew letter shows where a name is on a screen.
 fn unruly_name(word: Str) -> DesignName {

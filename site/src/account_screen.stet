@@ -1,6 +1,7 @@
 // A user's own account.
-import editing { Draft }
+import editing { Draft, enter }
 import widgets/toasts
+import ../../share/names
 import ../../src/account
 import ./layout { Field, Layout }
 
@@ -26,13 +27,13 @@ view AccountScreen() at "/account" in Layout {
 view HeldName(name: Str) {
   <div class="card">
     <h2>"Your name"</h2>
-    <p>{name}</p>
+    <p>{names.shown(name)}</p>
     <p class="muted">"The bureau has set your name, so you can't change it."</p>
   </div>
 }
 
 view NameForm(name: account.UserName) {
-  var draft = Draft.of(name)
+  var draft = Draft.of(name).preset((edit it) => enter(edit it, names.plain(it.text())))
 
   <form
     class="card"
@@ -45,7 +46,13 @@ view NameForm(name: account.UserName) {
   >
     <label>
       "Your name"
-      <input aria-label="Your name" value={edit @draft} required autocomplete="name"/>
+      <input
+        aria-label="Your name"
+        value={edit @draft}
+        on.input={enter(edit @draft, names.plain(value))}
+        required
+        autocomplete="name"
+      />
       <small>
         "Everyone can see it beside the stamps that you've reported, once they're accepted."
       </small>

@@ -1,5 +1,6 @@
 // What's new in the catalog.
 import locale
+import ../../share/names
 import ../../src/bulletin { Finder, Item }
 import ./entry_screen { past_tense, reason_for }
 import ./layout { Layout }
@@ -44,7 +45,10 @@ view NewsItem(item: Item) {
     <div>
       <h3><NumberLink number={item.stamp.number}/>" · {@features.title()}"</h3>
       <p class="written">
-        {reason_for(item.event) else "{@features.particulars()}. Found by {item.stamp.finder}."}
+        {
+          reason_for(item.event)
+            else "{@features.particulars()}. Found by {names.shown(item.stamp.finder)}."
+        }
       </p>
       <p
         class="status"
@@ -63,7 +67,7 @@ view TopFinders(finders: List<Finder>) {
     <ol class="list">
       for i, finder in finders key i {
         <li>
-          <div>{finder.name}</div>
+          <div>{names.shown(finder.name)}</div>
           <span class="muted">{finder.entry_count.with_noun("entry", "entries")}</span>
         </li>
       }

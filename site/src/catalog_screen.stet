@@ -2,6 +2,7 @@
 import icons { Icon }
 import extra/data_table { FilterOption, Query }
 import ../../share/features { Feature, Paper, Watermark }
+import ../../share/names
 import ../../src/browsing { Totals }
 import ../../src/catalog { Stamp }
 import ./layout { Layout }
@@ -109,7 +110,7 @@ view Cell(stamp: Stamp, field: Text) {
       <b class="catalog-number" class.variety={stamp.number.variety > 0}>{label}</b>
     </a>
   } else if field == "finder" {
-    "{stamp.finder}"
+    "{names.shown(stamp.finder)}"
   } else if stamp.withdrawal is none {
     <span class="muted">"Listed"</span>
   } else {

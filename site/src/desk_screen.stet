@@ -1,6 +1,7 @@
 // The finds that are waiting for a cataloger.
 import locale
 import extra/data_table
+import ../../share/names
 import ../../src/inbox { Find }
 import ../../src/numbering { Verdict }
 import ./layout { Layout }
@@ -44,7 +45,7 @@ view Cell(find: Find, field: Text) {
       }
     </span>
     "collector" => <span>
-      {find.first.collector}
+      {names.shown(find.first.collector)}
       if find.report_count > 1 {
         <span class="muted">" and {find.report_count - 1} more"</span>
       }

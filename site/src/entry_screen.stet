@@ -1,5 +1,6 @@
 // One number's permanent page.
 import locale
+import ../../share/names
 import ../../src/account
 import ../../src/catalog { PastEvent }
 import ../../src/others { Others }
@@ -20,7 +21,7 @@ view EntryScreen(label: Text) at "/no/{label}" in Layout {
   <header>
     <hgroup>
       <h1><b class="catalog-number">"No. {@number.label()}"</b>" {@stamp.features.title()}"</h1>
-      <p>"First reported by {@stamp.finder}"</p>
+      <p>"First reported by {names.shown(@stamp.finder)}"</p>
       if not @details.others.names.is_empty() { <AlsoReported others={@details.others}/> }
     </hgroup>
     if @profile?.is_cataloger == true { <EntryTools details={@details}/> }
@@ -54,7 +55,7 @@ view AlsoReported(others: Others) {
       if i > 0 {
         if is_last { " and " } else { ", " }
       }
-      <bdi>{name}</bdi>
+      <bdi>{names.plain(name)}</bdi>
     }
     if others.more > 0 { " and {others.more.with_commas()} more" }
   </p>

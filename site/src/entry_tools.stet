@@ -1,7 +1,8 @@
 // What a cataloger can do from an entry's page.
 import calls
-import editing { Draft }
+import editing { Draft, enter }
 import widgets/dialog
+import ../../share/names
 import ../../src/catalog { Details, Stamp }
 import ../../src/corrections
 import ./layout { Field }
@@ -49,7 +50,8 @@ pub view EntryTools(details: Details) {
 }
 
 view SpellingDialog(stamp: Stamp, on.close) {
-  var draft = Draft.of(stamp.features.design)
+  var draft =
+    Draft.of(stamp.features.design).preset((edit it) => enter(edit it, names.plain(it.text())))
 
   <dialog.Dialog aria-label="Tidy the design's name" on.close={on.close()}>
     <form
@@ -64,7 +66,12 @@ view SpellingDialog(stamp: Stamp, on.close) {
       <p class="muted">
         "Change its capitals, accents, spaces or punctuation, for every entry that has it."
       </p>
-      <Field label="Name" value={edit @draft} autofocus/>
+      <Field
+        label="Name"
+        value={edit @draft}
+        on.input={enter(edit @draft, names.plain(value))}
+        autofocus
+      />
       <footer>
         <button type="button" on.click={on.close()}>"Cancel"</button>
         <button class="primary">"Save"</button>

@@ -3,6 +3,7 @@ import text_search
 import widgets/combobox
 import ../../share/face_value
 import ../../share/features { DesignName, Features, Paper, Watermark }
+import ../../share/names
 import ../../share/perforation { Gauge, Perforation, gauge_label, max_gauge, min_gauge }
 import ./sketch
 
@@ -33,13 +34,13 @@ pub view DesignField(edit design: Text, listed: List<Text>) {
       id="design"
       placeholder="What does it show?"
       maxlength="60"
-      text={@design}
+      text={names.plain(@design)}
       options={@matching[..min(@matching.size, 50)]}
       no_options=""
       on.input={@design = value}
       on.pick={@design = value}
     >
-      view row(name) { {name} }
+      view row(name) { {names.shown(name)} }
     </combobox.Combobox>
   </div>
 }

@@ -3,6 +3,7 @@ import calls
 import icons { Icon }
 import ../../share/face_value
 import ../../share/features { Features, Paper, Watermark }
+import ../../share/names
 import ../../src/account
 import ../../src/comparing
 import ./comparison { ClosestEntries, VerdictCallout }
@@ -79,7 +80,7 @@ view Results(find: Features?, is_signed_in: Bool, on.pick_design: Text) {
           <div class="row">
             "That design isn't in the catalog. Did you mean:"
             for name in comparison.similar_designs {
-              <button class="small" on.click={on.pick_design(name)}>{name}</button>
+              <button class="small" on.click={on.pick_design(name)}>{names.shown(name)}</button>
             }
           </div>
         }

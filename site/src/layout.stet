@@ -4,6 +4,7 @@ import icons { Icon }
 import router
 import widgets/dialog
 import widgets/toasts
+import ../../share/names
 import ../../src/account { Profile }
 import ../../src/reports
 import ./sign_in { SignInAgain, SignInButton }
@@ -47,8 +48,8 @@ view Header(profile: Profile?) {
     <div class="row">
       if profile is some(person) {
         <a class="button ghost" href="/account" aria-label="Your account">
-          <Avatar name={person.name}/>
-          <span class="wide-only">{person.name}</span>
+          <Avatar name={names.plain(person.name)}/>
+          <span class="wide-only">{names.shown(person.name)}</span>
         </a>
       } else {
         <SignInButton class="small">"Sign in or join"</SignInButton>

@@ -5,6 +5,7 @@ import icons { Icon }
 import extra/data_table
 import widgets/dialog
 import widgets/menus
+import ../../share/names
 import ../../src/account
 import ../../src/clearing { Leftovers }
 import ../../src/people { Person }
@@ -35,7 +36,7 @@ view PeopleScreen() at "/people" in Layout {
         view cell(person, field) {
           match field {
             "name" => <span>
-              {person.name}
+              {names.shown(person.name)}
               if person.hold.name is not none { " " <span class="badge">"Set by the bureau"</span> }
             </span>
             "email" => "{@table.cell_text(person, field)}"
@@ -133,7 +134,7 @@ view NameDialog(person: Person, on.close) {
   live hold = calls.deciding_on(person.hold)
 
   // The field mustn't follow the holder's changes, or they could slip another name into it.
-  var shown_name = copy person.name
+  var shown_name = names.plain(person.name)
 
   <dialog.Dialog aria-label="Set the name" on.close={on.close()}>
     <form

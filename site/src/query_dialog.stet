@@ -2,6 +2,7 @@
 import calls
 import widgets/dialog
 import ../../share/face_value
+import ../../share/names
 import ../../src/comparing
 import ../../src/queries
 import ../../src/records { Revision }
@@ -40,7 +41,7 @@ pub view QueryDialog(report: ShownReport, revision: Revision, on.close) {
   <dialog.Dialog aria-label="A query about report {report.id}" on.close={on.close()}>
     // allow(unchecked-edit): a query replaces nothing, and is refused if the record has changed.
     <form on.submit={await send(form)}>
-      <h2>"Query {report.collector}'s report"</h2>
+      <h2>"Query {names.shown(report.collector)}'s report"</h2>
       <p class="muted">
         "They'll be mailed a link to it. Only they and the catalogers can read this."
       </p>

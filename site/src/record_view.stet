@@ -1,6 +1,7 @@
 // A report's record, which its collector and the catalogers both read.
 import locale
 import ../../share/features { Feature }
+import ../../share/names
 import ../../src/records { Record, ShownTurn }
 import ../../src/state { Act, Correction, Message }
 
@@ -23,7 +24,7 @@ pub view RecordView(record: Record) {
 view TurnRow(turn: ShownTurn) {
   <li>
     <p>
-      <b>"{turn.name} {past_tense(turn.act)}"</b>
+      <b>"{names.shown(turn.name)} {past_tense(turn.act)}"</b>
       <span class="muted">" · {locale.date_time(turn.at)}"</span>
     </p>
     if message_in(turn.act) is some(message) { <p class="written">{message}</p> }

@@ -2,6 +2,7 @@
 import locale
 import extra/data_table
 import widgets/dialog
+import ../../share/names
 import ../../src/account
 import ../../src/comparing
 import ../../src/records
@@ -121,9 +122,9 @@ pub view Outcome(report: ShownReport) {
         if credit.is_for_this_report {
           "This was the first report, so it has the credit."
         } else if credit.is_for_later_report {
-          "The entry already credited {credit.finder}, and credit never moves."
+          "The entry already credited {names.shown(credit.finder)}, and credit never moves."
         } else {
-          "The credit goes to an earlier report, by {credit.finder}."
+          "The credit goes to an earlier report, by {names.shown(credit.finder)}."
         }
       </p>
       if credit.is_withdrawn {

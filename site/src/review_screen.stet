@@ -4,6 +4,7 @@ import locale
 import router
 import widgets/dialog
 import widgets/toasts
+import ../../share/names
 import ../../src/desk
 import ../../src/inbox { Dossier, OpenCase }
 import ../../src/queries
@@ -39,7 +40,7 @@ view ReviewScreen(id: Int) at "/desk/{id}" in Layout {
   <header>
     <hgroup>
       <h1>{@features.title()}</h1>
-      <p>"Report {id}, from {@review.report.collector}"</p>
+      <p>"Report {id}, from {names.shown(@review.report.collector)}"</p>
     </hgroup>
     <a class="button ghost" href="/desk">"Back to the desk"</a>
     if @review.open_case is some(open_case) {
@@ -97,7 +98,7 @@ view AcceptButton(proposal: desk.Proposal, is_held: Bool) {
 }
 
 view Evidence(open_case: OpenCase, on.decline: Dossier) {
-  live similar = open_case.comparison.similar_designs
+  live similar = open_case.comparison.similar_designs.map(name => names.shown(name))
 
   <div class="stack roomy">
     for id in open_case.holding_ids {
@@ -138,7 +139,7 @@ view ReportInLine(report: ShownReport, record: Record, has_credit: Bool, on.decl
 
   <li>
     <div>
-      <strong>{report.collector}</strong>
+      <strong>{names.shown(report.collector)}</strong>
       if has_credit { " " <span class="badge success">"Gets the credit"</span> }
       <small>"Report {report.id}, sent {locale.date_time(report.sent)}"</small>
       if not report.note.is_blank() { <p class="written">{report.note}</p> }
@@ -177,7 +178,7 @@ view ReportInLine(report: ShownReport, record: Record, has_credit: Bool, on.decl
 // refuses it, and `on.corrected` gets the explanation.
 view DeclineDialog(dossier: Dossier, on.close, on.corrected: Text) {
   <ReasonDialog
-    title="Decline {dossier.report.collector}'s report?"
+    title="Decline {names.shown(dossier.report.collector)}'s report?"
     hint="They'll see your reason. The report won't get the credit, even if the stamp is listed later."
     verb="Decline it"
     on.close={on.close()}

@@ -1,6 +1,7 @@
 // Showing a report's scan, and letting its collector add or remove one.
 import uploads
 import extra/zoomable { Zoomable }
+import ../../share/names
 import ../../src/reports { ShownReport }
 import ../../src/scans
 
@@ -8,7 +9,7 @@ pub view ScanViewer(report: ShownReport) {
   if report.scan_id is some(scan_id) {
     <Zoomable label="The scan with report {report.id}" class="scan">
       // The scan's id is in the address so that a replacement is fetched.
-      <img src="/scans/{report.id}?v={scan_id}" alt="{report.collector}'s scan"/>
+      <img src="/scans/{report.id}?v={scan_id}" alt="{names.shown(report.collector)}'s scan"/>
     </Zoomable>
   }
 }

@@ -2,6 +2,7 @@
 import icons { Icon }
 import ../../share/face_value
 import ../../share/features { Features, Watermark }
+import ../../share/names
 import ../../share/perforation { Gauge, Perforation }
 import ./motifs { picture_for }
 
@@ -14,7 +15,7 @@ pub view Front(features: Features) {
     <div class="print" style.color="oklch(0.44 0.11 {ink_hue(features.value)})">
       <span class="country">"Saint Orrin"</span>
       <span class="vignette"><Icon name={picture_for(features.design)} class="motif"/></span>
-      <span class="caption">{features.design}</span>
+      <span class="caption">{names.shown(features.design)}</span>
       <span class="value">{face_value.label(features.value)}</span>
     </div>
     <Holes perforation={features.perforation}/>
