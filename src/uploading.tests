@@ -19,8 +19,10 @@ fn open_report() -> (TestClient, BrowserTab) {
 }
 
 // Each picture has its own name inside it.
+fn picture(name: Str) -> List<u8> { concat([png, "<{name}>"]) }
+
 fn choose(tab: BrowserTab, name: Str) {
-  tab.add_file(name, "image/png", concat([png, "<{name}>"]))
+  tab.add_file(name, "image/png", picture(name))
   tab.type(css("input[type=file]"), name)
 }
 
@@ -68,5 +70,87 @@ test "a new picture is sent at once, in place of one that failed" {
     tab.reload()
     expect saved_on(ann, 2) == "b.png" and tab.is_visible("Your scan")
     expect tab.browser_messages() == []
+  })
+}
+
+// ## Any steps
+
+// A slow upload is still running during the next steps, unless they wait for it.
+type Connection = working | slow | offline
+
+type Step =
+  | choose(is_picture: Bool, connection: Connection)
+  | switch_report
+  | try_again
+  | remove_scan
+
+// What a report ends up with, once its uploads are over. `unsent` is the latest file, if it failed.
+data Expected { scan: Text = "", unsent: Text = "", may_retry: Bool = false }
+
+// Reports 2 and 3 are kept at 0 and 1, and each file's name begins with its report's id.
+fn take_step(edit model: List<Expected>, edit id: Int, tab: BrowserTab, step: Step, name: Str) {
+  edit expected = model[id - 2]
+  match step {
+    :choose(is_picture, connection) => {
+      if connection is :offline { wait(1m) }
+      if not tab.is_visible("Add a scan") { return }
+      tab.add_file(name, "image/png", if is_picture { picture(name) } else { concat(["words"]) })
+      match connection {
+        :working => {}
+        :slow => tab.set_network(:late_request(10s), only: "scans/attach", optional: true)
+        :offline => tab.set_network(:offline)
+      }
+
+      tab.type(css("input[type=file]"), name)
+      if connection is :offline {
+        wait(1m)
+        tab.set_network(:ok)
+      }
+
+      expected = if is_picture and connection is not :offline {
+        Expected { scan: name }
+      } else {
+        Expected {
+          scan: expected.scan,
+          unsent: name,
+          may_retry: is_picture and connection is :offline,
+        }
+      }
+    }
+    :switch_report => {
+      id = 5 - id
+      go_to(tab, id)
+    }
+    :try_again => if expected.may_retry {
+      tab.click(css(".uploads button", text: "Try again"))
+      expected = Expected { scan: expected.unsent }
+    }
+    :remove_scan => if expected.scan != "" {
+      wait(1m)
+      tab.click("Remove it")
+      expected.scan = ""
+    }
+  }
+}
+
+test "after any steps, each file is saved on its own report, replaced, or shown there as unsent" (
+  steps: [Step; 8],
+) {
+  set_time_limit(2m)
+  play(() => {
+    (ann, tab) = open_report()
+    var model: List<Expected> = [Expected {}, Expected {}], id = 2
+    for i, step in steps {
+      take_step(edit model, edit id, tab, step, "{id}-{i}.png")
+      expect tab.texts(css(".uploads li")).all(row => row.starts_with("{id}-"))
+    }
+
+    wait(2m)
+    for i, expected in model {
+      go_to(tab, i + 2)
+      expect saved_on(ann, i + 2) == expected.scan
+      expect tab.texts(css(".uploads li")).map(row => row.first_bytes(7)).join(" ")
+        == expected.unsent
+    }
   })
 }
