@@ -44,6 +44,7 @@ Bad accounts
 The page
 - Every link on every screen leads somewhere.
 - Direction characters have no effect wherever a design's or a person's name is shown, even one that was saved with them. Nothing in a name reorders the words around it, and Arabic and Hebrew names read from right to left.
+- A scan is only saved on the report on whose page it was chosen, and a chosen one is never silently left unsent.
 
 Who may see and do what
 - **Visitors** browse the catalog, and compare a stamp with it. They see the names of those who found each entry, and of the others whose reports of it were accepted.
@@ -80,6 +81,8 @@ Who may see and do what
 - A withdrawn stamp can be reported. Accepting that report restores it, and restoring it accepts any that are waiting.
 - A design is spelled as in its first credited report, and the cataloger sees that spelling before accepting. A cataloger can tidy that, but can't change its letters or digits.
 - A report may have one scan of up to 8 MB, added while it's waiting and removed at any time. Each collector has 200 MB for them, and everyone together 10 GB. Catalogers get the file as it was sent, with any location that a camera put in it, and the page says so where a scan is added.
+- A report's page lists only its own uploads. A new picture is sent at once, in place of that report's failed attempt, or else right after one that's still running. No failure holds up another report's scan.
+- If an upload fails once its collector has left the report's page, a notice says so wherever they are, and names the report. Of several files that are dropped at once, only the first is sent, and the page says so.
 - A withdrawn entry doesn't count toward the catalog's totals or its finder's. A credit shows the name that its finder has now.
 - An entry's page, even a withdrawn one's, says "Also reported by" and names the other accounts that have an accepted report with its five features. With nobody else, there's no line. A main number and each of its letters have their own.
 - That line goes in the order of each account's earliest such report, and a corrected one keeps its place. It names the first ten, and says how many more there are. It has the name that each has now, even if two share a name or one is disabled.

@@ -5,6 +5,8 @@ import ./answers { laid, toned }
 import ./desk { send_report }
 import ./main { play }
 import ./queries { open_bureau }
+import ./specimens { specimen }
+import ./reports
 
 with scenarios, test_tabs
 
@@ -70,6 +72,72 @@ test "a new picture is sent at once, in place of one that failed" {
     tab.reload()
     expect saved_on(ann, 2) == "b.png" and tab.is_visible("Your scan")
     expect tab.browser_messages() == []
+  })
+}
+
+test "however many reports have a failure, another's scan goes at once" {
+  play(() => {
+    (ann, tab) = open_report()
+    for value in 10..14 {
+      go_to(tab, send_report(ann, specimen(value: value)))
+      fail_offline(tab, "a.png")
+    }
+
+    go_to(tab, 3)
+    choose(tab, "b.png")
+    expect List.filled_by(6, i => saved_on(ann, i + 2)) == ["", "b.png", "", "", "", ""]
+  })
+}
+
+test "a picture that's chosen during a slow upload is shown, and is saved last unless it's canceled" {
+  play(() => {
+    (ann, tab) = open_report()
+    tab.set_network(:late_request(10s), only: "scans/attach")
+    for name in ["a.png", "b.png"] { choose(tab, name) }
+    expect tab.texts(css(".uploads li")) == ["a.png Cancel", "b.png Cancel"]
+    is_canceled = each(true, false)
+    if is_canceled { tab.click(css(".uploads li:last-child button")) }
+    wait(1m)
+    expect saved_on(ann, 2) == if is_canceled { "a.png" } else { "b.png" }
+  })
+}
+
+test "a picture that's canceled while it waits doesn't hide the failure of the one before" {
+  play(() => {
+    (ann, tab) = open_report()
+    tab.set_network(:offline)
+    for name in ["a.png", "b.png"] { choose(tab, name) }
+    tab.click(css(".uploads li:last-child button"))
+    wait(1m)
+    expect tab.texts(css(".uploads li")) == ["a.png {unreachable} Try again Remove"]
+    tab.set_network(:ok)
+    tab.click("Try again")
+    expect saved_on(ann, 2) == "a.png"
+  })
+}
+
+test "a collector who has moved on is told which report's scan was refused" {
+  play(() => {
+    (ann, tab) = open_report()
+    tab.set_network(:late_request(10s), only: "scans/attach")
+    choose(tab, "a.png")
+    go_to(tab, 3)
+    expect not tab.screen().contains("a.png")
+    ann.send(Server.reports.take_back(2))
+    wait(20s)
+    expect tab.screen()
+      .contains("a.png: This was the scan for report 2. That report has been taken")
+    expect not tab.has_text(css(".scan-drop"), "a.png")
+  })
+}
+
+test "a collector who drops two files is told that only the first is sent" {
+  play(() => {
+    (ann, tab) = open_report()
+    for name in ["a.png", "b.png"] { tab.add_file(name, "image/png", picture(name)) }
+    tab.drop_files(css(".scan-drop"), ["a.png", "b.png"])
+    expect saved_on(ann, 2) == "a.png"
+    expect tab.is_visible("A report has one scan, so only the first file is sent.")
   })
 }
 
