@@ -1,7 +1,7 @@
 # Notes
 
 ## Open questions
-- Should "Also reported by" name someone whose report hasn't been accepted, such as one that's waiting on a withdrawn entry? The ticket says those "who have reported that same stamp", but such a report is private to its collector and the catalogers. So for now only accepted reports count.
+There are none.
 
 ## Rules that always hold
 Numbers
@@ -55,7 +55,7 @@ Who may see and do what
 - Only catalogers and admins see email addresses.
 
 ## Other rules
-- Two design names are the same design if they differ only in capitals, accents, spaces or punctuation. Symbols such as & and + count as punctuation. A mark that makes another letter, as in й, が or a Hindi vowel sign, isn't an accent.
+- Two design names are the same design if they differ only in capitals, accents, spaces or punctuation. Symbols such as & and + count as punctuation, but not those that stand for letters or digits. A mark that makes another letter, as in й, が or a Hindi vowel sign, isn't an accent.
 - A name is shown without U+202A to U+202E and U+2066 to U+2069. It also loses the three direction marks (U+061C, U+200E and U+200F), which can turn it round as well, and a line break or a tab shows as a space. A name isn't refused for any of these, and a saved one is only rewritten when someone edits it.
 - A face value is a whole number of cents, from 1c to $999.99. It's typed with its unit, and with no space between its digits.
 - Perforation is the number of holes in 2 cm, from 7 to 18 in halves, along the top and then down the side. Either may have no holes.
@@ -80,13 +80,13 @@ Who may see and do what
 - Withdrawing a main number leaves its letters listed, and later varieties still go under it.
 - A withdrawn stamp can be reported. Accepting that report restores it, and restoring it accepts any that are waiting.
 - A design is spelled as in its first credited report, and the cataloger sees that spelling before accepting. A cataloger can tidy that, but can't change its letters or digits.
-- A report may have one scan of up to 8 MB, added while it's waiting and removed at any time. Each collector has 200 MB for them, and everyone together 10 GB. Catalogers get the file as it was sent, with any location that a camera put in it, and the page says so where a scan is added.
+- A report may have one scan of up to 8 MB, added while it's waiting and removed at any time. Each collector's scans may come to 200 MB, as far as README.md's limit on their number allows, and everyone's to 10 GB. Catalogers get the file as it was sent, with any location that a camera put in it, and the page says so where a scan is added.
 - A report's page lists only its own uploads. A new picture is sent at once, in place of that report's failed attempt, or else right after one that's still running. No failure holds up another report's scan.
 - If an upload fails once its collector has left the report's page, a notice says so wherever they are, and names the report. Of several files that are dropped at once, only the first is sent, and the page says so.
 - A withdrawn entry doesn't count toward the catalog's totals or its finder's. A credit shows the name that its finder has now.
 - An entry's page, even a withdrawn one's, says "Also reported by" and names the other accounts that have an accepted report with its five features. With nobody else, there's no line. A main number and each of its letters have their own.
 - That line goes in the order of each account's earliest such report, and a corrected one keeps its place. It names the first ten, and says how many more there are. It has the name that each has now, even if two share a name or one is disabled.
-- A search finds a design however it's capitalized, accented, spaced or punctuated, and reads $1, $1.00 and 100c alike. It may have 200 characters. The server refuses one of over 2,000 bytes, with its filters and its order.
+- Within README.md's limits, a search finds a design however it's capitalized, accented, spaced or punctuated, and reads $1, $1.00 and 100c alike. It may have 200 characters. The server refuses one of over 2,000 bytes, with its filters and its order.
 - Up to four closest entries are shown: those of the same design first, then of a similar name, then of just the same value. Withdrawn ones are included. Within each group, the order is the same value, then the fewest differences, the nearest perforation along both edges, the nearest value and the lowest number. An edge with no holes counts as a gauge of 0.
 - A design is only suggested while one of its entries stands. For any other name, the collector and the cataloger are shown the similar ones that do.
 - Two names are similar if one has the other in it and that has four characters or more, or if they're one slip apart and have three or more, or two slips apart and have six or more.

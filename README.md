@@ -8,6 +8,14 @@ An island's stamp catalog. Describe a stamp by its design, face value, paper, wa
 
 It needs Node 22.15 or later, and prints its mail unless you give it a relay. The catalog starts empty. Sign in as the admin, and from the Desk either enter the first stamps or invite a cataloger, under People. Any admin can demote or disable another. People is also where the bureau sets a person's name, and clears up after an account that it has disabled.
 
+## Limits
+- Signs that stand for letters or digits, such as ™, № and ½, count as those in a design's name. So "Pokémon™" is another design than "Pokémon".
+- A search reads each word alone. One typed like a face value, such as 707C, is taken for one. Punctuation beside a value hides it.
+- An invitation outlives its sender's account, so check People after disabling someone.
+- A collector may keep 1,000 scans.
+- Withdrawing an entry doesn't change notices that point to it.
+- If the page says that a scan may or may not have been saved, it can still arrive later, and then replaces a newer one on that report.
+
 ## What's proved and what's tested
 ### Proved of every change to the data
 The server also checks these each time it saves.
@@ -69,6 +77,8 @@ Each of these is worked out correctly. That the server then uses the answer, and
 - That each query is mailed as just a link, and stands if the mail is down.
 - Which names are similar, which entries are closest, their order, and which designs are suggested. src/closest.tests compares them with a slow model.
 - That an outsider can't learn an email address, what a report says unless it's accepted, what it was first sent as, or whether it was queried, declined or taken back. Reports are numbered in order, so a collector can tell how many have been sent.
+- That every link leads somewhere, and that no name turns itself round or reorders the words beside it. src/links.tests finds each screen by following the links, and src/names.tests does so with the worst names.
+- That a scan goes to the report on whose page it was chosen, and that a failure is shown. src/uploading.tests compares generated steps with a model.
 - Searching, the totals, the other limits, the accounts and everything on the page.
 
 The tests also race catalogers and collectors, in about a dozen orders each, lose replies and restart the server. One starts it on src/earlier_catalog/, which was saved by the last release without "Also reported by".
@@ -76,7 +86,7 @@ The tests also race catalogers and collectors, in about a dozen orders each, los
 ## Where things are
 - Start at src/state.stet, which has the data and lists the rules. src/rules.stet spells them out, src/sound.stet says what the proofs know about all the rows, src/numbering.stet gives the verdict, src/others.stet says who else reported a stamp, and src/access.stet says who may see what.
 - src/records.stet keeps each report's record, src/queries.stet and src/answers.stet add to it, and src/query_mail.stet tells the collector. src/corrections.stet is for correcting the catalog, and not a report.
-- share/ has the features and numbers, for both sides, and site/ has the page.
+- share/ has the features and numbers, for both sides, and site/ has the page. Put any design's or person's name on a page through share/names.stet, as `Features.title` does.
 - To look at the screens with data in them, call `fill_catalog()` in `stet eval src/main.stet`.
 - After changing a saved type, run `stet accept`. Once the bureau has set a name, a release from before it could do so may refuse the data. So may a release from before queries, once this one has opened the data, so back it up first.
 - Designs' keys are saved, so src/identity.tests fails if a change to the code or a newer Stet gives any character another key. A release that does so for a listed design or a waiting report won't start. Such a report can be declined first, but a listed design needs a migration.
