@@ -132,9 +132,10 @@ data Happening { exchange: Exchange, is_with_ann: Bool }
 test "a decline is saved exactly if its report wasn't corrected since Decline was opened" (
   meanwhile: [Happening; 3],
   leaves_query_open: Bool,
+  is_on_anns_screen: Bool,
+  has_refreshed: Bool,
 ) {
   set_time_limit(2m)
-  (screen, has_refreshed) = (each(2, 3), each(true, false))
   play(() => {
     // Both reports have been corrected before, and are in one line.
     (edith, ann, bo) = open_bureau()
@@ -142,7 +143,7 @@ test "a decline is saved exactly if its report wasn't corrected since Decline wa
       hold(:corrected, edith, collector, send_report(collector, laid))
     }
 
-    tab = edith.open_tab("/desk/{screen}")
+    tab = edith.open_tab(if is_on_anns_screen { "/desk/2" } else { "/desk/3" })
     tab.click("Decline report 2")
     tab.type("Reason", "Not toned")
 
