@@ -48,7 +48,7 @@ Names:
 - Looking up a published number is never refused, and gives the latest explanation exactly when it's withdrawn. Writing a number as 12a and reading it back is only tested.
 - "Also reported by" covers exactly the accounts with an accepted report of that stamp, apart from its finder, and each only once. The page is sent the present names of ten, or of all if there are fewer, and how many more there are. Their order, which decides the ten, is only tested.
 - A report is saved with the features and the note that were sent, and a decline with its reason.
-- A decline is never saved if the report has been corrected since the point in its record that the page sends. That the page sends the point at which Decline was opened is only tested.
+- "Decline it" never declines a report that has been corrected since the point in its record that the page sends. That the page sends the point at which Decline was opened is only tested. Clearing up makes no such check.
 - "Set the name" saves that name and locks it, and "Release the name" unlocks it. Neither changes the catalog, a report or any other name.
 - Clearing up only works on a disabled account. It declines each of its waiting reports with the reason that was sent, and removes its scans, except those on accepted reports. It changes no entry, and nobody else's report or scan. The counts that the page shows first, and freeing the room, are only tested.
 - Setting a name, releasing it and clearing up each need a higher rank than the account's, though an admin may act on another admin. Inviting someone again also replaces their name, and there the rank is left to Stet's sign-in.
