@@ -3,20 +3,19 @@ import server/access_test { Customer }
 import server/scenarios { TestClient, anonymous }
 import server/two_worlds
 import ../share/features { DesignName, Features }
-import ./account { joined, signed_in }
-import ./clearing { clearing_up, set_disabled }
+import ./answers
+import ./catalog
+import ./comparing
 import ./corrections { withdraw_entry }
 import ./desk { accept_report, declining, list_stamps, send_report }
-import ./main { play }
-import ./people { invited }
+import ./people
 import ./queries { agree_to, answer_with, ask_about, propose_correction, say_no_to, seen_by }
 import ./records { Revision }
 import ./reports
 import ./scans { attach_scan, attaching }
-import ./specimens { specimen }
-import ./catalog
-import ./comparing
-import ./answers
+import ./helpers/accounts { clearing_up, invited, joined, set_disabled, signed_in }
+import ./helpers/scenes { play }
+import ./helpers/specimens { specimen }
 
 // This fails if a user can see or change what's another's, or use what's only for catalogers. It
 // finds each export by itself.

@@ -1,23 +1,19 @@
 import test_tabs { css }
 import server/scenarios { TestClient, anonymous, kill, start, wait }
 import ../share/features { Features }
-import ./account { joined, signed_in }
 import ./corrections { look_up, withdraw_entry }
 import ./desk { accept_report, acceptance, send_report }
 import ./inbox
-import ./main { play }
 import ./queries {
   agree_to, answer_with, ask_about, cancel_query, open_bureau, propose_correction, read_record,
   say_no_to, seen_by,
 }
 import ./scans { attach_scan }
-import ./specimens { specimen }
+import ./helpers/accounts { signed_in }
+import ./helpers/scenes { play }
+import ./helpers/specimens { laid, misspelled, specimen, toned }
 
 with scenarios
-
-pub const laid = specimen(paper: :laid)
-pub const toned = specimen(paper: :toned)
-pub const misspelled = specimen(design: "Frigatbird", paper: :toned)
 
 // Accepts this report, and returns its entry's number and finder.
 pub fn credit_for(cataloger: TestClient, id: Int) -> Text {

@@ -2,11 +2,11 @@ import test_tabs { BrowserTab, css, open_tab }
 import server/scenarios { anonymous }
 import ../share/face_value { Cents }
 import ../share/features { DesignName, Paper, Watermark }
-import ./account { signed_in }
 import ./corrections { withdraw_entry }
 import ./desk { list_stamps }
-import ./main { play }
-import ./specimens { specimen }
+import ./helpers/accounts { signed_in }
+import ./helpers/scenes { play }
+import ./helpers/specimens { specimen }
 
 with scenarios
 

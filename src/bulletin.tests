@@ -1,10 +1,10 @@
 import test_tabs { css, open_tab }
 import server/scenarios { wait }
-import ./account { joined, signed_in }
 import ./corrections { withdraw_entry }
 import ./desk { accept_report, list_stamps, send_report }
-import ./main { play }
-import ./specimens { specimen }
+import ./helpers/accounts { joined, signed_in }
+import ./helpers/scenes { play }
+import ./helpers/specimens { specimen }
 
 with scenarios
 

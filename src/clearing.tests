@@ -1,27 +1,16 @@
 import tasks
 import test_tabs { BrowserTab, css }
 import server/scenarios { TestClient, count_files_containing, kill, start, wait }
-import ./account { joined, signed_in }
 import ./corrections { look_up, withdraw_entry }
 import ./desk { accept_report, acceptance, declining, send_report }
 import ./inbox
-import ./main { play }
-import ./people { id_of, invited }
 import ./reports
 import ./scans { attach_scan }
-import ./specimens { specimen }
+import ./helpers/accounts { clearing_up, id_of, invited, joined, set_disabled, signed_in }
+import ./helpers/scenes { play }
+import ./helpers/specimens { specimen }
 
 with scenarios
-
-// The call that the dialog would make, if it were drawn now.
-pub fn clearing_up(staff: TestClient, who: Str, reason: Reason) -> calls.ExportCall<()> {
-  shown = staff.send(Server.clearing.leftovers(id_of(staff, who)))
-  Server.clearing.clear_up(Seen.of(shown), reason)
-}
-
-pub fn set_disabled(staff: TestClient, who: Str, is_disabled: Bool) {
-  staff.send(Server.people.set_disabled(id_of(staff, who), is_disabled))
-}
 
 // Cy's report 1 is No. 1, report 2 is taken back, and 3 and 4 are waiting. Bo's report 5 is
 // identical to 3. All but report 4 have scans. This returns Edith, the cataloger.

@@ -9,8 +9,8 @@ import ./comparing
 import ./history
 import ./identity { Fingerprint }
 import ./numbering
-import ./specimens { specimen }
 import ./state { Entry, Report, State, Withdrawal }
+import ./helpers/specimens { specimen }
 
 // Designs of one family have similar names.
 table Design      | spelling: Str   | family: Int {

@@ -1,11 +1,10 @@
 import test_tabs { css, open_tab }
 import server/scenarios { anonymous }
-import ./account { joined, signed_in }
 import ./corrections { withdraw_entry }
 import ./desk { accept_report, list_stamps }
-import ./main { play }
-import ./people { invited }
-import ./specimens { numbered, specimen }
+import ./helpers/accounts { invited, joined, signed_in }
+import ./helpers/scenes { play }
+import ./helpers/specimens { numbered, specimen }
 
 with scenarios
 

@@ -1,12 +1,12 @@
 import tasks
 import test_tabs { css, open_tab }
 import server/scenarios { TestClient, anonymous, becomes_true }
-import ./account { joined, signed_in }
 import ./catalog { Details }
 import ./desk { accept_report, list_stamps, send_report }
-import ./main { play }
 import ./reports
-import ./specimens { numbered, specimen }
+import ./helpers/accounts { joined, signed_in }
+import ./helpers/scenes { play }
+import ./helpers/specimens { numbered, specimen }
 
 with scenarios
 

@@ -3,15 +3,16 @@ import tasks
 import test_tabs { BrowserTab, css }
 import server/scenarios { TestClient, becomes_true, wait }
 import ../share/features { Features }
-import ./answers { laid, toned }
+import ./answers
 import ./corrections { look_up }
 import ./desk { accept_report, declining, send_report }
-import ./main { play }
 import ./queries {
   agree_to, answer_with, ask_about, cancel_query, open_bureau, propose_correction, say_no_to,
   seen_by,
 }
 import ./reports
+import ./helpers/scenes { play }
+import ./helpers/specimens { laid, toned }
 
 with scenarios, test_tabs
 

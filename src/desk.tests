@@ -2,13 +2,12 @@ import tasks
 import extra/data_table { Query }
 import server/scenarios { TestClient, anonymous, kill, start }
 import ../share/features { Features }
-import ./account { joined, signed_in }
 import ./browsing
 import ./inbox
-import ./main { play }
-import ./people { invited }
 import ./queries { seen_by }
-import ./specimens { numbered, specimen }
+import ./helpers/accounts { invited, joined, signed_in }
+import ./helpers/scenes { play }
+import ./helpers/specimens { numbered, specimen }
 
 with scenarios
 

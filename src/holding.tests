@@ -2,19 +2,18 @@
 import tasks
 import test_tabs { css }
 import server/scenarios { TestClient, wait }
-import ./account { joined, signed_in }
-import ./answers { credit_for, laid, query_the_slip, toned }
-import ./clearing { clearing_up, set_disabled }
+import ./answers { credit_for, query_the_slip }
 import ./corrections { look_up, restore_entry, withdraw_entry }
 import ./desk { accept_report, acceptance, declining, send_report }
 import ./inbox
-import ./main { play }
 import ./queries {
   agree_to, ask_about, cancel_query, open_bureau, propose_correction, read_record, say_no_to,
   seen_by,
 }
 import ./reports
-import ./specimens { specimen }
+import ./helpers/accounts { clearing_up, joined, set_disabled, signed_in }
+import ./helpers/scenes { play }
+import ./helpers/specimens { laid, specimen, toned }
 
 with scenarios
 

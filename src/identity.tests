@@ -1,6 +1,6 @@
 import codec
 import sha256
-import ./specimens { specimen }
+import ./helpers/specimens { all_chars, specimen }
 
 test "a design is the same however it's capitalized, accented, spaced or punctuated" {
   typed = each(
@@ -28,10 +28,6 @@ test "rare capitals and accents make no difference either" {
 test "a mark that makes another letter is part of the spelling" {
   (a, b) = each(("Йод", "Иод"), ("がき", "かき"), ("कि", "का"))
   expect design_key(a) != design_key(b)
-}
-
-pub fn all_chars() -> List<Char> {
-  List.filled_by(0x110000, code => Char.of(code)).filter_map(it => it)
 }
 
 test "every letter has the key of its capital, and no space or punctuation has a key" {

@@ -5,25 +5,26 @@ import extra/data_table { Query }
 import server/scenarios
 import server/scenarios { TestClient, kill, start }
 import ../share/features { Features }
-import ./account { joined, signed_in }
 import ./browsing
 import ./bulletin
-import ./clearing { clearing_up, set_disabled }
+import ./clearing
 import ./comparing
 import ./corrections { look_up, restore_entry, withdraw_entry }
 import ./desk { accept_report }
 import ./inbox
-import ./main { play }
-import ./people { id_of, naming, releasing, renaming }
 import ./queries {
   agree_to, answer_with, ask_about, cancel_query, propose_correction, read_record, say_no_to,
   seen_by,
 }
+import ./records { Revision }
 import ./reports { ShownReport }
 import ./scans { attach_scan }
-import ./specimens { specimen }
 import ./state { Event, Note, Reason, Status, UserName }
-import ./records { Revision }
+import ./helpers/accounts {
+  clearing_up, id_of, joined, naming, releasing, renaming, set_disabled, signed_in,
+}
+import ./helpers/scenes { play }
+import ./helpers/specimens { specimen }
 
 // There are few stamps and collectors, so that histories are full of clashes.
 type Pick = Int where 0 <= it <= 2

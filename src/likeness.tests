@@ -1,4 +1,4 @@
-import ./identity { all_chars }
+import ./helpers/specimens { all_chars }
 
 expect edit_distance("kitten", "sitting") == 3 and edit_distance("", "abc") == 3
 

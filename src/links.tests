@@ -1,11 +1,11 @@
 // The links on the screens.
 import test_tabs { BrowserTab, css, open_tab }
 import server/scenarios
-import ./account { signed_in }
 import ./corrections { restore_entry, withdraw_entry }
-import ./main { play }
 import ./queries { open_bureau }
 import ./showcase { fill_catalog }
+import ./helpers/accounts { signed_in }
+import ./helpers/scenes { play }
 
 with scenarios, test_tabs
 

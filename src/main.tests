@@ -1,21 +1,11 @@
-// Scenes run the real main on a simulated network, disk and clock.
 import test_tabs { css }
 import server/scenarios { kill, start }
-import ./account { signed_in }
 import ./showcase { fill_catalog }
+import ./helpers/accounts { signed_in }
+import ./helpers/scenes
 
-// Starts the server and runs a scene. Put any settings that the server needs here, as in "LIMIT=5".
-pub fn play(scene: fn()) {
-  settings: [Str] = [
-    "ADMIN_EMAIL=admin@example.com",
-    "ADMIN_PASSWORD=a-password",
-    "SMTP={scenarios.mail_relay_address("smtp")}",
-    "MAIL_FROM=app@example.com",
-    "SITE_URL=https://app.example",
-  ]
-
-  scenarios.run(main, settings: settings, scene)
-}
+// `stet eval src/main.stet` only finds this if it's declared here.
+fn play(scene: fn()) { scenes.play(scene) }
 
 test "a lifelike catalog is the same after a crash" with scenarios, test_tabs {
   play(() => {

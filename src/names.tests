@@ -2,17 +2,16 @@
 import test_tabs { BrowserTab, css, open_tab }
 import server/scenarios { TestClient }
 import ../share/features { DesignName }
-import ./account { joined }
-import ./answers { laid }
+import ./account
 import ./corrections { look_up, withdraw_entry }
 import ./desk { accept_report, send_report }
 import ./links { tour }
-import ./main { play }
-import ./people { naming, renaming }
 import ./queries { agree_to, open_bureau, propose_correction }
 import ./scans { attach_scan }
-import ./specimens { specimen }
 import ./state { UserName }
+import ./helpers/accounts { joined, naming, renaming }
+import ./helpers/scenes { play }
+import ./helpers/specimens { laid, specimen }
 
 with scenarios, test_tabs
 

@@ -1,6 +1,6 @@
-import ./specimens { specimen }
-import ./state { Entry }
 import ../share/features { Features }
+import ./state { Entry }
+import ./helpers/specimens { specimen }
 
 // Judges each find in turn, publishes those that are new, and returns the verdicts.
 fn verdicts(finds: [Features]) -> List<Text> {

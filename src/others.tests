@@ -3,22 +3,18 @@ import test_tabs { css, open_tab }
 import extra/data_table { Query }
 import server/scenarios
 import server/scenarios { TestClient, anonymous, kill, start }
-import ./account { joined }
 import ./browsing
 import ./bulletin
-import ./clearing { clearing_up, set_disabled }
 import ./corrections { look_up, restore_entry, withdraw_entry }
 import ./desk { accept_report, acceptance, declining, send_report }
 import ./main
-import ./main { play }
-import ./people { invited, naming, renaming }
 import ./queries { agree_to, propose_correction }
 import ./reports
-import ./specimens { specimen }
+import ./helpers/accounts { clearing_up, invited, joined, naming, renaming, set_disabled }
+import ./helpers/scenes { play }
+import ./helpers/specimens { laid, specimen, toned }
 
 with scenarios
-
-const laid = specimen(paper: :laid)
 
 // Edith is a cataloger, and her own report 1 is No. 1.
 fn edith_with_no_1() -> TestClient {
@@ -81,7 +77,7 @@ test "those who find a withdrawn stamp again join the line once it's restored, e
 
 test "a corrected report keeps its place, and counts only for the stamp that it became" {
   play(() => {
-    (edith, bo, toned) = (edith_with_no_1(), joined("Bo"), specimen(paper: :toned))
+    (edith, bo) = (edith_with_no_1(), joined("Bo"))
     _ = [send_report(joined("Ann"), laid), send_report(bo, toned), send_report(joined("Cy"), laid)]
     propose_correction(edith, 3, laid)
     agree_to(bo, 3)

@@ -1,29 +1,13 @@
 import tasks
 import test_tabs { BrowserTab, css, open_tab }
 import server/scenarios { TestClient, anonymous, checkpoint, kill, start, wait }
-import ./account { email_of, joined, mailed_code, signed_in }
 import ./desk { accept_report, send_report }
-import ./main { play }
-import ./people
 import ./reset
-import ./roles { Role }
-import ./specimens { specimen }
-
-// Returns someone whom the admin has invited, and their account's id.
-pub fn invited(name: Str, role: Role = :collector) -> (TestClient, Text) {
-  (admin, since) = (signed_in("admin"), checkpoint())
-  admin.send(Server.people.invite(name, email_of(name), role))
-  anonymous().send(Server.reset.set_password(mailed_code(name, since), "a-password"))
-  (signed_in(name), id_of(admin, name))
+import ./helpers/accounts {
+  email_of, id_of, invited, joined, mailed_code, naming, person, releasing, renaming, signed_in,
 }
-
-pub fn id_of(staff: TestClient, name: Str) -> Text { person(staff, name).id }
-
-// Finds them by the name that they joined with, which is in their address.
-fn person(staff: TestClient, name: Str) -> Person {
-  everyone = staff.send(Server.people.list())
-  everyone.first_where(it => it.email == email_of(name)) else panic("not listed")
-}
+import ./helpers/scenes { play }
+import ./helpers/specimens { specimen }
 
 test "an admin invites someone as a cataloger, demotes them, and disables them"
     with scenarios, test_tabs {
@@ -68,19 +52,6 @@ test "an admin can disable another, even the first, but not themselves" with sce
 }
 
 // ## Names
-
-// The calls that People would make for this person, if it were drawn now for `staff`.
-pub fn naming(staff: TestClient, who: Str, name: UserName) -> calls.ExportCall<()> {
-  Server.people.set_name(Seen.of(person(staff, who).hold), name)
-}
-
-pub fn releasing(staff: TestClient, who: Str) -> calls.ExportCall<()> {
-  Server.people.release_name(Seen.of(person(staff, who).hold))
-}
-
-pub fn renaming(client: TestClient, name: UserName) -> calls.ExportCall<UserName> {
-  Server.account.rename(calls.Edit.of(client.send(Server.account.profile()).name, name))
-}
 
 const name_is_held = "The bureau has set your name, so you can't change it."
 

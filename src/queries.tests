@@ -1,11 +1,10 @@
 import test_tabs { css }
 import server/scenarios { TestClient, anonymous, wait }
-import ./account { joined, signed_in }
 import ./answers
 import ./desk { accept_report, declining, list_stamps, send_report }
-import ./main { play }
-import ./people { invited }
-import ./specimens { specimen }
+import ./helpers/accounts { invited, joined, signed_in }
+import ./helpers/scenes { play }
+import ./helpers/specimens { specimen }
 
 with scenarios
 

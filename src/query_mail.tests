@@ -1,9 +1,9 @@
 import server/scenarios { Checkpoint, checkpoint, kill, last_as_reply, set_peer, start, wait }
-import ./answers { misspelled, toned }
 import ./desk { send_report }
-import ./main { play }
 import ./queries { ask_about, cancel_query, open_bureau, propose_correction, read_record }
 import ./reports
+import ./helpers/scenes { play }
+import ./helpers/specimens { misspelled, toned }
 
 with scenarios
 

@@ -1,15 +1,15 @@
 import test_tabs { BrowserTab, css }
 import server/scenarios { wait }
-import ./account { joined, signed_in }
-import ./answers { laid, query_the_slip, toned }
+import ./answers { query_the_slip }
 import ./desk { accept_report, send_report }
-import ./main { play }
 import ./queries {
-  agree_to, answer_with, open_bureau, ask_about, cancel_query, propose_correction, say_no_to,
+  agree_to, answer_with, ask_about, cancel_query, open_bureau, propose_correction, say_no_to,
   seen_by,
 }
-import ./specimens { specimen }
 import ./reports
+import ./helpers/accounts { joined, signed_in }
+import ./helpers/scenes { play }
+import ./helpers/specimens { laid, specimen, toned }
 
 with scenarios
 

@@ -1,10 +1,10 @@
 import test_tabs { BrowserTab, css, open_tab }
 import server/scenarios { anonymous, becomes_true, kill, start, wait }
-import ./account { join_by_form, joined, signed_in }
 import ./corrections { withdraw_entry }
 import ./desk { accept_report, declining, list_stamps, send_report }
-import ./main { play }
-import ./specimens { specimen }
+import ./helpers/accounts { join_by_form, joined, signed_in }
+import ./helpers/scenes { play }
+import ./helpers/specimens { specimen }
 
 with scenarios
 

@@ -6,8 +6,8 @@ import server/saved_state
 import ../share/features { Features }
 import ./identity { Fingerprint }
 import ./roles { Role }
-import ./specimens { numbered, specimen }
 import ./state { Correction, Entry, Event, Notice, Status, Turn, Withdrawal }
+import ./helpers/specimens { numbered, specimen, toned }
 
 // Publishes an entry with its listing, and accepts its reports.
 fn put_entry(edit db: State, label: Str, features: Features, credit: Int? = none) {
@@ -484,8 +484,6 @@ test "a report's record can't be handed to someone else" {
   expect outcome("cat", db => db.turns.put((2, 1), Private("bo", turn("cat", question))))
     .contains("a record belongs")
 }
-
-const toned = specimen(paper: :toned)
 
 const proposal =
   Act.proposed("Look again", Correction { before: specimen(paper: :laid), after: toned })

@@ -1,10 +1,9 @@
 import test_tabs { css }
 import server/scenarios { TestClient, anonymous, kill, start, wait }
-import ./account { joined, signed_in }
 import ./desk { accept_report, declining, send_report }
-import ./main { play }
-import ./people { invited }
-import ./specimens { specimen }
+import ./helpers/accounts { invited, joined, signed_in }
+import ./helpers/scenes { play }
+import ./helpers/specimens { specimen }
 
 with scenarios
 

@@ -1,12 +1,11 @@
 // A lifelike catalog, for looking at the screens with `stet eval`.
 import calls
-import ./account { joined }
 import ./corrections
 import ./desk { accept_report, declining, send_report }
-import ./people { invited }
 import ./queries { answer_with, ask_about, seen_by }
 import ./reports
-import ./specimens { specimen }
+import ./helpers/accounts { invited, joined }
+import ./helpers/specimens { specimen }
 
 // Afterward, `signed_in("Edith")` is the cataloger and `signed_in("Tomas")` is a collector.
 pub fn fill_catalog() {

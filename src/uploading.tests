@@ -1,12 +1,11 @@
 // What a report's page does with the pictures that are chosen on it.
 import test_tabs { BrowserTab, css }
 import server/scenarios { TestClient, wait }
-import ./answers { laid, toned }
 import ./desk { send_report }
-import ./main { play }
 import ./queries { open_bureau }
-import ./specimens { specimen }
 import ./reports
+import ./helpers/scenes { play }
+import ./helpers/specimens { laid, specimen, toned }
 
 with scenarios, test_tabs
 
