@@ -6,14 +6,20 @@ import ../share/features { DesignName, Features }
 import ./answers
 import ./catalog
 import ./comparing
-import ./corrections { withdraw_entry }
-import ./desk { accept_report, declining, list_stamps, send_report }
+import ./desk
 import ./people
-import ./queries { agree_to, answer_with, ask_about, propose_correction, say_no_to, seen_by }
+import ./queries
 import ./records { Revision }
 import ./reports
-import ./scans { attach_scan, attaching }
+import ./scans
 import ./helpers/accounts { clearing_up, invited, joined, set_disabled, signed_in }
+import ./helpers/entries { withdraw_entry }
+import ./helpers/querying {
+  agree_to, answer_with, ask_about, propose_correction, say_no_to, seen_by,
+}
+import ./helpers/reporting {
+  accept_report, attach_scan, attaching, declining, list_stamps, send_report,
+}
 import ./helpers/scenes { play }
 import ./helpers/specimens { specimen }
 

@@ -1,38 +1,23 @@
 import test_tabs { css }
 import server/scenarios { TestClient, anonymous, kill, start, wait }
 import ../share/features { Features }
-import ./corrections { look_up, withdraw_entry }
-import ./desk { accept_report, acceptance, send_report }
 import ./inbox
-import ./queries {
-  agree_to, answer_with, ask_about, cancel_query, open_bureau, propose_correction, read_record,
-  say_no_to, seen_by,
-}
-import ./scans { attach_scan }
 import ./helpers/accounts { signed_in }
+import ./helpers/bureaus { open_bureau, query_the_slip }
+import ./helpers/entries { look_up, withdraw_entry }
+import ./helpers/querying {
+  agree_to, answer_with, ask_about, cancel_query, propose_correction, read_record, say_no_to,
+  seen_by,
+}
+import ./helpers/reporting { accept_report, acceptance, credit_for, send_report }
 import ./helpers/scenes { play }
 import ./helpers/specimens { laid, misspelled, specimen, toned }
 
 with scenarios
 
-// Accepts this report, and returns its entry's number and finder.
-pub fn credit_for(cataloger: TestClient, id: Int) -> Text {
-  label = accept_report(cataloger, id)
-  "{label} {look_up(label).stamp.finder}"
-}
-
 fn is_waiting_as(collector: TestClient, id: Int, features: Features) -> Bool {
   shown = collector.send(Server.reports.one(id))
   shown.status is :waiting and shown.features == features
-}
-
-// Ann's report 2 is misspelled, Bo's report 3 isn't, and Edith has proposed to correct Ann's.
-pub fn query_the_slip() -> (TestClient, TestClient, TestClient) {
-  (edith, ann, bo) = open_bureau()
-  attach_scan(ann, ann.send(Server.reports.send(misspelled, "On a postcard")))
-  _ = send_report(bo, toned)
-  propose_correction(edith, 2, toned)
-  (edith, ann, bo)
 }
 
 test "a corrected report keeps its place in line, its time, its note and its scan" {

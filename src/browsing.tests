@@ -2,9 +2,9 @@ import test_tabs { BrowserTab, css, open_tab }
 import server/scenarios { anonymous }
 import ../share/face_value { Cents }
 import ../share/features { DesignName, Paper, Watermark }
-import ./corrections { withdraw_entry }
-import ./desk { list_stamps }
 import ./helpers/accounts { signed_in }
+import ./helpers/entries { withdraw_entry }
+import ./helpers/reporting { list_stamps }
 import ./helpers/scenes { play }
 import ./helpers/specimens { specimen }
 

@@ -1,8 +1,8 @@
 import test_tabs { css, open_tab }
 import server/scenarios { wait }
-import ./corrections { withdraw_entry }
-import ./desk { accept_report, list_stamps, send_report }
 import ./helpers/accounts { joined, signed_in }
+import ./helpers/entries { withdraw_entry }
+import ./helpers/reporting { accept_report, list_stamps, send_report }
 import ./helpers/scenes { play }
 import ./helpers/specimens { specimen }
 

@@ -1,12 +1,11 @@
 import tasks
 import test_tabs { BrowserTab, css }
 import server/scenarios { TestClient, count_files_containing, kill, start, wait }
-import ./corrections { look_up, withdraw_entry }
-import ./desk { accept_report, acceptance, declining, send_report }
 import ./inbox
 import ./reports
-import ./scans { attach_scan }
 import ./helpers/accounts { clearing_up, id_of, invited, joined, set_disabled, signed_in }
+import ./helpers/entries { look_up, withdraw_entry }
+import ./helpers/reporting { accept_report, acceptance, attach_scan, declining, send_report }
 import ./helpers/scenes { play }
 import ./helpers/specimens { specimen }
 

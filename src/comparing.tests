@@ -1,8 +1,8 @@
 import test_tabs { css, open_tab }
 import server/scenarios { anonymous }
-import ./corrections { withdraw_entry }
-import ./desk { accept_report, list_stamps }
 import ./helpers/accounts { invited, joined, signed_in }
+import ./helpers/entries { withdraw_entry }
+import ./helpers/reporting { accept_report, list_stamps }
 import ./helpers/scenes { play }
 import ./helpers/specimens { numbered, specimen }
 

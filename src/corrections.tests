@@ -1,24 +1,14 @@
 import tasks
 import test_tabs { css, open_tab }
 import server/scenarios { TestClient, anonymous, becomes_true }
-import ./catalog { Details }
-import ./desk { accept_report, list_stamps, send_report }
 import ./reports
 import ./helpers/accounts { joined, signed_in }
+import ./helpers/entries { look_up, restore_entry, withdraw_entry }
+import ./helpers/reporting { accept_report, list_stamps, send_report }
 import ./helpers/scenes { play }
 import ./helpers/specimens { numbered, specimen }
 
 with scenarios
-
-pub fn look_up(label: Str) -> Details { anonymous().send(Server.catalog.details(label)) }
-
-pub fn withdraw_entry(cataloger: TestClient, label: Str, see: Text? = none) {
-  cataloger.send(Server.corrections.withdraw(Seen.of(look_up(label).revision), "A fake.", see))
-}
-
-pub fn restore_entry(cataloger: TestClient, label: Str) {
-  cataloger.send(Server.corrections.restore(Seen.of(look_up(label).revision), "It's genuine."))
-}
 
 test "a withdrawn number leads to its explanation" {
   play(() => {

@@ -4,13 +4,13 @@ import test_tabs { BrowserTab, css }
 import server/scenarios { TestClient, becomes_true, wait }
 import ../share/features { Features }
 import ./answers
-import ./corrections { look_up }
-import ./desk { accept_report, declining, send_report }
-import ./queries {
-  agree_to, answer_with, ask_about, cancel_query, open_bureau, propose_correction, say_no_to,
-  seen_by,
-}
 import ./reports
+import ./helpers/bureaus { open_bureau }
+import ./helpers/entries { look_up }
+import ./helpers/querying {
+  agree_to, answer_with, ask_about, cancel_query, propose_correction, say_no_to, seen_by,
+}
+import ./helpers/reporting { accept_report, declining, send_report }
 import ./helpers/scenes { play }
 import ./helpers/specimens { laid, toned }
 

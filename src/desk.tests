@@ -1,40 +1,14 @@
 import tasks
 import extra/data_table { Query }
 import server/scenarios { TestClient, anonymous, kill, start }
-import ../share/features { Features }
 import ./browsing
 import ./inbox
-import ./queries { seen_by }
 import ./helpers/accounts { invited, joined, signed_in }
+import ./helpers/reporting { accept_report, acceptance, declining, send_report }
 import ./helpers/scenes { play }
 import ./helpers/specimens { numbered, specimen }
 
 with scenarios
-
-pub fn send_report(collector: TestClient, features: Features) -> Int {
-  collector.send(Server.reports.send(features, ""))
-}
-
-// The call that the Accept button would make, if it were drawn now.
-pub fn acceptance(cataloger: TestClient, id: Int) -> calls.ExportCall<Number> {
-  open_case = cataloger.send(Server.inbox.review(id)).open_case else panic("it isn't waiting")
-  Server.desk.accept(Seen.of(open_case.proposal))
-}
-
-pub fn accept_report(cataloger: TestClient, id: Int) -> Text {
-  cataloger.send(acceptance(cataloger, id)).label()
-}
-
-// The call that "Decline it" would make, if Decline were opened now.
-pub fn declining(cataloger: TestClient, id: Int, reason: Reason) -> calls.ExportCall<()> {
-  Server.desk.decline(seen_by(cataloger, id), reason)
-}
-
-// Has the admin report and accept each of these, and returns their numbers.
-pub fn list_stamps(finds: [Features]) -> List<Text> {
-  admin = signed_in("admin")
-  finds.map(find => accept_report(admin, send_report(admin, find)))
-}
 
 fn credits() -> List<Text> {
   listing = anonymous().send(Server.browsing.list(Query {}))

@@ -2,16 +2,17 @@
 import tasks
 import test_tabs { css }
 import server/scenarios { TestClient, wait }
-import ./answers { credit_for, query_the_slip }
-import ./corrections { look_up, restore_entry, withdraw_entry }
-import ./desk { accept_report, acceptance, declining, send_report }
+import ./answers
 import ./inbox
-import ./queries {
-  agree_to, ask_about, cancel_query, open_bureau, propose_correction, read_record, say_no_to,
-  seen_by,
-}
+import ./queries
 import ./reports
 import ./helpers/accounts { clearing_up, joined, set_disabled, signed_in }
+import ./helpers/bureaus { open_bureau, query_the_slip }
+import ./helpers/entries { look_up, restore_entry, withdraw_entry }
+import ./helpers/querying {
+  agree_to, ask_about, cancel_query, propose_correction, read_record, say_no_to, seen_by,
+}
+import ./helpers/reporting { accept_report, acceptance, credit_for, declining, send_report }
 import ./helpers/scenes { play }
 import ./helpers/specimens { laid, specimen, toned }
 

@@ -1,8 +1,8 @@
 import test_tabs { css }
 import server/scenarios { becomes_true, wait }
-import ./corrections { look_up, withdraw_entry }
-import ./desk { accept_report, list_stamps, send_report }
 import ./helpers/accounts { joined, signed_in }
+import ./helpers/entries { look_up, withdraw_entry }
+import ./helpers/reporting { accept_report, list_stamps, send_report }
 import ./helpers/scenes { play }
 import ./helpers/specimens { specimen }
 

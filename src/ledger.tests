@@ -9,20 +9,21 @@ import ./browsing
 import ./bulletin
 import ./clearing
 import ./comparing
-import ./corrections { look_up, restore_entry, withdraw_entry }
-import ./desk { accept_report }
+import ./desk
 import ./inbox
-import ./queries {
-  agree_to, answer_with, ask_about, cancel_query, propose_correction, read_record, say_no_to,
-  seen_by,
-}
 import ./records { Revision }
 import ./reports { ShownReport }
-import ./scans { attach_scan }
+import ./scans
 import ./state { Event, Note, Reason, Status, UserName }
 import ./helpers/accounts {
   clearing_up, id_of, joined, naming, releasing, renaming, set_disabled, signed_in,
 }
+import ./helpers/entries { look_up, restore_entry, withdraw_entry }
+import ./helpers/querying {
+  agree_to, answer_with, ask_about, cancel_query, propose_correction, read_record, say_no_to,
+  seen_by,
+}
+import ./helpers/reporting { accept_report, attach_scan }
 import ./helpers/scenes { play }
 import ./helpers/specimens { specimen }
 

@@ -1,7 +1,7 @@
 import test_tabs { css }
 import server/scenarios { kill, start }
-import ./showcase { fill_catalog }
 import ./helpers/accounts { signed_in }
+import ./helpers/bureaus { fill_catalog }
 import ./helpers/scenes
 
 // `stet eval src/main.stet` only finds this if it's declared here.

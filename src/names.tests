@@ -3,15 +3,15 @@ import test_tabs { BrowserTab, css, open_tab }
 import server/scenarios { TestClient }
 import ../share/features { DesignName }
 import ./account
-import ./corrections { look_up, withdraw_entry }
-import ./desk { accept_report, send_report }
-import ./links { tour }
-import ./queries { agree_to, open_bureau, propose_correction }
-import ./scans { attach_scan }
 import ./state { UserName }
 import ./helpers/accounts { joined, naming, renaming }
+import ./helpers/bureaus { open_bureau }
+import ./helpers/entries { look_up, withdraw_entry }
+import ./helpers/querying { agree_to, propose_correction }
+import ./helpers/reporting { accept_report, attach_scan, send_report }
 import ./helpers/scenes { play }
 import ./helpers/specimens { laid, specimen }
+import ./helpers/touring { tour }
 
 with scenarios, test_tabs
 

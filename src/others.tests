@@ -5,12 +5,12 @@ import server/scenarios
 import server/scenarios { TestClient, anonymous, kill, start }
 import ./browsing
 import ./bulletin
-import ./corrections { look_up, restore_entry, withdraw_entry }
-import ./desk { accept_report, acceptance, declining, send_report }
 import ./main
-import ./queries { agree_to, propose_correction }
 import ./reports
 import ./helpers/accounts { clearing_up, invited, joined, naming, renaming, set_disabled }
+import ./helpers/entries { look_up, restore_entry, withdraw_entry }
+import ./helpers/querying { agree_to, propose_correction }
+import ./helpers/reporting { accept_report, acceptance, declining, send_report }
 import ./helpers/scenes { play }
 import ./helpers/specimens { laid, specimen, toned }
 

@@ -1,11 +1,11 @@
 import tasks
 import test_tabs { BrowserTab, css, open_tab }
 import server/scenarios { TestClient, anonymous, checkpoint, kill, start, wait }
-import ./desk { accept_report, send_report }
 import ./reset
 import ./helpers/accounts {
   email_of, id_of, invited, joined, mailed_code, naming, person, releasing, renaming, signed_in,
 }
+import ./helpers/reporting { accept_report, send_report }
 import ./helpers/scenes { play }
 import ./helpers/specimens { specimen }
 

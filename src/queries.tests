@@ -1,58 +1,14 @@
 import test_tabs { css }
 import server/scenarios { TestClient, anonymous, wait }
 import ./answers
-import ./desk { accept_report, declining, list_stamps, send_report }
-import ./helpers/accounts { invited, joined, signed_in }
+import ./helpers/accounts { signed_in }
+import ./helpers/bureaus { open_bureau }
+import ./helpers/querying { agree_to, answer_with, ask_about, cancel_query, read_record, seen_by }
+import ./helpers/reporting { accept_report, declining, send_report }
 import ./helpers/scenes { play }
 import ./helpers/specimens { specimen }
 
 with scenarios
-
-// What this person's screen would send with a button, if it were drawn now.
-pub fn seen_by(reader: TestClient, id: Int) -> Seen<Revision> {
-  Seen.of(reader.send(Server.records.of(id)).revision)
-}
-
-pub fn ask_about(cataloger: TestClient, id: Int, message: Message) {
-  cataloger.send(Server.queries.ask(seen_by(cataloger, id), none, message))
-}
-
-pub fn propose_correction(cataloger: TestClient, id: Int, corrected: Features) {
-  cataloger.send(Server.queries.ask(seen_by(cataloger, id), corrected, "Look again"))
-}
-
-pub fn agree_to(collector: TestClient, id: Int) {
-  collector.send(Server.answers.agree(seen_by(collector, id), none))
-}
-
-pub fn say_no_to(collector: TestClient, id: Int) {
-  collector.send(Server.answers.say_no(seen_by(collector, id), none))
-}
-
-pub fn cancel_query(cataloger: TestClient, id: Int) {
-  cataloger.send(Server.queries.cancel(seen_by(cataloger, id)))
-}
-
-pub fn answer_with(collector: TestClient, id: Int, message: Message) {
-  collector.send(Server.answers.answer(seen_by(collector, id), message))
-}
-
-pub fn read_record(reader: TestClient, id: Int) -> List<Text> {
-  reader.send(Server.records.of(id)).turns.map(turn => match turn.act {
-    :asked(message) => "{turn.name} asked: {message}"
-    :answered(message) => "{turn.name} answered: {message}"
-    :proposed(message, _) => "{turn.name} proposed: {message}"
-    :agreed(message) => "{turn.name} agreed: {message else "-"}"
-    :said_no(message) => "{turn.name} said no: {message else "-"}"
-    :canceled => "{turn.name} canceled"
-  })
-}
-
-// Lists the 5c Frigatebird as No. 1, from report 1. Returns Edith, who is a cataloger, Ann and Bo.
-pub fn open_bureau() -> (TestClient, TestClient, TestClient) {
-  _ = list_stamps([specimen()])
-  (invited("edith", :cataloger).0, joined("ann"), joined("bo"))
-}
 
 fn progress_of(reader: TestClient, id: Int) -> records.Progress {
   reader.send(Server.records.of(id)).progress

@@ -1,7 +1,8 @@
 import server/scenarios { Checkpoint, checkpoint, kill, last_as_reply, set_peer, start, wait }
-import ./desk { send_report }
-import ./queries { ask_about, cancel_query, open_bureau, propose_correction, read_record }
 import ./reports
+import ./helpers/bureaus { open_bureau }
+import ./helpers/querying { ask_about, cancel_query, propose_correction, read_record }
+import ./helpers/reporting { send_report }
 import ./helpers/scenes { play }
 import ./helpers/specimens { misspelled, toned }
 

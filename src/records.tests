@@ -1,13 +1,13 @@
 import test_tabs { BrowserTab, css }
 import server/scenarios { wait }
-import ./answers { query_the_slip }
-import ./desk { accept_report, send_report }
-import ./queries {
-  agree_to, answer_with, ask_about, cancel_query, open_bureau, propose_correction, say_no_to,
-  seen_by,
-}
+import ./answers
 import ./reports
 import ./helpers/accounts { joined, signed_in }
+import ./helpers/bureaus { open_bureau, query_the_slip }
+import ./helpers/querying {
+  agree_to, answer_with, ask_about, cancel_query, propose_correction, say_no_to, seen_by,
+}
+import ./helpers/reporting { accept_report, send_report }
 import ./helpers/scenes { play }
 import ./helpers/specimens { laid, specimen, toned }
 

@@ -1,8 +1,8 @@
 import test_tabs { BrowserTab, css, open_tab }
 import server/scenarios { anonymous, becomes_true, kill, start, wait }
-import ./corrections { withdraw_entry }
-import ./desk { accept_report, declining, list_stamps, send_report }
 import ./helpers/accounts { join_by_form, joined, signed_in }
+import ./helpers/entries { withdraw_entry }
+import ./helpers/reporting { accept_report, declining, list_stamps, send_report }
 import ./helpers/scenes { play }
 import ./helpers/specimens { specimen }
 

@@ -1,27 +1,11 @@
 import test_tabs { css }
 import server/scenarios { TestClient, anonymous, kill, start, wait }
-import ./desk { accept_report, declining, send_report }
 import ./helpers/accounts { invited, joined, signed_in }
+import ./helpers/reporting { accept_report, attach_scan, declining, gif, send_report }
 import ./helpers/scenes { play }
 import ./helpers/specimens { specimen }
 
 with scenarios
-
-const gif = "GIF89a, and then the picture"
-
-pub fn attaching(report_id: Int, contents: Str = gif) -> calls.ExportCall<()> {
-  upload = calls.Upload<8_000_000> {
-    client_file_name: "a.gif",
-    client_content_type: "image/gif",
-    bytes: contents.bytes,
-  }
-
-  Server.scans.attach(report_id, upload)
-}
-
-pub fn attach_scan(collector: TestClient, report_id: Int, contents: Str = gif) {
-  collector.send(attaching(report_id, contents: contents))
-}
 
 test "a scan lasts, and only its collector and the catalogers can fetch it" {
   play(() => {

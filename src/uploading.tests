@@ -1,9 +1,9 @@
 // What a report's page does with the pictures that are chosen on it.
 import test_tabs { BrowserTab, css }
 import server/scenarios { TestClient, wait }
-import ./desk { send_report }
-import ./queries { open_bureau }
 import ./reports
+import ./helpers/bureaus { open_bureau }
+import ./helpers/reporting { send_report }
 import ./helpers/scenes { play }
 import ./helpers/specimens { laid, specimen, toned }
 

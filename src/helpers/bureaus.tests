@@ -1,13 +1,32 @@
-// A lifelike catalog, for looking at the screens with `stet eval`.
-import calls
-import ./corrections
-import ./desk { accept_report, declining, send_report }
-import ./queries { answer_with, ask_about, seen_by }
-import ./reports
-import ./helpers/accounts { invited, joined }
-import ./helpers/specimens { specimen }
+// Bureaus for a scene to start from.
+import calls { Seen }
+import server/scenarios { TestClient }
+import ../corrections
+import ../queries
+import ../reports
+import ./accounts { invited, joined }
+import ./entries { look_up }
+import ./querying { answer_with, ask_about, propose_correction, seen_by }
+import ./reporting { accept_report, attach_scan, declining, list_stamps, send_report }
+import ./specimens { misspelled, specimen, toned }
 
-// Afterward, `signed_in("Edith")` is the cataloger and `signed_in("Tomas")` is a collector.
+// Lists the 5c Frigatebird as No. 1, from report 1. Returns Edith, who is a cataloger, Ann and Bo.
+pub fn open_bureau() -> (TestClient, TestClient, TestClient) {
+  _ = list_stamps([specimen()])
+  (invited("edith", :cataloger).0, joined("ann"), joined("bo"))
+}
+
+// Ann's report 2 is misspelled, Bo's report 3 isn't, and Edith has proposed to correct Ann's.
+pub fn query_the_slip() -> (TestClient, TestClient, TestClient) {
+  (edith, ann, bo) = open_bureau()
+  attach_scan(ann, ann.send(Server.reports.send(misspelled, "On a postcard")))
+  _ = send_report(bo, toned)
+  propose_correction(edith, 2, toned)
+  (edith, ann, bo)
+}
+
+// A lifelike catalog, for looking at the screens. Afterward, `signed_in("Edith")` is the cataloger
+// and `signed_in("Tomas")` is a collector.
 pub fn fill_catalog() {
   (edith, _) = invited("Edith", :cataloger)
   collectors = [joined("Tomas"), joined("Marisol"), joined("Kwame")]
@@ -31,7 +50,7 @@ pub fn fill_catalog() {
   }
 
   stained = "The only known copy proved to be ordinary wove paper, stained by its album page."
-  seen = calls.Seen.of(corrections.look_up("3c").revision)
+  seen = Seen.of(look_up("3c").revision)
   edith.send(Server.corrections.withdraw(seen, stained, "3"))
 
   turtle = specimen(design: "Green turtle", value: 15, paper: :laid, watermark: :shell, down: 25)
