@@ -11,7 +11,7 @@ test "a typed number may have capitals and spaces round it" {
   expect Number.parse(" 7B ") == Number { main: 7, variety: 2 }
 }
 
-test "anything else isn't a number" {
+test "only a main number, with or without letters, is read as a number" {
   expect Number.parse(each("", "0", "a", "a1", "1a1", "-1", "1 a", "1é", "99999999999999999999"))
     is none
 }

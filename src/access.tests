@@ -99,7 +99,7 @@ test "other collectors can't tell what a report says, unless it's accepted" with
   })
 }
 
-test "nor does an entry's page tell them who has reported its stamp, unless that's accepted"
+test "an entry's page doesn't tell others who has reported its stamp, unless that's accepted"
     with scenarios {
   set_time_limit(5m)
   fate = each(Fate.waiting, :declined, :taken_back)

@@ -101,7 +101,7 @@ test "only someone who may disable an account can clear up after it" {
   })
 }
 
-test "doing it again changes nothing, even with another reason" {
+test "clearing up again changes nothing, even with another reason" {
   play(() => {
     edith = set_scene()
     set_disabled(edith, "cy", true)

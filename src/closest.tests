@@ -141,7 +141,10 @@ test "the closest entries are the model's, in its order" (slips: List<(Slip, Boo
 }
 
 // A mixed catalog is mostly ordered by design and value, so this one brings out the later rules.
-test "so they are in a catalog of one design" (slips: [(Slip, Bool); 12], find: Slip) {
+test "in a catalog of one design, the closest entries are the model's, in its order" (
+  slips: [(Slip, Bool); 12],
+  find: Slip,
+) {
   expect_agreement(slips.map(it => (Slip { ..it.0, design: find.design }, it.1)), find)
 }
 

@@ -60,7 +60,7 @@ test "a decline is refused if the report was corrected meanwhile, and that keeps
   })
 }
 
-test "the corrected report can then be declined afresh" {
+test "a report whose decline was refused for a correction can be declined afresh" {
   play(() => {
     (edith, tab, ann) = start_declining()
     agree_to(ann, 2)

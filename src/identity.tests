@@ -19,7 +19,7 @@ test "letters and digits tell designs apart, in any script" {
   expect design_key("灯台") != design_key("海鳥")
 }
 
-test "rare capitals and accents make no difference either" {
+test "rare capitals and accents don't tell designs apart" {
   (a, b) =
     each(("Ɫa", "ɫa"), ("ᏣᎳᎩ", "ꮳꮃꭹ"), ("Ba\u{1dc4}ta", "Bata"), ("T\u{fe20}s\u{fe21}ar", "Tsar"))
   expect design_key(a) == design_key(b)

@@ -516,7 +516,7 @@ fn step(action: Action, variety: Pick, collector: Pick = 0, target: u8 = 0) -> S
 }
 
 // A random history seldom gets as far as a report of a withdrawn variety.
-test "so they do after a history that starts with a withdrawn stamp being found again" (
+test "the server matches the ledger if a history starts with a withdrawn stamp being found again" (
   steps: [Step; 6],
 ) with scenarios {
   set_time_limit(5m)
@@ -532,8 +532,8 @@ test "so they do after a history that starts with a withdrawn stamp being found 
   run_history(opening.list() + steps.list())
 }
 
-// Nor does it often have a correction open between two lines.
-test "so they do after a history that starts with a correction to another waiting stamp" (
+// A random history seldom has a correction open between two lines.
+test "the server matches the ledger if a history starts with a correction to a waiting stamp" (
   steps: [Step; 6],
 ) with scenarios {
   set_time_limit(5m)
@@ -547,8 +547,8 @@ test "so they do after a history that starts with a correction to another waitin
   run_history(opening.list() + steps.list())
 }
 
-// Nor a correction of the very report that's being declined.
-test "so they do after a history that starts with an answer while Decline is open" (
+// A random history seldom corrects the very report that's being declined.
+test "the server matches the ledger if a history starts with an answer while Decline is open" (
   steps: [Step; 6],
 ) with scenarios {
   set_time_limit(5m)

@@ -72,7 +72,7 @@ test "a name with no \"and\" in it keeps its key" (name: Text) {
   if not design_key(name).contains("and") { expect key_without_and(name) == design_key(name) }
 }
 
-test "so does every character" {
+test "leaving out \"and\" keeps the key of every single character" {
   set_time_limit(2m)
   for char in all_chars() { expect key_without_and("{char}") == design_key("{char}") }
 }

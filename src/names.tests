@@ -138,7 +138,7 @@ test "no screen lets a name change direction, or run into the words around it" {
   })
 }
 
-test "nor does a dialog or a list of suggestions" {
+test "no dialog or list of suggestions lets a name change direction, or run into other words" {
   (address, presses) = each<(Text, List<Text>)>(
     ("/desk/5", ["Decline report 5"]),
     ("/desk/5", ["Query report 6", "Propose a correction"]),

@@ -23,7 +23,7 @@ test "a new design or value earns a main number" {
   expect verdicts([specimen(), other]) == ["new_stamp 1", "new_stamp 2"]
 }
 
-test "any other difference earns a letter" {
+test "another paper, watermark or perforation earns a letter" {
   other = each(
     specimen(paper: :laid),
     specimen(watermark: :crown_inverted),

@@ -45,7 +45,7 @@ test "the others who reported a stamp are named under its own number, and get no
   })
 }
 
-test "they have the names that they have now, also after a restart" {
+test "the others who reported a stamp have the names that they have now, also after a restart" {
   play(() => {
     (edith, _, bo) = three_find_no_1a()
     _ = bo.send(renaming(bo, "Bo Tan"))

@@ -79,7 +79,7 @@ test "taking reports back doesn't let a collector send them without end" {
   })
 }
 
-test "a cataloger can enter more stamps than that in a day" {
+test "the daily limit on reports doesn't stop a cataloger from entering more stamps" {
   set_time_limit(2m)
   play(() => {
     expect list_stamps(List.filled_by(201, i => specimen(value: i + 1)))[200] == "201"
