@@ -3,10 +3,11 @@ import server/scenarios { anonymous }
 import ../share/face_value { Cents }
 import ../share/features { DesignName, Paper, Watermark }
 import ./helpers/accounts { signed_in }
+import ./helpers/bureaus { open_bureau }
 import ./helpers/entries { withdraw_entry }
-import ./helpers/reporting { list_stamps }
+import ./helpers/reporting { accept_report, list_stamps, send_report }
 import ./helpers/scenes { play }
-import ./helpers/specimens { specimen }
+import ./helpers/specimens { laid, specimen }
 
 with scenarios
 
@@ -136,6 +137,21 @@ test "each column has its own order, which a second press reverses" with test_ta
       tab.click(css("th button", text: column))
       expect numbers_on(tab) == order
     }
+  })
+}
+
+test "entries can be ordered by their finders, and a search finds those too" with test_tabs {
+  play(() => {
+    (edith, ann, bo) = open_bureau()
+    _ = accept_report(edith, send_report(bo, laid))
+    _ = accept_report(edith, send_report(ann, specimen(value: 10)))
+    tab = open_tab("/?as_table=true")
+    for order in ["2 1a 1", "1 1a 2"] {
+      tab.click(css("th button", text: "Found by"))
+      expect numbers_on(tab) == order
+    }
+
+    expect found_by("ann") == "2" and found_by("bo 10c") == ""
   })
 }
 

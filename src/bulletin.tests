@@ -1,6 +1,7 @@
 import test_tabs { css, open_tab }
 import server/scenarios { wait }
 import ./helpers/accounts { joined, signed_in }
+import ./helpers/bureaus { open_bureau }
 import ./helpers/entries { withdraw_entry }
 import ./helpers/reporting { accept_report, list_stamps, send_report }
 import ./helpers/scenes { play }
@@ -42,6 +43,32 @@ test "a variety counts for its own finder, and not for its main number's" with t
     expect accept_report(cat, send_report(bo, specimen(paper: :laid))) == "1a"
     expect accept_report(cat, send_report(bo, specimen(paper: :toned))) == "1b"
     expect open_tab("/bulletin").texts(css("aside li > *")) == ["Bo", "2 entries", "Ann", "1 entry"]
+  })
+}
+
+test "the leading finders are the ten with the most entries" with test_tabs {
+  set_time_limit(2m)
+  play(() => {
+    (edith, _, _) = open_bureau()
+    for i in 0..10 {
+      collector = joined("c{i}")
+      for value in [10 + i, 20 + i] {
+        _ = accept_report(edith, send_report(collector, specimen(value: value)))
+      }
+    }
+
+    expect open_tab("/bulletin").texts(css("aside li")) == List.filled_by(10, i => "c{i} 2 entries")
+  })
+}
+
+test "an entry that's restored by a new report says so, there and in the bulletin" with test_tabs {
+  play(() => {
+    (edith, ann, _) = open_bureau()
+    withdraw_entry(edith, "1")
+    _ = accept_report(edith, send_report(ann, specimen()))
+    reason = "A new report has confirmed it."
+    expect open_tab("/no/1").texts(css(".history small")) == ["A fake.", reason]
+    expect open_tab("/bulletin").texts(css("li p"))[..2] == [reason, "Restored on Mar 1, 2027"]
   })
 }
 

@@ -1,5 +1,6 @@
 import test_tabs { css, open_tab }
 import server/scenarios { wait }
+import ../share/features { Paper, Watermark }
 import ./helpers/accounts { joined, signed_in }
 import ./helpers/entries { withdraw_entry }
 import ./helpers/reporting { accept_report, list_stamps, send_report }
@@ -52,5 +53,20 @@ test "a withdrawn number's page explains why, and leads on" with test_tabs {
     expect tab.address() == "/no/1" and tab.count(css(".callout")) == 0
     tab.visit("/no/2")
     expect tab.is_visible("No. 2 has never been published.")
+  })
+}
+
+test "the variety after 1z is 1aa, whose page opens in either case" with test_tabs {
+  set_time_limit(2m)
+  play(() => {
+    _ = list_stamps([specimen()])
+    varieties = List.filled_by(27, i => {
+      specimen(paper: Paper.all[1 + i / 8], watermark: Watermark.all[i % 8])
+    })
+
+    expect list_stamps(varieties)[24..] == ["1y", "1z", "1aa"]
+    tab = open_tab("/no/1AA")
+    expect tab.texts(css("h1")) == ["No. 1aa 5c Frigatebird"]
+    expect tab.texts(css(".features dd"))[2..4] == ["Pelure", "Crown inverted"]
   })
 }

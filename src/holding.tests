@@ -80,6 +80,18 @@ test "a find waits for each correction that's open, and not for one that a quest
   })
 }
 
+test "a correction stays open, and on the record, once the cataloger who sent it is disabled" {
+  play(() => {
+    ((edith, ann, _), admin) = (open_bureau(), signed_in("admin"))
+    propose_correction(edith, send_report(ann, toned), laid)
+    set_disabled(admin, "edith", true)
+    expect_held(admin, 2, [2])
+    agree_to(ann, 2)
+    expect credit_for(admin, 2) == "1a ann" and look_up("1a").stamp.features == laid
+    expect read_record(ann, 2) == ["edith proposed: Look again", "ann agreed: -"]
+  })
+}
+
 test "a held report of a withdrawn stamp is accepted by restoring the entry from its page" {
   play(() => {
     (edith, ann, _) = open_bureau()

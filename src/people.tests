@@ -5,6 +5,7 @@ import ./reset
 import ./helpers/accounts {
   email_of, id_of, invited, joined, mailed_code, naming, person, releasing, renaming, signed_in,
 }
+import ./helpers/bureaus { open_bureau }
 import ./helpers/reporting { accept_report, send_report }
 import ./helpers/scenes { play }
 import ./helpers/specimens { specimen }
@@ -48,6 +49,21 @@ test "an admin can disable another, even the first, but not themselves" with sce
     ann.send(Server.people.set_disabled(id_of(ann, "admin"), true))
     expect first.send(Server.people.list()) fails e and e.kind is :signed_out
     expect ann.send(Server.people.set_disabled(ann_id, true)) fails e and e.kind is :forbidden
+  })
+}
+
+test "a canceled invitation ends its link, and frees its address" with scenarios, test_tabs {
+  play(() => {
+    (edith, since) = (open_bureau().0, checkpoint())
+    edith.send(Server.people.invite("dee", email_of("dee"), :collector))
+    code = mailed_code("dee", since)
+    office = edith.open_tab("/people")
+    for target in ["Change dee@example.com", "Cancel the invitation"] { office.click(target) }
+    expect not office.has_text(css("main"), "dee@example.com")
+    expect anonymous().send(Server.reset.set_password(code, "a-password")) fails e
+      and e.message == "This link has been used or has expired."
+    _ = joined("dee")
+    expect person(edith, "dee").role is :collector
   })
 }
 

@@ -1,6 +1,7 @@
 import test_tabs { BrowserTab, css, open_tab }
 import server/scenarios { anonymous, becomes_true, kill, start, wait }
 import ./helpers/accounts { join_by_form, joined, signed_in }
+import ./helpers/bureaus { open_bureau }
 import ./helpers/entries { withdraw_entry }
 import ./helpers/reporting { accept_report, declining, list_stamps, send_report }
 import ./helpers/scenes { play }
@@ -221,5 +222,28 @@ test "a collector sees what became of each report, and who has the credit" with 
       "This was the first report, so it has the credit.",
       "The entry has since been withdrawn, and its page says why.",
     ]
+  })
+}
+
+test "a declined report starts another, with all five of its features" with test_tabs {
+  play(() => {
+    (edith, ann, _) = open_bureau()
+    schooner = specimen(
+      design: "Mail Schooner",
+      value: 250,
+      paper: :granite,
+      watermark: :star,
+      across: none,
+      down: 25,
+    )
+    edith.send(declining(edith, send_report(ann, schooner), "No."))
+    tab = ann.open_tab("/reports/2")
+    tab.click("Start another from this")
+    expect tab.value("Design") == "Mail Schooner" and tab.value("Face value") == "$2.50"
+    expect tab.is_checked("Granite") and tab.is_checked("Star")
+    expect tab.value("Along the top") == "0" and tab.value("Down the side") == "25"  // in halves
+    expect tab.is_visible("A new stamp") and tab.has_text(css(".callout"), "it would be No. 2.")
+    tab.click("Send report")
+    expect ann.send(Server.reports.one(3)).features == schooner
   })
 }

@@ -3,7 +3,7 @@ import test_tabs { BrowserTab, css }
 import server/scenarios { TestClient, wait }
 import ./reports
 import ./helpers/bureaus { open_bureau }
-import ./helpers/reporting { send_report }
+import ./helpers/reporting { attach_scan, gif, send_report }
 import ./helpers/scenes { play }
 import ./helpers/specimens { laid, specimen, toned }
 
@@ -137,6 +137,30 @@ test "a collector who drops two files is told that only the first is sent" {
     tab.drop_files(css(".scan-drop"), ["a.png", "b.png"])
     expect saved_on(ann, 2) == "a.png"
     expect tab.is_visible("A report has one scan, so only the first file is sent.")
+  })
+}
+
+test "a scan may have 8,000,000 bytes, and a larger one leaves it in place" {
+  set_time_limit(2m)
+  play(() => {
+    (ann, tab) = open_report()
+
+    // The page only offers to add a scan until one is saved.
+    tab.set_network(:late_request(10s), only: "scans/attach")
+    for (name, size) in [("a.png", 8_000_000), ("b.png", 8_000_001)] {
+      var bytes = picture(name)
+      bytes.grow_by(size - bytes.size, ' ')
+      tab.add_file(name, "image/png", bytes)
+      tab.type(css("input[type=file]"), name)
+    }
+
+    wait(1m)
+    expect tab.has_text(css(".uploads"), "b.png is too large. A file can be up to 8 MB.")
+
+    // The page refused that one before sending it, and the server has its own words.
+    expect attach_scan(ann, 2, gif.pad_end(8_000_001)) fails e
+      and e.message == "That file is too large."
+    expect saved_on(ann, 2) == "a.png" and ann.get("/scans/2").header("content-length") == "8000000"
   })
 }
 
