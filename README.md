@@ -85,7 +85,7 @@ The tests also race catalogers and collectors, in about a dozen orders each, los
 
 ## Where things are
 - Start at src/state.stet, which has the data and lists the rules. src/rules.stet spells them out, src/sound.stet says what the proofs know about all the rows, src/numbering.stet gives the verdict, src/others.stet says who else reported a stamp, and src/access.stet says who may see what.
-- src/records.stet keeps each report's record, src/queries.stet and src/answers.stet add to it, and src/query_mail.stet tells the collector. src/corrections.stet is for correcting the catalog, and not a report.
+- src/records.stet keeps each report's record, src/queries.stet and src/answers.stet add to it, and src/query_mail.stet tells the collector.
 - share/ has the features and numbers, for both sides, and site/ has the page. Put any design's or person's name on a page through share/names.stet, as `Features.title` does.
 - To look at the screens with data in them, call `fill_catalog()` in `stet eval src/main.stet`.
 - After changing a saved type, run `stet accept`. Once the bureau has set a name, a release from before it could do so may refuse the data. So may a release from before queries, once this one has opened the data, so back it up first.

@@ -13,7 +13,6 @@ import ./records { Revision }
 import ./reports
 import ./scans
 import ./helpers/accounts { clearing_up, invited, joined, set_disabled, signed_in }
-import ./helpers/entries { withdraw_entry }
 import ./helpers/querying {
   agree_to, answer_with, ask_about, propose_correction, say_no_to, seen_by,
 }
@@ -22,6 +21,7 @@ import ./helpers/reporting {
 }
 import ./helpers/scenes { play }
 import ./helpers/specimens { specimen }
+import ./helpers/withdrawing { withdraw_entry }
 
 // This fails if a user can see or change what's another's, or use what's only for catalogers. It
 // finds each export by itself.
@@ -221,8 +221,9 @@ test "others can't tell what a corrected report was first sent as, even once it'
 
 // List what a lower role may use after `except`, so that a route that's added later is refused too.
 const only_for_admins = """
-  /_calls/people/* except /_calls/people/list /_calls/people/invite /_calls/people/withdraw
-  /_calls/people/set_disabled /_calls/people/set_name /_calls/people/release_name
+  /_calls/people/* except /_calls/people/list /_calls/people/invite
+  /_calls/people/cancel_invitation /_calls/people/set_disabled /_calls/people/set_name
+  /_calls/people/release_name
   """
 
 // This is called for each of two users, on one server. If the test can't make an export work, it
@@ -251,7 +252,7 @@ fn set_up_users(name: Str) -> Customer {
     people: [user],
     staff: [copy admin, copy clerk],  // They may see every user's data.
     staff_only: [
-      "/_calls/clearing/*", "/_calls/corrections/*", "/_calls/desk/*", "/_calls/inbox/*",
+      "/_calls/clearing/*", "/_calls/desk/*", "/_calls/entries/*", "/_calls/inbox/*",
       "/_calls/people/*", "/_calls/queries/*",
     ],
     refused: [(signed_out, "/_calls/account/profile"), (clerk, only_for_admins)],

@@ -4,7 +4,6 @@ import ../share/features { Features }
 import ./inbox
 import ./helpers/accounts { signed_in }
 import ./helpers/bureaus { open_bureau, query_the_slip }
-import ./helpers/entries { look_up, withdraw_entry }
 import ./helpers/querying {
   agree_to, answer_with, ask_about, cancel_query, propose_correction, read_record, say_no_to,
   seen_by,
@@ -12,6 +11,7 @@ import ./helpers/querying {
 import ./helpers/reporting { accept_report, acceptance, credit_for, send_report }
 import ./helpers/scenes { play }
 import ./helpers/specimens { laid, misspelled, specimen, toned }
+import ./helpers/withdrawing { look_up, withdraw_entry }
 
 with scenarios
 

@@ -4,10 +4,10 @@ import ../share/face_value { Cents }
 import ../share/features { DesignName, Paper, Watermark }
 import ./helpers/accounts { signed_in }
 import ./helpers/bureaus { open_bureau }
-import ./helpers/entries { withdraw_entry }
 import ./helpers/reporting { accept_report, list_stamps, send_report }
 import ./helpers/scenes { play }
 import ./helpers/specimens { laid, specimen }
+import ./helpers/withdrawing { withdraw_entry }
 
 with scenarios
 

@@ -2,10 +2,10 @@ import test_tabs { css, open_tab }
 import server/scenarios { wait }
 import ./helpers/accounts { joined, signed_in }
 import ./helpers/bureaus { open_bureau }
-import ./helpers/entries { withdraw_entry }
 import ./helpers/reporting { accept_report, list_stamps, send_report }
 import ./helpers/scenes { play }
 import ./helpers/specimens { specimen }
+import ./helpers/withdrawing { withdraw_entry }
 
 with scenarios
 

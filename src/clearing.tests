@@ -4,10 +4,10 @@ import server/scenarios { TestClient, count_files_containing, kill, start, wait 
 import ./inbox
 import ./reports
 import ./helpers/accounts { clearing_up, id_of, invited, joined, set_disabled, signed_in }
-import ./helpers/entries { look_up, withdraw_entry }
 import ./helpers/reporting { accept_report, acceptance, attach_scan, declining, send_report }
 import ./helpers/scenes { play }
 import ./helpers/specimens { specimen }
+import ./helpers/withdrawing { look_up, withdraw_entry }
 
 with scenarios
 

@@ -1,10 +1,10 @@
 import test_tabs { css, open_tab }
 import server/scenarios { anonymous }
 import ./helpers/accounts { invited, joined, signed_in }
-import ./helpers/entries { withdraw_entry }
 import ./helpers/reporting { accept_report, list_stamps }
 import ./helpers/scenes { play }
 import ./helpers/specimens { numbered, specimen }
+import ./helpers/withdrawing { withdraw_entry }
 
 with scenarios
 

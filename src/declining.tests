@@ -6,13 +6,13 @@ import ../share/features { Features }
 import ./answers
 import ./reports
 import ./helpers/bureaus { open_bureau }
-import ./helpers/entries { look_up }
 import ./helpers/querying {
   agree_to, answer_with, ask_about, cancel_query, propose_correction, say_no_to, seen_by,
 }
 import ./helpers/reporting { accept_report, declining, send_report }
 import ./helpers/scenes { play }
 import ./helpers/specimens { laid, toned }
+import ./helpers/withdrawing { look_up }
 
 with scenarios, test_tabs
 

@@ -8,13 +8,13 @@ import ./queries
 import ./reports
 import ./helpers/accounts { clearing_up, joined, set_disabled, signed_in }
 import ./helpers/bureaus { open_bureau, query_the_slip }
-import ./helpers/entries { look_up, restore_entry, withdraw_entry }
 import ./helpers/querying {
   agree_to, ask_about, cancel_query, propose_correction, read_record, say_no_to, seen_by,
 }
 import ./helpers/reporting { accept_report, acceptance, credit_for, declining, send_report }
 import ./helpers/scenes { play }
 import ./helpers/specimens { laid, specimen, toned }
+import ./helpers/withdrawing { look_up, restore_entry, withdraw_entry }
 
 with scenarios
 

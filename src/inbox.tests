@@ -1,10 +1,10 @@
 import test_tabs { css }
 import server/scenarios { becomes_true, wait }
 import ./helpers/accounts { joined, signed_in }
-import ./helpers/entries { look_up, withdraw_entry }
 import ./helpers/reporting { accept_report, list_stamps, send_report }
 import ./helpers/scenes { play }
 import ./helpers/specimens { specimen }
+import ./helpers/withdrawing { look_up, withdraw_entry }
 
 with scenarios
 

@@ -18,7 +18,6 @@ import ./state { Event, Note, Reason, Status, UserName }
 import ./helpers/accounts {
   clearing_up, id_of, joined, naming, releasing, renaming, set_disabled, signed_in,
 }
-import ./helpers/entries { look_up, restore_entry, withdraw_entry }
 import ./helpers/querying {
   agree_to, answer_with, ask_about, cancel_query, propose_correction, read_record, say_no_to,
   seen_by,
@@ -26,6 +25,7 @@ import ./helpers/querying {
 import ./helpers/reporting { accept_report, attach_scan }
 import ./helpers/scenes { play }
 import ./helpers/specimens { specimen }
+import ./helpers/withdrawing { look_up, restore_entry, withdraw_entry }
 
 // There are few stamps and collectors, so that histories are full of clashes.
 type Pick = Int where 0 <= it <= 2

@@ -3,9 +3,9 @@ import test_tabs { BrowserTab, css, open_tab }
 import server/scenarios
 import ./helpers/accounts { signed_in }
 import ./helpers/bureaus { fill_catalog, open_bureau }
-import ./helpers/entries { restore_entry, withdraw_entry }
 import ./helpers/scenes { play }
 import ./helpers/touring { tour }
+import ./helpers/withdrawing { restore_entry, withdraw_entry }
 
 with scenarios, test_tabs
 

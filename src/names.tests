@@ -6,12 +6,12 @@ import ./account
 import ./state { UserName }
 import ./helpers/accounts { joined, naming, renaming }
 import ./helpers/bureaus { open_bureau }
-import ./helpers/entries { look_up, withdraw_entry }
 import ./helpers/querying { agree_to, propose_correction }
 import ./helpers/reporting { accept_report, attach_scan, send_report }
 import ./helpers/scenes { play }
 import ./helpers/specimens { laid, specimen }
 import ./helpers/touring { tour }
+import ./helpers/withdrawing { look_up, withdraw_entry }
 
 with scenarios, test_tabs
 

@@ -9,11 +9,11 @@ import ./main
 import ./reports
 import ./helpers/accounts { clearing_up, joined, naming, renaming, set_disabled }
 import ./helpers/bureaus { open_bureau }
-import ./helpers/entries { look_up, restore_entry, withdraw_entry }
 import ./helpers/querying { agree_to, propose_correction }
 import ./helpers/reporting { accept_report, acceptance, declining, send_report }
 import ./helpers/scenes { play }
 import ./helpers/specimens { laid, specimen, toned }
+import ./helpers/withdrawing { look_up, restore_entry, withdraw_entry }
 
 with scenarios
 

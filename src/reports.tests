@@ -2,10 +2,10 @@ import test_tabs { BrowserTab, css, open_tab }
 import server/scenarios { anonymous, becomes_true, kill, start, wait }
 import ./helpers/accounts { join_by_form, joined, signed_in }
 import ./helpers/bureaus { open_bureau }
-import ./helpers/entries { withdraw_entry }
 import ./helpers/reporting { accept_report, declining, list_stamps, send_report }
 import ./helpers/scenes { play }
 import ./helpers/specimens { specimen }
+import ./helpers/withdrawing { withdraw_entry }
 
 with scenarios
 

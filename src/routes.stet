@@ -10,8 +10,8 @@ import ./bulletin
 import ./catalog
 import ./clearing
 import ./comparing
-import ./corrections
 import ./desk
+import ./entries
 import ./inbox
 import ./people
 import ./queries
@@ -38,8 +38,8 @@ pub fn add(edit router: backend.Router) {
   catalog.add_routes(edit router)
   clearing.add_routes(edit router)
   comparing.add_routes(edit router)
-  corrections.add_routes(edit router)
   desk.add_routes(edit router)
+  entries.add_routes(edit router)
   inbox.add_routes(edit router)
   people.add_routes(edit router)
   queries.add_routes(edit router)

@@ -4,7 +4,7 @@ import editing { Draft, enter }
 import widgets/dialog
 import ../../share/names
 import ../../src/catalog { Details, Stamp }
-import ../../src/corrections
+import ../../src/entries
 import ./layout { Field }
 import ./reason_dialog { ReasonDialog }
 
@@ -28,7 +28,7 @@ pub view EntryTools(details: Details) {
       verb="Withdraw it"
       on.close={@open = none}
       on.submit={
-        await Server.corrections.withdraw(@decision.seen, form)
+        await Server.entries.withdraw(@decision.seen, form)
         @open = none
       }
     >
@@ -40,7 +40,7 @@ pub view EntryTools(details: Details) {
       verb="Restore it"
       on.close={@open = none}
       on.submit={
-        await Server.corrections.restore(@decision.seen, form)
+        await Server.entries.restore(@decision.seen, form)
         @open = none
       }
     />
@@ -58,7 +58,7 @@ view SpellingDialog(stamp: Stamp, on.close) {
       edits={edit @draft}
       key={stamp.number.label()}
       on.submit={
-        await Server.corrections.respell(stamp.number, form)
+        await Server.entries.respell(stamp.number, form)
         on.close()
       }
     >

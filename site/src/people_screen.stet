@@ -123,7 +123,7 @@ view PersonMenu(person: Person, is_admin: Bool, on.set_name, on.clear_up: Leftov
       </menus.MenuItem>
     }
     if person.is_invited {
-      <menus.MenuItem on.click={await Server.people.withdraw(person.id)}>
+      <menus.MenuItem on.click={await Server.people.cancel_invitation(person.id)}>
         "Cancel the invitation"
       </menus.MenuItem>
     }

@@ -1,14 +1,14 @@
 // Bureaus for a scene to start from.
 import calls { Seen }
 import server/scenarios { TestClient }
-import ../corrections
+import ../entries
 import ../queries
 import ../reports
 import ./accounts { invited, joined }
-import ./entries { look_up }
 import ./querying { answer_with, ask_about, propose_correction, seen_by }
 import ./reporting { accept_report, attach_scan, declining, list_stamps, send_report }
 import ./specimens { misspelled, specimen, toned }
+import ./withdrawing { look_up }
 
 // Lists the 5c Frigatebird as No. 1, from report 1. Returns Edith, who is a cataloger, Ann and Bo.
 pub fn open_bureau() -> (TestClient, TestClient, TestClient) {
@@ -51,7 +51,7 @@ pub fn fill_catalog() {
 
   stained = "The only known copy proved to be ordinary wove paper, stained by its album page."
   seen = Seen.of(look_up("3c").revision)
-  edith.send(Server.corrections.withdraw(seen, stained, "3"))
+  edith.send(Server.entries.withdraw(seen, stained, "3"))
 
   turtle = specimen(design: "Green turtle", value: 15, paper: :laid, watermark: :shell, down: 25)
   _ = collectors[0].send(Server.reports.send(turtle, "On a 1954 cover from Port Amity."))

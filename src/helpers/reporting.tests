@@ -9,8 +9,8 @@ import ../reports
 import ../scans
 import ../state { Reason }
 import ./accounts { signed_in }
-import ./entries { look_up }
 import ./querying { seen_by }
+import ./withdrawing { look_up }
 
 pub fn send_report(collector: TestClient, features: Features) -> Int {
   collector.send(Server.reports.send(features, ""))

@@ -3,10 +3,10 @@ import test_tabs { css, open_tab }
 import server/scenarios { TestClient, anonymous, becomes_true }
 import ./reports
 import ./helpers/accounts { joined, signed_in }
-import ./helpers/entries { look_up, restore_entry, withdraw_entry }
 import ./helpers/reporting { accept_report, list_stamps, send_report }
 import ./helpers/scenes { play }
 import ./helpers/specimens { numbered, specimen }
+import ./helpers/withdrawing { look_up, restore_entry, withdraw_entry }
 
 with scenarios
 
@@ -65,7 +65,7 @@ test "of two entries that are withdrawn at once in favor of each other, one stan
     simulate(only: [], () => {
       (cat, labels) = (signed_in("admin"), list_stamps([specimen(), specimen(value: 10)]))
       presses = [0, 1].map(i => {
-        Server.corrections.withdraw(Seen.of(look_up(labels[i]).revision), "A fake.", labels[1 - i])
+        Server.entries.withdraw(Seen.of(look_up(labels[i]).revision), "A fake.", labels[1 - i])
       })
 
       replies = tasks.map_index(2, i => cat.post_call(presses[i]))
@@ -80,7 +80,7 @@ test "a report that's sent as its stamp is restored is accepted or refused, and 
     simulate(only: [], () => {
       (cat, ann) = (signed_in("admin"), joined("ann"))
       withdraw_entry(cat, list_stamps([specimen(), specimen(paper: :laid)])[1])
-      restoration = Server.corrections.restore(Seen.of(look_up("1a").revision), "It's genuine.")
+      restoration = Server.entries.restore(Seen.of(look_up("1a").revision), "It's genuine.")
       report = Server.reports.send(specimen(paper: :laid), "")
       replies = tasks.map_index(2, i => if i == 0 {
         cat.post_call(restoration)
@@ -99,15 +99,15 @@ test "a report that's sent as its stamp is restored is accepted or refused, and 
   })
 }
 
-test "a screen that's behind can't repeat a correction, or undo a newer one" {
+test "a screen that's behind can't repeat a withdrawal or a restoration, or undo a newer one" {
   play(() => {
     cat = signed_in("admin")
     _ = list_stamps([specimen()])
-    late_withdrawal = Server.corrections.withdraw(Seen.of(look_up("1").revision), "Late.", none)
+    late_withdrawal = Server.entries.withdraw(Seen.of(look_up("1").revision), "Late.", none)
     withdraw_entry(cat, "1")
     expect cat.send(late_withdrawal) fails e and e.message == "No. 1 has already been withdrawn."
 
-    late_restoration = Server.corrections.restore(Seen.of(look_up("1").revision), "Late.")
+    late_restoration = Server.entries.restore(Seen.of(look_up("1").revision), "Late.")
     restore_entry(cat, "1")
     expect cat.send(late_restoration) fails e and e.message == "No. 1 is already listed."
     expect cat.send(late_withdrawal) fails e and e.code == "changed_elsewhere"
@@ -121,7 +121,7 @@ test "a collector can't withdraw, respell or restore an entry, even their own" {
     (cat, ann) = (signed_in("admin"), joined("ann"))
     _ = accept_report(cat, send_report(ann, specimen()))
     expect withdraw_entry(ann, "1") fails e and e.kind is :forbidden
-    respelling = Server.corrections.respell(numbered("1"), Edit.of("Frigatebird", "FRIGATEBIRD"))
+    respelling = Server.entries.respell(numbered("1"), Edit.of("Frigatebird", "FRIGATEBIRD"))
     expect ann.send(respelling) fails e and e.kind is :forbidden
     withdraw_entry(cat, "1")
     expect restore_entry(ann, "1") fails e and e.kind is :forbidden

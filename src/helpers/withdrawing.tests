@@ -2,14 +2,14 @@
 import calls { Seen }
 import server/scenarios { TestClient, anonymous }
 import ../catalog { Details }
-import ../corrections
+import ../entries
 
 pub fn look_up(label: Str) -> Details { anonymous().send(Server.catalog.details(label)) }
 
 pub fn withdraw_entry(cataloger: TestClient, label: Str, see: Text? = none) {
-  cataloger.send(Server.corrections.withdraw(Seen.of(look_up(label).revision), "A fake.", see))
+  cataloger.send(Server.entries.withdraw(Seen.of(look_up(label).revision), "A fake.", see))
 }
 
 pub fn restore_entry(cataloger: TestClient, label: Str) {
-  cataloger.send(Server.corrections.restore(Seen.of(look_up(label).revision), "It's genuine."))
+  cataloger.send(Server.entries.restore(Seen.of(look_up(label).revision), "It's genuine."))
 }

@@ -1,4 +1,4 @@
-// How a cataloger corrects the catalog without changing a number.
+// What a cataloger can do to a published entry: withdraw it, restore it or respell its design.
 import calls { Edit, Seen }
 import server/backend { Staff, Tx }
 import ../share/features { DesignName }
