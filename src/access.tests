@@ -9,7 +9,7 @@ import ./comparing
 import ./desk
 import ./people
 import ./queries
-import ./records { Revision }
+import ./records { RecordVersion }
 import ./reports
 import ./scans
 import ./helpers/accounts { clearing_up, invited, joined, set_disabled, signed_in }
@@ -76,7 +76,7 @@ fn pry(outsider: TestClient) {
   _ = outsider.post_call(attaching(2))
   _ = outsider.post_call(Server.records.of(1))
   for turn_count in 0..=1 {
-    seen = Seen.of(Revision { report_id: 1, turn_count })
+    seen = Seen.of(RecordVersion { report_id: 1, turn_count })
     _ = outsider.post_call(Server.answers.answer(seen, "Yes"))
     _ = outsider.post_call(Server.answers.agree(seen, none))
     _ = outsider.post_call(Server.answers.say_no(seen, none))

@@ -5,7 +5,7 @@ import server/backend { Tx, User }
 import ./access
 import ./identity
 import ./records
-import ./records { Revision }
+import ./records { RecordVersion }
 import ./reports
 import ./state { Act, Message, Report, State }
 
@@ -14,7 +14,7 @@ export mutation answer(
   user: User,
   edit db: State,
   edit tx: Tx,
-  seen: Seen<Revision>,
+  seen: Seen<RecordVersion>,
   message: Message,
 ) {
   (report, act) = to_answer(db, user, seen)
@@ -27,7 +27,7 @@ export mutation agree(
   user: User,
   edit db: State,
   edit tx: Tx,
-  seen: Seen<Revision>,
+  seen: Seen<RecordVersion>,
   message: Message?,
 ) {
   id = seen.value.report_id
@@ -43,7 +43,7 @@ export mutation say_no(
   user: User,
   edit db: State,
   edit tx: Tx,
-  seen: Seen<Revision>,
+  seen: Seen<RecordVersion>,
   message: Message?,
 ) {
   (report, act) = to_answer(db, user, seen)
@@ -54,7 +54,7 @@ export mutation say_no(
 const no_correction = "That query is a question, and proposes no correction."
 
 // The user's own report, and the open query that their screen showed.
-fn to_answer(db: State, user: User, seen: Seen<Revision>) -> (Report, Act) {
+fn to_answer(db: State, user: User, seen: Seen<RecordVersion>) -> (Report, Act) {
   report = access.own_report(db, user, seen.value.report_id)
   reports.check_is_waiting(report)
   (report, records.open_query(db, user, seen))

@@ -43,10 +43,10 @@ pub fn all_stamps(db: State) -> List<Stamp> {
 
 // How much of a number's history someone has seen. An entry may be withdrawn and restored while
 // their screen is open, so its standing alone wouldn't show that they're behind.
-pub data Revision { number: Number, notice_count: Int }
+pub data HistoryVersion { number: Number, notice_count: Int }
 
-pub fn Revision.new(db: State, number: Number) -> Revision {
-  Revision { number, notice_count: history.of(db, number).size }
+pub fn HistoryVersion.new(db: State, number: Number) -> HistoryVersion {
+  HistoryVersion { number, notice_count: history.of(db, number).size }
 }
 
 pub data PastEvent { event: Event, at: Moment }
@@ -57,7 +57,7 @@ pub data Details {
   others: Others,
   history: List<PastEvent>,
   family: List<Stamp>,
-  revision: Revision,
+  version: HistoryVersion,
 }
 
 export query details(db: State, label: Text) -> Details by anyone {
@@ -79,6 +79,6 @@ export query details(db: State, label: Text) -> Details by anyone {
     others: Others(db, published),
     history: history.of(db, number).map(notice => PastEvent { event: notice.event, at: notice.at }),
     family: db.entries.all().under(number.main).values().map(saved => Stamp(db, saved)),
-    revision: Revision(db, number),
+    version: HistoryVersion(db, number),
   }
 }

@@ -11,7 +11,7 @@ import ./identity { Fingerprint }
 import ./numbering
 import ./numbering { Verdict }
 import ./records
-import ./records { Revision }
+import ./records { RecordVersion }
 import ./reports
 import ./sound { is_corrected_since, is_offered, on_offer, saved_remarks }
 import ./state { Entry, Reason, Remarks, Report, State }
@@ -19,15 +19,15 @@ import ./state { Entry, Reason, Remarks, Report, State }
 // What accepting a report would do. A number is forever, so the page sends back what it showed, and
 // nothing is published if the features, the number or the credit have changed since. `features` is
 // spelled as it would be published.
-pub data Proposal { report_id: Int, features: Features, verdict: Verdict, credited_report_id: Int }
+pub data Preview { report_id: Int, features: Features, verdict: Verdict, credited_report_id: Int }
 
-pub fn propose(db: State, report_id: Int, report: Report) -> Proposal {
+pub fn preview(db: State, report_id: Int, report: Report) -> Preview {
   verdict = numbering.judge(db, report.fingerprint)
   credited_report_id =
     db.entries.get(verdict.number.position())?.report_id else first_in_line(db, report.fingerprint)
   credited = db.reports.get(credited_report_id) else panic("reports are never removed")
   design = db.designs.get(report.fingerprint.design_key) else credited.design
-  Proposal { report_id, features: report.fingerprint.named(design), verdict, credited_report_id }
+  Preview { report_id, features: report.fingerprint.named(design), verdict, credited_report_id }
 }
 
 pub fn waiting_ids(db: State, find: Fingerprint) -> List<Int> {
@@ -44,7 +44,7 @@ fn first_in_line(db: State, find: Fingerprint) -> Int {
     if other.status is :waiting and other.fingerprint == find { result <= id }
   }
 
-  waiting_ids(db, find).min() else panic("only a waiting report is proposed")
+  waiting_ids(db, find).min() else panic("only a waiting report is previewed")
 }
 
 // The reports whose open corrections keep this find from being accepted, since they would put one
@@ -99,7 +99,7 @@ spec fn holds_up(db: State, id: Int, find: Fingerprint) -> Bool {
 
 // Accepts this report and every identical one that's waiting, and returns their entry's number. If
 // another cataloger has just done so, it only returns the number.
-export mutation accept(staff: Staff, edit db: State, edit tx: Tx, seen: Seen<Proposal>) -> Number {
+export mutation accept(staff: Staff, edit db: State, edit tx: Tx, seen: Seen<Preview>) -> Number {
   id = seen.value.report_id
   report = access.report(db, User.of_staff(staff), id)
   if report.status is :accepted(given) and report.fingerprint == Fingerprint(seen.value.features) {
@@ -111,7 +111,7 @@ export mutation accept(staff: Staff, edit db: State, edit tx: Tx, seen: Seen<Pro
     fail calls.invalid("That find is waiting for an answer to the correction of report {other}.")
   }
 
-  current = propose(db, id, report)
+  current = preview(db, id, report)
   seen.check_unchanged(
     current,
     message: "The stamp, its number or the credit has changed since you saw it. Look again.",
@@ -174,7 +174,7 @@ spec fn settled(row: Report?, find: Fingerprint, number: Number) -> Report? {
 
 // Declines just this report. The next identical one, if there is one, is then first in line.
 // `seen` is its record as the cataloger opened Decline.
-export mutation decline(staff: Staff, edit db: State, seen: Seen<Revision>, reason: Reason) {
+export mutation decline(staff: Staff, edit db: State, seen: Seen<RecordVersion>, reason: Reason) {
   spec meant = seen.value
   claim if succeeds {
     saved_remarks(old db, meant.report_id) is some(sent)

@@ -76,9 +76,9 @@ test "accepting is refused for other features than the report's, even once it ha
   play(() => {
     cat = signed_in("admin")
     id = send_report(joined("ann"), specimen())
-    shown = cat.send(Server.inbox.review(id)).open_case?.proposal else panic("it's waiting")
+    shown = cat.send(Server.inbox.review(id)).open_case?.preview else panic("it's waiting")
     expect shown.features == specimen()
-    other = Server.desk.accept(Seen.of(Proposal { ..shown, features: specimen(paper: :laid) }))
+    other = Server.desk.accept(Seen.of(Preview { ..shown, features: specimen(paper: :laid) }))
     expect cat.send(other) fails e and e.code == "changed_elsewhere"
     expect accept_report(cat, id) == "1"
     expect cat.send(other) fails e and e.message.contains("already been accepted, as No. 1.")

@@ -4,7 +4,7 @@ import server/backend { Staff, Tx }
 import ../share/features { DesignName }
 import ../share/numbers { Number }
 import ./catalog
-import ./catalog { Revision }
+import ./catalog { HistoryVersion }
 import ./desk
 import ./history
 import ./identity
@@ -15,7 +15,7 @@ export mutation withdraw(
   _: Staff,
   edit db: State,
   edit tx: Tx,
-  seen: Seen<Revision>,
+  seen: Seen<HistoryVersion>,
   reason: Reason,
   see: Text?,
 ) {
@@ -24,7 +24,7 @@ export mutation withdraw(
     fail calls.invalid("No. {number.label()} has already been withdrawn.")
   }
 
-  seen.check_unchanged(Revision(db, number))
+  seen.check_unchanged(HistoryVersion(db, number))
   instead: Number? = if see is some(typed) { replacement(db, number, typed) } else { none }
   history.announce(edit db, tx, number, :withdrawn(Withdrawal { reason, see: instead }))
 }
@@ -47,7 +47,7 @@ export mutation restore(
   _: Staff,
   edit db: State,
   edit tx: Tx,
-  seen: Seen<Revision>,
+  seen: Seen<HistoryVersion>,
   reason: Reason,
 ) {
   entry = catalog.entry(db, seen.value.number)
@@ -56,7 +56,7 @@ export mutation restore(
     fail calls.invalid("No. {number.label()} is already listed.")
   }
 
-  seen.check_unchanged(Revision(db, number))
+  seen.check_unchanged(HistoryVersion(db, number))
   history.announce(edit db, tx, number, :restored(reason))
 
   // Anyone who has reported it since it was withdrawn now has their answer.

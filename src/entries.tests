@@ -65,7 +65,7 @@ test "of two entries that are withdrawn at once in favor of each other, one stan
     simulate(only: [], () => {
       (cat, labels) = (signed_in("admin"), list_stamps([specimen(), specimen(value: 10)]))
       presses = [0, 1].map(i => {
-        Server.entries.withdraw(Seen.of(look_up(labels[i]).revision), "A fake.", labels[1 - i])
+        Server.entries.withdraw(Seen.of(look_up(labels[i]).version), "A fake.", labels[1 - i])
       })
 
       replies = tasks.map_index(2, i => cat.post_call(presses[i]))
@@ -80,7 +80,7 @@ test "a report that's sent as its stamp is restored is accepted or refused, and 
     simulate(only: [], () => {
       (cat, ann) = (signed_in("admin"), joined("ann"))
       withdraw_entry(cat, list_stamps([specimen(), specimen(paper: :laid)])[1])
-      restoration = Server.entries.restore(Seen.of(look_up("1a").revision), "It's genuine.")
+      restoration = Server.entries.restore(Seen.of(look_up("1a").version), "It's genuine.")
       report = Server.reports.send(specimen(paper: :laid), "")
       replies = tasks.map_index(2, i => if i == 0 {
         cat.post_call(restoration)
@@ -103,11 +103,11 @@ test "a screen that's behind can't repeat a withdrawal or a restoration, or undo
   play(() => {
     cat = signed_in("admin")
     _ = list_stamps([specimen()])
-    late_withdrawal = Server.entries.withdraw(Seen.of(look_up("1").revision), "Late.", none)
+    late_withdrawal = Server.entries.withdraw(Seen.of(look_up("1").version), "Late.", none)
     withdraw_entry(cat, "1")
     expect cat.send(late_withdrawal) fails e and e.message == "No. 1 has already been withdrawn."
 
-    late_restoration = Server.entries.restore(Seen.of(look_up("1").revision), "Late.")
+    late_restoration = Server.entries.restore(Seen.of(look_up("1").version), "Late.")
     restore_entry(cat, "1")
     expect cat.send(late_restoration) fails e and e.message == "No. 1 is already listed."
     expect cat.send(late_withdrawal) fails e and e.code == "changed_elsewhere"

@@ -5,7 +5,7 @@ import ./access
 import ./comparing
 import ./comparing { Comparison }
 import ./desk
-import ./desk { Proposal }
+import ./desk { Preview }
 import ./identity { IndexKey }
 import ./numbering
 import ./numbering { Verdict }
@@ -15,8 +15,8 @@ import ./reports
 import ./reports { ShownReport }
 import ./state { State }
 
-// A stamp that's waiting for a decision, however many people have reported it. It's asked if any of
-// its reports is, or else answered if any is.
+// A stamp that's waiting for a decision, however many people have reported it. It needs an answer
+// if any of its reports does, or else has one if any has.
 pub data Find { first: ShownReport, report_count: Int, verdict: Verdict, progress: Progress }
 
 pub Find is fields.Fields
@@ -30,7 +30,7 @@ export query finds(staff: Staff, db: State) -> List<Find> {
     if edit waiting.get(fingerprint.index_key()) is some(find) {
       find.report_count += 1
       progress = records.progress(db, user, id)
-      if progress is :asked or find.progress is :quiet { find.progress = progress }
+      if progress is :needs_answer or find.progress is :quiet { find.progress = progress }
       continue
     }
 
@@ -56,7 +56,7 @@ fn Dossier.new(db: State, user: User, id: Int) -> Dossier {
 // comparison's `find` is spelled as it would be published. It can't be accepted until the
 // corrections of the reports in `holding_ids` are closed.
 pub data OpenCase {
-  proposal: Proposal,
+  preview: Preview,
   line: List<Dossier>,
   comparison: Comparison,
   holding_ids: List<Int>,
@@ -73,7 +73,7 @@ export query review(staff: Staff, db: State, id: Int) -> Review {
   line = desk.waiting_ids(db, saved.fingerprint).map(it => Dossier(db, user, it))
   first = line.first() else panic("this report is waiting")
   open_case = OpenCase {
-    proposal: desk.propose(db, id, saved),
+    preview: desk.preview(db, id, saved),
     comparison: comparing.compare(db, first.report.features),
     line,
     holding_ids: desk.holding_ids(db, staff, saved.fingerprint),

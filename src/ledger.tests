@@ -11,7 +11,7 @@ import ./clearing
 import ./comparing
 import ./desk
 import ./inbox
-import ./records { Revision }
+import ./records { RecordVersion }
 import ./reports { ShownReport }
 import ./scans
 import ./state { Event, Note, Reason, Status, UserName }
@@ -265,7 +265,7 @@ fn take_turn(edit ledger: Ledger, cataloger: TestClient, collectors: [TestClient
 }
 
 // A report as it was when the cataloger opened its screen, which is before the step's moves.
-data Opened { id: Int, seen: Seen<Revision>, times_corrected: Int }
+data Opened { id: Int, seen: Seen<RecordVersion>, times_corrected: Int }
 
 fn open_report(ledger: Ledger, cataloger: TestClient, step: Step) -> Opened? {
   if ledger.waiting.is_empty() or step.action is not :accept | :decline | :take_back { return none }
@@ -419,7 +419,8 @@ fn expect_card(ledger: Ledger, shown: ShownReport) {
   card = ledger.cards[shown.id]
   expect (fate(shown.status), shown.note, shown.reply) == (card.fate, card.note, card.reply)
   expect (shown.scan_id is not none) == card.has_scan
-  expect shown.features == described(card.slip) and (shown.progress is :asked) == card.is_asked()
+  expect shown.features == described(card.slip)
+    and (shown.progress is :needs_answer) == card.is_asked()
   if shown.credit is some(credit) {
     expect credit.finder == ledger.shown_names[ledger.line_for(card.slip).slip.collector]
   }

@@ -7,7 +7,7 @@ import ./access
 import ./identity
 import ./query_mail
 import ./records
-import ./records { Revision }
+import ./records { RecordVersion }
 import ./reports
 import ./state { Act, Correction, Message, Report, State }
 
@@ -16,14 +16,14 @@ export mutation ask(
   staff: Staff,
   edit db: State,
   edit tx: Tx,
-  seen: Seen<Revision>,
+  seen: Seen<RecordVersion>,
   corrected: Features?,
   message: Message,
 ) {
   (user, id) = (User.of_staff(staff), seen.value.report_id)
   report = access.report_to_query(db, tx, user, id)
   reports.check_is_waiting(report)
-  if records.progress(db, user, id) is :asked {
+  if records.progress(db, user, id) is :needs_answer {
     fail calls.invalid("That report already has an open query.")
   }
 
@@ -48,7 +48,7 @@ fn checked_correction(db: State, user: User, report: Report, features: Features)
   Correction { before: report.features(), after: features }
 }
 
-export mutation cancel(staff: Staff, edit db: State, edit tx: Tx, seen: Seen<Revision>) {
+export mutation cancel(staff: Staff, edit db: State, edit tx: Tx, seen: Seen<RecordVersion>) {
   (user, id) = (User.of_staff(staff), seen.value.report_id)
   report = access.report_to_query(db, tx, user, id)
   reports.check_is_waiting(report)

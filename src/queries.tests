@@ -20,10 +20,10 @@ test "a question is asked one at a time and answered once, and holds nothing up"
     id = send_report(ann, specimen(paper: :laid))
     expect answer_with(ann, id, "Yes") fails e and e.message.contains("no open query")
     ask_about(edith, id, "Which way up is the crown?")
-    expect progress_of(edith, id) is :asked
+    expect progress_of(edith, id) is :needs_answer
     expect ask_about(edith, id, "Well?") fails e and e.message.contains("already has an open query")
     answer_with(ann, id, "Upright")
-    expect progress_of(edith, id) is :answered
+    expect progress_of(edith, id) is :has_answer
     expect answer_with(ann, id, "Sideways") fails e and e.message.contains("no open query")
 
     ask_about(edith, id, "Is it mint?")

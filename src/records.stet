@@ -16,13 +16,13 @@ import ./sound { is_corrected_since, last_saved_act, on_offer }
 import ./state { Act, Correction, Report, State, Turn }
 
 // What has become of a waiting report's latest query. Any other report is quiet.
-pub type Progress = quiet | asked | answered
+pub type Progress = quiet | needs_answer | has_answer
 
 pub fn progress(db: State, user: User, id: Int) -> Progress {
   if access.report(db, user, id).status is not :waiting { return :quiet }
   match last_act(db, user, id) {
-    some(:asked(_) | :proposed(_, _)) => :asked
-    some(:answered(_) | :agreed(_) | :said_no(_)) => :answered
+    some(:asked(_) | :proposed(_, _)) => :needs_answer
+    some(:answered(_) | :agreed(_) | :said_no(_)) => :has_answer
     some(:canceled) | none => :quiet
   }
 }
@@ -44,22 +44,22 @@ fn correction_in(act: Act) -> Correction? {
 }
 
 // How much of a report's record someone has seen, and so which query they mean.
-pub data Revision { report_id: Int, turn_count: Int }
+pub data RecordVersion { report_id: Int, turn_count: Int }
 
-fn Revision.new(db: State, report_id: Int) -> Revision {
-  Revision { report_id, turn_count: db.turns.count_under(report_id) }
+fn RecordVersion.new(db: State, report_id: Int) -> RecordVersion {
+  RecordVersion { report_id, turn_count: db.turns.count_under(report_id) }
 }
 
-pub fn check_seen(db: State, seen: Seen<Revision>) {
+pub fn check_seen(db: State, seen: Seen<RecordVersion>) {
   seen.check_unchanged(
-    Revision(db, seen.value.report_id),
+    RecordVersion(db, seen.value.report_id),
     message: "That report's queries have changed since you saw them. Look again.",
   )
 }
 
 // Fails if the report has been corrected since its record was seen, even if it has then been
 // corrected back. Any other turn is let by.
-pub fn check_uncorrected(db: State, user: User, seen: Seen<Revision>) {
+pub fn check_uncorrected(db: State, user: User, seen: Seen<RecordVersion>) {
   claim if succeeds {
     not is_corrected_since(db, seen.value.report_id, seen.value.turn_count)
   }
@@ -74,7 +74,7 @@ pub fn check_uncorrected(db: State, user: User, seen: Seen<Revision>) {
 }
 
 // Fails unless the query that was seen is still open.
-pub fn open_query(db: State, user: User, seen: Seen<Revision>) -> Act {
+pub fn open_query(db: State, user: User, seen: Seen<RecordVersion>) -> Act {
   // It's the last turn, and nothing has been added since the record was seen.
   spec meant = seen.value
   claim if succeeds {
@@ -84,7 +84,10 @@ pub fn open_query(db: State, user: User, seen: Seen<Revision>) -> Act {
   }
 
   id = seen.value.report_id
-  if progress(db, user, id) is not :asked { fail calls.invalid("That report has no open query.") }
+  if progress(db, user, id) is not :needs_answer {
+    fail calls.invalid("That report has no open query.")
+  }
+
   check_seen(db, seen)
   last_act(db, user, id) else panic("a query is open")
 }
@@ -104,7 +107,7 @@ pub data Record {
   progress: Progress,
   if_agreed: Verdict?,
   may_query: Bool,
-  revision: Revision,
+  version: RecordVersion,
 }
 
 export query of(user: User, db: State, id: Int) -> Record {
@@ -113,8 +116,8 @@ export query of(user: User, db: State, id: Int) -> Record {
   }
 
   report = access.report(db, user, id)
-  revision = Revision(db, id)
-  turns = List.filled_by(revision.turn_count, i => {
+  version = RecordVersion(db, id)
+  turns = List.filled_by(version.turn_count, i => {
     turn = access.turn(db, user, id, i + 1) else panic("no turn is skipped")
     ShownTurn { act: turn.act, name: account.name_of(db, turn.user_id), at: turn.at }
   })
@@ -126,6 +129,6 @@ export query of(user: User, db: State, id: Int) -> Record {
     progress: progress(db, user, id),
     if_agreed: open_correction(db, user, id).map(it => numbering.judge(db, Fingerprint(it.after))),
     may_query: access.may_query(user, report),
-    revision,
+    version,
   }
 }

@@ -88,7 +88,8 @@ export query mine(user: User, db: State) -> List<ShownReport> {
 }
 
 export query count_to_answer(user: User, db: State) -> Int {
-  access.waiting_ids_of(db, user, user.id).count(id => records.progress(db, user, id) is :asked)
+  access.waiting_ids_of(db, user, user.id)
+    .count(id => records.progress(db, user, id) is :needs_answer)
 }
 
 // Returns the report's id, which is its place in line for the credit.

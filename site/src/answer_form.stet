@@ -7,7 +7,7 @@ import ./comparison { VerdictCallout }
 
 // This stays while no query is open, so that it notices one that has taken another's place.
 pub view AnswerForm(record: Record) {
-  live decision = calls.deciding_on(record.revision)
+  live decision = calls.deciding_on(record.version)
 
   fn decide(agrees: Bool, message: Message?) {
     if agrees {
@@ -31,7 +31,7 @@ pub view AnswerForm(record: Record) {
         <button name="agrees" value="false">"Say no"</button>
       </div>
     </form>
-  } else if record.progress is :asked {
+  } else if record.progress is :needs_answer {
     <form class="card" on.submit={await Server.answers.answer(@decision.seen, form)}>
       <label>"Your answer" <textarea name="message" rows="3"></textarea></label>
       <div class="row"><button class="primary">"Send answer"</button></div>

@@ -39,8 +39,8 @@ view Cell(find: Find, field: Text) {
     "standing" => <span class="row">
       <VerdictBadge verdict={find.verdict}/>
       match find.progress {
-        :asked => <span class="badge warning">"Asked"</span>
-        :answered => <span class="badge primary">"Answered"</span>
+        :needs_answer => <span class="badge warning">"Asked"</span>
+        :has_answer => <span class="badge primary">"Answered"</span>
         :quiet => {}
       }
     </span>

@@ -11,7 +11,7 @@ import ./reason_dialog { ReasonDialog }
 type Tool = withdraw | restore | respell
 
 pub view EntryTools(details: Details) {
-  live decision = calls.deciding_on(details.revision)
+  live decision = calls.deciding_on(details.version)
   live label = details.stamp.number.label()
   var open: Tool? = none
 

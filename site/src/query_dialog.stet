@@ -5,7 +5,7 @@ import ../../share/face_value
 import ../../share/names
 import ../../src/comparing
 import ../../src/queries
-import ../../src/records { Revision }
+import ../../src/records { RecordVersion }
 import ../../src/reports { ShownReport }
 import ../../src/state { Correction, Message }
 import ./feature_fields {
@@ -13,8 +13,8 @@ import ./feature_fields {
 }
 import ./record_view { Changes }
 
-pub view QueryDialog(report: ShownReport, revision: Revision, on.close) {
-  live decision = calls.deciding_on(revision)
+pub view QueryDialog(report: ShownReport, version: RecordVersion, on.close) {
+  live decision = calls.deciding_on(version)
   live designs = Server.comparing.design_names()
   var is_correcting = false
   var design: Text = report.features.design

@@ -14,7 +14,7 @@ pub view RecordView(record: Record) {
       <ol>
         for i, turn in record.turns key i { <TurnRow turn={turn}/> }
       </ol>
-      if last.act is :asked(_) | :proposed(_, _) and record.progress is not :asked {
+      if last.act is :asked(_) | :proposed(_, _) and record.progress is not :needs_answer {
         <p class="muted">"That query closed without an answer."</p>
       }
     }

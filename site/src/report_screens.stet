@@ -44,7 +44,9 @@ view MyReports() at "/reports" in Layout {
 
 view StatusBadge(report: ShownReport) {
   match report.status {
-    :waiting if report.progress is :asked => <span class="badge primary">"Needs your answer"</span>
+    :waiting if report.progress is :needs_answer => <span class="badge primary">
+      "Needs your answer"
+    </span>
     :waiting => <span class="badge warning">"Waiting"</span>
     :accepted(number) => <span class="badge success">"Accepted as No. {number.label()}"</span>
     :declined => <span class="badge danger">"Declined"</span>
@@ -110,7 +112,7 @@ pub view Outcome(report: ShownReport) {
     class.is-accepted={report.status is :accepted(_)}
   >
     match report.status {
-      :waiting if report.progress is :asked => <h2>"Waiting for your answer"</h2>
+      :waiting if report.progress is :needs_answer => <h2>"Waiting for your answer"</h2>
       :waiting => <h2>"Waiting for the cataloger"</h2>
       :accepted(number) => <h2>"Accepted as " <NumberLink number={number}/></h2>
       :declined => <h2>"Declined"</h2>

@@ -22,7 +22,7 @@ import ./stamp_parts { FeatureList }
 
 view ReviewScreen(id: Int) at "/desk/{id}" in Layout {
   live review = await Server.inbox.review(id)
-  live features = @review.open_case?.proposal.features else @review.report.features
+  live features = @review.open_case?.preview.features else @review.report.features
 
   // The dialog isn't drawn in a row, since a correction can take that out of the line.
   var to_decline: Dossier? = none
@@ -46,7 +46,7 @@ view ReviewScreen(id: Int) at "/desk/{id}" in Layout {
     if @review.open_case is some(open_case) {
       <AcceptButton
         key={@looks}
-        proposal={open_case.proposal}
+        preview={open_case.preview}
         is_held={not open_case.holding_ids.is_empty()}
       />
     }
@@ -77,9 +77,9 @@ view ReviewScreen(id: Int) at "/desk/{id}" in Layout {
   }
 }
 
-view AcceptButton(proposal: desk.Proposal, is_held: Bool) {
-  live decision = calls.deciding_on(proposal)
-  live label = proposal.verdict.number.label()
+view AcceptButton(preview: desk.Preview, is_held: Bool) {
+  live decision = calls.deciding_on(preview)
+  live label = preview.verdict.number.label()
 
   fn accept() {
     detail = "A published number can be withdrawn, but never changed or reused."
@@ -110,7 +110,7 @@ view Evidence(open_case: OpenCase, on.decline: Dossier) {
         </span>
       </div>
     }
-    <VerdictCallout verdict={open_case.proposal.verdict}/>
+    <VerdictCallout verdict={open_case.preview.verdict}/>
     if not @similar.is_empty() {
       <p class="alert warning">
         "Check the design's name. The catalog already has {locale.list(@similar)}."
@@ -123,7 +123,7 @@ view Evidence(open_case: OpenCase, on.decline: Dossier) {
           <ReportInLine
             report={dossier.report}
             record={dossier.record}
-            has_credit={dossier.report.id == open_case.proposal.credited_report_id}
+            has_credit={dossier.report.id == open_case.preview.credited_report_id}
             on.decline={on.decline(dossier)}
           />
         }
@@ -134,7 +134,7 @@ view Evidence(open_case: OpenCase, on.decline: Dossier) {
 }
 
 view ReportInLine(report: ShownReport, record: Record, has_credit: Bool, on.decline) {
-  live decision = calls.deciding_on(record.revision)
+  live decision = calls.deciding_on(record.version)
   var is_querying = false
 
   <li>
@@ -146,7 +146,7 @@ view ReportInLine(report: ShownReport, record: Record, has_credit: Bool, on.decl
       <ScanViewer report={report}/>
       <RecordView record={record}/>
       <div class="row tools">
-        if record.may_query and record.progress is :asked {
+        if record.may_query and record.progress is :needs_answer {
           <button
             class="small"
             aria-label="Cancel the query on report {report.id}"
@@ -169,7 +169,7 @@ view ReportInLine(report: ShownReport, record: Record, has_credit: Bool, on.decl
       </div>
     </div>
     if @is_querying {
-      <QueryDialog report={report} revision={record.revision} on.close={@is_querying = false}/>
+      <QueryDialog report={report} version={record.version} on.close={@is_querying = false}/>
     }
   </li>
 }
@@ -184,7 +184,7 @@ view DeclineDialog(dossier: Dossier, on.close, on.corrected: Text) {
     on.close={on.close()}
     on.submit={
       // allow(unchecked-edit): no refresh changes `dossier`, and the reason replaces nothing.
-      await Server.desk.decline(calls.Seen.of(dossier.record.revision), form) catch error {
+      await Server.desk.decline(calls.Seen.of(dossier.record.version), form) catch error {
         if error.code != "corrected" { fail error }
         await on.corrected(error.message)
       }

@@ -50,7 +50,7 @@ pub fn fill_catalog() {
   }
 
   stained = "The only known copy proved to be ordinary wove paper, stained by its album page."
-  seen = Seen.of(look_up("3c").revision)
+  seen = Seen.of(look_up("3c").version)
   edith.send(Server.entries.withdraw(seen, stained, "3"))
 
   turtle = specimen(design: "Green turtle", value: 15, paper: :laid, watermark: :shell, down: 25)

@@ -4,12 +4,12 @@ import server/scenarios { TestClient }
 import ../../share/features { Features }
 import ../answers
 import ../queries
-import ../records { Revision }
+import ../records { RecordVersion }
 import ../state { Message }
 
 // What this person's screen would send with a button, if it were drawn now.
-pub fn seen_by(reader: TestClient, id: Int) -> Seen<Revision> {
-  Seen.of(reader.send(Server.records.of(id)).revision)
+pub fn seen_by(reader: TestClient, id: Int) -> Seen<RecordVersion> {
+  Seen.of(reader.send(Server.records.of(id)).version)
 }
 
 pub fn ask_about(cataloger: TestClient, id: Int, message: Message) {

@@ -35,7 +35,7 @@ pub fn attach_scan(collector: TestClient, report_id: Int, contents: Str = gif) {
 // The call that the Accept button would make, if it were drawn now.
 pub fn acceptance(cataloger: TestClient, id: Int) -> calls.ExportCall<Number> {
   open_case = cataloger.send(Server.inbox.review(id)).open_case else panic("it isn't waiting")
-  Server.desk.accept(Seen.of(open_case.proposal))
+  Server.desk.accept(Seen.of(open_case.preview))
 }
 
 pub fn accept_report(cataloger: TestClient, id: Int) -> Text {
