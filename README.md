@@ -84,7 +84,7 @@ Each of these is worked out correctly. That the server then uses the answer, and
 The tests also race catalogers and collectors, in about a dozen orders each, lose replies and restart the server. One starts it on src/earlier_catalog/, which was saved by the last release without "Also reported by".
 
 ## Where things are
-- Start at src/state.stet, which has the data and lists the rules. src/rules.stet spells them out, src/sound.stet says what the proofs know about all the rows, src/numbering.stet gives the verdict, src/others.stet says who else reported a stamp, and src/access.stet says who may see what.
+- Start at src/state.stet, which has the data and lists the rules. src/rules.stet spells them out, src/sound.stet says what the proofs know about all the rows, src/vocabulary.stet has the words that claims share, src/numbering.stet gives the verdict, src/others.stet says who else reported a stamp, src/open_corrections.stet says what holds up accepting, and src/access.stet says who may see what.
 - src/records.stet keeps each report's record, src/queries.stet and src/answers.stet add to it, and src/query_mail.stet tells the collector.
 - share/ has the features and numbers, for both sides, and site/ has the page. Put any design's or person's name on a page through share/names.stet, as `Features.title` does.
 - To look at the screens with data in them, call `fill_catalog()` in `stet eval src/main.stet`.

@@ -7,8 +7,8 @@ import server/private_rows
 import ./account
 import ./identity { Fingerprint }
 import ./roles { Role }
-import ./sound { has_reported, is_offered }
 import ./state { Entry, Remarks, Report, State, Turn }
+import ./vocabulary { has_reported }
 
 pub fn is_cataloger(user: User) -> Bool { user.role >= Role.cataloger.rank() }
 pub fn is_admin(user: User) -> Bool { user.role >= Role.admin.rank() }
@@ -121,37 +121,10 @@ pub fn all_waiting_ids(db: State, _: Staff) -> List<Int> {
   db.reports.all_by(it => it.waiting).keys().sorted()
 }
 
-// The reports that an open correction would make this stamp, with the earliest first.
-pub fn ids_proposed_as(db: State, _: Staff, find: Fingerprint) -> List<Int> {
-  claim every id: Int {
-    if is_offered(db, id, find) { result.has(id) }
-  }
-
-  proposals = db.turns.all_with_key(it => it.proposed, find.index_key()).keys()
-  prove every id: Int {
-    if is_offered(db, id, find) {
-      db.turns.rows_with(it => it.proposed, find.index_key()).get((id, db.turns.count_under(id)))
-        is not none
-    }
-  } by {
-    unfold is_offered(db, id, find) 1
-  }
-
-  prove every id: Int {
-    if is_offered(db, id, find) { proposals.has((id, db.turns.count_under(id))) }
-  }
-
-  open = proposals.filter(((id, place)) => {
-    place == db.turns.count_under(id) and db.reports.get(id)?.status is some(:waiting)
-  })
-
-  prove every id: Int {
-    if is_offered(db, id, find) { open.has((id, db.turns.count_under(id))) }
-  }
-
-  ids = open.map(((id, _)) => id)
-  prove every position in open { ids.has(position.0) }
-  ids
+// The report and the place in its record of each correction that has proposed this stamp, in order.
+// It's inline so that its caller's proof can see which index it walks.
+pub inline fn proposals_of(db: State, _: Staff, find: Fingerprint) -> List<(Int, Int)> {
+  db.turns.all_with_key(it => it.proposed, find.index_key()).keys()
 }
 
 // Who sent the report that an entry credits is public.

@@ -3,8 +3,8 @@ import calls { Seen }
 import server/backend { Staff, Tx, User }
 import server/private_rows { Private }
 import ./access
-import ./sound { saved_remarks }
 import ./state { database, Reason, Remarks, Report, State }
+import ./vocabulary { saved_remarks }
 
 // How many waiting reports would be declined, and how many scans removed.
 pub data Leftovers { person_id: Text, report_count: Int, scan_count: Int }

@@ -10,11 +10,13 @@ import ./history
 import ./identity { Fingerprint }
 import ./numbering
 import ./numbering { Verdict }
+import ./open_corrections
 import ./records
 import ./records { RecordVersion }
 import ./reports
-import ./sound { is_corrected_since, is_offered, on_offer, saved_remarks }
 import ./state { Entry, Reason, Remarks, Report, State }
+import ./vocabulary { is_corrected_since, saved_remarks }
+import ./waiting_line
 
 // What accepting a report would do. A number is forever, so the page sends back what it showed, and
 // nothing is published if the features, the number or the credit have changed since. `features` is
@@ -23,78 +25,11 @@ pub data Preview { report_id: Int, features: Features, verdict: Verdict, credite
 
 pub fn preview(db: State, report_id: Int, report: Report) -> Preview {
   verdict = numbering.judge(db, report.fingerprint)
-  credited_report_id =
-    db.entries.get(verdict.number.position())?.report_id else first_in_line(db, report.fingerprint)
+  credited_report_id = db.entries.get(verdict.number.position())?.report_id
+    else waiting_line.first_id(db, report.fingerprint)
   credited = db.reports.get(credited_report_id) else panic("reports are never removed")
   design = db.designs.get(report.fingerprint.design_key) else credited.design
   Preview { report_id, features: report.fingerprint.named(design), verdict, credited_report_id }
-}
-
-pub fn waiting_ids(db: State, find: Fingerprint) -> List<Int> {
-  db.reports.all_with_key(it => it.waiting, find.index_key()).keys()
-}
-
-fn first_in_line(db: State, find: Fingerprint) -> Int {
-  claim db.reports.row(result) is some(first)
-    and first.status is :waiting
-    and first.fingerprint == find
-
-  // Nobody who is waiting with the same stamp was there sooner.
-  claim every id, other in db.reports.contents() {
-    if other.status is :waiting and other.fingerprint == find { result <= id }
-  }
-
-  waiting_ids(db, find).min() else panic("only a waiting report is previewed")
-}
-
-// The reports whose open corrections keep this find from being accepted, since they would put one
-// at the head of its line, or take one out.
-pub fn holding_ids(db: State, staff: Staff, find: Fingerprint) -> List<Int> {
-  claim if succeeds {
-    every id: Int {
-      if holds_up(db, id, find) { result.has(id) }
-    }
-  }
-
-  (user, first) = (User.of_staff(staff), first_in_line(db, find))
-  var ids = access.ids_proposed_as(db, staff, find).filter(id => id < first)
-  line = waiting_ids(db, find)
-  spec arriving = ids
-  for done, id in line {
-    invariant every other in arriving { ids.has(other) }
-    invariant every other in line[..done] {
-      if on_offer(db, other) is not none { ids.has(other) }
-    }
-
-    if records.open_correction(db, user, id) is not none { ids.push(id) }
-  }
-
-  prove every id: Int {
-    if is_offered(db, id, find) and id < first { ids.has(id) }
-  }
-
-  prove every id: Int {
-    if on_offer(db, id) is not none and db.reports.row(id)?.fingerprint == find { ids.has(id) }
-  }
-
-  prove every id: Int {
-    if holds_up(db, id, find) { ids.has(id) }
-  } by {
-    unfold holds_up(db, id, find) 1
-  }
-
-  ids
-}
-
-spec fn holds_up(db: State, id: Int, find: Fingerprint) -> Bool {
-  opaque  // or it slows down the proofs about `accept`
-
-  would_leave = on_offer(db, id) is not none and db.reports.row(id)?.fingerprint == find
-  would_lead = is_offered(db, id, find) and every other_id, other in db.reports.contents() {
-    if other.status is :waiting and other.fingerprint == find { id < other_id }
-  }
-
-  would_leave or would_lead
 }
 
 // Accepts this report and every identical one that's waiting, and returns their entry's number. If
@@ -107,7 +42,7 @@ export mutation accept(staff: Staff, edit db: State, edit tx: Tx, seen: Seen<Pre
   }
 
   reports.check_is_waiting(report)
-  if holding_ids(db, staff, report.fingerprint).first() is some(other) {
+  if open_corrections.holding_ids(db, staff, report.fingerprint).first() is some(other) {
     fail calls.invalid("That find is waiting for an answer to the correction of report {other}.")
   }
 
@@ -147,7 +82,7 @@ pub fn settle(edit db: State, find: Fingerprint, number: Number) {
 
   claim db.reports.count_by(it => it.waiting, find.index_key()) == 0
 
-  ids = waiting_ids(db, find)
+  ids = waiting_line.ids(db, find)
   for done, id in ids {
     invariant every other: Int {
       db.reports.row(other)

@@ -9,11 +9,13 @@ import ./desk { Preview }
 import ./identity { IndexKey }
 import ./numbering
 import ./numbering { Verdict }
+import ./open_corrections
 import ./records
 import ./records { Progress, Record }
 import ./reports
 import ./reports { ShownReport }
 import ./state { State }
+import ./waiting_line
 
 // A stamp that's waiting for a decision, however many people have reported it. It needs an answer
 // if any of its reports does, or else has one if any has.
@@ -70,13 +72,13 @@ export query review(staff: Staff, db: State, id: Int) -> Review {
   (saved, Dossier { report, record }) = (access.report(db, user, id), Dossier(db, user, id))
   if saved.status is not :waiting { return Review { report, record, open_case: none } }
 
-  line = desk.waiting_ids(db, saved.fingerprint).map(it => Dossier(db, user, it))
+  line = waiting_line.ids(db, saved.fingerprint).map(it => Dossier(db, user, it))
   first = line.first() else panic("this report is waiting")
   open_case = OpenCase {
     preview: desk.preview(db, id, saved),
     comparison: comparing.compare(db, first.report.features),
     line,
-    holding_ids: desk.holding_ids(db, staff, saved.fingerprint),
+    holding_ids: open_corrections.holding_ids(db, staff, saved.fingerprint),
   }
 
   Review { report, record, open_case }

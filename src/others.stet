@@ -1,8 +1,8 @@
 // Who else has reported an entry's stamp. Anyone may read this, and it gives no credit.
 import ./access
 import ./account
-import ./sound { has_reported }
 import ./state { Entry, State }
+import ./vocabulary { has_reported }
 
 const max_named = 10
 

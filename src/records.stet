@@ -11,9 +11,10 @@ import ./account
 import ./identity { Fingerprint }
 import ./numbering
 import ./numbering { Verdict }
+import ./open_corrections
 import ./roles { Role }
-import ./sound { is_corrected_since, last_saved_act, on_offer }
 import ./state { Act, Correction, Report, State, Turn }
+import ./vocabulary { is_corrected_since, last_saved_act }
 
 // What has become of a waiting report's latest query. Any other report is quiet.
 pub type Progress = quiet | needs_answer | has_answer
@@ -29,13 +30,6 @@ pub fn progress(db: State, user: User, id: Int) -> Progress {
 
 fn last_act(db: State, user: User, id: Int) -> Act? {
   access.turn(db, user, id, db.turns.count_under(id))?.act
-}
-
-pub fn open_correction(db: State, user: User, id: Int) -> Correction? {
-  claim if succeeds { result?.after == on_offer(db, id) }
-
-  if access.report(db, user, id).status is not :waiting { return none }
-  correction_in(try last_act(db, user, id))
 }
 
 fn correction_in(act: Act) -> Correction? {
@@ -127,7 +121,8 @@ export query of(user: User, db: State, id: Int) -> Record {
       else report.features(),
     turns,
     progress: progress(db, user, id),
-    if_agreed: open_correction(db, user, id).map(it => numbering.judge(db, Fingerprint(it.after))),
+    if_agreed: open_corrections.of(db, user, id)
+      .map(it => numbering.judge(db, Fingerprint(it.after))),
     may_query: access.may_query(user, report),
     version,
   }

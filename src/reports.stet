@@ -14,8 +14,9 @@ import ./numbering
 import ./records
 import ./records { Progress }
 import ./rules { max_unreviewed_per_day }
-import ./sound { is_sound, saved_remarks }
+import ./sound { is_sound }
 import ./state { Note, Remarks, Report, State, Status }
+import ./vocabulary { saved_remarks }
 
 // Anyone can join, so this keeps one account from burying the cataloger's desk.
 const max_waiting = 50
