@@ -49,7 +49,7 @@ fn entry_counts(db: State) -> Map<Text, Int> {
       (counts.get(id) else 0) == entries[..done].count(it => counts_for(db, it, id))
     }
 
-    if history.withdrawal(db, entry.number) is none {
+    if history.stands(db, entry.number) {
       counts.get_or_insert(access.finder_id(db, entry), 0) += 1
     }
   }

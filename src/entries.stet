@@ -52,7 +52,7 @@ export mutation restore(
 ) {
   entry = catalog.entry(db, seen.value.number)
   number = seen.value.number
-  if history.withdrawal(db, number) is none {
+  if history.stands(db, number) {
     fail calls.invalid("No. {number.label()} is already listed.")
   }
 

@@ -29,7 +29,7 @@ pub spec fn explains(db: State, number: Number, shown: Withdrawal?) -> Bool {
   }
 }
 
-// This is none if the entry stands.
+// Why it's withdrawn, or none if it stands. Code that needs no reason asks `stands`.
 pub fn withdrawal(db: State, number: Number) -> Withdrawal? {
   claim explains(db, number, result)
 
@@ -37,9 +37,12 @@ pub fn withdrawal(db: State, number: Number) -> Withdrawal? {
   explanation
 }
 
-// This is false for a number that's withdrawn, or has never been listed.
+// For a number that has been published.
 pub fn stands(db: State, number: Number) -> Bool {
-  last_event(db, number) is some(:listed | :restored(_))
+  claim result == not is_withdrawn(db, number)
+
+  latest = last_event(db, number) else panic("every entry has a notice")
+  latest is :listed | :restored(_)
 }
 
 // The last thing that was said about a number, or the last before the notice with this id.

@@ -46,8 +46,10 @@ pub fn judge(db: State, find: Fingerprint) -> Verdict {
 
   if db.entries.find(it => it.fingerprint, find.index_key()) is some(((main, variety), _)) {
     number = Number { main, variety }
-    stands = history.withdrawal(db, number) is none
-    return Verdict { standing: if stands { :listed } else { :withdrawn }, number }
+    return Verdict {
+      standing: if history.stands(db, number) { :listed } else { :withdrawn },
+      number,
+    }
   }
 
   if db.entries.find(it => it.issue, find.issue()) is some(((main, _), _)) {

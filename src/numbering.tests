@@ -1,3 +1,4 @@
+import server/saved_state
 import ../share/features { Features }
 import ./state { Entry }
 import ./helpers/specimens { specimen }
@@ -10,6 +11,7 @@ fn verdicts(finds: [Features]) -> List<Text> {
     Verdict { standing, number } = judge(db, fingerprint)
     if standing is not :listed {
       db.entries.insert(number.position(), Entry { number, fingerprint, report_id: 1 })
+      history.announce(edit db, saved_state.fake_tx("cat", Moment.epoch()), number, :listed)
     }
 
     said.push("{standing.name} {number.label()}")

@@ -74,7 +74,7 @@ fn credit(db: State, report_id: Int, status: Status) -> Credit? {
     finder: access.finder_name(db, entry),
     is_for_this_report: entry.report_id == report_id,
     is_for_later_report: entry.report_id > report_id,
-    is_withdrawn: history.withdrawal(db, number) is not none,
+    is_withdrawn: not history.stands(db, number),
   }
 }
 
