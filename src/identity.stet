@@ -50,6 +50,11 @@ pub fn Fingerprint.new(features: Features) -> Fingerprint {
 
 // For a description that a caller has sent. A name such as "?" would have nothing left in its key.
 pub fn checked_fingerprint(features: Features) -> Fingerprint {
+  claim if succeeds { result.named(features.design) == features }
+  claim if succeeds {
+    result.design_key == design_key(features.design) and has_letter_or_digit(result.design_key)
+  }
+
   fingerprint = Fingerprint(features)
   if not has_letter_or_digit(fingerprint.design_key) {
     fail calls.invalid("Name the design in words.")

@@ -1,4 +1,5 @@
-// What the server saves. rules.stet says how it may change, and access.stet who may see it.
+// What the server saves, and at the end a list of its rules. rules.stet spells those out, and
+// access.stet says who may see what.
 import time
 import server/attachments
 import server/backend_uploads { SavedFile }
@@ -169,7 +170,9 @@ pub State is saved_state.Stored {
   staff_role = Role.cataloger.rank()  // The lowest rank for an export that takes `Staff`.
 
   // These two run after every change, whichever mutation made it. If a rule is broken, nothing is
-  // saved. A rule that's followed by `proved require` is also proved for every mutation.
+  // saved. A new rule belongs in `invariants` if it could be checked on a backup, with no user, no
+  // clock and no earlier rows to go by. Any other is about who may make a change, or how a row may
+  // begin or change, and belongs here.
   fn rules(before: State, after: State, edit tx: saved_state.Tx) {
     // A new table won't compile until it's listed here, as a reminder to give it a rule.
     State {
@@ -183,183 +186,71 @@ pub State is saved_state.Stored {
       turns: _,
     } = after
 
-    is_cataloger = tx.role >= Role.cataloger.rank()
+    // Names
+    rules.only_catalogers_name_others(before, after, edit tx)
+    rules.only_the_bureau_changes_held_names(before, after, edit tx)
 
-    own_name = tx.keeps_rule(
-      "only a cataloger can set someone else's name",
-      is_cataloger or rules.only_own_name_changes(before, after, tx.user_id),
-    )
-    proved require own_name
+    // The catalog
+    rules.numbers_are_permanent(before, after, edit tx)
+    rules.notices_are_permanent(before, after, edit tx)
+    rules.only_catalogers_change_the_catalog(before, after, edit tx)
+    rules.notices_are_signed(before, after, edit tx)
+    rules.credit_goes_to_earliest(before, after, edit tx)
 
-    held = tx.keeps_rule(
-      "only the bureau changes or releases a name that it has set",
-      rules.held_names_are_changed_by(before, after, tx.user_id, is_cataloger),
-    )
-    proved require held
+    // Reports
+    rules.reports_join_the_line(before, after, edit tx)
+    rules.unreviewed_reports_are_limited(before, after, edit tx)
+    rules.reports_are_keyed_by_name(before, after, edit tx)
+    rules.reports_are_decided_once(before, after, edit tx)
+    rules.features_change_by_agreement(before, after, edit tx)
+    rules.reports_are_decided_by_the_right_person(before, after, edit tx)
 
-    permanent = tx.keeps_rule(
-      "a published number is never changed or reused",
-      rules.numbers_are_permanent(before, after),
-    )
-    proved require permanent
+    // A report's note, scan and reason for declining
+    rules.notes_are_permanent(before, after, edit tx)
+    rules.replies_come_with_declines(before, after, edit tx)
+    rules.scans_are_changed_by_the_right_person(before, after, edit tx)
 
-    on_record = tx.keeps_rule(
-      "a notice is never edited or erased",
-      rules.notices_are_permanent(before, after),
-    )
-    proved require on_record
+    // A report's record
+    rules.records_only_grow(before, after, edit tx)
+    rules.turns_are_taken_by_the_right_person(before, after, edit tx)
+    rules.turns_follow_on(before, after, edit tx)
+    rules.corrections_match_reports(before, after, edit tx)
 
-    by_cataloger = tx.keeps_rule(
-      "only a cataloger can change the catalog",
-      is_cataloger or rules.catalog_is_unchanged(before, after),
-    )
-    proved require by_cataloger
-
-    signed = tx.keeps_rule(
-      "a notice is in the name of the cataloger who gave it",
-      rules.notices_are_signed(before, after, tx.user_id),
-    )
-    proved require signed
-
-    credited = tx.keeps_rule(
-      "the credit goes to the earliest report",
-      rules.credit_goes_to_earliest(before, after),
-    )
-    proved require credited
-
-    in_line = tx.keeps_rule(
-      "a new report is in its sender's name, and last in line",
-      rules.reports_join_the_line(before, after, tx.user_id),
-    )
-    proved require in_line
-
-    within_limit = tx.keeps_rule(
-      "nobody can add more than a day's reports without a cataloger",
-      rules.unreviewed_reports_are_limited(before, after, tx.now),
-    )
-    proved require within_limit
-
-    keyed = tx.keeps_rule(
-      "a new or corrected report has the key of the name that was typed",
-      rules.reports_are_keyed_by_name(before, after),
-    )
-    proved require keyed
-
-    decided_once = tx.keeps_rule(
-      "a report is decided once, is never removed, and keeps its collector and its time",
-      rules.reports_are_decided_once(before, after),
-    )
-    proved require decided_once
-
-    by_agreement = tx.keeps_rule(
-      "a report's features change only while it's waiting, to what was proposed and agreed to",
-      rules.features_change_by_agreement(before, after),
-    )
-    proved require by_agreement
-
-    by_right_person = tx.keeps_rule(
-      "only a cataloger decides a report, and only its collector takes it back",
-      rules.reports_are_decided_by(before, after, tx.user_id, is_cataloger),
-    )
-    proved require by_right_person
-
-    as_sent =
-      tx.keeps_rule("a report's note never changes", rules.notes_are_permanent(before, after))
-    proved require as_sent
-
-    as_given = tx.keeps_rule(
-      "a reason is given as its report is declined, and never changes",
-      rules.replies_come_with_declines(before, after),
-    )
-    proved require as_given
-
-    own_scan = tx.keeps_rule(
-      "only its collector changes a scan, unless a cataloger clears it from a report that failed",
-      rules.scans_are_changed_by(before, after, tx.user_id, is_cataloger),
-    )
-    proved require own_scan
-
-    added_to = tx.keeps_rule(
-      "a report's record is only added to, at its end",
-      rules.records_only_grow(before, after),
-    )
-    proved require added_to
-
-    own_turn = tx.keeps_rule(
-      "only a cataloger queries or cancels, never on their own report, and only its collector answers",
-      rules.turns_are_taken_by(before, after, tx.user_id, is_cataloger, tx.now),
-    )
-    proved require own_turn
-
-    by_turns = tx.keeps_rule(
-      "a waiting report has one query at a time, which is answered or canceled once",
-      rules.turns_follow_on(before, after),
-    )
-    proved require by_turns
-
-    truthful = tx.keeps_rule(
-      "a correction on the record has the features that its report had, and then got",
-      rules.corrections_match_reports(before, after),
-    )
-    proved require truthful
-
-    // `invariants` checks these at each change. They're proved here because their proofs rely on
-    // the earlier rows being sound, which `keeps_rule` can't say.
-    gapless = rules.numbers_have_no_gaps(before, after)
-    about_entries = rules.notices_have_entries(before, after)
-    follow_on = rules.notices_follow_on(before, after)
-    lead_on = rules.withdrawals_lead_on(before, after)
-    answered = rules.no_report_waits_for_a_listed_stamp(before, after)
-    named = rules.designs_are_named(before, after)
+    // These belong to `invariants`, which checks them. Only their proofs are here, since those rely
+    // on the earlier rows being sound, and `invariants` also runs at a start, on rows that could be
+    // anything.
+    numbers_have_no_gaps = rules.numbers_have_no_gaps(before, after)
+    designs_are_named = rules.designs_are_named(before, after)
+    notices_have_entries = rules.notices_have_entries(before, after)
+    notices_follow_on = rules.notices_follow_on(before, after)
+    withdrawals_lead_on = rules.withdrawals_lead_on(before, after)
+    no_report_waits_for_a_listed_stamp = rules.no_report_waits_for_a_listed_stamp(before, after)
     if not tx.skips_proof {
-      proved require if is_sound(before) { gapless }
-      proved require if is_sound(before) { about_entries }
-      proved require if is_sound(before) { follow_on }
-      proved require if is_sound(before) { lead_on }
-      proved require if is_sound(before) { answered }
-      proved require if is_sound(before) { named }
+      proved require if is_sound(before) { numbers_have_no_gaps }
+      proved require if is_sound(before) { designs_are_named }
+      proved require if is_sound(before) { notices_have_entries }
+      proved require if is_sound(before) { notices_follow_on }
+      proved require if is_sound(before) { withdrawals_lead_on }
+      proved require if is_sound(before) { no_report_waits_for_a_listed_stamp }
     }
   }
 
+  // A new release also runs this on all the rows, before it starts. Write a new rule like the first
+  // one. If its proof turns out to need `is_sound(before)`, have it return a Bool instead, give it
+  // a `guard_rule` here, and add its proof to the end of `rules`.
   fn invariants(before: State, after: State, edit checks: saved_state.Checks) {
-    distinct = checks.keeps_rule(
-      "identical features have one entry",
-      rules.entries_are_distinct(before, after),
+    // Entries
+    rules.entries_are_distinct(before, after, edit checks)
+    rules.main_numbers_match_issues(before, after, edit checks)
+    checks.guard_rule("no number or letter is skipped", rules.numbers_have_no_gaps(before, after))
+    checks.guard_rule(
+      "a design's name is only a spelling of it",
+      rules.designs_are_named(before, after),
     )
-    proved require distinct
 
-    grouped = checks.keeps_rule(
-      "each design and value has a main number of its own",
-      rules.main_numbers_match_issues(before, after),
-    )
-    proved require grouped
-
-    leads_to_entry = checks.keeps_rule(
-      "an accepted report leads to an entry with its features",
-      rules.accepted_reports_have_entries(before, after),
-    )
-    proved require leads_to_entry
-
-    owned = checks.keeps_rule(
-      "remarks belong to their report's collector",
-      rules.remarks_follow_reports(before, after),
-    )
-    proved require owned
-
-    own_record = checks.keeps_rule(
-      "a record belongs to its report's collector",
-      rules.records_follow_reports(before, after),
-    )
-    proved require own_record
-
-    in_order =
-      checks.keeps_rule("a new notice is the latest", rules.notices_are_in_order(before, after))
-    proved require in_order
-
-    announced =
-      checks.keeps_rule("every entry has a notice", rules.entries_have_notices(before, after))
-    proved require announced
-
+    // Notices
+    rules.notices_are_in_order(before, after, edit checks)
+    rules.entries_have_notices(before, after, edit checks)
     checks.guard_rule(
       "a notice is about a published number",
       rules.notices_have_entries(before, after),
@@ -372,15 +263,15 @@ pub State is saved_state.Stored {
       "a withdrawal only points to another entry that stood at the time",
       rules.withdrawals_lead_on(before, after),
     )
+
+    // Reports
+    rules.accepted_reports_have_entries(before, after, edit checks)
+    rules.remarks_follow_reports(before, after, edit checks)
+    rules.records_follow_reports(before, after, edit checks)
     checks.guard_rule(
       "no report is left waiting for a stamp that's listed",
       rules.no_report_waits_for_a_listed_stamp(before, after),
     )
-    checks.guard_rule(
-      "a design's name is only a spelling of it",
-      rules.designs_are_named(before, after),
-    )
-    checks.guard_rule("no number or letter is skipped", rules.numbers_have_no_gaps(before, after))
 
     // `before` is empty at a start, so this refuses a release that gives a saved name another key.
     checks.guard_rule(
