@@ -5,8 +5,8 @@ import ../../src/account
 import ../../src/catalog { PastEvent }
 import ../../src/others { Others }
 import ../../src/state { Event, Withdrawal }
+import ./description { identify_link }
 import ./entry_tools { EntryTools }
-import ./identify_screen { identify_link }
 import ./layout { Layout }
 import ./sketch
 import ./stamp_parts { Album, FeatureList, NumberLink }

@@ -2,30 +2,30 @@
 import text_search
 import widgets/combobox
 import ../../share/face_value
-import ../../share/features { DesignName, Features, Paper, Watermark }
+import ../../share/features { Paper, Watermark }
 import ../../share/names
-import ../../share/perforation { Gauge, Perforation, gauge_label, max_gauge, min_gauge }
+import ../../share/perforation { Gauge, gauge_label, max_gauge, min_gauge }
 import ./sketch
 
-// What's in the controls, or none while that's incomplete.
-pub fn described(
-  design: Str,
-  face: Str,
-  paper: Paper,
-  watermark: Watermark,
-  across: Int,
-  down: Int,
-) -> Features? {
-  Features {
-    design: try DesignName.of(design.trim()),
-    value: try face_value.parse(face),
-    paper,
-    watermark,
-    perforation: Perforation { across: Gauge.of(across), down: Gauge.of(down) },
-  }
+// This takes the parts of a Description one by one, since Identify keeps each in its address.
+// `listed` has the designs to suggest.
+pub view FeatureFields(
+  edit design: Text,
+  edit face: Text,
+  edit paper: Paper,
+  edit watermark: Watermark,
+  edit across: Int,
+  edit down: Int,
+  listed: List<Text>,
+) {
+  <DesignField design={edit @design} listed={listed}/>
+  <ValueField typed={edit @face}/>
+  <PaperField paper={edit @paper}/>
+  <WatermarkField watermark={edit @watermark}/>
+  <PerforationField across={edit @across} down={edit @down}/>
 }
 
-pub view DesignField(edit design: Text, listed: List<Text>) {
+view DesignField(edit design: Text, listed: List<Text>) {
   live matching = listed.filter(name => text_search.contains(name, @design))
 
   <div>
@@ -45,7 +45,7 @@ pub view DesignField(edit design: Text, listed: List<Text>) {
   </div>
 }
 
-pub view ValueField(edit typed: Text) {
+view ValueField(edit typed: Text) {
   live is_unclear = not @typed.is_blank() and face_value.parse(@typed) is none
 
   <div>
@@ -55,7 +55,7 @@ pub view ValueField(edit typed: Text) {
   </div>
 }
 
-pub view PaperField(edit paper: Paper) {
+view PaperField(edit paper: Paper) {
   <fieldset>
     <legend>"Paper"</legend>
     <div class="choices">
@@ -70,7 +70,7 @@ pub view PaperField(edit paper: Paper) {
   </fieldset>
 }
 
-pub view WatermarkField(edit watermark: Watermark) {
+view WatermarkField(edit watermark: Watermark) {
   <fieldset>
     <legend>"Watermark"</legend>
     <div class="choices">
@@ -91,7 +91,7 @@ pub view WatermarkField(edit watermark: Watermark) {
   </fieldset>
 }
 
-pub view PerforationField(edit across: Int, edit down: Int) {
+view PerforationField(edit across: Int, edit down: Int) {
   <fieldset>
     <legend>"Perforation"</legend>
     <div class="pair">

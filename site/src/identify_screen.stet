@@ -1,15 +1,13 @@
 // Where anyone describes a stamp and sees how it compares with the catalog.
 import calls
 import icons { Icon }
-import ../../share/face_value
 import ../../share/features { Features, Paper, Watermark }
 import ../../share/names
 import ../../src/account
 import ../../src/comparing
 import ./comparison { ClosestEntries, VerdictCallout }
-import ./feature_fields {
-  DesignField, PaperField, PerforationField, ValueField, WatermarkField, described,
-}
+import ./description { Description }
+import ./feature_fields { FeatureFields }
 import ./layout { Layout }
 import ./report_form { ReportForm }
 import ./sketch
@@ -25,7 +23,16 @@ view IdentifyScreen(
 ) at "/identify" in Layout {
   live designs = await Server.comparing.design_names()
   live profile = await Server.account.profile_if_signed_in()
-  live find = described(@design, @face, @paper, @watermark, @across, @down)
+  live typed = Description {
+    design: @design,
+    face: @face,
+    paper: @paper,
+    watermark: @watermark,
+    across: @across,
+    down: @down,
+  }
+
+  live find = @typed.features()
 
   <title>"Identify a stamp"</title>
   <header>
@@ -36,21 +43,18 @@ view IdentifyScreen(
   </header>
   <div class="specimen">
     <div class="card stack">
-      <DesignField design={edit @design} listed={@designs}/>
-      <ValueField typed={edit @face}/>
-      <PaperField paper={edit @paper}/>
-      <WatermarkField watermark={edit @watermark}/>
-      <PerforationField across={edit @across} down={edit @down}/>
+      <FeatureFields
+        design={edit @design}
+        face={edit @face}
+        paper={edit @paper}
+        watermark={edit @watermark}
+        across={edit @across}
+        down={edit @down}
+        listed={@designs}
+      />
     </div>
     <Results find={@find} is_signed_in={@profile is not none} on.pick_design={@design = value}/>
   </div>
-}
-
-// The address of this screen with a description filled in.
-pub fn identify_link(features: Features) -> Href {
-  Features { design, value, paper, watermark, perforation } = features
-  (face, (across, down)) = (face_value.label(value), perforation.gauges())
-  "/identify?design={design}&face={face}&paper={paper.name}&watermark={watermark.name}&across={across}&down={down}"
 }
 
 // `find` is none while the description is incomplete.

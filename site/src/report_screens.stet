@@ -9,7 +9,7 @@ import ../../src/records
 import ../../src/reports { ShownReport }
 import ./answer_form { AnswerForm }
 import ./comparison { ClosestEntries, VerdictCallout }
-import ./identify_screen { identify_link }
+import ./description { identify_link }
 import ./layout { Layout }
 import ./record_view { RecordView }
 import ./scan_views { OwnScan }
