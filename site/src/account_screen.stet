@@ -1,9 +1,10 @@
 // A user's own account.
-import editing { Draft, enter }
+import editing { Draft }
 import widgets/toasts
 import ../../share/names
 import ../../src/account
 import ./layout { Field, Layout }
+import ./name_drafts { clean_user_name }
 
 view AccountScreen() at "/account" in Layout {
   live profile = await Server.account.profile()
@@ -33,7 +34,7 @@ view HeldName(name: Str) {
 }
 
 view NameForm(name: account.UserName) {
-  var draft = Draft.of(name).preset((edit it) => enter(edit it, names.plain(it.text())))
+  var draft = Draft.of(name).preset(clean_user_name)
 
   <form
     class="card"
@@ -49,7 +50,7 @@ view NameForm(name: account.UserName) {
       <input
         aria-label="Your name"
         value={edit @draft}
-        on.input={enter(edit @draft, names.plain(value))}
+        on.input={clean_user_name(edit @draft)}
         required
         autocomplete="name"
       />

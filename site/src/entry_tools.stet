@@ -1,11 +1,11 @@
 // What a cataloger can do from an entry's page.
 import calls
-import editing { Draft, enter }
+import editing { Draft }
 import widgets/dialog
-import ../../share/names
 import ../../src/catalog { Details, Stamp }
 import ../../src/entries
 import ./layout { Field }
+import ./name_drafts { clean_design }
 import ./reason_dialog { ReasonDialog }
 
 type Tool = withdraw | restore | respell
@@ -50,8 +50,7 @@ pub view EntryTools(details: Details) {
 }
 
 view SpellingDialog(stamp: Stamp, on.close) {
-  var draft =
-    Draft.of(stamp.features.design).preset((edit it) => enter(edit it, names.plain(it.text())))
+  var draft = Draft.of(stamp.features.design).preset(clean_design)
 
   <dialog.Dialog aria-label="Tidy the design's name" on.close={on.close()}>
     <form
@@ -66,12 +65,7 @@ view SpellingDialog(stamp: Stamp, on.close) {
       <p class="muted">
         "Change its capitals, accents, spaces or punctuation, for every entry that has it."
       </p>
-      <Field
-        label="Name"
-        value={edit @draft}
-        on.input={enter(edit @draft, names.plain(value))}
-        autofocus
-      />
+      <Field label="Name" value={edit @draft} on.input={clean_design(edit @draft)} autofocus/>
       <footer>
         <button type="button" on.click={on.close()}>"Cancel"</button>
         <button class="primary">"Save"</button>
