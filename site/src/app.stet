@@ -1,5 +1,5 @@
 // The page. Each screen is a view with an address. To add one, write it in a file of its own and
-// import that file here.
+// import that file here. No other file imports a screen's, so a part that two share has its own.
 import calls { CallError }
 import site
 import ./layout { Layout }

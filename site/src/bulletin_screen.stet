@@ -2,7 +2,7 @@
 import locale
 import ../../share/names
 import ../../src/bulletin { Finder, Item }
-import ./entry_screen { past_tense, reason_for }
+import ./event_words { past_tense, reason_for }
 import ./layout { Layout }
 import ./sketch
 import ./stamp_parts { NumberLink }

@@ -24,6 +24,7 @@ view CatalogScreen(
     page_size: @page_size,
   }
 
+  // Stet runs an awaited query before the view's other values exist, so this can't use `@query`.
   live listing = await Server.browsing.list(Query {
     search: @search,
     filter: @filter,

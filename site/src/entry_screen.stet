@@ -4,9 +4,10 @@ import ../../share/names
 import ../../src/account
 import ../../src/catalog { PastEvent }
 import ../../src/others { Others }
-import ../../src/state { Event, Withdrawal }
+import ../../src/state { Withdrawal }
 import ./description { identify_link }
 import ./entry_tools { EntryTools }
+import ./event_words { past_tense, reason_for }
 import ./layout { Layout }
 import ./sketch
 import ./stamp_parts { Album, FeatureList, NumberLink }
@@ -46,7 +47,9 @@ view EntryScreen(label: Text) at "/no/{label}" in Layout {
   }
 }
 
-// Without <bdi>, names that are written from right to left would swap places.
+// Names that read from right to left would swap places unless each is set apart. `names.shown`
+// would do that too, but a <bdi> gives each an element, so that names.tests can measure where it's
+// drawn.
 view AlsoReported(others: Others) {
   <p>
     "Also reported by "
@@ -81,20 +84,4 @@ view History(events: List<PastEvent>) {
       </li>
     }
   </ol>
-}
-
-pub fn past_tense(event: Event) -> Text {
-  match event {
-    :listed => "Listed"
-    :withdrawn(_) => "Withdrawn"
-    :restored(_) => "Restored"
-  }
-}
-
-pub fn reason_for(event: Event) -> Text? {
-  match event {
-    :listed => none
-    :withdrawn(withdrawal) => withdrawal.reason
-    :restored(reason) => reason
-  }
 }

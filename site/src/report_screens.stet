@@ -2,7 +2,6 @@
 import locale
 import extra/data_table
 import widgets/dialog
-import ../../share/names
 import ../../src/account
 import ../../src/comparing
 import ../../src/records
@@ -11,10 +10,11 @@ import ./answer_form { AnswerForm }
 import ./comparison { ClosestEntries, VerdictCallout }
 import ./description { identify_link }
 import ./layout { Layout }
+import ./outcome { Outcome }
 import ./record_view { RecordView }
 import ./scan_views { OwnScan }
 import ./sketch
-import ./stamp_parts { FeatureList, NumberLink, StampLine }
+import ./stamp_parts { FeatureList, StampLine }
 
 view MyReports() at "/reports" in Layout {
   live mine = await Server.reports.mine()
@@ -103,37 +103,6 @@ fn take_back(id: Int) {
   ) {
     await Server.reports.take_back(id)
   }
-}
-
-pub view Outcome(report: ShownReport) {
-  <div
-    class="callout outcome"
-    class.is-declined={report.status is :declined}
-    class.is-accepted={report.status is :accepted(_)}
-  >
-    match report.status {
-      :waiting if report.progress is :needs_answer => <h2>"Waiting for your answer"</h2>
-      :waiting => <h2>"Waiting for the cataloger"</h2>
-      :accepted(number) => <h2>"Accepted as " <NumberLink number={number}/></h2>
-      :declined => <h2>"Declined"</h2>
-      :taken_back => <h2>"Taken back"</h2>
-    }
-    if not report.reply.is_empty() { <p class="written">{report.reply}</p> }
-    if report.credit is some(credit) {
-      <p>
-        if credit.is_for_this_report {
-          "This was the first report, so it has the credit."
-        } else if credit.is_for_later_report {
-          "The entry already credited {names.shown(credit.finder)}, and credit never moves."
-        } else {
-          "The credit goes to an earlier report, by {names.shown(credit.finder)}."
-        }
-      </p>
-      if credit.is_withdrawn {
-        <p>"The entry has since been withdrawn, and its page says why."</p>
-      }
-    }
-  </div>
 }
 
 // How a waiting report compares with the catalog as it is today.

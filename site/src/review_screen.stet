@@ -12,10 +12,10 @@ import ../../src/records { Record }
 import ../../src/reports { ShownReport }
 import ./comparison { ClosestEntries, VerdictCallout }
 import ./layout { Layout }
+import ./outcome { Outcome }
 import ./query_dialog { QueryDialog }
 import ./reason_dialog { ReasonDialog }
 import ./record_view { RecordView }
-import ./report_screens { Outcome }
 import ./scan_views { ScanViewer }
 import ./sketch
 import ./stamp_parts { FeatureList }
@@ -27,12 +27,14 @@ view ReviewScreen(id: Int) at "/desk/{id}" in Layout {
   // The dialog isn't drawn in a row, since a correction can take that out of the line.
   var to_decline: Dossier? = none
 
-  // Accept starts over with each look, or it would warn again of the same correction.
-  var looks = 1
+  // AcceptButton's `deciding_on` notices if the find changes on the screen, and stops the next
+  // press with a warning. After a refused decline, the cataloger has just been told of that change.
+  // This is the button's key, so adding to it draws a new button, which has nothing to warn of.
+  var refused_declines = 0
 
-  fn look_again(report_id: Int, why: Str) {
+  fn explain_refusal(report_id: Int, why: Str) {
     toasts.show(why, kind: :warning, duration: 15s)
-    @looks += 1
+    @refused_declines += 1
     router.push("/desk/{report_id}")
   }
 
@@ -45,7 +47,7 @@ view ReviewScreen(id: Int) at "/desk/{id}" in Layout {
     <a class="button ghost" href="/desk">"Back to the desk"</a>
     if @review.open_case is some(open_case) {
       <AcceptButton
-        key={@looks}
+        key={@refused_declines}
         preview={open_case.preview}
         is_held={not open_case.holding_ids.is_empty()}
       />
@@ -72,7 +74,7 @@ view ReviewScreen(id: Int) at "/desk/{id}" in Layout {
     <DeclineDialog
       dossier={dossier}
       on.close={@to_decline = none}
-      on.corrected={look_again(dossier.report.id, value)}
+      on.corrected={explain_refusal(dossier.report.id, value)}
     />
   }
 }
