@@ -3,6 +3,7 @@ import editing { Draft }
 import widgets/toasts
 import ../../share/names
 import ../../src/account
+import ../../src/state { UserName }
 import ./layout { Field, Layout }
 import ./name_drafts { clean_user_name }
 
@@ -33,7 +34,7 @@ view HeldName(name: Str) {
   </div>
 }
 
-view NameForm(name: account.UserName) {
+view NameForm(name: UserName) {
   var draft = Draft.of(name).preset(clean_user_name)
 
   <form

@@ -4,7 +4,6 @@ import test_tabs { BrowserTab }
 import server/scenarios {
   Checkpoint, Reply, TestClient, anonymous, as_user, becomes_true, checkpoint, last_as_reply,
 }
-import ../../share/joining { anyone_may_join }
 import ../account
 import ../clearing
 import ../people { Person }
@@ -15,7 +14,6 @@ import ../state { Reason, UserName }
 pub fn email_of(name: Str) -> Text { "{name.lower_ascii()}@example.com" }
 
 pub fn joined(name: Str) -> TestClient {
-  if not anyone_may_join { return invited(name).0 }
   since = checkpoint()
   _ = post_join(name, none)
   as_user(name).with_login(post_join(name, mailed_code(name, since)))
@@ -54,11 +52,6 @@ pub fn sign_in_by_form(tab: BrowserTab, name: Str, password: Str) {
 }
 
 pub fn join_by_form(tab: BrowserTab, name: Str) {
-  if not anyone_may_join {
-    _ = invited(name)
-    return sign_in_by_form(tab, name, "a-password")
-  }
-
   tab.click("Create an account")
   tab.type("Email", email_of(name))
   tab.type("Name", name)
