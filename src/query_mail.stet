@@ -3,7 +3,6 @@ import error
 import smtp
 import server/backend { Tx }
 import server/jobs
-import server/mail
 import ./mail_settings
 import ./mail_settings { Mailer }
 import ./state { database }
@@ -34,14 +33,6 @@ fn send(mailer: Mailer, site_url: Href, job: jobs.Job<Int>) {
   address = smtp.Address.parse_international(member.name)
     else fail jobs.give_up(error.other("the collector's address can't be mailed"))
   link: Href = "{site_url}/reports/{job.value}"
-  message = smtp.Mail {
-    sender: smtp.Mailbox { name: "", address: mailer.sender },
-    to: [smtp.Mailbox { name: "", address }],
-    subject: "A query about your report",
-    text: "{link}\n\nA cataloger has sent a query about your report. Open that link to read it.\n",
-  }
-
-  with mail.Transport = mailer.relay {
-    jobs.require_sent(mail.try_send(job.idempotency_key, message))
-  }
+  text = "{link}\n\nA cataloger has sent a query about your report. Open that link to read it.\n"
+  mailer.send(job.idempotency_key, address, "A query about your report", text)
 }

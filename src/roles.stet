@@ -4,7 +4,7 @@ import calls
 
 pub type Role = collector | cataloger | admin
 
-// The gap is for roles that you add later, since a saved rank can't change its meaning.
+// These numbers are saved with the accounts, so none of them can change.
 pub table Role.rank(self) -> Int {
   :collector => 0
   :cataloger => 1

@@ -22,7 +22,6 @@ import ./reset
 import ./scans
 import ./state { database }
 
-// To keep one user from filling the server, add `calls_per_tenant` (`stet doc OVERLOAD`).
 pub fn config() -> http.Config {
   http.Config {
     logged_params: ["id", "report_id"],  // The log shows these, so they mustn't be secrets.
