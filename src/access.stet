@@ -1,5 +1,6 @@
 // Who may see and do what. Queries and mutations get their rows from these functions, and don't
-// test the user themselves. An export that takes `Staff` is for catalogers and admins alone.
+// test the user themselves. An export that takes `Staff` is for catalogers and admins alone. Where
+// people.stet passes `as_staff` to Stet's sign-in, that compares the two accounts' ranks by itself.
 import calls
 import server/backend { Staff, Tx, User }
 import server/members { Member, Members }
@@ -12,6 +13,14 @@ import ./vocabulary { has_reported }
 
 pub fn is_cataloger(user: User) -> Bool { user.role >= Role.cataloger.rank() }
 pub fn is_admin(user: User) -> Bool { user.role >= Role.admin.rank() }
+
+pub fn check_may_give_roles(staff: Staff) {
+  if not is_admin(User.of_staff(staff)) { fail calls.forbidden("You aren't allowed to do that.") }
+}
+
+pub fn check_may_invite_as(staff: Staff, role: Role) {
+  if role is not :collector { check_may_give_roles(staff) }
+}
 
 // Whether `staff` may disable this person, and so set their name and clear up after them too.
 pub fn may_change(staff: Staff, member: Member) -> Bool {
