@@ -1,6 +1,6 @@
 import test_tabs { css }
 import server/scenarios { becomes_true, wait }
-import ./helpers/accounts { joined, signed_in }
+import ./helpers/accounts { joined, sign_in_by_form, signed_in }
 import ./helpers/reporting { accept_report, list_stamps, send_report }
 import ./helpers/scenes { play }
 import ./helpers/specimens { specimen }
@@ -95,6 +95,28 @@ test "a cataloger enters the bureau's first stamp" with test_tabs {
     }
 
     expect look_up("1").stamp.features.title() == "1c Queen Adelaide"
+  })
+}
+
+// These are the steps of README.md's example.
+test "the admin lists a first stamp, and then gets a variety of it numbered" with test_tabs {
+  play(() => {
+    tab = test_tabs.open_tab("/")
+    tab.click("Sign in or join")
+    sign_in_by_form(tab, "admin", "a-password")
+    for (paper, verdict, label) in [("Wove", "A new stamp", "1"), ("Laid", "A new variety", "1a")] {
+      tab.click("Identify")
+      tab.type("Design", "Frigatebird")
+      tab.type("Face value", "5c")
+      for choice in ["Crown", paper] { tab.click(choice) }
+      expect tab.is_visible(verdict)
+      for button in ["Send report", "Review it now", "Accept as No. {label}", "Publish"] {
+        tab.click(button)
+      }
+    }
+
+    tab.visit("/no/1a")
+    expect tab.texts(css(".features dd")) == ["Frigatebird", "5c", "Laid", "Crown", "14"]
   })
 }
 
