@@ -446,9 +446,9 @@ fn expect_queries(ledger: Ledger, cataloger: TestClient, collectors: [TestClient
     line = ledger.waiting.filter(it => is_same_stamp(it.1, slip))
     cards = line.map(it => copy ledger.cards[it.0])
     mark = if cards.any(card => card.is_asked()) {
-      "asked"
+      "needs_answer"
     } else if cards.any(card => card.query is :answered) {
-      "answered"
+      "has_answer"
     } else {
       "quiet"
     }
